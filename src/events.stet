@@ -1,0 +1,81 @@
+// What a message can say about an order, whichever version of FIX it was written in.
+import ./fields { Problem }
+import ./values { Price, Quantity, Time }
+
+pub type Link = microwave | fiber
+
+pub data Place { link: Link, line: Int }
+
+pub fn Place.text(self) -> Text { "{@link.name}:{@line}" }
+
+pub type SequenceNumber = Int where it >= 1
+
+// Where and when one copy of a message was sent.
+pub data Stamp {
+  place: Place,
+  number: SequenceNumber,
+  sent: Time,  // For a resend, this is when the original was sent, if the message says.
+  is_resend: Bool,
+}
+
+pub data Event {
+  stamp: Stamp,
+  happened: Time,
+  id: Text? = none,           // ClOrdID, which is new for each request
+  previous_id: Text? = none,  // OrigClOrdID
+  exchange_id: Text? = none,  // OrderID
+  side: Text? = none,
+  symbol: Text? = none,
+  text: Text? = none,
+  action: Action,
+}
+
+pub type Action =
+  | new_order(Terms)
+  | amend(Terms)
+  | cancel
+  | refusal  // The exchange rejected an amendment or a cancel.
+  | report(Report)
+  | unreadable(Problem)  // The message arrived whole, but what it says can't be used.
+
+pub type Limit = market | at(Price)
+
+// A part is none if it wasn't stated.
+pub data Terms { quantity: Quantity? = none, price: Limit? = none }
+
+pub data Trade { quantity: Quantity, price: Price }
+
+// An execution report. All but its effect are the exchange's view of the order afterward.
+pub data Report {
+  effect: Effect,
+  execution_id: Text? = none,
+  terms: Terms = Terms {},
+  filled: Quantity? = none,
+  open: Quantity? = none,
+  ending: Ending? = none,
+}
+
+pub type Effect =
+  | accepted
+  | execution(Execution)
+  | replaced  // An amendment took effect.
+  | restated  // The exchange changed the terms by itself.
+  | ended(Ending)
+  | rejected(is_duplicate: Bool)
+  | pending  // A request has arrived, and its answer is still to come.
+  | status
+
+// A correction or a bust has an id of its own. Its target is a fill, or a correction of that fill.
+pub type Execution =
+  | fill(id: Text, trade: Trade)
+  | correction(id: Text, target: Text, trade: Trade)
+  | bust(id: Text, target: Text)
+
+pub table Ending | text: Str {
+  canceled       | "canceled"
+  expired        | "expired"
+  done_for_day   | "done for the day"
+  rejected       | "rejected"
+}
+
+pub fn Event.is_request(self) -> Bool { @action is :new_order(_) | :amend(_) | :cancel }

@@ -1,0 +1,158 @@
+// Decodes the messages of FIX 4.2 and later.
+import ./events {
+  Action, Effect, Ending, Event, Execution, Place, Report, SequenceNumber, Stamp, Terms, Trade,
+}
+import ./fields { Fields, Problem, Tag }
+import ./values { parse_price, parse_quantity, parse_time }
+
+// The route names the sender and the receiver. Each route numbers its own messages.
+pub data Message { stamp: Stamp, route: Text, body: Body }
+
+pub type Body = event(Event) | logon | gap_fill(next: SequenceNumber) | other
+
+pub fn decode(fields: Fields, place: Place) -> Message {
+  kind = fields.required(:message_type, parse_text)
+  sent = fields.required(:sent, parse_time)
+  stamp = Stamp {
+    place,
+    number: fields.required(:sequence_number, parse_sequence_number),
+    sent: fields.optional(:first_sent, parse_time) else sent,
+    is_resend: fields.has_value(:is_duplicate, "Y") or fields.has_value(:is_resent, "Y"),
+  }
+
+  sender = fields.required(:sender, parse_text)
+  receiver = fields.optional(:receiver, parse_text) else "?"
+  body: Body = match kind {
+    "D" | "G" | "F" | "8" | "9" => :event(decode_event(fields, kind, stamp))
+    "A" => :logon
+    "4" if fields.has_value(:is_gap_fill, "Y") => {
+      :gap_fill(fields.required(:next_number, parse_sequence_number))
+    }
+    else => :other
+  }
+
+  Message { stamp, route: "{sender} to {receiver}", body }
+}
+
+fn parse_text(value: [u8]) -> Text? { try value.utf8() }
+
+fn parse_sequence_number(value: [u8]) -> SequenceNumber? {
+  SequenceNumber.of(try value.parse_digits(10))
+}
+
+// Once the order is known, a fault in the rest is kept as an event, so that the order is doubted.
+fn decode_event(fields: Fields, kind: Str, stamp: Stamp) -> Event {
+  id = fields.optional(:order_id, parse_text)
+  previous_id = optional_id(fields, :previous_id)
+  exchange_id = optional_id(fields, :exchange_id)
+  if id is none and (exchange_id is none or kind != "8") { fail Problem.missing(:order_id) }
+
+  var happened = stamp.sent
+  action = {
+    happened = fields.optional(:happened, parse_time) else stamp.sent
+    decode_action(fields, kind)
+  } catch problem {
+    :unreadable(problem)
+  }
+
+  Event {
+    stamp,
+    happened,
+    id,
+    previous_id,
+    exchange_id,
+    side: fields.get(:side).map(value => value.utf8_lossy()),
+    symbol: fields.get(:symbol).map(value => value.utf8_lossy()),
+    text: fields.get(:text).map(value => value.utf8_lossy()),
+    action,
+  }
+}
+
+// FIX has placeholders for an id that doesn't exist, and they mustn't link anything.
+fn optional_id(fields: Fields, tag: Tag) -> Text? {
+  id = try fields.optional(tag, parse_text)
+  if id == "NONE" or (id == "0" and tag != :previous_id) { none } else { id }
+}
+
+fn decode_action(fields: Fields, kind: Str) -> Action {
+  match kind {
+    "D" => :new_order(decode_terms(fields))
+    "G" => :amend(decode_terms(fields))
+    "F" => :cancel
+    "9" => :refusal
+    else => :report(decode_report(fields))
+  }
+}
+
+fn decode_terms(fields: Fields) -> Terms {
+  quantity = fields.optional(:quantity, parse_quantity)
+  if fields.has_value(:order_type, "1") { return Terms { quantity, price: :market } }
+  price = fields.optional(:price, parse_price) else return Terms { quantity }
+  Terms { quantity, price: :at(price) }
+}
+
+fn decode_report(fields: Fields) -> Report {
+  effect = decode_effect(fields)
+  status = fields.optional(:order_status, parse_text) else ""
+  Report {
+    effect,
+    execution_id: optional_id(fields, :execution_id),
+    terms: decode_terms(fields),
+    filled: fields.optional(:filled, parse_quantity),
+    open: fields.optional(:open, parse_quantity),
+    ending: if effect is :ended(ending) { ending } else { ending_for(status) },
+  }
+}
+
+// ExecType and OrdStatus use the same codes for these.
+table ending_for(code: Str) -> Ending? {
+  "3"  => :done_for_day
+  "4"  => :canceled
+  "C"  => :expired
+  else => none
+}
+
+// FIX 4.2 marks these in ExecTransType, and later versions give each its own ExecType.
+fn execution_type(fields: Fields) -> Text {
+  match fields.optional(:transaction, parse_text) else "0" {
+    "0" => fields.required(:execution_type, parse_text)
+    "1" => "H"
+    "2" => "G"
+    "3" => "I"
+    else => fail Problem.invalid(:transaction)
+  }
+}
+
+fn decode_effect(fields: Fields) -> Effect {
+  code = execution_type(fields)
+  match code {
+    "0" => :accepted
+    "1" | "2" | "F" | "G" | "H" => :execution(decode_execution(fields, code))
+    "5" => :replaced
+    "D" => :restated
+    "8" => :rejected(is_duplicate: rejects_duplicate(fields))
+    "6" | "A" | "E" => :pending
+    else => if ending_for(code) is some(ending) { :ended(ending) } else { :status }
+  }
+}
+
+// The exchange gives that reason, or else a status which shows that the original order stands.
+fn rejects_duplicate(fields: Fields) -> Bool {
+  fields.has_value(:reject_reason, "6")
+    or (fields.get(:order_status) is not none and not fields.has_value(:order_status, "8"))
+}
+
+fn decode_execution(fields: Fields, code: Str) -> Execution {
+  id = fields.required(:execution_id, parse_text)
+  if code == "H" { return :bust(id, fields.required(:target_id, parse_text)) }
+  trade = Trade {
+    quantity: fields.required(:fill_quantity, parse_quantity),
+    price: fields.required(:fill_price, parse_price),
+  }
+
+  if code == "G" {
+    :correction(id, fields.required(:target_id, parse_text), trade)
+  } else {
+    :fill(id, trade)
+  }
+}

@@ -1,0 +1,36 @@
+// Short ways for tests to write messages.
+import ./events { Event, Link, Place, Trade }
+import ./fields
+import ./messages { Message }
+import ./values { Quantity, Time }
+
+fn timestamp(second: Int) -> Text {
+  "20270108-09:{(30 + second / 60).zero_pad(2)}:{(second % 60).zero_pad(2)}"
+}
+
+// The time that many seconds after 09:30.
+pub fn at(second: Int) -> Time {
+  values.parse_time(timestamp(second)) else panic("the time is before 10:00")
+}
+
+// Adds a header to fields such as "35=D|11=A". The sender follows from the message's type.
+pub fn line(number: Int, second: Int, body: Str) -> Text {
+  is_from_firm = ["35=D", "35=F", "35=G"].any(kind => body.starts_with(kind))
+  route = if is_from_firm { "49=FIRM|56=EXCH" } else { "49=EXCH|56=FIRM" }
+  "8=FIX.4.4|{route}|34={number}|52={timestamp(second)}|{body}|"
+}
+
+pub fn message(link: Link, number: Int, second: Int, body: Str) -> Message {
+  messages.decode(fields.split(line(number, second, body)), Place { link, line: number })
+}
+
+pub fn event_on(link: Link, number: Int, second: Int, body: Str) -> Event {
+  :event(found) = message(link, number, second, body).body else panic("it's about an order")
+  found
+}
+
+pub fn event(body: Str) -> Event { event_on(:microwave, 1, 0, body) }
+
+pub fn trade(quantity: Quantity, price: Str) -> Trade {
+  Trade { quantity, price: values.parse_price(price) else panic("that's a price") }
+}
