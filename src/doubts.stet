@@ -1,0 +1,24 @@
+// The reasons that an order can be uncertain.
+import ./events { Place }
+import ./fields { Problem }
+
+pub type Doubt =
+  | no_new_order
+  | missing_request(id: Text)
+  | unanswered(id: Text)
+  | unknown_fill(place: Place, target: Text)
+  | corrected_after_bust(place: Place, target: Text)
+  | unreadable(place: Place, problem: Problem)
+
+pub fn Doubt.description(self) -> Text {
+  match self {
+    :no_new_order => "the message that placed the order is missing"
+    :missing_request(id) => "the request for {id} is missing"
+    :unanswered(id) => "the request for {id} has no answer"
+    :unknown_fill(place, target) => "{place.text()} changes fill {target}, which is missing"
+    :corrected_after_bust(place, target) => {
+      "{place.text()} corrects fill {target}, which had been canceled"
+    }
+    :unreadable(place, problem) => "{place.text()} can't be used, as {problem.description()}"
+  }
+}

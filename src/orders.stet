@@ -1,0 +1,195 @@
+// Follows one order through its events, which come in order and without repeats.
+import ./doubts { Doubt }
+import ./events { Ending, Event, Execution, Place, Report, Terms }
+import ./fills { Ledger }
+
+pub type Order {
+  pub readonly terms: Terms,  // The price and quantity in force.
+  pub readonly ledger: Ledger = Ledger.new(),
+  pub readonly ending: Ending? = none,
+  is_placed: Bool = false,
+  is_accepted: Bool = false,
+  was_sent_again: Bool,
+  requests: Map<Text, Request> = Map(),
+  unrequested: Set<Text> = Set(),  // Identifiers that were used with no request seen.
+  noticed: List<Doubt> = [],
+}
+
+type Request { kind: RequestKind, answer: Answer? = none }
+type RequestKind = new_order | amend(Terms) | cancel
+type Answer = confirmed | refused
+
+// What an event turned out to mean, where the event alone doesn't say.
+pub type Meaning =
+  | as_stated
+  | not_applied
+  | order_rejected
+  | amendment_rejected
+  | cancel_rejected
+  | unknown_request_rejected
+  | duplicate_rejected
+
+// `was_sent_again` says that the firm sent the new order more than once.
+pub fn Order.new(terms: Terms, was_sent_again: Bool = false) -> Order {
+  Order { terms, was_sent_again }
+}
+
+pub fn Order.apply(edit self, event: Event) -> Meaning {
+  // Only the exchange's confirmation changes the terms. A request or a rejection never does.
+  claim @terms == old @terms
+    or (event.action is :report(report) and report.effect is :replaced | :restated)
+
+  // Every execution reaches the ledger, and nothing else changes it.
+  claim if event.action is :report(report) and report.effect is :execution(execution) {
+    if execution is :fill(id, trade) {
+      @ledger.fills.has(id)
+        and @ledger.filled
+          == old @ledger.filled + if (old @ledger).fills.has(id) { 0 } else { trade.quantity }
+    }
+  } else {
+    identical(@ledger, old @ledger)
+  }
+
+  @track_requests(event)
+  match event.action {
+    :new_order(_) | :amend(_) | :cancel => :as_stated
+    :refusal => @refuse(event)
+    :report(report) => @apply_report(event, report)
+    :unreadable(problem) => {
+      @noticed.push(:unreadable(event.stamp.place, problem))
+      :not_applied
+    }
+  }
+}
+
+fn Order.track_requests(edit self, event: Event) {
+  if event.previous_id is some(previous) and not @requests.has(previous) {
+    @unrequested.add(previous)
+  }
+
+  id = event.id else return
+  if @requests.has(id) { return }
+  match event.action {
+    :new_order(_) => {
+      @is_placed = true
+      @requests[id] = Request { kind: :new_order }
+    }
+    :amend(terms) => @requests[id] = Request { kind: :amend(terms) }
+    :cancel => @requests[id] = Request { kind: :cancel }
+    :refusal | :report(_) | :unreadable(_) => @unrequested.add(id)
+  }
+}
+
+fn Order.request_for(self, event: Event) -> edit Request? { @requests.get(try event.id) }
+
+fn Order.refuse(edit self, event: Event) -> Meaning {
+  edit request = @request_for(event) else return :unknown_request_rejected
+  if request.answer is :confirmed { return :duplicate_rejected }
+  request.answer = :refused
+  match request.kind {
+    :new_order => :unknown_request_rejected
+    :amend(_) => :amendment_rejected
+    :cancel => :cancel_rejected
+  }
+}
+
+fn Order.apply_report(edit self, event: Event, report: Report) -> Meaning {
+  if report.effect is :rejected(is_duplicate) { return @reject(event, is_duplicate) }
+  if report.effect is not :pending | :status { @is_accepted = true }
+
+  // An order that's working again wasn't finished after all.
+  if report.effect is :accepted | :execution(:fill(_, _)) | :replaced | :restated
+      and @ending is :done_for_day | :rejected {
+    @ending = none
+  }
+
+  if report.ending is not none { @ending = report.ending }
+  match report.effect {
+    :execution(execution) => return @execute(event.stamp.place, execution)
+    :replaced => {
+      requested = @confirm_amendment(event)
+      @terms = amended(@terms, requested, report.terms)
+    }
+    :restated => @terms = amended(@terms, Terms {}, report.terms)
+    :accepted | :ended(_) | :rejected(_) | :pending | :status => {}
+  }
+
+  :as_stated
+}
+
+// Some exchanges reject an amendment with the same message as an order. And an order that's sent on
+// both links may be accepted on one, and rejected on the other.
+fn Order.reject(edit self, event: Event, is_duplicate: Bool) -> Meaning {
+  is_about_change = if @request_for(event) is some(request) {
+    request.kind is not :new_order
+  } else {
+    event.previous_id is not none
+  }
+
+  if is_about_change { return @refuse(event) }
+  if is_duplicate or (@is_accepted and @was_sent_again) { return :duplicate_rejected }
+  @ending = :rejected
+  :order_rejected
+}
+
+// Returns what the firm asked for, which is nothing if the exchange acted by itself.
+fn Order.confirm_amendment(edit self, event: Event) -> Terms {
+  edit request = @request_for(event) else return Terms {}
+  :amend(terms) = request.kind else return Terms {}
+  if request.answer is :confirmed { return Terms {} }
+  request.answer = :confirmed
+  terms
+}
+
+// The firm's quantity is preferred, so that a different one from the exchange is a disagreement.
+// The exchange's price is preferred, since it may move an order to a price that it allows.
+fn amended(earlier: Terms, requested: Terms, confirmed: Terms) -> Terms {
+  Terms {
+    quantity: requested.quantity else confirmed.quantity else earlier.quantity,
+    price: confirmed.price else requested.price else earlier.price,
+  }
+}
+
+fn Order.execute(edit self, place: Place, execution: Execution) -> Meaning {
+  outcome = @ledger.apply(execution)
+  match (outcome, execution) {
+    (:unknown_target, :correction(_, target, _) | :bust(_, target)) => {
+      @noticed.push(:unknown_fill(place, target))
+    }
+    (:target_was_canceled, :correction(_, target, _)) => {
+      @noticed.push(:corrected_after_bust(place, target))
+    }
+    else => {}
+  }
+
+  if outcome is :applied { :as_stated } else { :not_applied }
+}
+
+// The quantity that can still trade, which is none if the order's quantity was never seen.
+pub fn Order.open(self) -> i128? {
+  if @ending is not none { return 0 }
+  max((try @terms.quantity) - @ledger.filled, 0)
+}
+
+// The signs, in the order's own messages, that some of them are missing.
+pub fn Order.doubts(self) -> List<Doubt> {
+  var found = List<Doubt>()
+  if not @is_placed { found.push(:no_new_order) }
+  for id in @unrequested {
+    if not @requests.has(id) { found.push(:missing_request(id)) }
+  }
+
+  for id, request in @requests {
+    if not @is_answered(request) { found.push(:unanswered(id)) }
+  }
+
+  found + @noticed
+}
+
+fn Order.is_answered(self, request: Request) -> Bool {
+  match request.kind {
+    :new_order => @is_accepted or @ending is not none
+    :amend(_) => request.answer is not none
+    :cancel => request.answer is not none or @ending is :canceled
+  }
+}
