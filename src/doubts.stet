@@ -8,6 +8,7 @@ pub type Doubt =
   | unanswered(id: Text)
   | unknown_fill(place: Place, target: Text)
   | corrected_after_bust(place: Place, target: Text)
+  | unexplained_change(place: Place, quantity: i128)
   | unreadable(place: Place, problem: Problem)
 
 pub fn Doubt.description(self) -> Text {
@@ -18,6 +19,9 @@ pub fn Doubt.description(self) -> Text {
     :unknown_fill(place, target) => "{place.text()} changes fill {target}, which is missing"
     :corrected_after_bust(place, target) => {
       "{place.text()} corrects fill {target}, which had been canceled"
+    }
+    :unexplained_change(place, quantity) => {
+      "at {place.text()} the exchange's filled quantity has an unexplained change of {quantity}"
     }
     :unreadable(place, problem) => "{place.text()} can't be used, as {problem.description()}"
   }

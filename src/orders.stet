@@ -1,12 +1,15 @@
 // Follows one order through its events, which come in order and without repeats.
 import ./doubts { Doubt }
 import ./events { Ending, Event, Execution, Place, Report, Terms }
+import ./figures { Figures, widened }
 import ./fills { Ledger }
 
 pub type Order {
   pub readonly terms: Terms,  // The price and quantity in force.
   pub readonly ledger: Ledger = Ledger.new(),
   pub readonly ending: Ending? = none,
+  pub readonly exchange: Figures = Figures {},  // What the exchange last said.
+  unexplained: i128 = 0,  // The exchange's filled quantity less ours, when it last gave one.
   is_placed: Bool = false,
   is_accepted: Bool = false,
   was_sent_again: Bool,
@@ -94,7 +97,7 @@ fn Order.refuse(edit self, event: Event) -> Meaning {
 }
 
 fn Order.apply_report(edit self, event: Event, report: Report) -> Meaning {
-  if report.effect is :rejected(is_duplicate) { return @reject(event, is_duplicate) }
+  if report.effect is :rejected(is_duplicate) { return @reject(event, report, is_duplicate) }
   if report.effect is not :pending | :status { @is_accepted = true }
 
   // An order that's working again wasn't finished after all.
@@ -104,8 +107,9 @@ fn Order.apply_report(edit self, event: Event, report: Report) -> Meaning {
   }
 
   if report.ending is not none { @ending = report.ending }
+  var meaning = Meaning.as_stated
   match report.effect {
-    :execution(execution) => return @execute(event.stamp.place, execution)
+    :execution(execution) => meaning = @execute(event.stamp.place, execution)
     :replaced => {
       requested = @confirm_amendment(event)
       @terms = amended(@terms, requested, report.terms)
@@ -114,12 +118,23 @@ fn Order.apply_report(edit self, event: Event, report: Report) -> Meaning {
     :accepted | :ended(_) | :rejected(_) | :pending | :status => {}
   }
 
-  :as_stated
+  @note_figures(event.stamp.place, report)
+  meaning
+}
+
+// If the exchange's running total moves differently from ours, an execution is probably missing.
+fn Order.note_figures(edit self, place: Place, report: Report) {
+  @exchange = @exchange.after(report)
+  difference = (report.filled else return) - @ledger.filled
+  if difference != @unexplained {
+    @noticed.push(:unexplained_change(place, difference - @unexplained))
+    @unexplained = difference
+  }
 }
 
 // Some exchanges reject an amendment with the same message as an order. And an order that's sent on
 // both links may be accepted on one, and rejected on the other.
-fn Order.reject(edit self, event: Event, is_duplicate: Bool) -> Meaning {
+fn Order.reject(edit self, event: Event, report: Report, is_duplicate: Bool) -> Meaning {
   is_about_change = if @request_for(event) is some(request) {
     request.kind is not :new_order
   } else {
@@ -129,6 +144,7 @@ fn Order.reject(edit self, event: Event, is_duplicate: Bool) -> Meaning {
   if is_about_change { return @refuse(event) }
   if is_duplicate or (@is_accepted and @was_sent_again) { return :duplicate_rejected }
   @ending = :rejected
+  @exchange = @exchange.after(Report { ..report, ending: :rejected })
   :order_rejected
 }
 
@@ -166,9 +182,13 @@ fn Order.execute(edit self, place: Place, execution: Execution) -> Meaning {
 }
 
 // The quantity that can still trade, which is none if the order's quantity was never seen.
-pub fn Order.open(self) -> i128? {
+fn Order.open(self) -> i128? {
   if @ending is not none { return 0 }
   max((try @terms.quantity) - @ledger.filled, 0)
+}
+
+pub fn Order.figures(self) -> Figures {
+  Figures { quantity: widened(@terms.quantity), filled: @ledger.filled, open: @open() }
 }
 
 // The signs, in the order's own messages, that some of them are missing.

@@ -70,3 +70,26 @@ test "missing messages are noticed" {
   expect order_after(["35=8|11=A|150=F|17=E1"]).doubts()
     == [:unreadable(place, :missing(:fill_quantity))]
 }
+
+test "a jump in the exchange's total is noticed once, even if it's undone later" {
+  place = Place { link: :microwave, line: 1 }
+  var order = order_after([
+    "35=8|11=A|150=F|17=E2|32=30|31=10|14=50",
+    "35=8|11=A|150=F|17=E3|32=10|31=10|14=60",
+  ])
+
+  expect order.doubts() == [:unexplained_change(place, 20)]
+  expect order.figures().filled == 40 and order.exchange.filled == 60
+  _ = order.apply(event("35=8|11=A|150=I|14=40"))
+  expect order.doubts() == [:unexplained_change(place, 20), :unexplained_change(place, -20)]
+}
+
+test "the figures on a rejected request aren't the order's" {
+  order = order_after([
+    "35=8|11=A|150=F|17=E1|32=30|31=10|38=100|14=30|151=70",
+    amend,
+    each("35=8|11=B|41=A|150=8|38=200|14=0|151=0", "35=8|11=A|150=8|103=6|14=0|151=0"),
+  ])
+
+  expect order.exchange == order.figures()
+}
