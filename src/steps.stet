@@ -1,0 +1,67 @@
+// Merges the copies of each of one order's messages, whether resent or seen on both links.
+import ./events { Effect, Event, Place }
+import ./fields { Problem }
+import ./values { Time }
+
+// One thing that happened to an order.
+pub data Step {
+  event: Event,                 // The first copy that was sent.
+  copies: List<Place> = [],     // Where it was seen again.
+  conflicts: List<Place> = [],  // Those of the copies that say something else.
+}
+
+// What makes two messages copies of each other. Sequence numbers can't, as each link has its own.
+pub type Identity =
+  | new_order(id: Text?)
+  | change(id: Text?)
+  | refusal(id: Text?)
+  | fill(execution_id: Text)
+  | revision(execution_id: Text)
+  | named_report(effect: Effect, id: Text?, execution_id: Text)
+  | unnamed_report(effect: Effect, id: Text?, happened: Time, filled: Int?)
+  | unreadable(problem: Problem, id: Text?, happened: Time)
+
+pub fn identity(event: Event) -> Identity {
+  match event.action {
+    :new_order(_) => :new_order(event.id)
+    :amend(_) | :cancel => :change(event.id)
+    :refusal => :refusal(event.id)
+    :unreadable(problem) => :unreadable(problem, event.id, event.happened)
+    :report(report) => match (report.effect, report.execution_id) {
+      (:execution(:fill(id, _)), _) => :fill(id)
+      (:execution(:correction(id, _, _) | :bust(id, _)), _) => :revision(id)
+      (:status, _) | (_, none) => {
+        :unnamed_report(report.effect, event.id, event.happened, report.filled)
+      }
+      (_, some(execution_id)) => :named_report(report.effect, event.id, execution_id)
+    }
+  }
+}
+
+// A resend may carry the order's later figures, so those aren't compared.
+fn says_the_same(a: Event, b: Event) -> Bool {
+  if a.action is :report(first) and b.action is :report(second) {
+    return first.effect == second.effect
+      and (first.effect is not :replaced | :restated or first.terms == second.terms)
+  }
+
+  a.action == b.action and (not a.is_request() or (a.symbol == b.symbol and a.side == b.side))
+}
+
+pub fn merge_copies(take events: List<Event>) -> List<Step> {
+  events.sort_by(event => (event.stamp.is_resend, event.stamp.sent))
+  var steps = List<Step>(), positions = Map<Identity, Size>()
+  for event in take events {
+    at = positions.get_or_insert(identity(event), steps.size)
+    if at == steps.size {
+      steps.push(Step { event })
+      continue
+    }
+
+    edit step = steps[at]
+    step.copies.push(event.stamp.place)
+    if not says_the_same(step.event, event) { step.conflicts.push(event.stamp.place) }
+  }
+
+  steps
+}
