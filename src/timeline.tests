@@ -1,0 +1,77 @@
+import random
+import ./samples { event_on }
+
+// Takes events in their true order, and expects that order back however they're shuffled.
+fn expect_order(events: [Event]) {
+  for seed in 0..20 {
+    var shuffled = events.map(event => Step { event }), rng = random.new(u64(seed))
+    rng.shuffle(edit shuffled)
+    expect arrange(shuffled).map(at => shuffled[at].event) == events
+  }
+}
+
+fn fill(id: Str, quantity: Int, filled: Int) -> Text {
+  "35=8|11=A|150=F|17={id}|32={quantity}|31=10|14={filled}"
+}
+
+test "a resend goes back to when it happened" {
+  expect_order([
+    event_on(:microwave, 1, 1, fill("E1", 10, 10)),
+    event_on(:fiber, 9, 30, fill("E2", 10, 20) + "|97=Y|60=20270108-09:30:02"),
+    event_on(:microwave, 3, 40, fill("E3", 10, 30) + "|43=Y|122=20270108-09:30:03"),
+    event_on(:fiber, 8, 4, fill("E4", 10, 40)),
+  ])
+}
+
+test "within one tick, reports follow the running total across the links" {
+  expect_order([
+    event_on(:fiber, 1, 0, "35=D|11=A"),
+    event_on(:fiber, 1, 0, "35=8|11=A|150=0|14=0"),
+    event_on(:microwave, 5, 0, fill("E1", 10, 10)),
+    event_on(:fiber, 2, 0, fill("E2", 20, 30)),
+    event_on(:microwave, 6, 0, "35=8|11=A|150=H|17=E3|19=E1|14=20"),
+    event_on(:fiber, 3, 0, "35=8|11=A|150=4|14=20"),
+  ])
+}
+
+test "a link's own order outranks a stale TransactTime" {
+  expect_order([
+    event_on(:fiber, 1, 1, fill("E1", 10, 10)),
+    event_on(:fiber, 2, 2, fill("E2", 10, 20)),
+    event_on(:fiber, 3, 9, "35=8|11=A|150=H|17=E3|19=E1|14=10|60=20270108-09:30:01"),
+  ])
+}
+
+test "a correction follows its fill, and an amendment the one before it" {
+  expect_order([
+    event_on(:microwave, 1, 9, fill("E1", 10, 10)),
+    event_on(:fiber, 2, 2, "35=8|11=A|150=G|17=E2|19=E1|32=5|31=10"),
+    event_on(:fiber, 1, 1, "35=8|11=A|150=H|17=E3|19=E2"),
+  ])
+
+  expect_order([
+    event_on(:microwave, 1, 2, "35=8|11=B|41=A|150=5"),
+    event_on(:fiber, 1, 1, "35=8|11=C|41=B|150=5"),
+  ])
+}
+
+test "a request precedes its answer, though the firm's clock is ahead" {
+  expect_order([
+    event_on(:microwave, 1, 10, "35=D|11=A"),
+    event_on(:microwave, 1, 1, "35=8|11=A|150=0"),
+    event_on(:microwave, 2, 12, "35=G|11=B|41=A"),
+    event_on(:microwave, 2, 3, "35=9|11=B|41=A"),
+    event_on(:microwave, 3, 14, "35=F|11=C|41=A"),
+  ])
+}
+
+test "reports that refer to each other in a circle aren't lost" {
+  expect_order([
+    event_on(:fiber, 1, 1, "35=8|11=A|150=G|17=E1|19=E2|32=5|31=10"),
+    event_on(:fiber, 2, 2, "35=8|11=A|150=G|17=E2|19=E1|32=5|31=10"),
+  ])
+}
+
+test "every step is placed once" (steps: List<Step>) {
+  expect arrange(steps).sorted() == List.filled_by(steps.size, at => at)
+}
