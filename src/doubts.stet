@@ -9,6 +9,7 @@ pub type Doubt =
   | unknown_fill(place: Place, target: Text)
   | corrected_after_bust(place: Place, target: Text)
   | unexplained_change(place: Place, quantity: i128)
+  | conflict(kept: Place, other: Place)
   | unreadable(place: Place, problem: Problem)
 
 pub fn Doubt.description(self) -> Text {
@@ -23,6 +24,7 @@ pub fn Doubt.description(self) -> Text {
     :unexplained_change(place, quantity) => {
       "at {place.text()} the exchange's filled quantity has an unexplained change of {quantity}"
     }
+    :conflict(kept, other) => "{other.text()} repeats {kept.text()} but says something else"
     :unreadable(place, problem) => "{place.text()} can't be used, as {problem.description()}"
   }
 }

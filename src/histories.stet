@@ -1,0 +1,75 @@
+// Builds one history for each order from the events in both logs.
+import ./chains
+import ./doubts { Doubt }
+import ./events { Event, Terms }
+import ./figures { Disagreement }
+import ./orders { Meaning, Order }
+import ./steps { Step }
+import ./timeline
+
+pub data History { entries: List<Entry>, order: Order, doubts: List<Doubt> }
+
+// A step, and how the order stood after it.
+pub data Entry { step: Step, meaning: Meaning, terms: Terms, filled: i128 }
+
+// Passes on the histories one at a time, in the order that they began.
+pub fn each_history<E>(events: [Event], handle: fn(History) fails E) {
+  var groups =
+    chains.group(events).map(group => (group.map(at => events[at].happened).min(), group))
+  groups.sort_by(((began, _)) => began else panic("no group is empty"))
+  for (_, group) in groups { handle(build(group.map(at => events[at]))) }
+}
+
+fn build(take events: List<Event>) -> History {
+  merged = steps.merge_copies(events)
+  arranged = timeline.arrange(merged).map(at => merged[at])
+  was_sent_again = arranged.any(step => step.event.action is :new_order(_) and step.copies.size > 0)
+  var order = Order.new(opening_terms(arranged), was_sent_again)
+  var entries = List<Entry>(), conflicts = List<Doubt>()
+  for step in take arranged {
+    meaning = order.apply(step.event)
+    for other in step.conflicts { conflicts.push(:conflict(step.event.stamp.place, other)) }
+    entries.push(Entry { step, meaning, terms: order.terms, filled: order.ledger.filled })
+  }
+
+  History { entries, doubts: order.doubts() + conflicts, order }
+}
+
+// If the new order is missing, the exchange's first report may still say what it was.
+fn opening_terms(arranged: [Step]) -> Terms {
+  for step in arranged {
+    match step.event.action {
+      :new_order(terms) => return terms
+      :report(report) if report.effect is :replaced | :restated => break
+      :report(report) if report.effect is not :rejected(_) => return report.terms
+      else => {}
+    }
+  }
+
+  Terms {}
+}
+
+pub fn History.is_uncertain(self) -> Bool { not @doubts.is_empty() }
+
+pub fn History.disagreements(self) -> List<Disagreement> {
+  figures.disagreements(@order.figures(), @order.exchange)
+}
+
+// The firm's identifiers for the order, oldest first.
+pub fn History.ids(self) -> List<Text> {
+  var ids = Set<Text>()
+  for entry in @entries {
+    if entry.step.event.previous_id is some(id) { ids.add(id) }
+    if entry.step.event.id is some(id) { ids.add(id) }
+  }
+
+  ids.keys()
+}
+
+pub fn History.exchange_ids(self) -> List<Text> {
+  Set.of(@entries.filter_map(entry => entry.step.event.exchange_id)).keys()
+}
+
+pub fn History.name(self) -> Text {
+  @ids().first() else @exchange_ids().first() else panic("every event has some identifier")
+}

@@ -1,0 +1,55 @@
+import ./events { Place }
+import ./samples { event_on }
+
+fn histories(events: [Event]) -> List<History> {
+  var all = List<History>()
+  each_history(events, history => all.push(history))
+  all
+}
+
+test "an order that moves to fiber has one history" {
+  fill = "35=8|11=A|37=X|150=F|17=E1|32=30|31=10|14=30|151=70"
+  all = histories([
+    event_on(:microwave, 1, 1, "35=D|11=A|38=100|44=10"),
+    event_on(:microwave, 1, 2, fill),
+    event_on(:fiber, 1, 0, "35=D|11=Z|38=5|44=10"),
+    event_on(:fiber, 1, 3, fill + "|97=Y"),
+    event_on(:fiber, 2, 4, "35=G|11=B|41=A|38=80|44=11"),
+    event_on(:fiber, 2, 5, "35=8|11=B|41=A|37=Y|150=5|38=80|14=30|151=50"),
+  ])
+
+  expect all.map(history => history.name()) == ["Z", "A"]
+  history = all[1]
+  expect history.ids() == ["A", "B"] and history.exchange_ids() == ["X", "Y"]
+  expect history.entries.map(entry => "{entry.filled}/{entry.terms.quantity else 0}")
+    == ["0/100", "30/100", "30/100", "30/80"]
+  expect not history.is_uncertain() and history.disagreements().is_empty()
+}
+
+test "an order whose start is missing takes its terms from the exchange" {
+  history = histories([event_on(:fiber, 1, 0, "35=8|37=X|150=F|17=E1|32=30|31=10|38=100")])[0]
+  expect history.name() == "X" and history.order.terms.quantity == 100
+  expect history.doubts == [:no_new_order]
+}
+
+test "a fill that differs between the links counts once, and is doubted" {
+  history = histories([
+    event_on(:microwave, 1, 0, "35=D|11=A|38=100"),
+    event_on(:microwave, 2, 1, "35=8|11=A|150=F|17=E1|32=30|31=10"),
+    event_on(:fiber, 7, 2, "35=8|11=A|150=F|17=E1|32=40|31=10"),
+  ])[0]
+
+  expect history.order.ledger.filled == 30
+  expect history.doubts
+    == [:conflict(Place { link: :microwave, line: 2 }, Place { link: :fiber, line: 7 })]
+}
+
+test "an amendment that's confirmed for another quantity is a disagreement" {
+  history = histories([
+    event_on(:fiber, 1, 0, "35=D|11=A|38=100"),
+    event_on(:fiber, 2, 1, "35=G|11=B|41=A|38=80"),
+    event_on(:fiber, 1, 2, "35=8|11=B|41=A|150=5|38=90"),
+  ])[0]
+
+  expect history.disagreements() == [Disagreement { figure: :quantity, ours: 80, exchange: 90 }]
+}
