@@ -1,0 +1,42 @@
+// Collects the messages in one link's log, and the lines that couldn't be read.
+import ./events { Event, Link, Place }
+import ./fields { Problem }
+import ./messages { Message }
+
+pub data Damage { place: Place, problem: Problem }
+
+pub type LinkLog {
+  link: Link,
+  checks_sums: Bool,
+  line_count: Int = 0,
+  pub readonly messages: List<Message> = [],
+  pub readonly damage: List<Damage> = [],
+}
+
+pub fn LinkLog.new(link: Link, checks_sums: Bool = true) -> LinkLog {
+  LinkLog { link, checks_sums }
+}
+
+pub fn LinkLog.add_line(edit self, line: [u8]) {
+  @line_count += 1
+  if line.trim().is_empty() or line.starts_with("#") { return }
+  place = Place { link: @link, line: @line_count }
+  message = read_message(line, place, @checks_sums) catch problem {
+    @damage.push(Damage { place, problem })
+    return
+  }
+
+  @messages.push(message)
+}
+
+fn read_message(line: [u8], place: Place, checks_sums: Bool) -> Message {
+  found = fields.split(line)
+  if checks_sums { found.verify() }
+  messages.decode(found, place)
+}
+
+pub fn LinkLog.move_events_to(take self, edit events: List<Event>) {
+  for message in take @messages {
+    if take message.body is :event(event) { events.push(event) }
+  }
+}
