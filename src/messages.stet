@@ -3,10 +3,14 @@ import ./events {
   Action, Effect, Ending, Event, Execution, Place, Report, SequenceNumber, Stamp, Terms, Trade,
 }
 import ./fields { Fields, Problem, Tag }
-import ./values { parse_price, parse_quantity, parse_time }
+import ./values { Time, parse_price, parse_quantity, parse_time }
 
-// The route names the sender and the receiver. Each route numbers its own messages.
-pub data Message { stamp: Stamp, route: Text, body: Body }
+pub data Message {
+  stamp: Stamp,
+  transmitted: Time,  // When this copy was sent, even if it's a resend.
+  route: Text,        // The sender and the receiver. Each route numbers its own messages.
+  body: Body,
+}
 
 pub type Body = event(Event) | logon | gap_fill(next: SequenceNumber) | other
 
@@ -31,7 +35,7 @@ pub fn decode(fields: Fields, place: Place) -> Message {
     else => :other
   }
 
-  Message { stamp, route: "{sender} to {receiver}", body }
+  Message { stamp, transmitted: sent, route: "{sender} to {receiver}", body }
 }
 
 fn parse_text(value: [u8]) -> Text? { try value.utf8() }

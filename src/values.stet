@@ -35,6 +35,10 @@ pub data Time { day: time.DayNumber, second: Int, picosecond: Int }
 
 pub Time is Ordered
 
+// These are before and after every time that can be read.
+pub const earliest = Time { day: -719_528, second: -1, picosecond: 0 }
+pub const latest = Time { day: 2_932_896, second: 86_401, picosecond: 0 }
+
 const picosecond_digits = 12
 
 // Reads YYYYMMDD-HH:MM:SS, with an optional fraction.

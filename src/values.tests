@@ -34,3 +34,8 @@ test "times sort in order" {
   ].filter_map(value => parse_time(value))
   expect times.size == 4 and times.is_sorted()
 }
+
+test "no time is outside earliest and latest" {
+  time = parse_time(each("00000101-00:00:00", "99991231-23:59:60.999999999999"))
+  expect time is some(read) and earliest < read < latest
+}

@@ -1,0 +1,68 @@
+import ./samples { at, message }
+
+// Each message is its number, its time in seconds and its fields.
+type Sent = (Int, Int, Str)
+
+fn holes(microwave: [Sent], fiber: [Sent] = []) -> List<Hole> {
+  runs(
+    microwave.map(((number, second, body)) => message(:microwave, number, second, body)),
+    fiber.map(((number, second, body)) => message(:fiber, number, second, body)),
+  ).flat_map(run => run.holes)
+}
+
+fn missing(microwave: [Sent], fiber: [Sent] = []) -> List<(Int, Int)> {
+  holes(microwave, fiber).map(hole => (hole.first, hole.last))
+}
+
+const beat = "35=0"
+const logon = "35=A"
+
+test "a hole is dated by the originals on each side, and not by resends" {
+  found = holes([(1, 1, beat), (5, 5, beat), (2, 8, "35=0|43=Y"), (4, 9, "35=0|43=Y")])
+  expect found.map(hole => (hole.first, hole.last, hole.from, hole.until)) == [(3, 3, at(1), at(5))]
+}
+
+test "a gap fill closes a hole, and a reset doesn't" {
+  expect missing([(1, 1, beat), (5, 5, beat), (2, 6, "35=4|43=Y|123=Y|36=5")]).is_empty()
+  expect missing([(1, 1, beat), (2, 2, "35=4|36=5"), (5, 5, beat)]) == [(3, 4)]
+}
+
+test "each direction has its own numbers" {
+  expect missing([(1, 1, beat), (2, 2, "35=D|11=A"), (3, 3, beat)]) == [(2, 2)]
+}
+
+test "numbers from before a restart don't hide a hole after it" {
+  before: List<Sent> = [(1, 1, logon), (2, 2, beat), (3, 3, beat)]
+  expect missing(before + [(1, 4, logon), (2, 5, beat)]).is_empty()
+  expect missing(before + [(1, 4, logon), (3, 5, beat)]) == [(2, 2)]
+  expect missing(before + [(2, 5, beat)]) == [(1, 1)]
+}
+
+test "a log may start in mid-session, and repeat its lines" {
+  expect missing([(70, 1, beat), (71, 2, beat), (70, 1, beat), (1, 3, logon)]).is_empty()
+}
+
+test "a session that moves between the links is followed" {
+  microwave: List<Sent> = [(1, 1, logon), (2, 2, beat), (5, 5, logon)]
+  expect missing(microwave, [(3, 3, logon), (4, 4, beat)]).is_empty()
+  expect missing(microwave, [(4, 4, logon)]) == [(3, 3)]
+}
+
+test "a copy on the other link closes a hole, but another session's number doesn't" {
+  microwave: List<Sent> = [(1, 1, logon), (3, 3, beat)]
+  expect missing(microwave, [(1, 1, logon), (2, 2, beat)]).is_empty()
+  expect missing(microwave, [(1, 2, logon), (2, 2, beat)]) == [(2, 2)]
+}
+
+test "the largest number is only a large hole" {
+  expect missing([(1, 1, beat), (Int.max_value(), 2, beat)]) == [(2, Int.max_value() - 1)]
+}
+
+test "the holes are exactly the numbers that were left out" (is_kept: List<Bool>) {
+  kept = [true] + is_kept.first_items(50) + [true]
+  numbers = List.filled_by(kept.size, index => index + 1)
+  found = missing(numbers.filter(n => kept[n - 1]).map(n => (n, n, beat)))
+  for n in numbers {
+    expect found.count(((first, last)) => first <= n <= last) == Int(not kept[n - 1])
+  }
+}
