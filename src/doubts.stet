@@ -1,8 +1,10 @@
 // The reasons that an order can be uncertain.
 import ./events { Place }
 import ./fields { Problem }
+import ./gaps { Gap }
 
 pub type Doubt =
+  | gap(Gap)
   | no_new_order
   | missing_request(id: Text)
   | unanswered(id: Text)
@@ -14,6 +16,7 @@ pub type Doubt =
 
 pub fn Doubt.description(self) -> Text {
   match self {
+    :gap(gap) => "it was open during a gap: {gap.description}"
     :no_new_order => "the message that placed the order is missing"
     :missing_request(id) => "the request for {id} is missing"
     :unanswered(id) => "the request for {id} has no answer"

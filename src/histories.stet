@@ -3,9 +3,11 @@ import ./chains
 import ./doubts { Doubt }
 import ./events { Event, Terms }
 import ./figures { Disagreement }
+import ./gaps { Gap, Lifetime }
 import ./orders { Meaning, Order }
 import ./steps { Step }
 import ./timeline
+import ./values
 
 pub data History { entries: List<Entry>, order: Order, doubts: List<Doubt> }
 
@@ -13,14 +15,14 @@ pub data History { entries: List<Entry>, order: Order, doubts: List<Doubt> }
 pub data Entry { step: Step, meaning: Meaning, terms: Terms, filled: i128 }
 
 // Passes on the histories one at a time, in the order that they began.
-pub fn each_history<E>(events: [Event], handle: fn(History) fails E) {
+pub fn each_history<E>(events: [Event], lost: [Gap], handle: fn(History) fails E) {
   var groups =
     chains.group(events).map(group => (group.map(at => events[at].happened).min(), group))
   groups.sort_by(((began, _)) => began else panic("no group is empty"))
-  for (_, group) in groups { handle(build(group.map(at => events[at]))) }
+  for (_, group) in groups { handle(build(group.map(at => events[at]), lost)) }
 }
 
-fn build(take events: List<Event>) -> History {
+fn build(take events: List<Event>, lost: [Gap]) -> History {
   merged = steps.merge_copies(events)
   arranged = timeline.arrange(merged).map(at => merged[at])
   was_sent_again = arranged.any(step => step.event.action is :new_order(_) and step.copies.size > 0)
@@ -32,7 +34,20 @@ fn build(take events: List<Event>) -> History {
     entries.push(Entry { step, meaning, terms: order.terms, filled: order.ledger.filled })
   }
 
-  History { entries, doubts: order.doubts() + conflicts, order }
+  var found = order.doubts() + conflicts
+  if gaps.first_during(lost, lifetime(entries, order)) is some(gap) { found.push(:gap(gap)) }
+  History { entries, order, doubts: found }
+}
+
+fn lifetime(entries: [Entry], order: Order) -> Lifetime {
+  var start = values.latest, end = values.earliest
+  for entry in entries {
+    event = entry.step.event
+    start = min(start, min(event.happened, event.stamp.sent))
+    end = max(end, max(event.happened, event.stamp.sent))
+  }
+
+  Lifetime { start, end: if order.figures().open == 0 { end } else { values.latest } }
 }
 
 // If the new order is missing, the exchange's first report may still say what it was.

@@ -6,7 +6,7 @@ import ./messages { Message }
 pub data Damage { place: Place, problem: Problem }
 
 pub type LinkLog {
-  link: Link,
+  pub readonly link: Link,
   checks_sums: Bool,
   line_count: Int = 0,
   pub readonly messages: List<Message> = [],

@@ -2,13 +2,14 @@
 import cli
 import io
 import ./events { Event, Link }
+import ./gaps
 import ./histories
 import ./logs { LinkLog }
 import ./report
 import ./summary { Summary }
 
 // Reads the FIX logs of two links, and writes one history for each order. Exits with 1 if anything
-// disagrees with the exchange, is uncertain or can't be read.
+// disagrees with the exchange, is uncertain, is missing or can't be read.
 data Options {
   microwave: cli.File,     // the microwave link's log
   fiber: cli.File,         // the fiber link's log
@@ -24,11 +25,12 @@ fn read_log(path: Path, link: Link, options: Options) -> LinkLog {
 }
 
 fn write_report(take microwave: LinkLog, take fiber: LinkLog) -> Summary {
-  var totals = Summary.new(microwave.damage + fiber.damage), all = List<Event>()
+  lost = gaps.find(microwave, fiber)
+  var totals = Summary.new(lost, microwave.damage + fiber.damage), all = List<Event>()
   microwave.move_events_to(edit all)
   fiber.move_events_to(edit all)
   io.with_stdout(add => {
-    histories.each_history(all, history => {
+    histories.each_history(all, lost, history => {
       add(report.history_text(history) + "\n")
       totals.add(history)
     })

@@ -25,6 +25,7 @@ test "a fill on both links counts once" with scenarios {
     Orders: 1
     Disagree with the exchange: 0
     Uncertain: 0
+    Gaps: 0
     Unreadable lines: 0
 
     """
@@ -73,5 +74,27 @@ test "a reader that goes away ends the tool with 141" with scenarios {
     process = start_command("empty empty")
     process.close_output()
     expect process.wait_for_exit(1m) == 141
+  })
+}
+
+test "a lost message makes the orders that were open uncertain, and no others" with scenarios {
+  log: List<Text> = [
+    line(1, 0, "35=D|11=Before|38=30"),
+    line(1, 1, "35=8|11=Before|150=F|17=E0|32=30|31=10"),
+    line(2, 2, "35=D|11=Resting|38=30"),
+    line(2, 3, "35=8|11=Resting|150=0"),
+    line(4, 5, "35=0"),
+    line(3, 6, "35=D|11=After|38=30"),
+    line(5, 7, "35=8|11=After|150=0"),
+  ]
+
+  gap = "message 3 from EXCH to FIRM, before microwave:5"
+  with_tool(() => {
+    result = run(log, [])
+    expect result.exit_code == 1 and result.stdout.contains("Order Resting: ?, open [UNCERTAIN]\n")
+    expect result.stdout.contains(
+      "Uncertain: 1\n  Resting: it was open during a gap: {gap}\nGaps: 1\n  {gap}\n"
+    )
+    expect run(log + [line(3, 8, "35=4|43=Y|123=Y|36=4")], []).exit_code == 0
   })
 }

@@ -4,7 +4,7 @@ import ./samples { event_on }
 fn text_of(bodies: [Str]) -> Text {
   var text = ""
   events = List.filled_by(bodies.size, at => event_on(:fiber, at + 1, at, bodies[at]))
-  histories.each_history(events, history => text.add(history_text(history)))
+  histories.each_history(events, [], history => text.add(history_text(history)))
   text
 }
 

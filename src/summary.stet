@@ -1,4 +1,5 @@
 // The end of the output: everything that needs a person's attention.
+import ./gaps { Gap }
 import ./histories { History }
 import ./logs { Damage }
 import ./report { disagreement_text, printable_line }
@@ -7,11 +8,15 @@ pub type Summary {
   order_count: Int = 0,
   disagreeing: List<Text> = [],
   uncertain: List<Text> = [],
+  gaps: List<Text>,
   damage: List<Text>,
 }
 
-pub fn Summary.new(damage: [Damage]) -> Summary {
-  Summary { damage: damage.map(line => "{line.place.text()}: {line.problem.description()}") }
+pub fn Summary.new(lost: [Gap], damage: [Damage]) -> Summary {
+  Summary {
+    gaps: lost.map(gap => gap.description),
+    damage: damage.map(line => "{line.place.text()}: {line.problem.description()}"),
+  }
 }
 
 pub fn Summary.add(edit self, history: History) {
@@ -32,13 +37,14 @@ pub fn Summary.add(edit self, history: History) {
 }
 
 pub fn Summary.is_clean(self) -> Bool {
-  @disagreeing.is_empty() and @uncertain.is_empty() and @damage.is_empty()
+  @disagreeing.is_empty() and @uncertain.is_empty() and @gaps.is_empty() and @damage.is_empty()
 }
 
 pub fn Summary.text(self) -> Text {
   "Orders: {@order_count}\n"
     + section("Disagree with the exchange", @disagreeing)
     + section("Uncertain", @uncertain)
+    + section("Gaps", @gaps)
     + section("Unreadable lines", @damage)
 }
 
