@@ -17,11 +17,15 @@ pub type Body = event(Event) | logon | gap_fill(next: SequenceNumber) | other
 pub fn decode(fields: Fields, place: Place) -> Message {
   kind = fields.required(:message_type, parse_text)
   sent = fields.required(:sent, parse_time)
+  first_sent = fields.optional(:first_sent, parse_time)
+  is_duplicate = fields.has_value(:is_duplicate, "Y")
+  is_renumbered = fields.has_value(:is_resent, "Y")
   stamp = Stamp {
     place,
     number: fields.required(:sequence_number, parse_sequence_number),
-    sent: fields.optional(:first_sent, parse_time) else sent,
-    is_resend: fields.has_value(:is_duplicate, "Y") or fields.has_value(:is_resent, "Y"),
+    sent: first_sent else sent,
+    is_resend: is_duplicate or is_renumbered,
+    keeps_place: not is_renumbered and (not is_duplicate or first_sent is not none),
   }
 
   sender = fields.required(:sender, parse_text)

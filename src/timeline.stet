@@ -9,13 +9,28 @@ pub fn arrange(steps: [Step]) -> List<Size> {
     if step.event.is_request() { requests.push(at) } else { answers.push(at) }
   }
 
+  answers = after_causes(steps, merge_links(steps, answers))
+  first_answers = first_positions(steps, answers)
   requests.sort_by(at => {
     event = steps[at].event
-    (event.action is not :new_order(_), event.happened, event.stamp.number)
+    answered_at = position_of(event, first_answers) else answers.size
+    (event.action is not :new_order(_), event.happened, answered_at, event.stamp.number)
   })
 
-  interleave(steps, requests, after_causes(steps, merge_links(steps, answers)))
+  interleave(steps, requests, answers)
 }
+
+// Where each of the firm's identifiers first appears among the chosen steps.
+fn first_positions(steps: [Step], chosen: [Size]) -> Map<Text, Size> {
+  var positions = Map<Text, Size>()
+  for position, at in reverse chosen {
+    if steps[at].event.id is some(id) { positions[id] = position }
+  }
+
+  positions
+}
+
+fn position_of(event: Event, positions: Map<Text, Size>) -> Size? { positions.get(try event.id) }
 
 // Each link's own order is kept, and the exchange's clock decides between the links. Within one
 // tick of that clock, the next report is the one that carries on from the running filled quantity.
@@ -36,17 +51,17 @@ fn merge_links(steps: [Step], answers: [Size]) -> List<Size> {
   }
 }
 
-// Resends have queues of their own, since they come later than their place in the story.
+// Resends that have lost their place in a link's order get queues of their own.
 fn link_queues(steps: [Step], answers: [Size]) -> List<Deque<Size>> {
   as_sent = answers.sorted_by(at => {
     event = steps[at].event
-    (if event.stamp.is_resend { event.happened } else { event.stamp.sent }, event.stamp.number)
+    (if event.stamp.keeps_place { event.stamp.sent } else { event.happened }, event.stamp.number)
   })
 
   var queues = Map<(Link, Bool), Deque<Size>>()
   for at in as_sent {
     stamp = steps[at].event.stamp
-    queues.get_or_insert((stamp.place.link, stamp.is_resend), Deque()).push_back(at)
+    queues.get_or_insert((stamp.place.link, stamp.keeps_place), Deque()).push_back(at)
   }
 
   queues.values()
@@ -137,15 +152,11 @@ fn after_causes(steps: [Step], answers: [Size]) -> List<Size> {
 
 // The firm's clock may be ahead of the exchange's, so a request is moved up to precede its answer.
 fn interleave(steps: [Step], requests: [Size], answers: [Size]) -> List<Size> {
-  var positions = Map<Text, Size>()
-  for position, at in reverse requests {
-    if steps[at].event.id is some(id) { positions[id] = position }
-  }
-
+  positions = first_positions(steps, requests)
   var arranged = List<Size>(), done = 0
   for at in answers {
     answer = steps[at].event
-    answered = if answer.id is some(id) { positions.get(id) else -1 } else { -1 }
+    answered = position_of(answer, positions) else -1
     while done < requests.size {
       request = steps[requests[done]].event
       is_due =

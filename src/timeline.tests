@@ -75,3 +75,21 @@ test "reports that refer to each other in a circle aren't lost" {
 test "every step is placed once" (steps: List<Step>) {
   expect arrange(steps).sorted() == List.filled_by(steps.size, at => at)
 }
+
+test "a resend under its own number keeps its place within a tick" {
+  expect_order([
+    event_on(:fiber, 1, 0, fill("E1", 10, 10)),
+    event_on(:fiber, 2, 9, fill("E2", 5, 15) + "|43=Y|122=20270108-09:30:00"),
+    event_on(:fiber, 3, 0, "35=8|11=A|150=H|17=E3|19=E2|14=10"),
+    event_on(:fiber, 4, 0, fill("E4", 7, 17)),
+  ])
+}
+
+test "requests in one tick follow their answers, since the links' numbers can't be compared" {
+  expect_order([
+    event_on(:fiber, 9, 0, "35=G|11=B|41=A"),
+    event_on(:fiber, 1, 0, "35=9|11=B|41=A"),
+    event_on(:microwave, 2, 0, "35=F|11=C|41=A"),
+    event_on(:fiber, 2, 0, "35=8|11=C|41=A|150=4"),
+  ])
+}
