@@ -1,9 +1,17 @@
 // The stretches of time in which a message was lost, and which orders they may have touched.
+import ./events { Place }
 import ./logs { Damage, LinkLog }
 import ./numbering { Hole, Run }
 import ./values { Time }
 
-pub data Gap { description: Text, from: Time, until: Time }
+// `after` and `before` are the messages on each side, where there are any.
+pub data Gap {
+  description: Text,
+  from: Time,
+  until: Time,
+  after: Place? = none,
+  before: Place? = none,
+}
 
 // Returns the gaps in the order that they began.
 pub fn find(microwave: LinkLog, fiber: LinkLog) -> List<Gap> {
@@ -24,8 +32,10 @@ fn hole_gap(route: Str, hole: Hole) -> Gap {
 
   Gap {
     description: "{numbers} from {route}, before {hole.before.text()}",
-    from: hole.from,
-    until: hole.until,
+    from: min(hole.from, hole.until),  // A clock may have been set back.
+    until: max(hole.from, hole.until),
+    after: hole.after,
+    before: hole.before,
   }
 }
 
@@ -42,44 +52,45 @@ fn damage_gaps(log: LinkLog, runs: [Run]) -> List<Gap> {
 
     is_in_runs = on_link.all((_, of_route) => of_route.any(run => run.from <= reached < run.until))
     if is_in_runs and not on_link.is_empty() { continue }
-    before = if next > 0 { some(reached) } else { none }
-    after = log.messages.get(next).map(message => message.transmitted)
+    earlier = log.messages.get(next - 1).map(message => message.transmitted)
+    later = log.messages.get(next).map(message => message.transmitted)
+    from = earlier else later else values.earliest
+    until = later else earlier else values.latest
     found.push(Gap {
       description: "the unreadable line at {damage.place.text()}",
-      from: before else after else values.earliest,
-      until: after else before else values.latest,
+      from: min(from, until),
+      until: max(from, until),
     })
   }
 
   found
 }
 
-// When an order was working. One that never finished has no end.
-pub data Lifetime { start: Time, end: Time }
+// When an order was working, and its first and last messages. One that never finished has no last.
+pub data Lifetime { start: Time, end: Time, first: Place, last: Place? }
 
-// An order whose last message came just before the gap, or whose first came just after, is clear of
-// it. But if the gap has no length, the clock can't tell which side they're on.
+// Times that are equal may be in either order. But an order is clear of a gap if the very message
+// before the gap finished it, or the very message after the gap began it.
 fn touches(gap: Gap, life: Lifetime) -> Bool {
-  (life.start < gap.until or life.start <= gap.from)
-    and (life.end > gap.from or life.end >= gap.until)
+  if gap.before == life.first or (life.last is not none and gap.after == life.last) { return false }
+  life.start <= gap.until and gap.from <= life.end
 }
 
 pub fn first_during(gaps: [Gap], life: Lifetime) -> read Gap? {
-  // An order that was working on both sides of a gap, or at any time inside it, isn't passed over.
+  // If the order was working at any moment of a gap, and doesn't just border it, a gap is found.
   claim every gap in gaps {
-    if life.start <= gap.from and gap.until <= life.end { result is not none }
-  }
-
-  claim every gap in gaps {
-    if life.start < gap.until and gap.from < life.end { result is not none }
+    if max(life.start, gap.from) <= min(life.end, gap.until) and not borders(gap, life) {
+      result is not none
+    }
   }
 
   // An order isn't doubted if each gap was wholly before or after it.
-  claim if gaps.all(
-    gap => life.end < min(gap.from, gap.until) or max(gap.from, gap.until) < life.start
-  ) {
-    result is none
-  }
+  claim if gaps.all(gap => life.end < gap.from or gap.until < life.start) { result is none }
 
   gaps.first_where(gap => touches(gap, life))
+}
+
+spec fn borders(gap: Gap, life: Lifetime) -> Bool {
+  (gap.before is some(next) and next == life.first)
+    or (gap.after is some(previous) and life.last == previous)
 }

@@ -9,6 +9,8 @@ fn gaps_in(microwave: [Text], fiber: [Text] = []) -> List<Gap> {
 
 fn beat(number: Int) -> Text { line(number, number, "35=0") }
 
+fn place(number: Int) -> Place { Place { link: :microwave, line: number } }
+
 const garbled: Text = "8=FIX.4.4|9=60|35=8|32=1"
 
 test "a garbled message is a gap unless it's resent" {
@@ -18,6 +20,8 @@ test "a garbled message is a gap unless it's resent" {
       description: "message 2 from EXCH to FIRM, before microwave:3",
       from: at(1),
       until: at(3),
+      after: place(1),
+      before: place(3),
     },
   ]
   expect gaps_in(log + [line(2, 4, "35=0|43=Y")]).is_empty()
@@ -41,13 +45,19 @@ test "a line that's cut off by the rain may be resent on fiber" {
   expect gaps_in([beat(1), garbled], [line(3, 3, "35=A"), line(2, 4, "35=0|43=Y")]).is_empty()
 }
 
-fn is_touched(from: Int, until: Int, start: Int, end: Int) -> Bool {
-  gap = Gap { description: "", from: at(from), until: at(until) }
-  first_during([gap], Lifetime { start: at(start), end: at(end) }) is not none
+// The gap is from second 3 to second 5, between lines 10 and 11.
+fn is_touched(start: Int, end: Int, first: Int = 1, last: Int = 20) -> Bool {
+  gap = Gap { description: "", from: at(3), until: at(5), after: place(10), before: place(11) }
+  life = Lifetime { start: at(start), end: at(end), first: place(first), last: place(last) }
+  first_during([gap], life) is not none
 }
 
-test "the orders just outside a gap are clear of it, if the clock can tell" {
-  expect is_touched(3, 5, 3, 5) and is_touched(3, 5, 4, 4) and is_touched(3, 5, 0, 4)
-  expect not is_touched(3, 5, 0, 3) and not is_touched(3, 5, 5, 9)
-  expect is_touched(3, 3, 0, 3) and is_touched(3, 3, 3, 9)
+test "an order that shares even one tick with a gap is touched by it" {
+  expect is_touched(3, 5) and is_touched(4, 4) and is_touched(0, 3) and is_touched(5, 9)
+  expect not is_touched(0, 2) and not is_touched(6, 9)
+}
+
+test "an order that ends just before a gap, or begins just after it, is clear" {
+  expect not is_touched(0, 3, last: 10) and not is_touched(5, 9, first: 11)
+  expect is_touched(3, 5, first: 10, last: 11)
 }

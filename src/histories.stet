@@ -47,7 +47,12 @@ fn lifetime(entries: [Entry], order: Order) -> Lifetime {
     end = max(end, max(event.happened, event.stamp.sent))
   }
 
-  Lifetime { start, end: if order.figures().open == 0 { end } else { values.latest } }
+  first = entries[0].step.event.stamp.place
+  if order.figures().open != 0 {
+    return Lifetime { start, end: values.latest, first, last: none }
+  }
+
+  Lifetime { start, end, first, last: entries[entries.size - 1].step.event.stamp.place }
 }
 
 // If the new order is missing, the exchange's first report may still say what it was.

@@ -13,8 +13,8 @@ pub data Run {
   holes: List<Hole>,
 }
 
-// Numbers that were skipped and never resent, and the times between which they were sent.
-pub data Hole { first: Int, last: Int, before: Place, from: Time, until: Time }
+// Numbers that were skipped and never resent, with the messages and the times on each side.
+pub data Hole { first: Int, last: Int, after: Place?, before: Place, from: Time, until: Time }
 
 pub fn runs(microwave: [Message], fiber: [Message]) -> List<Run> {
   var routes = Map<Text, List<read Message>>(), found = List<Run>()
@@ -114,19 +114,27 @@ fn holes_in(by_number: [read Message], start_after: Int) -> List<Hole> {
   var sent_by = by_number.map(message => message.transmitted)
   for at in reverse 1..sent_by.size { sent_by[at - 1] = min(sent_by[at - 1], sent_by[at]) }
 
-  var holes = List<Hole>(), covered = start_after, from = values.earliest
+  var holes = List<Hole>(), covered = start_after
+  var from = values.earliest, after: Place? = none
   for at, message in by_number {
     number = message.stamp.number
     if number - 1 > covered {
       before = message.stamp.place
-      holes.push(Hole { first: covered + 1, last: number - 1, before, from, until: sent_by[at] })
+      holes.push(Hole {
+        first: covered + 1,
+        last: number - 1,
+        after,
+        before,
+        from,
+        until: sent_by[at],
+      })
     }
 
     covered = max(covered, number)
     if message.body is :gap_fill(next) {
       covered = max(covered, next - 1)
     } else if not message.stamp.is_resend {
-      from = message.transmitted
+      (from, after) = (message.transmitted, message.stamp.place)
     }
   }
 
