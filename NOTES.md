@@ -18,3 +18,8 @@
 4. An order has one history under all of its identifiers, and no other order's messages are in it.
 5. An order with a gap in its messages is marked uncertain.
 6. An order is listed as disagreeing exactly when its final quantities differ from the exchange's.
+
+## Other rules
+- Reports keep their link's order, and TransactTime decides between the links. Within one tick of
+  that clock they follow CumQty. If a fill is corrected or canceled in a tick in which both links
+  carry reports, several orders of events may fit. A wrong choice among them can flag a sound order.

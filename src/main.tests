@@ -1,6 +1,8 @@
 // These tests run the real main on a simulated machine.
+import tasks
 import server/scenarios { CommandResult, run_command, start_command, write_file }
 import ./samples { line }
+import ./trading_day { TrueOrder }
 
 fn with_tool(scene: fn()) { scenarios.run(main, autostart: false, scene) }
 
@@ -96,5 +98,71 @@ test "a lost message makes the orders that were open uncertain, and no others" w
       "Uncertain: 1\n  Resting: it was open during a gap: {gap}\nGaps: 1\n  {gap}\n"
     )
     expect run(log + [line(3, 8, "35=4|43=Y|123=Y|36=4")], []).exit_code == 0
+  })
+}
+
+// The one history that lists the order's first identifier.
+fn history_of(order: TrueOrder, output: Str) -> Text {
+  found = output.split_text("\n\n").filter(text => {
+    text.contains("identifiers: {order.name},") or text.contains("identifiers: {order.name};")
+  })
+
+  expect found.size == 1
+  found[0]
+}
+
+fn true_final_line(order: TrueOrder) -> Text {
+  "final: {order.quantity} at {order.price}.00, filled {order.filled()}, open {order.open()}"
+}
+
+test "however messages are repeated and delayed, each order ends as it truly did" (
+  seed: u64,
+  has_coarse_clock: Bool,
+) with scenarios {
+  day = trading_day.play(seed, has_coarse_clock: has_coarse_clock)
+  with_tool(() => {
+    result = run(day.log(0), day.log(1))
+    expect result.stdout.contains("Orders: {day.orders.size}\n")
+    expect result.stdout.ends_with("Gaps: 0\nUnreadable lines: 0\n")
+    for order in day.orders {
+      history = history_of(order, result.stdout)
+      expect history.lines().has("  {true_final_line(order)}")
+      if not order.is_ambiguous() { expect history.ends_with(true_final_line(order)) }
+    }
+  })
+}
+
+test "when messages are lost, an order that isn't marked lost none and is right" (
+  seed: u64,
+  has_coarse_clock: Bool,
+) with scenarios {
+  day = trading_day.play(seed, loses_messages: true, has_coarse_clock: has_coarse_clock)
+  with_tool(() => {
+    result = run(day.log(0), day.log(1))
+    is_any_lost = day.orders.any(order => order.lost_a_message)
+    expect result.stdout.contains("Gaps: 0\n") != is_any_lost
+    if is_any_lost { expect result.exit_code == 1 }
+    for text in result.stdout.split_text("\n\n") {
+      if not text.starts_with("Order ") or text.contains("[UNCERTAIN]") { continue }
+      expect day.orders.any(order => {
+        text.starts_with("Order {order.name}:")
+          and not order.lost_a_message
+          and text.lines().has("  {true_final_line(order)}")
+          and (order.is_ambiguous() or text.ends_with(true_final_line(order)))
+      })
+    }
+  })
+}
+
+test "damaged input doesn't stop or hang the program" (seed: u8, changes: List<(u16, u8)>)
+    with scenarios {
+  day = trading_day.play(seed)
+  var damaged = copy day.log(0).join("\n").bytes
+  for (position, byte) in changes { damaged[Int(position) % damaged.size] = byte }
+  with_tool(() => {
+    write_file("m.log", damaged)
+    write_file("f.log", day.log(1).join("\n"))
+    result = run_command("m.log f.log")
+    expect result.exit_code <= 1 and result.stderr.is_empty()
   })
 }

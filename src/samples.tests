@@ -4,7 +4,7 @@ import ./fields
 import ./messages { Message }
 import ./values { Quantity, Time }
 
-fn timestamp(second: Int) -> Text {
+pub fn timestamp(second: Int) -> Text {
   "20270108-09:{(30 + second / 60).zero_pad(2)}:{(second % 60).zero_pad(2)}"
 }
 
