@@ -13,14 +13,12 @@ pub data Gap {
   before: Place? = none,
 }
 
-// Returns the gaps in the order that they began.
-pub fn find(microwave: LinkLog, fiber: LinkLog) -> List<Gap> {
+pub fn find(microwave: LinkLog, fiber: LinkLog) -> Index {
   runs = numbering.runs(microwave.messages, fiber.messages)
   var found = runs.flat_map(run => run.holes.map(hole => hole_gap(run.route, hole)))
   found.append(damage_gaps(microwave, runs))
   found.append(damage_gaps(fiber, runs))
-  found.sort_by(gap => gap.from)
-  found
+  Index.new(found)
 }
 
 fn hole_gap(route: Str, hole: Hole) -> Gap {
@@ -76,18 +74,55 @@ fn touches(gap: Gap, life: Lifetime) -> Bool {
   life.start <= gap.until and gap.from <= life.end
 }
 
-pub fn first_during(gaps: [Gap], life: Lifetime) -> read Gap? {
+// Gaps in the order that they began, so that each order needn't look at them all.
+pub type Index { pub readonly gaps: List<Gap>, reach: List<Time> }
+  claim @reach.size == @gaps.size
+  claim every j in 0..@gaps.size {
+    every i in 0..=j { @gaps[i].from <= @gaps[j].from }
+  }
+  claim every j in 0..@gaps.size {
+    every i in 0..=j { @reach[i] <= @reach[j] }
+  }
+  claim every i in 0..@gaps.size { @gaps[i].until <= @reach[i] }
+
+pub fn Index.new(found: [Gap]) -> Index {
+  claim is_permutation(result.gaps, found)
+
+  gaps = found.sorted_by(gap => gap.from)
+  var reach = List<Time>()  // The latest time that any gap so far goes on until.
+  for at, gap in gaps {
+    invariant reach.size == at
+    invariant every j in 0..at {
+      every i in 0..=j { reach[i] <= reach[j] }
+    }
+
+    invariant every i in 0..at { gaps[i].until <= reach[i] }
+
+    reach.push(if at > 0 and reach[at - 1] > gap.until { reach[at - 1] } else { gap.until })
+  }
+
+  Index { gaps, reach }
+}
+
+pub fn Index.first_during(self, life: Lifetime) -> read Gap? {
   // If the order was working at any moment of a gap, and doesn't just border it, a gap is found.
-  claim every gap in gaps {
+  claim every gap in @gaps {
     if max(life.start, gap.from) <= min(life.end, gap.until) and not borders(gap, life) {
       result is not none
     }
   }
 
   // An order isn't doubted if each gap was wholly before or after it.
-  claim if gaps.all(gap => life.end < gap.from or gap.until < life.start) { result is none }
+  claim if @gaps.all(gap => life.end < gap.from or gap.until < life.start) { result is none }
 
-  gaps.first_where(gap => touches(gap, life))
+  for at in @reach.partition_point(time => time < life.start)..@gaps.size {
+    invariant every i in 0..at { not touches(@gaps[i], life) }
+
+    if @gaps[at].from > life.end { return none }
+    if touches(@gaps[at], life) { return @gaps[at] }
+  }
+
+  none
 }
 
 spec fn borders(gap: Gap, life: Lifetime) -> Bool {

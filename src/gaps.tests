@@ -4,7 +4,7 @@ fn gaps_in(microwave: [Text], fiber: [Text] = []) -> List<Gap> {
   var first = LinkLog.new(:microwave), second = LinkLog.new(:fiber)
   for text in microwave { first.add_line(text) }
   for text in fiber { second.add_line(text) }
-  find(first, second)
+  find(first, second).gaps
 }
 
 fn beat(number: Int) -> Text { line(number, number, "35=0") }
@@ -49,7 +49,7 @@ test "a line that's cut off by the rain may be resent on fiber" {
 fn is_touched(start: Int, end: Int, first: Int = 1, last: Int = 20) -> Bool {
   gap = Gap { description: "", from: at(3), until: at(5), after: place(10), before: place(11) }
   life = Lifetime { start: at(start), end: at(end), first: place(first), last: place(last) }
-  first_during([gap], life) is not none
+  Index.new([gap]).first_during(life) is not none
 }
 
 test "an order that shares even one tick with a gap is touched by it" {

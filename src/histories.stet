@@ -3,7 +3,7 @@ import ./chains
 import ./doubts { Doubt }
 import ./events { Event, Terms }
 import ./figures { Disagreement }
-import ./gaps { Gap, Lifetime }
+import ./gaps { Lifetime }
 import ./orders { Meaning, Order }
 import ./steps { Step }
 import ./timeline
@@ -15,14 +15,14 @@ pub data History { entries: List<Entry>, order: Order, doubts: List<Doubt> }
 pub data Entry { step: Step, meaning: Meaning, terms: Terms, filled: i128 }
 
 // Passes on the histories one at a time, in the order that they began.
-pub fn each_history<E>(events: [Event], lost: [Gap], handle: fn(History) fails E) {
+pub fn each_history<E>(events: [Event], lost: gaps.Index, handle: fn(History) fails E) {
   var groups =
     chains.group(events).map(group => (group.map(at => events[at].happened).min(), group))
   groups.sort_by(((began, _)) => began else panic("no group is empty"))
   for (_, group) in groups { handle(build(group.map(at => events[at]), lost)) }
 }
 
-fn build(take events: List<Event>, lost: [Gap]) -> History {
+fn build(take events: List<Event>, lost: gaps.Index) -> History {
   merged = steps.merge_copies(events)
   arranged = timeline.arrange(merged).map(at => merged[at])
   was_sent_again = arranged.any(step => step.event.action is :new_order(_) and step.copies.size > 0)
@@ -35,7 +35,7 @@ fn build(take events: List<Event>, lost: [Gap]) -> History {
   }
 
   var found = order.doubts() + conflicts
-  if gaps.first_during(lost, lifetime(entries, order)) is some(gap) { found.push(:gap(gap)) }
+  if lost.first_during(lifetime(entries, order)) is some(gap) { found.push(:gap(gap)) }
   History { entries, order, doubts: found }
 }
 

@@ -1,9 +1,9 @@
 import ./events { Place }
 import ./samples { event_on }
 
-fn histories(events: [Event], lost: [Gap] = []) -> List<History> {
+fn histories(events: [Event]) -> List<History> {
   var all = List<History>()
-  each_history(events, lost, history => all.push(history))
+  each_history(events, gaps.Index.new([]), history => all.push(history))
   all
 }
 

@@ -26,7 +26,7 @@ fn read_log(path: Path, link: Link, options: Options) -> LinkLog {
 
 fn write_report(take microwave: LinkLog, take fiber: LinkLog) -> Summary {
   lost = gaps.find(microwave, fiber)
-  var totals = Summary.new(lost, microwave.damage + fiber.damage), all = List<Event>()
+  var totals = Summary.new(lost.gaps, microwave.damage + fiber.damage), all = List<Event>()
   microwave.move_events_to(edit all)
   fiber.move_events_to(edit all)
   io.with_stdout(add => {
