@@ -11,6 +11,7 @@ pub type Doubt =
   | unknown_fill(place: Place, target: Text)
   | corrected_after_bust(place: Place, target: Text)
   | unexplained_change(place: Place, quantity: i128)
+  | unclear_rejection(place: Place)
   | conflict(kept: Place, other: Place)
   | unreadable(place: Place, problem: Problem)
 
@@ -27,6 +28,7 @@ pub fn Doubt.description(self) -> Text {
     :unexplained_change(place, quantity) => {
       "at {place.text()} the exchange's filled quantity has an unexplained change of {quantity}"
     }
+    :unclear_rejection(place) => "{place.text()} may reject the order, or only its second copy"
     :conflict(kept, other) => "{other.text()} repeats {kept.text()} but says something else"
     :unreadable(place, problem) => "{place.text()} can't be used, as {problem.description()}"
   }

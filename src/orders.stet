@@ -142,7 +142,12 @@ fn Order.reject(edit self, event: Event, report: Report, is_duplicate: Bool) -> 
   }
 
   if is_about_change { return @refuse(event) }
-  if is_duplicate or (@is_accepted and @was_sent_again) { return :duplicate_rejected }
+  if is_duplicate { return :duplicate_rejected }
+  if @is_accepted and @was_sent_again {
+    @noticed.push(:unclear_rejection(event.stamp.place))
+    return :duplicate_rejected
+  }
+
   @ending = :rejected
   @exchange = @exchange.after(Report { ..report, ending: :rejected })
   :order_rejected

@@ -93,3 +93,10 @@ test "the figures on a rejected request aren't the order's" {
 
   expect order.exchange == order.figures()
 }
+
+test "a rejection that may be for either copy is doubted" {
+  place = Place { link: :microwave, line: 1 }
+  expect order_after(["35=8|11=A|150=8"], was_sent_again: true).doubts()
+    == [:unclear_rejection(place)]
+  expect order_after(["35=8|11=A|150=8|103=6"], was_sent_again: true).doubts().is_empty()
+}
