@@ -119,12 +119,14 @@ pub fn Fields.required<T: Owned>(self, tag: Tag, parse: fn([u8]) -> T?) -> T {
 }
 
 // Fails if the message doesn't match its own length and checksum. Some loggers leave both out.
-pub fn Fields.verify(self) {
+// Without `checks_sums`, it only has to reach its end.
+pub fn Fields.verify(self, checks_sums: Bool = true) {
   length = @find(:body_length)
   checksum = @find(:checksum)
   if length is none and checksum is none { return }
   trailer = checksum else fail Problem.cut_short
   if @all.last() != trailer { fail Problem.cut_short }
+  if not checks_sums { return }
   if length is some(field) and @number_in(field) != trailer.start - (field.end + 1) {
     fail Problem.wrong_length
   }

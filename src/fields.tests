@@ -39,3 +39,8 @@ test "a field that's read has to be there once, and be valid" {
   expect fields.optional(:quantity, value => value.to_int()) fails Problem.invalid(:quantity)
   expect fields.required(:price, value => value.to_int()) fails Problem.missing(:price)
 }
+
+test "a message that's cut short is refused even if its sums are ignored" {
+  split(logon.replace("SERVER", "HIDDEN NAME")).verify(checks_sums: false)
+  expect split(logon.replace("0|10=062|", "")).verify(checks_sums: false) fails Problem.cut_short
+}

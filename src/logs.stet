@@ -31,7 +31,7 @@ pub fn LinkLog.add_line(edit self, line: [u8]) {
 
 fn read_message(line: [u8], place: Place, checks_sums: Bool) -> Message {
   found = fields.split(line)
-  if checks_sums { found.verify() }
+  found.verify(checks_sums)
   messages.decode(found, place)
 }
 
