@@ -166,3 +166,16 @@ test "damaged input doesn't stop or hang the program" (seed: u8, changes: List<(
     expect result.exit_code <= 1 and result.stderr.is_empty()
   })
 }
+
+const example_microwave: [u8] = embed "../examples/microwave.log"
+const example_fiber: [u8] = embed "../examples/fiber.log"
+const example_report: [u8] = embed "../examples/report.txt"
+
+test "the README's example" with scenarios {
+  with_tool(() => {
+    write_file("m.log", example_microwave)
+    write_file("f.log", example_fiber)
+    expect run_command("m.log f.log")
+      == CommandResult { exit_code: 1, stdout: example_report.utf8_lossy() }
+  })
+}
