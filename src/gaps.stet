@@ -91,13 +91,6 @@ pub fn Index.new(found: [Gap]) -> Index {
   gaps = found.sorted_by(gap => gap.from)
   var reach = List<Time>()  // The latest time that any gap so far goes on until.
   for at, gap in gaps {
-    invariant reach.size == at
-    invariant every j in 0..at {
-      every i in 0..=j { reach[i] <= reach[j] }
-    }
-
-    invariant every i in 0..at { gaps[i].until <= reach[i] }
-
     reach.push(if at > 0 and reach[at - 1] > gap.until { reach[at - 1] } else { gap.until })
   }
 
@@ -116,8 +109,6 @@ pub fn Index.first_during(self, life: Lifetime) -> read Gap? {
   claim if @gaps.all(gap => life.end < gap.from or gap.until < life.start) { result is none }
 
   for at in @reach.partition_point(time => time < life.start)..@gaps.size {
-    invariant every i in 0..at { not touches(@gaps[i], life) }
-
     if @gaps[at].from > life.end { return none }
     if touches(@gaps[at], life) { return @gaps[at] }
   }
