@@ -72,6 +72,11 @@ fn opening_terms(arranged: [Step]) -> Terms {
 pub fn History.is_uncertain(self) -> Bool { not @doubts.is_empty() }
 
 pub fn History.disagreements(self) -> List<Disagreement> {
+  // The firm is never left believing in a position that the exchange doesn't.
+  claim if @order.exchange.filled is some(filled) and filled != @order.ledger.filled {
+    not result.is_empty()
+  }
+
   figures.disagreements(@order.figures(), @order.exchange)
 }
 

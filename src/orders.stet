@@ -42,7 +42,8 @@ pub fn Order.apply(edit self, event: Event) -> Meaning {
   claim @terms == old @terms
     or (event.action is :report(report) and report.effect is :replaced | :restated)
 
-  // Every execution reaches the ledger, and nothing else changes it.
+  // A fill is counted the first time, and never forgotten. Only executions change the ledger.
+  claim every id, _ in (old @ledger).fills { @ledger.fills.has(id) }
   claim if event.action is :report(report) and report.effect is :execution(execution) {
     if execution is :fill(id, trade) {
       @ledger.fills.has(id)
