@@ -179,3 +179,31 @@ test "the README's example" with scenarios {
       == CommandResult { exit_code: 1, stdout: example_report.utf8_lossy() }
   })
 }
+
+const golden = embed "../golden/"
+
+fn golden_file(name: Str) -> Text {
+  file = golden.first_where(each => each.0 == name) else panic("golden/ has that file")
+  file.1.utf8_lossy()
+}
+
+fn expect_golden_report(name: Str, exit_code: u8) {
+  with_tool(() => {
+    write_file("m.log", golden_file("{name}.microwave.log"))
+    write_file("f.log", golden_file("{name}.fiber.log"))
+    expect run_command("m.log f.log")
+      == CommandResult { exit_code, stdout: golden_file("{name}.report.txt") }
+  })
+}
+
+test "a restart makes no gap in a session that moves between the links" with scenarios {
+  expect_golden_report("restart", 0)
+}
+
+test "a restart hides no gap in a session that moves between the links" with scenarios {
+  expect_golden_report(each("loss-before-restart", "loss-after-restart"), 1)
+}
+
+test "it's a gap if microwave falls silent and fiber begins at a higher number" with scenarios {
+  expect_golden_report("higher-on-fiber", 1)
+}
