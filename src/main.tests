@@ -1,6 +1,7 @@
 // These tests run the real main on a simulated machine.
 import tasks
 import server/scenarios { CommandResult, run_command, start_command, write_file }
+import ./numbered_day { Layout }
 import ./samples { line }
 import ./trading_day { TrueOrder }
 
@@ -150,6 +151,27 @@ test "when messages are lost, an order that isn't marked lost none and is right"
           and text.lines().has("  {true_final_line(order)}")
           and (order.is_ambiguous() or text.ends_with(true_final_line(order)))
       })
+    }
+  })
+}
+
+test "however the links are numbered, the gaps are the true losses, and mark the open orders" (
+  seed: u64,
+  layout: Layout,
+  loses_messages: Bool,
+) with scenarios {
+  day = numbered_day.play(seed, layout, loses_messages)
+  with_tool(() => {
+    result = run(day.logs[0], day.logs[1])
+    listed = result.stdout.lines().filter(text => text.starts_with("  message"))
+    expect listed.sorted().join("\n")
+      == day.gaps.map(gap => "  {gap.description}").sorted().join("\n")
+    expect result.exit_code == if day.gaps.is_empty() { 0 } else { 1 }
+    for span in day.orders {
+      end = span.end else Int.max_value()
+      is_marked = result.stdout.contains("  {span.order}: it was open during a gap")
+      if day.gaps.any(gap => span.start < gap.until and gap.from < end) { expect is_marked }
+      if day.gaps.all(gap => span.start > gap.until or gap.from > end) { expect not is_marked }
     }
   })
 }

@@ -1,0 +1,120 @@
+// Plays a random day of moves between the links, restarts and losses. It notes each loss as it
+// happens, and calls nothing of the program's. Orders lose no messages of their own, so only a gap
+// can make one uncertain.
+import random
+import ./samples { timestamp }
+
+pub type Layout =
+  | moving    // One session, on one link at a time.
+  | copied    // One session, on both links at once.
+  | separate  // A session on each link.
+
+// Times are in seconds. A gap lies between the messages that were sent at `from` and `until`.
+pub data TrueGap { description: Text, from: Int, until: Int }
+pub data Span { order: Text, start: Int, end: Int? = none }
+
+table Direction | sender: Str | receiver: Str {
+  outward       | "FIRM"      | "EXCH"
+  inward        | "EXCH"      | "FIRM"
+}
+
+// One direction of one session: its last number, and the last that was logged.
+data Counter { sent: Int = 0, logged: Int = 0, logged_at: Int = 0 }
+
+pub type NumberedDay {
+  rng: random.Rng,
+  layout: Layout,
+  loss_rate: F64 = 0.0,
+  link: Int = 0,
+  second: Int = 0,
+  counters: [Counter; 4] = [Counter {}; 4],
+  pub readonly logs: [List<Text>; 2] = [[], []],
+  pub readonly gaps: List<TrueGap> = [],  // Only those that a later number shows.
+  pub readonly orders: List<Span> = [],
+}
+
+pub fn play(seed: u64, layout: Layout, loses_messages: Bool) -> NumberedDay {
+  var day = NumberedDay { rng: random.new(seed), layout }
+  day.link = day.rng.below(2)
+  day.show_layout()
+  if loses_messages { day.loss_rate = 0.15 }
+  for _ in 0..day.rng.below(80) {
+    match day.rng.below(10) {
+      0 => day.restart()
+      1 | 2 => day.change_link()
+      3 | 4 => day.place_order()
+      5 | 6 => day.fill_order()
+      else => day.send(Direction.all[day.rng.below(2)], "35=0")
+    }
+  }
+
+  day
+}
+
+// Some logs fit either one session or two, so each day begins with enough to settle it.
+fn NumberedDay.show_layout(edit self) {
+  for _ in 0..4 {
+    @link = 1 - @link
+    @log_on()
+    for direction in Direction.all { @send(direction, "35=0") }
+  }
+}
+
+fn NumberedDay.change_link(edit self) {
+  @link = 1 - @link
+  if @rng.chance(0.3) { return @restart() }
+  if @layout == :moving or @rng.chance(0.3) { @log_on() }
+}
+
+fn NumberedDay.log_on(edit self) {
+  for direction in Direction.all { @send(direction, "35=A") }
+}
+
+fn NumberedDay.restart(edit self) {
+  for direction in Direction.all {
+    at = @counter_of(direction)
+    @counters[at] = Counter { logged_at: @counters[at].logged_at }
+    @send(direction, "35=A", can_be_lost: false)
+  }
+}
+
+fn NumberedDay.place_order(edit self) {
+  order = "C{@orders.size}"
+  @send(:outward, "35=D|11={order}|38=5", can_be_lost: false)
+  @orders.push(Span { order, start: @second })
+  @send(:inward, "35=8|11={order}|150=0", can_be_lost: false)
+}
+
+fn NumberedDay.fill_order(edit self) {
+  at = @orders.find_where(span => span.end is none) else return
+  @send(:inward, "35=8|11={@orders[at].order}|150=F|17=E{at}|32=5|31=10", can_be_lost: false)
+  @orders[at].end = @second
+}
+
+fn NumberedDay.counter_of(self, direction: Direction) -> Int {
+  Int(direction) + if @layout == :separate { 2 * @link } else { 0 }
+}
+
+fn NumberedDay.send(edit self, direction: Direction, body: Str, can_be_lost: Bool = true) {
+  at = @counter_of(direction)
+  @second += 1
+  @counters[at].sent += 1
+  if can_be_lost and @rng.chance(@loss_rate) { return }
+
+  Counter { sent, logged, logged_at } = @counters[at]
+  place = @write(direction, sent, body)
+  @counters[at] = Counter { sent, logged: sent, logged_at: @second }
+  (first, last) = (logged + 1, sent - 1)
+  if first > last { return }
+  numbers = if first == last { "message {first}" } else { "messages {first} to {last}" }
+  description = "{numbers} from {direction.sender} to {direction.receiver}, before {place}"
+  @gaps.push(TrueGap { description, from: logged_at, until: @second })
+}
+
+// Returns the place of the first copy.
+fn NumberedDay.write(edit self, direction: Direction, number: Int, body: Str) -> Text {
+  header = "49={direction.sender}|56={direction.receiver}|34={number}|52={timestamp(@second)}"
+  links: List<Int> = if @layout == :copied { [0, 1] } else { [@link] }
+  for link in links { @logs[link].push("8=FIX.4.4|{header}|{body}|") }
+  "{if links[0] == 0 { "microwave" } else { "fiber" }}:{@logs[links[0]].size}"
+}
