@@ -1,7 +1,9 @@
 // The stretches of time in which a message was lost, and which orders they may have touched.
 import ./events { Place }
 import ./logs { Damage, LinkLog }
+import ./messages { Route }
 import ./numbering { Hole, Run }
+import ./sessions
 import ./values { Time }
 
 // `after` and `before` are the messages on each side, where there are any.
@@ -14,14 +16,14 @@ pub data Gap {
 }
 
 pub fn find(microwave: LinkLog, fiber: LinkLog) -> Index {
-  runs = numbering.runs(microwave.messages, fiber.messages)
+  runs = sessions.runs(microwave.messages, fiber.messages)
   var found = runs.flat_map(run => run.holes.map(hole => hole_gap(run.route, hole)))
   found.append(damage_gaps(microwave, runs))
   found.append(damage_gaps(fiber, runs))
   Index.new(found)
 }
 
-fn hole_gap(route: Str, hole: Hole) -> Gap {
+fn hole_gap(route: Route, hole: Hole) -> Gap {
   numbers = if hole.first == hole.last {
     "message {hole.first}"
   } else {
@@ -29,7 +31,7 @@ fn hole_gap(route: Str, hole: Hole) -> Gap {
   }
 
   Gap {
-    description: "{numbers} from {route}, before {hole.before.text()}",
+    description: "{numbers} from {route.sender} to {route.receiver}, before {hole.before.text()}",
     from: min(hole.from, hole.until),  // A clock may have been set back.
     until: max(hole.from, hole.until),
     after: hole.after,
@@ -48,7 +50,7 @@ fn damage_gaps(log: LinkLog, runs: [Run]) -> List<Gap> {
       next += 1
     }
 
-    is_in_runs = on_link.all((_, of_route) => of_route.any(run => run.from <= reached < run.until))
+    is_in_runs = on_link.all((_, of_route) => would_leave_hole(of_route, reached))
     if is_in_runs and not on_link.is_empty() { continue }
     earlier = log.messages.get(next - 1).map(message => message.transmitted)
     later = log.messages.get(next).map(message => message.transmitted)
@@ -62,6 +64,11 @@ fn damage_gaps(log: LinkLog, runs: [Run]) -> List<Gap> {
   }
 
   found
+}
+
+// Nothing can be lost ahead of a link's first run, if that starts at 1.
+fn would_leave_hole(runs: [Run], time: Time) -> Bool {
+  (runs[0].lowest == 1 and time < runs[0].until) or runs.any(run => run.from <= time < run.until)
 }
 
 // When an order was working, and its first and last messages. One that never finished has no last.

@@ -39,6 +39,7 @@ test "a garbled line is a gap where the numbers can't show a loss" {
 
 test "a banner before the first number loses nothing" {
   expect gaps_in(["session started", beat(1), beat(2)]).is_empty()
+  expect gaps_in([beat(1), beat(2)], ["session started", line(1, 5, "35=A")]).is_empty()
 }
 
 test "a line that's cut off by the rain may be resent on fiber" {

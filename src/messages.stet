@@ -8,9 +8,16 @@ import ./values { Time, parse_price, parse_quantity, parse_time }
 pub data Message {
   stamp: Stamp,
   transmitted: Time,  // When this copy was sent, even if it's a resend.
-  route: Text,        // The sender and the receiver. Each route numbers its own messages.
+  route: Route,
   body: Body,
 }
+
+// One direction between two parties. Each route numbers its own messages.
+pub data Route { sender: Text, receiver: Text }
+
+pub Route is Ordered
+
+pub fn Route.reversed(self) -> Route { Route { sender: @receiver, receiver: @sender } }
 
 pub type Body = event(Event) | logon | gap_fill(next: SequenceNumber) | other
 
@@ -39,7 +46,7 @@ pub fn decode(fields: Fields, place: Place) -> Message {
     else => :other
   }
 
-  Message { stamp, transmitted: sent, route: "{sender} to {receiver}", body }
+  Message { stamp, transmitted: sent, route: Route { sender, receiver }, body }
 }
 
 fn parse_text(value: [u8]) -> Text? { try value.utf8() }

@@ -1,52 +1,23 @@
-// Follows the sequence numbers of each FIX session, to find those that were never seen.
+// Follows the sequence numbers of one direction of a FIX session, to find those that were never
+// seen.
 import ./events { Link, Place, SequenceNumber }
-import ./messages { Message }
+import ./messages { Message, Route }
 import ./steps
 import ./values { Time }
 
 // One route's messages, up to where its numbers start again.
 pub data Run {
-  route: Text,
+  route: Route,
   links: List<Link>,
   from: Time,  // Between these two times, a lost message would leave a hole.
   until: Time,
+  lowest: SequenceNumber,
   holes: List<Hole>,
+  misfits: Int,  // The signs that these messages don't belong to this session.
 }
 
 // Numbers that were skipped and never resent, with the messages and the times on each side.
 pub data Hole { first: Int, last: Int, after: Place?, before: Place, from: Time, until: Time }
-
-pub fn runs(microwave: [Message], fiber: [Message]) -> List<Run> {
-  var routes = Map<Text, List<read Message>>(), found = List<Run>()
-  for message in merged(microwave, fiber) { routes.get_or_insert(message.route, []).push(message) }
-  for _, both in routes {
-    if is_one_session(both) {
-      found.append(split_runs(both))
-    } else {
-      for link in Link.all {
-        found.append(split_runs(both.filter(message => message.stamp.place.link == link)))
-      }
-    }
-  }
-
-  found
-}
-
-// Each log keeps its own order, whatever its clocks do.
-fn merged(a: [Message], b: [Message]) -> List<read Message> {
-  var all = List<read Message>(), next = 0
-  for message in a {
-    while next < b.size and b[next].transmitted < message.transmitted {
-      all.push(b[next])
-      next += 1
-    }
-
-    all.push(message)
-  }
-
-  for message in b[next..] { all.push(message) }
-  all
-}
 
 // Whether two messages with the same number can't be copies. A gap fill stands in for any message.
 fn clash(a: Message, b: Message) -> Bool {
@@ -57,22 +28,9 @@ fn clash(a: Message, b: Message) -> Bool {
   }
 }
 
-// One session may move between the links, or be copied on both. Two use the same numbers
-// differently.
-fn is_one_session(both: [read Message]) -> Bool {
-  var holders = Map<SequenceNumber, Size>()
-  for at, message in both {
-    holder = both[holders.get_or_insert(message.stamp.number, at)]
-    if holder.stamp.place.link != message.stamp.place.link and clash(holder, message) {
-      return false
-    }
-  }
-
-  true
-}
-
-fn split_runs(session: [read Message]) -> List<Run> {
+pub fn split_runs(session: [read Message]) -> List<Run> {
   var found = List<Run>(), start = 0, holders = Map<SequenceNumber, Size>(), highest = 0
+  var earlier_links = List<Link>()
   for at, message in session {
     number = message.stamp.number
     starts_again = if holders.get(number) is some(holder)
@@ -83,7 +41,9 @@ fn split_runs(session: [read Message]) -> List<Run> {
     }
 
     if starts_again and not message.stamp.is_resend {
-      found.push(run_of(session[start..at], is_first: start == 0))
+      run = run_of(session[start..at], earlier_links)
+      for link in run.links { earlier_links.push_unique(link) }
+      found.push(run)
       (start, holders, highest) = (at, Map(), 0)
     }
 
@@ -91,22 +51,34 @@ fn split_runs(session: [read Message]) -> List<Run> {
     highest = max(highest, number)
   }
 
-  if start < session.size { found.push(run_of(session[start..], is_first: start == 0)) }
+  if start < session.size { found.push(run_of(session[start..], earlier_links)) }
   found
 }
 
 // A log may begin in the middle of a session, but numbers that start again start at 1.
-fn run_of(run: [read Message], is_first: Bool) -> Run {
+fn run_of(run: [read Message], earlier_links: [Link]) -> Run {
   by_number = run.sorted_by(message => message.stamp.number)
   lowest = by_number[0].stamp.number
-  from = if is_first and lowest == 1 { values.earliest } else { run[0].transmitted }
   Run {
     route: run[0].route,
     links: Link.all.filter(link => run.any(message => message.stamp.place.link == link)),
-    from,
+    from: run[0].transmitted,
     until: run[run.size - 1].transmitted,
-    holes: holes_in(by_number, if is_first { lowest - 1 } else { 0 }),
+    lowest,
+    holes: holes_in(by_number, if earlier_links.is_empty() { lowest - 1 } else { 0 }),
+    misfits: missing_logons(run, earlier_links),
   }
+}
+
+// A session starts again with a logon numbered 1, and a link that it had used logs on to rejoin it.
+fn missing_logons(run: [read Message], earlier_links: [Link]) -> Int {
+  if earlier_links.is_empty() { return 0 }
+  rejoins = earlier_links.count(link => {
+    run.first_where(message => message.stamp.place.link == link) is some(first)
+      and first.body is not :logon
+  })
+
+  rejoins + Int(run[0].body is not :logon or run[0].stamp.number != 1)
 }
 
 // A resend comes late, so it only shows that lower numbers had been sent by then.

@@ -1,10 +1,11 @@
 import ./samples { at, message }
+import ./sessions
 
 // Each message is its number, its time in seconds and its fields.
 type Sent = (Int, Int, Str)
 
 fn holes(microwave: [Sent], fiber: [Sent] = []) -> List<Hole> {
-  runs(
+  sessions.runs(
     microwave.map(((number, second, body)) => message(:microwave, number, second, body)),
     fiber.map(((number, second, body)) => message(:fiber, number, second, body)),
   ).flat_map(run => run.holes)
@@ -52,6 +53,21 @@ test "a copy on the other link closes a hole, but another session's number doesn
   microwave: List<Sent> = [(1, 1, logon), (3, 3, beat)]
   expect missing(microwave, [(1, 1, logon), (2, 2, beat)]).is_empty()
   expect missing(microwave, [(1, 2, logon), (2, 2, beat)]) == [(2, 2)]
+}
+
+test "a session that starts again on fiber may move back to microwave" {
+  fiber: List<Sent> = [(1, 3, logon), (2, 4, beat), (3, 5, beat)]
+  expect missing([(1, 1, logon), (2, 2, beat), (4, 6, logon)], fiber).is_empty()
+  expect missing([(1, 1, logon), (2, 2, beat), (5, 6, logon)], fiber) == [(4, 4)]
+}
+
+test "one number that fits its own link may be chance, and hides no hole" {
+  expect missing([(1, 1, logon), (2, 2, beat), (3, 6, logon)], [(1, 3, logon)]) == [(2, 2)]
+}
+
+test "links that each take up their own numbers again have a session each" {
+  microwave: List<Sent> = [(1, 1, logon), (2, 2, beat), (3, 4, logon)]
+  expect missing(microwave, [(1, 3, logon), (2, 5, logon)]).is_empty()
 }
 
 test "the largest number is only a large hole" {
