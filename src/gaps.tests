@@ -46,6 +46,13 @@ test "a line that's cut off by the rain may be resent on fiber" {
   expect gaps_in([beat(1), garbled], [line(3, 3, "35=A"), line(2, 4, "35=0|43=Y")]).is_empty()
 }
 
+test "a lost logon is a gap from the last message before the restart, on either link" {
+  firm_logon = line(1, 8, "35=A").replace("49=EXCH|56=FIRM", "49=FIRM|56=EXCH")
+  (before, after) = ([beat(1), beat(3)], [firm_logon, line(2, 9, "35=0")])
+  found = each(gaps_in(before[..] + after[..]), gaps_in(before, after))
+  expect found.map(gap => (gap.from, gap.until)) == [(at(1), at(3)), (at(3), at(9))]
+}
+
 // The gap is from second 3 to second 5, between lines 10 and 11.
 fn is_touched(start: Int, end: Int, first: Int = 1, last: Int = 20) -> Bool {
   gap = Gap { description: "", from: at(3), until: at(5), after: place(10), before: place(11) }

@@ -27,6 +27,7 @@ pub type NumberedDay {
   loss_rate: F64 = 0.0,
   link: Int = 0,
   second: Int = 0,
+  is_clock_stopped: Bool = false,
   counters: [Counter; 4] = [Counter {}; 4],
   pub readonly logs: [List<Text>; 2] = [[], []],
   pub readonly gaps: List<TrueGap> = [],  // Only those that a later number shows.
@@ -39,11 +40,13 @@ pub fn play(seed: u64, layout: Layout, loses_messages: Bool) -> NumberedDay {
   day.show_layout()
   if loses_messages { day.loss_rate = 0.15 }
   for _ in 0..day.rng.below(80) {
-    match day.rng.below(10) {
+    match day.rng.below(12) {
       0 => day.restart()
       1 | 2 => day.change_link()
       3 | 4 => day.place_order()
       5 | 6 => day.fill_order()
+      7 => day.change_link_within_a_tick()
+      8 => day.drop_and_resend(Direction.all[day.rng.below(2)])
       else => day.send(Direction.all[day.rng.below(2)], "35=0")
     }
   }
@@ -66,15 +69,44 @@ fn NumberedDay.change_link(edit self) {
   if @layout == :moving or @rng.chance(0.3) { @log_on() }
 }
 
+fn NumberedDay.change_link_within_a_tick(edit self) {
+  @second += 1
+  @is_clock_stopped = true
+  for direction in Direction.all { @send(direction, "35=0") }
+  @change_link()
+  @is_clock_stopped = false
+}
+
+// The resend may come on the other link, or after a restart.
+fn NumberedDay.drop_and_resend(edit self, direction: Direction) {
+  @send(direction, "35=0", can_be_lost: false)
+  at = @counter_of(direction)
+  @counters[at].sent += 1
+  @counters[at].logged += 1
+  (number, first_sent) = (@counters[at].sent, timestamp(@second))
+  @send(direction, "35=0", can_be_lost: false)
+  if @layout != :separate { @change_link() } else if @rng.chance(0.3) { @restart() }
+  _ = @write(direction, number, "35=0|43=Y|122={first_sent}")
+}
+
 fn NumberedDay.log_on(edit self) {
   for direction in Direction.all { @send(direction, "35=A") }
 }
 
+// One side's logon may be lost, if the next number is one that had been reached, and so shows it.
 fn NumberedDay.restart(edit self) {
+  unlucky = Direction.all[@rng.below(2)]
+  loses_logon = @counters[@counter_of(unlucky)].logged >= 2 and @rng.chance(2.0 * @loss_rate)
   for direction in Direction.all {
     at = @counter_of(direction)
-    @counters[at] = Counter { logged_at: @counters[at].logged_at }
-    @send(direction, "35=A", can_be_lost: false)
+    is_lost = loses_logon and direction == unlucky
+    @counters[at] = Counter { sent: Int(is_lost), logged_at: @counters[at].logged_at }
+    if not is_lost { @send(direction, "35=A", can_be_lost: false) }
+  }
+
+  if loses_logon {
+    @second += 1
+    @send(unlucky, "35=0", can_be_lost: false)
   }
 }
 

@@ -70,6 +70,26 @@ test "links that each take up their own numbers again have a session each" {
   expect missing(microwave, [(1, 3, logon), (2, 5, logon)]).is_empty()
 }
 
+test "a resend stays on the side of a restart where it was first sent" {
+  log: List<Sent> = [(1, 1, logon), (3, 3, beat), (1, 4, logon), (3, 6, beat)]
+  before = holes(log + [(2, 7, "35=0|43=Y|122=20270108-09:30:02")])
+  after = holes(log + [(2, 7, each("35=0|43=Y|122=20270108-09:30:05", "35=0|43=Y"))])
+  expect before.map(hole => hole.until) == [at(6)]
+  expect after.map(hole => hole.until) == [at(3)]
+}
+
+test "a session may move and start again within one tick" {
+  expect missing([(1, 5, logon), (2, 6, beat)], [(1, 1, logon), (2, 2, beat), (3, 5, beat)])
+    .is_empty()
+  expect missing([(1, 5, logon), (2, 6, beat)], [(1, 1, logon), (3, 5, beat)]) == [(2, 2)]
+  expect missing([(1, 1, logon), (4, 5, logon)], [(1, 5, logon), (2, 5, beat), (3, 5, beat)])
+    .is_empty()
+}
+
+test "a restart whose logon is lost is seen in a log that began in mid-session" {
+  expect missing([(70, 1, beat), (71, 2, beat), (2, 5, beat)]) == [(1, 1)]
+}
+
 test "the largest number is only a large hole" {
   expect missing([(1, 1, beat), (Int.max_value(), 2, beat)]) == [(2, Int.max_value() - 1)]
 }
