@@ -1,4 +1,4 @@
-import ./samples { at, line }
+import ./samples { at, from_firm, line }
 
 fn gaps_in(microwave: [Text], fiber: [Text] = []) -> List<Gap> {
   var first = LinkLog.new(:microwave), second = LinkLog.new(:fiber)
@@ -47,10 +47,14 @@ test "a line that's cut off by the rain may be resent on fiber" {
 }
 
 test "a lost logon is a gap from the last message before the restart, on either link" {
-  firm_logon = line(1, 8, "35=A").replace("49=EXCH|56=FIRM", "49=FIRM|56=EXCH")
-  (before, after) = ([beat(1), beat(3)], [firm_logon, line(2, 9, "35=0")])
+  (before, after) = ([beat(1), beat(3)], [from_firm(1, 8, "35=A"), line(2, 9, "35=0")])
   found = each(gaps_in(before[..] + after[..]), gaps_in(before, after))
   expect found.map(gap => (gap.from, gap.until)) == [(at(1), at(3)), (at(3), at(9))]
+}
+
+test "a reset isn't taken for the answer to an earlier logon" {
+  log = [beat(1), line(3, 3, "35=A"), from_firm(1, 8, "35=A"), line(2, 9, "35=0")]
+  expect gaps_in(log).map(gap => gap.until) == [at(3), at(9)]
 }
 
 // The gap is from second 3 to second 5, between lines 10 and 11.

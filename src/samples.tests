@@ -20,6 +20,10 @@ pub fn line(number: Int, second: Int, body: Str) -> Text {
   "8=FIX.4.4|{route}|34={number}|52={timestamp(second)}|{body}|"
 }
 
+pub fn from_firm(number: Int, second: Int, body: Str) -> Text {
+  line(number, second, body).replace("49=EXCH|56=FIRM", "49=FIRM|56=EXCH")
+}
+
 pub fn message(link: Link, number: Int, second: Int, body: Str) -> Message {
   messages.decode(fields.split(line(number, second, body)), Place { link, line: number })
 }

@@ -1,6 +1,7 @@
 // Decides whether the links carry one FIX session or one each, by reading the logs both ways.
 import ./messages { Message, Route }
 import ./numbering { Run }
+import ./restarts { Logons }
 
 data Traffic { microwave: List<read Message> = [], fiber: List<read Message> = [] }
 
@@ -8,6 +9,10 @@ data Traffic { microwave: List<read Message> = [], fiber: List<read Message> = [
 data Readings { one: List<Run> = [], two: List<Run> = [] }
 
 pub fn runs(microwave: [Message], fiber: [Message]) -> List<Run> {
+  var logons = Logons.new()
+  logons.add_log(microwave)
+  logons.add_log(fiber)
+
   var routes = Map<Route, Traffic>(), parties = Map<Route, Readings>()
   for message in microwave {
     routes.get_or_insert(message.route, Traffic {}).microwave.push(message)
@@ -19,9 +24,9 @@ pub fn runs(microwave: [Message], fiber: [Message]) -> List<Run> {
 
   for route, traffic in routes {
     edit readings = parties.get_or_insert(min(route, route.reversed()), Readings {})
-    readings.one.append(numbering.split_runs(merged(traffic.microwave, traffic.fiber)))
-    readings.two.append(numbering.split_runs(traffic.microwave))
-    readings.two.append(numbering.split_runs(traffic.fiber))
+    readings.one.append(numbering.runs(merged(traffic.microwave, traffic.fiber), logons))
+    readings.two.append(numbering.runs(traffic.microwave, logons))
+    readings.two.append(numbering.runs(traffic.fiber, logons))
   }
 
   var found = List<Run>()
@@ -45,16 +50,28 @@ fn breaks(run: Run) -> Int { run.holes.size + Int(run.lowest > 1) }
 
 // Each log keeps its own order, whatever its clocks do.
 fn merged(a: [read Message], b: [read Message]) -> List<read Message> {
-  var all = List<read Message>(), next = 0
-  for message in a {
-    while next < b.size and b[next].transmitted < message.transmitted {
-      all.push(b[next])
-      next += 1
-    }
-
+  var all = List<read Message>(), in_a = 0, in_b = 0, last: read Message? = none
+  while in_a < a.size and in_b < b.size {
+    is_from_b = precedes(b[in_b], a[in_a], last)
+    message = if is_from_b { b[in_b] } else { a[in_a] }
+    if is_from_b { in_b += 1 } else { in_a += 1 }
+    if not message.stamp.is_resend { last = message }
     all.push(message)
   }
 
-  for message in b[next..] { all.push(message) }
-  all
+  all + a[in_a..] + b[in_b..]
+}
+
+fn precedes(a: Message, b: Message, last: read Message?) -> Bool {
+  if a.transmitted != b.transmitted { return a.transmitted < b.transmitted }
+  (not carries_on(a, last), a.stamp.number) < (not carries_on(b, last), b.stamp.number)
+}
+
+// Within one tick, whatever carries on from the last original goes ahead of a restart. A logon that
+// skips numbers waits, as the other link may have them.
+fn carries_on(message: Message, last: read Message?) -> Bool {
+  original = last else return false
+  step = message.stamp.number - original.stamp.number
+  if step > 0 { return step == 1 or message.body is not :logon }
+  message.stamp.is_resend or (step == 0 and not restarts.clash(original, message))
 }
