@@ -226,6 +226,11 @@ test "a restart hides no gap in a session that moves between the links" with sce
   expect_golden_report(each("loss-before-restart", "loss-after-restart"), 1)
 }
 
+test "two sessions that begin midway have no gap between their numbers" with scenarios {
+  (name, exit_code) = each(("side-by-side", u8(0)), ("loss-side-by-side", u8(1)))
+  expect_golden_report(name, exit_code)
+}
+
 test "it's a gap if microwave falls silent and fiber begins at a higher number" with scenarios {
   expect_golden_report("higher-on-fiber", 1)
 }
