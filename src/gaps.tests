@@ -1,3 +1,4 @@
+import ./events { Link }
 import ./samples { at, from_firm, line }
 
 fn gaps_in(microwave: [Text], fiber: [Text] = []) -> List<Gap> {
@@ -55,6 +56,39 @@ test "a lost logon is a gap from the last message before the restart, on either 
 test "a reset isn't taken for the answer to an earlier logon" {
   log = [beat(1), line(3, 3, "35=A"), from_firm(1, 8, "35=A"), line(2, 9, "35=0")]
   expect gaps_in(log).map(gap => gap.until) == [at(3), at(9)]
+}
+
+// Heartbeats from a session on each link. Each turn is a link, and whether the firm is sending.
+fn side_by_side(turns: [(Link, Bool)], higher: Link, lost: Int?) -> List<Gap> {
+  var lines: [List<Text>; 2] = [[], []]
+  for second, (link, is_from_firm) in turns {
+    if lost == second { continue }
+    start = if link == higher { 9000 } else { 400 }
+    number = start + turns[..second].count(turn => turn == turns[second])
+    text = if is_from_firm {
+      from_firm(number, second, "35=0")
+    } else {
+      line(number, second, "35=0")
+    }
+
+    lines[Int(link)].push(text)
+  }
+
+  gaps_in(lines[0], lines[1])
+}
+
+test "once either direction counts side by side, only a session's own losses are gaps" (
+  more: List<(Link, Bool)>,
+) {
+  (first, second) = each((Link.microwave, Link.fiber), (Link.fiber, Link.microwave))
+  (higher, is_from_firm) = (each(Link.all), each(false, true))
+  turns = [first, second, first, first].map(link => (link, is_from_firm)) + more.first_items(50)
+  expect side_by_side(turns, higher, lost: none).is_empty()
+  expect side_by_side(turns, higher, lost: 2).map(gap => (gap.from, gap.until)) == [(at(0), at(3))]
+}
+
+test "a link that begins lower, with no logon, has a session of its own" {
+  expect gaps_in([line(9000, 1, "35=0")], [line(400, 2, "35=0")]).is_empty()
 }
 
 // The gap is from second 3 to second 5, between lines 10 and 11.

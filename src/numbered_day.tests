@@ -37,6 +37,7 @@ pub type NumberedDay {
 pub fn play(seed: u64, layout: Layout, loses_messages: Bool) -> NumberedDay {
   var day = NumberedDay { rng: random.new(seed), layout }
   day.link = day.rng.below(2)
+  if day.rng.chance(0.5) { day.begin_midway() }
   day.show_layout()
   if loses_messages { day.loss_rate = 0.15 }
   for _ in 0..day.rng.below(80) {
@@ -54,11 +55,20 @@ pub fn play(seed: u64, layout: Layout, loses_messages: Bool) -> NumberedDay {
   day
 }
 
+// The numbers of two sessions may overlap, or be far apart.
+fn NumberedDay.begin_midway(edit self) {
+  spread = if @rng.chance(0.5) { 10 } else { 10_000 }
+  for at in 0..@counters.size {
+    sent = @rng.below(spread)
+    @counters[at] = Counter { sent, logged: sent }
+  }
+}
+
 // Some logs fit either one session or two, so each day begins with enough to settle it.
 fn NumberedDay.show_layout(edit self) {
   for _ in 0..4 {
     @link = 1 - @link
-    @log_on()
+    if @layout == :moving or @rng.chance(0.5) { @log_on() }
     for direction in Direction.all { @send(direction, "35=0") }
   }
 }
