@@ -13,6 +13,7 @@ pub data Run {
   until: Time,
   lowest: SequenceNumber,
   holes: List<Hole>,
+  breaks: Int,   // The places where a number doesn't follow on from another.
   misfits: Int,  // The signs that these messages don't belong to this session.
 }
 
@@ -24,14 +25,20 @@ pub fn runs(session: [read Message], logons: Logons) -> List<Run> {
   var found = List<Run>(), earlier_links = List<Link>()
   for at, stretch in stretches {
     by_number = (stretch.messages + stretch.repeats).sorted_by(message => message.stamp.number)
+    holes = holes_in(by_number, if at > 0 { stretches[at - 1].last() } else { none })
+    lowest = by_number[0].stamp.number
+    clashes = stretch.clashing_resends()
     run = Run {
       route: by_number[0].route,
       links: Link.all.filter(link => first_on(link, stretch.messages) is not none),
       from: stretch.messages[0].transmitted,
       until: stretch.last().transmitted,
-      lowest: by_number[0].stamp.number,
-      holes: holes_in(by_number, if at > 0 { stretches[at - 1].last() } else { none }),
-      misfits: missing_logons(stretch.messages, earlier_links, logons),
+      lowest,
+      holes,
+      breaks: holes.size + Int(lowest > 1) + clashes,
+      misfits: missing_logons(stretch.messages, earlier_links, logons)
+        + holes.count(hole => is_side_by_side(hole))
+        + clashes,
     }
 
     for link in run.links { earlier_links.push_unique(link) }
@@ -51,6 +58,9 @@ fn missing_logons(run: [read Message], earlier_links: [Link], logons: Logons) ->
   Int(not logons.is_reset(run[0]))
     + earlier_links.count(link => first_on(link, run) is some(first) and not logons.has(first))
 }
+
+// One session can't go on counting below a hole once it has sent a number above it.
+fn is_side_by_side(hole: Hole) -> Bool { hole.until < hole.from }
 
 fn holes_in(by_number: [read Message], before_restart: read Message?) -> List<Hole> {
   // A resend comes late, so it only shows that lower numbers had been sent by then.

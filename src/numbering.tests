@@ -55,6 +55,16 @@ test "a copy on the other link closes a hole, but another session's number doesn
   expect missing(microwave, [(1, 2, logon), (2, 2, beat)]) == [(2, 2)]
 }
 
+test "another session's resends close no hole" {
+  resends: List<Sent> = [(71, 4, "35=9|11=A|97=Y"), (72, 5, "35=9|11=B|97=Y")]
+  expect missing([(70, 1, beat), (72, 3, beat)], resends) == [(71, 71)]
+}
+
+test "a session is followed to a link whose clock is behind" {
+  microwave: List<Sent> = [(1, 1, logon), (2, 5, beat), (5, 9, logon)]
+  expect missing(microwave, [(3, 3, logon), (4, 4, beat)]).is_empty()
+}
+
 test "a session that starts again on fiber may move back to microwave" {
   fiber: List<Sent> = [(1, 3, logon), (2, 4, beat), (3, 5, beat)]
   expect missing([(1, 1, logon), (2, 2, beat), (4, 6, logon)], fiber).is_empty()

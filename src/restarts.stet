@@ -90,6 +90,16 @@ fn Stretch.holder(self, number: SequenceNumber) -> read Message? {
   @messages[try @holders.get(number)]
 }
 
+// A resend can't start the numbers again, so these have the number of some other message.
+pub fn Stretch.clashing_resends(self) -> Int {
+  @messages.count(message => {
+    message.stamp.is_resend
+      and message.body is :event(_)
+      and @holder(message.stamp.number) is some(holder)
+      and clash(holder, message)
+  })
+}
+
 // An early time isn't enough, since a clock may have been set back.
 fn Stretch.is_repeated_by(self, message: Message) -> Bool {
   if @holder(message.stamp.number) is some(holder) { return not clash(holder, message) }
@@ -100,8 +110,7 @@ fn Stretch.is_ended_by(self, message: Message, logons: Logons) -> Bool {
   number = message.stamp.number
   if number > @highest or message.stamp.is_resend or message.body is :gap_fill(_) { return false }
   if @holder(number) is some(holder) { return clash(holder, message) }
-  is_same_link = message.stamp.place.link == @last().stamp.place.link
   message.body is :logon
     or logons.is_reset(message)
-    or (is_same_link and number < @lowest and message.transmitted > @last().transmitted)
+    or (number < @lowest and message.transmitted > @last().transmitted)
 }

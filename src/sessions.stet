@@ -40,13 +40,10 @@ pub fn runs(microwave: [Message], fiber: [Message]) -> List<Run> {
 // One number may fit by chance, so a single break doesn't settle it. Then it's one session if one
 // could have sent these messages, so that a jump between the links is listed as a gap.
 fn Readings.shows_two_sessions(self) -> Bool {
-  (as_one, as_two) = (@one.sum(run => breaks(run)), @two.sum(run => breaks(run)))
+  (as_one, as_two) = (@one.sum(run => run.breaks), @two.sum(run => run.breaks))
   if (as_one - as_two).abs() > 1 { return as_two < as_one }
   @two.sum(run => run.misfits) < @one.sum(run => run.misfits)
 }
-
-// The places where a number doesn't follow on from another.
-fn breaks(run: Run) -> Int { run.holes.size + Int(run.lowest > 1) }
 
 // Each log keeps its own order, whatever its clocks do.
 fn merged(a: [read Message], b: [read Message]) -> List<read Message> {
