@@ -155,11 +155,7 @@ test "when messages are lost, an order that isn't marked lost none and is right"
   })
 }
 
-test "however the links are numbered, the gaps are the true losses, and mark the open orders" (
-  seed: u64,
-  layout: Layout,
-  loses_messages: Bool,
-) with scenarios {
+fn expect_true_gaps(seed: u64, layout: Layout, loses_messages: Bool) {
   day = numbered_day.play(seed, layout, loses_messages)
   with_tool(() => {
     result = run(day.logs[0], day.logs[1])
@@ -174,6 +170,19 @@ test "however the links are numbered, the gaps are the true losses, and mark the
       if day.gaps.all(gap => span.start > gap.until or gap.from > end) { expect not is_marked }
     }
   })
+}
+
+test "however the links are numbered, the gaps are the true losses, and mark the open orders" (
+  seed: u64,
+  layout: Layout,
+  loses_messages: Bool,
+) with scenarios {
+  expect_true_gaps(seed, layout, loses_messages)
+}
+
+test "links that count side by side have a session each, though many logons are lost"
+    with scenarios {
+  expect_true_gaps(13223203544990905235, :separate, loses_messages: true)
 }
 
 test "damaged input doesn't stop or hang the program" (seed: u8, changes: List<(u16, u8)>)

@@ -2,7 +2,7 @@
 // seen.
 import ./events { Link, Place, SequenceNumber }
 import ./messages { Message, Route }
-import ./restarts { Logons }
+import ./restarts { Logons, Stretch }
 import ./values { Time }
 
 // One route's messages, up to where its numbers start again.
@@ -13,8 +13,14 @@ pub data Run {
   until: Time,
   lowest: SequenceNumber,
   holes: List<Hole>,
+  fit: Fit,
+}
+
+// How badly a run's messages fit together as one session's.
+pub data Fit {
   breaks: Int,   // The places where a number doesn't follow on from another.
-  misfits: Int,  // The signs that these messages don't belong to this session.
+  unseen: Int,   // The numbers that are in holes, or from before the log began.
+  misfits: Int,  // The things that one session wouldn't do.
 }
 
 // Numbers that were skipped and never resent, with the messages and the times on each side.
@@ -24,23 +30,8 @@ pub fn runs(session: [read Message], logons: Logons) -> List<Run> {
   stretches = restarts.split(session, logons)
   var found = List<Run>(), earlier_links = List<Link>()
   for at, stretch in stretches {
-    by_number = (stretch.messages + stretch.repeats).sorted_by(message => message.stamp.number)
-    holes = holes_in(by_number, if at > 0 { stretches[at - 1].last() } else { none })
-    lowest = by_number[0].stamp.number
-    clashes = stretch.clashing_resends()
-    run = Run {
-      route: by_number[0].route,
-      links: Link.all.filter(link => first_on(link, stretch.messages) is not none),
-      from: stretch.messages[0].transmitted,
-      until: stretch.last().transmitted,
-      lowest,
-      holes,
-      breaks: holes.size + Int(lowest > 1) + clashes,
-      misfits: missing_logons(stretch.messages, earlier_links, logons)
-        + holes.count(hole => is_side_by_side(hole))
-        + clashes,
-    }
-
+    before_restart = stretches.get(at - 1)?.last()
+    run = run_of(stretch, before_restart, earlier_links, logons)
     for link in run.links { earlier_links.push_unique(link) }
     found.push(run)
   }
@@ -48,19 +39,45 @@ pub fn runs(session: [read Message], logons: Logons) -> List<Run> {
   found
 }
 
+fn run_of(
+  stretch: Stretch,
+  before_restart: read Message?,
+  earlier_links: [Link],
+  logons: Logons,
+) -> Run {
+  run = stretch.messages
+  by_number = (run + stretch.repeats).sorted_by(message => message.stamp.number)
+  lowest = by_number[0].stamp.number
+  holes = holes_in(by_number, before_restart)
+
+  before_log = if before_restart is none { lowest - 1 } else { 0 }
+  clashes = stretch.clashing_resends()
+
+  // A session starts again with a logon at 1, and a link that it had used logs on to rejoin it.
+  bare_restarts = Int(before_restart is not none and not logons.is_reset(run[0]))
+  bare_rejoins =
+    earlier_links.count(link => first_on(link, run) is some(first) and not logons.has(first))
+
+  // If counting goes on both below a hole and above it, the numbers also fall back and jump again.
+  side_by_side = holes.count(hole => hole.until < hole.from)
+  Run {
+    route: run[0].route,
+    links: Link.all.filter(link => first_on(link, run) is not none),
+    from: run[0].transmitted,
+    until: stretch.last().transmitted,
+    lowest,
+    holes,
+    fit: Fit {
+      breaks: holes.size + Int(before_log > 0) + clashes + bare_restarts + 2 * side_by_side,
+      unseen: before_log + holes.sum(hole => hole.last - hole.first + 1),
+      misfits: clashes + bare_restarts + bare_rejoins + side_by_side,
+    },
+  }
+}
+
 fn first_on(link: Link, run: [read Message]) -> read Message? {
   run[try run.find_where(message => message.stamp.place.link == link)]
 }
-
-// A session starts again with a logon numbered 1, and a link that it had used logs on to rejoin it.
-fn missing_logons(run: [read Message], earlier_links: [Link], logons: Logons) -> Int {
-  if earlier_links.is_empty() { return 0 }
-  Int(not logons.is_reset(run[0]))
-    + earlier_links.count(link => first_on(link, run) is some(first) and not logons.has(first))
-}
-
-// One session can't go on counting below a hole once it has sent a number above it.
-fn is_side_by_side(hole: Hole) -> Bool { hole.until < hole.from }
 
 fn holes_in(by_number: [read Message], before_restart: read Message?) -> List<Hole> {
   // A resend comes late, so it only shows that lower numbers had been sent by then.

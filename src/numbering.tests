@@ -43,6 +43,11 @@ test "a log may start in mid-session, and repeat its lines" {
   expect missing([(70, 1, beat), (71, 2, beat), (70, 1, beat), (1, 3, logon)]).is_empty()
 }
 
+test "a line that's repeated after a restart neither fills a hole nor makes one" {
+  log: List<Sent> = [(1, 1, logon), (2, 2, beat), (1, 4, logon), (2, 2, beat), (3, 6, beat)]
+  expect missing(log) == [(2, 2)]
+}
+
 test "a session that moves between the links is followed" {
   microwave: List<Sent> = [(1, 1, logon), (2, 2, beat), (5, 5, logon)]
   expect missing(microwave, [(3, 3, logon), (4, 4, beat)]).is_empty()
@@ -78,6 +83,12 @@ test "one number that fits its own link may be chance, and hides no hole" {
 test "links that each take up their own numbers again have a session each" {
   microwave: List<Sent> = [(1, 1, logon), (2, 2, beat), (3, 4, logon)]
   expect missing(microwave, [(1, 3, logon), (2, 5, logon)]).is_empty()
+}
+
+test "a link that comes back far past the other's numbers, and near its own, has its own session" {
+  fiber: List<Sent> = [(1, 3, logon), (2, 4, beat)]
+  expect missing([(70, 1, beat), (71, 6, logon)], fiber).is_empty()
+  expect missing([(70, 1, beat), (72, 6, logon)], fiber) == [(71, 71)]
 }
 
 test "a resend stays on the side of a restart where it was first sent" {

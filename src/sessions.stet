@@ -1,6 +1,6 @@
 // Decides whether the links carry one FIX session or one each, by reading the logs both ways.
 import ./messages { Message, Route }
-import ./numbering { Run }
+import ./numbering { Fit, Run }
 import ./restarts { Logons }
 
 data Traffic { microwave: List<read Message> = [], fiber: List<read Message> = [] }
@@ -37,12 +37,18 @@ pub fn runs(microwave: [Message], fiber: [Message]) -> List<Run> {
   found
 }
 
-// One number may fit by chance, so a single break doesn't settle it. Then it's one session if one
-// could have sent these messages, so that a jump between the links is listed as a gap.
+// Logs that can't settle it are one session, so that a jump between the links is listed as a gap.
+// One number may fit by chance, so a single break or a single unseen number settles nothing.
 fn Readings.shows_two_sessions(self) -> Bool {
-  (as_one, as_two) = (@one.sum(run => run.breaks), @two.sum(run => run.breaks))
-  if (as_one - as_two).abs() > 1 { return as_two < as_one }
-  @two.sum(run => run.misfits) < @one.sum(run => run.misfits)
+  fewer_breaks = @saved_by_two(fit => fit.breaks)
+  if fewer_breaks > 1 { return true }
+  if fewer_breaks < -1 { return false }
+  @saved_by_two(fit => fit.misfits) > 0
+    or (fewer_breaks >= 0 and @saved_by_two(fit => fit.unseen) > 1)
+}
+
+fn Readings.saved_by_two(self, count: fn(Fit) -> Int) -> i128 {
+  @one.sum(run => i128(count(run.fit))) - @two.sum(run => i128(count(run.fit)))
 }
 
 // Each log keeps its own order, whatever its clocks do.
