@@ -1,18 +1,7 @@
 # Notes
 
 ## Open questions
-- **Which orders does a lost message belong to?** A missing sequence number doesn't say. Every order
-  that was open at the time is marked uncertain. An order that had already finished isn't, though
-  the lost message could have canceled one of its fills. The gap itself is always listed.
-- **Do the links carry one FIX session or two?** The spec doesn't say, so the logs decide. Messages
-  with the same sender and target share one numbering, unless the two logs use one number for
-  different messages.
-- **Is a log that starts above number 1 missing something?** It's taken to be a log that was started
-  mid-session, and not a gap. Nor can numbers show a loss after a log's last line.
-- **Does a canceled fill reopen its quantity?** It does here, as in FIX, unless the order has ended.
-  At an exchange that doesn't reopen it, the order is listed as disagreeing on its open quantity.
-- **How long is an identifier unique?** The logs are taken to be for one firm at one exchange, with
-  no ClOrdID used for two new orders. If one is, they share a history, marked uncertain if they differ.
+None.
 
 ## Rules that must always hold
 1. A fill counts once, however often it's repeated and on whichever links.
@@ -22,8 +11,23 @@
 4. An order has one history under all of its identifiers, and no other order's messages are in it.
 5. An order with a gap in its messages is marked uncertain.
 6. An order is listed as disagreeing exactly when its final quantities differ from the exchange's.
+7. A loss that the numbers show is listed, and the orders that were open during it are uncertain,
+   whether or not the numbers start again before or after it.
+8. Where the logs show how the links are numbered and nothing was lost, no gap is listed.
+9. A number from one side of a restart never fills a gap on the other.
 
 ## Other rules
+- A log that starts above number 1 was started mid-session. That's no gap, unless it carries on the
+  other link's session.
+- A canceled fill reopens its quantity, as in FIX, unless the order has ended. At an exchange that
+  doesn't reopen it, the order is listed as disagreeing on its open quantity.
+- The logs are for one firm at one exchange, with no ClOrdID used for two new orders. If one is, they
+  share a history, marked uncertain if they differ.
+- Numbers start again at a logon whose number had already been reached, with or without
+  ResetSeqNumFlag. If one side's logon is lost, the other's shows the restart. If both are, it's seen
+  at the first number that's used for a second message, or is below all those since the last restart.
+- Numbers that are lost just after a restart are a gap from the last message before the restart.
+- A resend belongs to the side of a restart that its OrigSendingTime gives, or else to where it's seen.
 - Reports keep their link's order, and TransactTime decides between the links. Within one tick of
   that clock they follow CumQty. If a fill is corrected or canceled in a tick in which both links
   carry reports, several orders of events may fit. A wrong choice among them can flag a sound order.
