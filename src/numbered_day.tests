@@ -139,7 +139,7 @@ fn NumberedDay.counter_of(self, direction: Direction) -> Int {
 
 fn NumberedDay.send(edit self, direction: Direction, body: Str, can_be_lost: Bool = true) {
   at = @counter_of(direction)
-  @second += 1
+  if not @is_clock_stopped { @second += 1 }
   @counters[at].sent += 1
   if can_be_lost and @rng.chance(@loss_rate) { return }
 
