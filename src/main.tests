@@ -1,9 +1,10 @@
 // These tests run the real main on a simulated machine.
 import tasks
 import server/scenarios { CommandResult, run_command, start_command, write_file }
+import ./market { TrueOrder }
 import ./numbered_day { Layout }
 import ./samples { line }
-import ./trading_day { TrueOrder }
+import ./trading_day
 
 fn with_tool(scene: fn()) { scenarios.run(main, autostart: false, scene) }
 
@@ -123,12 +124,12 @@ test "however messages are repeated and delayed, each order ends as it truly did
   day = trading_day.play(seed, has_coarse_clock: has_coarse_clock)
   with_tool(() => {
     result = run(day.log(0), day.log(1))
-    expect result.stdout.contains("Orders: {day.orders.size}\n")
+    expect result.stdout.contains("Orders: {day.market.orders.size}\n")
     expect result.stdout.ends_with("Gaps: 0\nUnreadable lines: 0\n")
-    for order in day.orders {
+    for at, order in day.market.orders {
       history = history_of(order, result.stdout)
       expect history.lines().has("  {true_final_line(order)}")
-      if not order.is_ambiguous() { expect history.ends_with(true_final_line(order)) }
+      if not day.traces[at].is_ambiguous() { expect history.ends_with(true_final_line(order)) }
     }
   })
 }
@@ -140,17 +141,16 @@ test "when messages are lost, an order that isn't marked lost none and is right"
   day = trading_day.play(seed, loses_messages: true, has_coarse_clock: has_coarse_clock)
   with_tool(() => {
     result = run(day.log(0), day.log(1))
-    is_any_lost = day.orders.any(order => order.lost_a_message)
+    is_any_lost = day.traces.any(trace => trace.lost_a_message)
     expect result.stdout.contains("Gaps: 0\n") != is_any_lost
     if is_any_lost { expect result.exit_code == 1 }
     for text in result.stdout.split_text("\n\n") {
       if not text.starts_with("Order ") or text.contains("[UNCERTAIN]") { continue }
-      expect day.orders.any(order => {
-        text.starts_with("Order {order.name}:")
-          and not order.lost_a_message
-          and text.lines().has("  {true_final_line(order)}")
-          and (order.is_ambiguous() or text.ends_with(true_final_line(order)))
-      })
+      at = day.market.orders.find_where(order => text.starts_with("Order {order.name}:"))
+        else panic("an order that isn't marked has its true name")
+      (trace, final) = (day.traces[at], true_final_line(day.market.orders[at]))
+      expect not trace.lost_a_message and text.lines().has("  {final}")
+      if not trace.is_ambiguous() { expect text.ends_with(final) }
     }
   })
 }
