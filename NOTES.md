@@ -29,8 +29,11 @@ None.
 - Numbers that are lost just after a restart are a gap from the last message before the restart.
 - A resend belongs to the side of a restart that its OrigSendingTime gives, or else to where it's seen.
 - Reports keep their link's order, and TransactTime decides between the links. Within one tick of
-  that clock they follow CumQty. If a fill is corrected or canceled in a tick in which both links
-  carry reports, several orders of events may fit. A wrong choice among them can flag a sound order.
+  that clock they follow CumQty, and then the order's identifiers. If a fill is corrected or canceled
+  in a tick in which both links carry reports, several orders of events may fit. A wrong choice among
+  them can flag a sound order.
+- Two corrections of one fill, or two changes of the terms, make the order uncertain if they come in
+  one tick on different links and their identifiers don't show which was last.
 - Copies of a fill have the same ExecID, and copies of a request the same ClOrdID. If they differ, the
   first original that was sent is used.
 - A correction or a cancellation may name a fill or any correction of it. One whose fill is missing

@@ -12,6 +12,7 @@ pub type Doubt =
   | corrected_after_bust(place: Place, target: Text)
   | unexplained_change(place: Place, quantity: i128)
   | unclear_rejection(place: Place)
+  | unclear_order(first: Place, second: Place)
   | conflict(kept: Place, other: Place)
   | unreadable(place: Place, problem: Problem)
 
@@ -29,6 +30,7 @@ pub fn Doubt.description(self) -> Text {
       "at {place.text()} the exchange's filled quantity has an unexplained change of {quantity}"
     }
     :unclear_rejection(place) => "{place.text()} may reject the order, or only its second copy"
+    :unclear_order(first, second) => "{second.text()} may have come before {first.text()}"
     :conflict(kept, other) => "{other.text()} repeats {kept.text()} but says something else"
     :unreadable(place, problem) => "{place.text()} can't be used, as {problem.description()}"
   }

@@ -6,6 +6,7 @@ import ./figures { Disagreement }
 import ./gaps { Lifetime }
 import ./orders { Meaning, Order }
 import ./steps { Step }
+import ./ties { Ties }
 import ./timeline
 import ./values
 
@@ -27,14 +28,15 @@ fn build(take events: List<Event>, lost: gaps.Index) -> History {
   arranged = timeline.arrange(merged).map(at => merged[at])
   was_sent_again = arranged.any(step => step.event.action is :new_order(_) and step.copies.size > 0)
   var order = Order.new(opening_terms(arranged), was_sent_again)
-  var entries = List<Entry>(), conflicts = List<Doubt>()
+  var entries = List<Entry>(), conflicts = List<Doubt>(), tied = Ties.new()
   for step in take arranged {
     meaning = order.apply(step.event)
+    tied.add(step.event, order.ledger)
     for other in step.conflicts { conflicts.push(:conflict(step.event.stamp.place, other)) }
     entries.push(Entry { step, meaning, terms: order.terms, filled: order.ledger.filled })
   }
 
-  var found = order.doubts() + conflicts
+  var found = order.doubts() + conflicts + tied.doubts
   if lost.first_during(lifetime(entries, order)) is some(gap) { found.push(:gap(gap)) }
   History { entries, order, doubts: found }
 }

@@ -53,3 +53,15 @@ test "an amendment that's confirmed for another quantity is a disagreement" {
 
   expect history.disagreements() == [Disagreement { figure: :quantity, ours: 80, exchange: 90 }]
 }
+
+test "two corrections of one fill are doubted if either order would fit" {
+  history = histories([
+    event_on(:microwave, 1, 0, "35=D|11=A|38=100"),
+    event_on(:microwave, 1, 1, "35=8|11=A|150=F|17=E1|32=17|31=10|14=17"),
+    event_on(:microwave, 2, 2, "35=8|11=A|150=G|17=C1|19=E1|32=3|31=10|14=3"),
+    event_on(:fiber, 7, 2, "35=8|11=A|150=G|17=C2|19=E1|32=12|31=10|14=12"),
+  ])[0]
+
+  expect history.doubts.map(doubt => doubt.description())
+    == ["fiber:7 may have come before microwave:2"]
+}

@@ -1,7 +1,7 @@
 // These tests run the real main on a simulated machine.
 import tasks
 import server/scenarios { CommandResult, run_command, start_command, write_file }
-import ./market { TrueOrder }
+import ./market { Trace, TrueOrder }
 import ./numbered_day { Layout }
 import ./samples { line }
 import ./trading_day
@@ -113,8 +113,13 @@ fn history_of(order: TrueOrder, output: Str) -> Text {
   found[0]
 }
 
-fn true_final_line(order: TrueOrder) -> Text {
-  "final: {order.quantity} at {order.price}.00, filled {order.filled()}, open {order.open()}"
+// Nothing follows the final line unless the order is flagged.
+fn expect_true_ending(history: Str, order: TrueOrder, seen: Trace) {
+  if seen.may_have_tie() and history.contains(" may have come before ") { return }
+  final =
+    "final: {order.quantity} at {order.price}.00, filled {order.filled()}, open {order.open()}"
+  expect history.lines().has("  {final}")
+  if not seen.is_ambiguous() { expect history.ends_with(final) }
 }
 
 test "however messages are repeated and delayed, each order ends as it truly did" (
@@ -127,9 +132,7 @@ test "however messages are repeated and delayed, each order ends as it truly did
     expect result.stdout.contains("Orders: {day.market.orders.size}\n")
     expect result.stdout.ends_with("Gaps: 0\nUnreadable lines: 0\n")
     for at, order in day.market.orders {
-      history = history_of(order, result.stdout)
-      expect history.lines().has("  {true_final_line(order)}")
-      if not day.traces[at].is_ambiguous() { expect history.ends_with(true_final_line(order)) }
+      expect_true_ending(history_of(order, result.stdout), order, day.traces[at])
     }
   })
 }
@@ -148,9 +151,8 @@ test "when messages are lost, an order that isn't marked lost none and is right"
       if not text.starts_with("Order ") or text.contains("[UNCERTAIN]") { continue }
       at = day.market.orders.find_where(order => text.starts_with("Order {order.name}:"))
         else panic("an order that isn't marked has its true name")
-      (trace, final) = (day.traces[at], true_final_line(day.market.orders[at]))
-      expect not trace.lost_a_message and text.lines().has("  {final}")
-      if not trace.is_ambiguous() { expect text.ends_with(final) }
+      expect not day.traces[at].lost_a_message
+      expect_true_ending(text, day.market.orders[at], day.traces[at])
     }
   })
 }

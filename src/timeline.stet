@@ -37,16 +37,18 @@ fn position_of(event: Event, positions: Map<Text, Size>) -> Size? { positions.ge
 fn merge_links(steps: [Step], answers: [Size]) -> List<Size> {
   traded = traded_quantities(steps)
   var queues = link_queues(steps, answers), merged = List<Size>(), filled: i128 = 0
+  var unconfirmed = Set.of(steps.filter_map(step => confirmed_id(step.event)))
   loop {
     queues.retain(queue => not queue.is_empty())
     next = queues.find_min_by(queue => {
       event = steps[queue[0]].event
       before = filled_before(event, traded) else filled
-      (event.happened, before != filled, before, stage(event))
+      (event.happened, before != filled, before, stage(event, unconfirmed))
     }) else return merged
 
     at = queues[next].pop_front() else panic("empty queues were removed")
     merged.push(at)
+    if confirmed_id(steps[at].event) is some(id) { _ = unconfirmed.swap_remove(id) }
     if steps[at].event.action is :report(report) and report.filled is some(total) { filled = total }
   }
 }
@@ -91,15 +93,27 @@ fn filled_before(event: Event, traded: Map<Text, Int>) -> i128? {
   }
 }
 
-// Breaks the remaining ties. An execution is last, since the others show the total before it.
-fn stage(event: Event) -> Int {
+// The identifier that an order takes on at this event, if it confirms an amendment.
+fn confirmed_id(event: Event) -> Text? {
+  :amendment(id) = try provides(event) else return none
+  id
+}
+
+// Breaks the remaining ties. A report that changes the order follows those that may show it as it
+// was. An execution is last, since the others show the total before it.
+fn stage(event: Event, unconfirmed: Set<Text>) -> Int {
   :report(report) = event.action else return 2
+  in_force = if report.effect is :replaced { event.previous_id } else { event.id }
+  is_early = in_force is some(id) and unconfirmed.has(id)
   match report.effect {
     :pending => 0
     :accepted => 1
-    :replaced | :restated | :status => 2
-    :ended(_) | :rejected(_) => 3
-    :execution(_) => 4
+    :status | :restated | :replaced if is_early => 5  // The amendment that it builds on goes first.
+    :status => 2
+    :restated => 3
+    :replaced => 4
+    :ended(_) | :rejected(_) => 6
+    :execution(_) => 7
   }
 }
 

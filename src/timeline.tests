@@ -93,3 +93,21 @@ test "requests in one tick follow their answers, since the links' numbers can't 
     event_on(:fiber, 2, 0, "35=8|11=C|41=A|150=4"),
   ])
 }
+
+test "within one tick, a pending report stays ahead of its answer on the other link" {
+  expect_order([
+    event_on(:microwave, 1, 0, "35=8|11=B|41=A|150=5|14=0"),
+    event_on(:microwave, 2, 0, "35=8|11=C|41=B|150=E|14=0"),
+    event_on(:fiber, 1, 0, "35=8|11=C|41=B|150=5|14=0"),
+  ])
+}
+
+test "within one tick, a report's identifier shows which side of an amendment it's on" {
+  kind = each("150=I", "150=D")
+  (first, second) = each((Link.microwave, Link.fiber), (Link.fiber, Link.microwave))
+  expect_order([
+    event_on(first, 1, 0, "35=8|11=A|{kind}|14=0"),
+    event_on(second, 1, 0, "35=8|11=B|41=A|150=5|14=0"),
+    event_on(first, 2, 0, "35=8|11=B|{kind}|14=0"),
+  ])
+}

@@ -28,6 +28,7 @@ pub fn play(seed: u64, loses_messages: Bool = false, has_coarse_clock: Bool = fa
     if day.rng.chance(0.2) { day.catch_up() }
   }
 
+  for sent in day.market.close() { day.send(sent) }
   day.catch_up()
   day.second += 1
   for link in 0..2 {  // The last heartbeats show up any loss at the end.
@@ -39,7 +40,9 @@ pub fn play(seed: u64, loses_messages: Bool = false, has_coarse_clock: Bool = fa
   day
 }
 
-pub fn Day.log(self, link: Int) -> List<Text> { @wires[link].lines }
+pub fn Day.log(self, link: Int) -> List<Text> {
+  @wires[link].lines.map(text => text.replace("FIX.4.4", @market.version()))
+}
 
 fn Day.next_number(edit self, link: Int, is_from_firm: Bool) -> Int {
   @wires[link].numbers[Int(is_from_firm)] += 1
@@ -52,8 +55,8 @@ fn Day.send(edit self, sent: Sent) {
   link = @rng.below(2)
   is_copied = @rng.chance(0.3)
   @traces.grow_to(sent.order + 1, Trace {})
-  @traces[sent.order].note(sent, @second, link)
-  if is_copied { @traces[sent.order].note(sent, @second, 1 - link) }
+  links: List<Int> = if is_copied { [0, 1] } else { [link] }
+  @traces[sent.order].note(sent, @second, links)
 
   number = @next_number(link, sent.is_from_firm())
   if @loses_messages and sent.can_be_lost and number > 1 and @rng.chance(0.03) {

@@ -1,0 +1,45 @@
+// Finds reports that overwrite each other, where nothing shows which of them came last.
+import ./doubts { Doubt }
+import ./events { Event }
+import ./fills { Ledger }
+
+type Subject = terms | fill(id: Text)
+
+pub type Ties { latest: Map<Subject, Event> = Map(), pub readonly doubts: List<Doubt> = [] }
+
+pub fn Ties.new() -> Ties { Ties {} }
+
+// Takes one order's events as they were arranged, each with the fills so far.
+pub fn Ties.add(edit self, event: Event, ledger: Ledger) {
+  subject = overwritten_by(event, ledger) else return
+  earlier = @latest.put(subject, event) else return
+  if is_tied(earlier, event) and not builds_on(event, earlier) {
+    @doubts.push(:unclear_order(earlier.stamp.place, event.stamp.place))
+  }
+}
+
+fn overwritten_by(event: Event, ledger: Ledger) -> Subject? {
+  :report(report) = event.action else return none
+  match report.effect {
+    :replaced | :restated => :terms
+    :execution(:correction(_, target, _)) => :fill(ledger.fill_id(target))
+    else => none
+  }
+}
+
+// Neither the clock nor a link's own order separates them.
+fn is_tied(a: Event, b: Event) -> Bool {
+  a.happened == b.happened
+    and (a.stamp.place.link, a.stamp.keeps_place) != (b.stamp.place.link, b.stamp.keeps_place)
+}
+
+// Whether their identifiers show that `later` is the later.
+fn builds_on(later: Event, earlier: Event) -> Bool {
+  (:report(first), :report(second)) = (earlier.action, later.action) else return false
+  match (first.effect, second.effect) {
+    (:execution(:correction(id, _, _)), :execution(:correction(_, target, _))) => target == id
+    (_, :replaced) => later.previous_id == earlier.id
+    (:replaced, _) => later.id == earlier.id
+    else => false
+  }
+}
