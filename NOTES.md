@@ -28,6 +28,7 @@ None.
   at the first number that's used for a second message, or is below all those since the last restart.
 - Numbers that are lost just after a restart are a gap from the last message before the restart.
 - A resend belongs to the side of a restart that its OrigSendingTime gives, or else to where it's seen.
+  So one that was first sent in the very tick of a restart is taken to follow the restart.
 - Reports keep their link's order, and TransactTime decides between the links. Within one tick of
   that clock they follow CumQty, and then the order's identifiers. If a fill is corrected or canceled
   in a tick in which both links carry reports, several orders of events may fit. A wrong choice among

@@ -2,7 +2,8 @@
 import tasks
 import server/scenarios { CommandResult, run_command, start_command, write_file }
 import ./market { Trace, TrueOrder }
-import ./numbered_day { Layout }
+import ./mixed_day { TrueRow }
+import ./numbered_day { Layout, TrueGap }
 import ./samples { line }
 import ./trading_day
 
@@ -157,13 +158,16 @@ test "when messages are lost, an order that isn't marked lost none and is right"
   })
 }
 
+fn expect_listed(lost: [TrueGap], output: Str) {
+  listed = output.lines().filter(text => text.starts_with("  message"))
+  expect listed.sorted().join("\n") == lost.map(gap => "  {gap.description}").sorted().join("\n")
+}
+
 fn expect_true_gaps(seed: u64, layout: Layout, loses_messages: Bool) {
   day = numbered_day.play(seed, layout, loses_messages)
   with_tool(() => {
     result = run(day.logs[0], day.logs[1])
-    listed = result.stdout.lines().filter(text => text.starts_with("  message"))
-    expect listed.sorted().join("\n")
-      == day.gaps.map(gap => "  {gap.description}").sorted().join("\n")
+    expect_listed(day.gaps, result.stdout)
     expect result.exit_code == if day.gaps.is_empty() { 0 } else { 1 }
     for span in day.orders {
       end = span.end else Int.max_value()
@@ -185,6 +189,83 @@ test "however the links are numbered, the gaps are the true losses, and mark the
 test "links that count side by side have a session each, though many logons are lost"
     with scenarios {
   expect_true_gaps(13223203544990905235, :separate, loses_messages: true)
+}
+
+fn places_in(text: Str) -> List<Text> {
+  found = text.words().filter(word => word.starts_with("microwave:") or word.starts_with("fiber:"))
+  found.map(word => Text(word)).sorted()
+}
+
+// The history has each of the order's lines once, and no others. If the clock tells its messages
+// apart, each has its own row, in the true order and with the true figures.
+fn expect_true_rows(history: Str, rows: [TrueRow]) {
+  printed = history.lines().filter(text => text.starts_with("  2027-"))
+  expect places_in(printed.join("\n")) == rows.flat_map(row => row.places).sorted()
+  if Set.of(rows.map(row => row.second)).size < rows.size { return }
+  expect printed.size == rows.size
+  for at, row in rows {
+    order = row.sent.after
+    expect printed[at].words().list()[2..5].join(" ")
+      == "{order.quantity} {order.price}.00 {order.filled()}"
+    expect places_in(printed[at]) == row.places.sorted()
+  }
+}
+
+fn was_open_during(rows: [TrueRow], gap: TrueGap) -> Bool {
+  for at, row in rows {
+    end = rows.get(at + 1)?.second else Int.max_value()
+    if row.sent.after.open() > 0 and row.second < gap.until and gap.from < end { return true }
+  }
+
+  false
+}
+
+fn is_clear_of(rows: [TrueRow], gap: TrueGap) -> Bool {
+  last = rows[rows.size - 1]
+  gap.until < rows[0].second or (last.sent.after.open() == 0 and last.second < gap.from)
+}
+
+fn expect_true_histories(seed: u64, layout: Layout, loses_messages: Bool) {
+  day = mixed_day.play(seed, layout, loses_messages)
+  lost = day.links.gaps
+  with_tool(() => {
+    result = run(day.log(0), day.log(1))
+    expect_listed(lost, result.stdout)
+    if not loses_messages {
+      expect result.stdout.contains("Orders: {day.market.orders.size}\n")
+    }
+
+    for at, order in day.market.orders {
+      (seen, rows) = (day.traces[at], day.rows[at])
+      if seen.lost_a_message {
+        // It may be in pieces, but none of them passes for sound.
+        places = rows.flat_map(row => row.places)
+        for text in result.stdout.split_text("\n\n") {
+          if text.starts_with("Order ") and places_in(text).any(place => places.has(place)) {
+            expect text.contains("[UNCERTAIN]")
+          }
+        }
+
+        continue
+      }
+
+      history = history_of(order, result.stdout)
+      expect_true_rows(history, rows)
+      is_marked = history.contains("it was open during a gap")
+      if lost.any(gap => was_open_during(rows, gap)) { expect is_marked }
+      if lost.all(gap => is_clear_of(rows, gap)) { expect not is_marked }
+      others = history.lines().filter(text => not text.contains("it was open during a gap"))
+      expect_true_ending(others.join("\n"), order, seen)
+    }
+  })
+}
+
+test "amendments, corrections and races come out true across moves, restarts and losses" (
+  seed: u64,
+  layout: Layout,
+  loses_messages: Bool,
+) with scenarios {
+  expect_true_histories(seed, layout, loses_messages)
 }
 
 test "damaged input doesn't stop or hang the program" (seed: u8, changes: List<(u16, u8)>)

@@ -35,7 +35,13 @@ fn Request.pending_code(self) -> Str {
 }
 
 // A message about the order at that position, without its header.
-pub data Sent { order: Int, fields: Text, can_be_lost: Bool, overwrites_unnamed: Bool = false }
+pub data Sent {
+  order: Int,
+  fields: Text,
+  after: TrueOrder,  // How the order stood once it was sent.
+  can_be_lost: Bool,
+  overwrites_unnamed: Bool = false,
+}
 
 pub fn Sent.is_from_firm(self) -> Bool {
   not (@fields.starts_with("35=8") or @fields.starts_with("35=9"))
@@ -197,7 +203,7 @@ fn Market.send_report(edit self, at: Int, details: Str, ids: Str?) {
 }
 
 fn Market.send(edit self, order: Int, fields: Str) {
-  @outbox.push(Sent { order, fields, can_be_lost: @can_be_lost })
+  @outbox.push(Sent { order, fields, after: @orders[order], can_be_lost: @can_be_lost })
 }
 
 // What the links did to one order's messages.

@@ -1,6 +1,5 @@
 // Plays a random day of moves between the links, restarts and losses. It notes each loss as it
-// happens, and calls nothing of the program's. Orders lose no messages of their own, so only a gap
-// can make one uncertain.
+// happens, and calls nothing of the program's.
 import random
 import ./samples { timestamp }
 
@@ -13,13 +12,22 @@ pub type Layout =
 pub data TrueGap { description: Text, from: Int, until: Int }
 pub data Span { order: Text, start: Int, end: Int? = none }
 
-table Direction | sender: Str | receiver: Str {
-  outward       | "FIRM"      | "EXCH"
-  inward        | "EXCH"      | "FIRM"
+pub table Direction | sender: Str | receiver: Str {
+  outward           | "FIRM"      | "EXCH"
+  inward            | "EXCH"      | "FIRM"
 }
 
 // One direction of one session: its last number, and the last that was logged.
-data Counter { sent: Int = 0, logged: Int = 0, logged_at: Int = 0 }
+data Counter {
+  sent: Int = 0,
+  logged: Int = 0,
+  logged_at: Int = 0,
+  began_at: Int = 0,
+  resent_at: Int = 0,  // When it last resent one of its own numbers.
+}
+
+// A message that didn't arrive, and is to be resent under its number.
+pub data Dropped { direction: Direction, link: Int, number: Int, second: Int, body: Text }
 
 pub type NumberedDay {
   rng: random.Rng,
@@ -34,12 +42,18 @@ pub type NumberedDay {
   pub readonly orders: List<Span> = [],
 }
 
-pub fn play(seed: u64, layout: Layout, loses_messages: Bool) -> NumberedDay {
+pub fn NumberedDay.new(seed: u64, layout: Layout, loses_messages: Bool) -> NumberedDay {
   var day = NumberedDay { rng: random.new(seed), layout }
   day.link = day.rng.below(2)
   if day.rng.chance(0.5) { day.begin_midway() }
   day.show_layout()
   if loses_messages { day.loss_rate = 0.15 }
+  day
+}
+
+// These orders lose no messages of their own, so only a gap can make one uncertain.
+pub fn play(seed: u64, layout: Layout, loses_messages: Bool) -> NumberedDay {
+  var day = NumberedDay.new(seed, layout, loses_messages)
   for _ in 0..day.rng.below(80) {
     match day.rng.below(12) {
       0 => day.restart()
@@ -48,7 +62,7 @@ pub fn play(seed: u64, layout: Layout, loses_messages: Bool) -> NumberedDay {
       5 | 6 => day.fill_order()
       7 => day.change_link_within_a_tick()
       8 => day.drop_and_resend(Direction.all[day.rng.below(2)])
-      else => day.send(Direction.all[day.rng.below(2)], "35=0")
+      else => _ = day.send(Direction.all[day.rng.below(2)], "35=0")
     }
   }
 
@@ -69,67 +83,108 @@ fn NumberedDay.show_layout(edit self) {
   for _ in 0..4 {
     @link = 1 - @link
     if @layout == :moving or @rng.chance(0.5) { @log_on() }
-    for direction in Direction.all { @send(direction, "35=0") }
+    for direction in Direction.all { _ = @send(direction, "35=0") }
   }
 }
 
-fn NumberedDay.change_link(edit self) {
+pub fn NumberedDay.change_link(edit self) {
   @link = 1 - @link
   if @rng.chance(0.3) { return @restart() }
   if @layout == :moving or @rng.chance(0.3) { @log_on() }
 }
 
 fn NumberedDay.change_link_within_a_tick(edit self) {
+  @stop_clock()
+  @change_link()
+  @start_clock()
+}
+
+// What's sent until the clock starts again is in one tick, which begins with heartbeats.
+pub fn NumberedDay.stop_clock(edit self) {
   @second += 1
   @is_clock_stopped = true
-  for direction in Direction.all { @send(direction, "35=0") }
-  @change_link()
-  @is_clock_stopped = false
+  for direction in Direction.all { _ = @send(direction, "35=0") }
 }
+
+pub fn NumberedDay.start_clock(edit self) { @is_clock_stopped = false }
+
+pub fn NumberedDay.next_second(self) -> Int { @second + Int(not @is_clock_stopped) }
+
+pub fn NumberedDay.tick(edit self) { @second = @next_second() }
 
 // The resend may come on the other link, or after a restart.
 fn NumberedDay.drop_and_resend(edit self, direction: Direction) {
-  @send(direction, "35=0", can_be_lost: false)
+  _ = @send(direction, "35=0", can_be_lost: false)
+  dropped = @drop(direction, "35=0")
+  if @layout != :separate { @change_link() } else if @rng.chance(0.3) { @restart() }
+  _ = @resend(dropped)
+}
+
+// A resend's time can't show its side of a restart in the same tick, as NOTES.md says.
+pub fn NumberedDay.can_drop(self) -> Bool { not @is_clock_stopped }
+
+// The message before it has to have arrived.
+pub fn NumberedDay.drop(edit self, direction: Direction, body: Str) -> Dropped {
   at = @counter_of(direction)
   @counters[at].sent += 1
   @counters[at].logged += 1
-  (number, first_sent) = (@counters[at].sent, timestamp(@second))
-  @send(direction, "35=0", can_be_lost: false)
-  if @layout != :separate { @change_link() } else if @rng.chance(0.3) { @restart() }
-  _ = @write(direction, number, "35=0|43=Y|122={first_sent}")
+  dropped = Dropped { direction, link: @link, number: @counters[at].sent, second: @second, body }
+  _ = @send(direction, "35=0", can_be_lost: false)
+  dropped
+}
+
+pub fn NumberedDay.resend(edit self, dropped: Dropped) -> List<Text> {
+  if @layout == :separate { @link = dropped.link }
+  Dropped { direction, number, second, body, .. } = dropped
+  at = @counter_of(direction)
+  if second >= @counters[at].began_at { @counters[at].resent_at = @second }
+  @write(direction, number, "{body}|43=Y|122={timestamp(second)}")
+}
+
+// A later number always shows this loss, on the other link if the session moves.
+pub fn NumberedDay.lose(edit self, direction: Direction) {
+  @tick()
+  @counters[@counter_of(direction)].sent += 1
+  if @layout == :moving and not @is_clock_stopped and @rng.chance(0.3) {
+    @link = 1 - @link
+    @log_on()
+  }
+
+  _ = @send(direction, "35=0", can_be_lost: false)
 }
 
 fn NumberedDay.log_on(edit self) {
-  for direction in Direction.all { @send(direction, "35=A") }
+  for direction in Direction.all { _ = @send(direction, "35=A") }
 }
 
 // One side's logon may be lost, if the next number is one that had been reached, and so shows it.
-fn NumberedDay.restart(edit self) {
+pub fn NumberedDay.restart(edit self) {
   unlucky = Direction.all[@rng.below(2)]
   loses_logon = @counters[@counter_of(unlucky)].logged >= 2 and @rng.chance(2.0 * @loss_rate)
   for direction in Direction.all {
     at = @counter_of(direction)
     is_lost = loses_logon and direction == unlucky
-    @counters[at] = Counter { sent: Int(is_lost), logged_at: @counters[at].logged_at }
-    if not is_lost { @send(direction, "35=A", can_be_lost: false) }
+    logged_at = max(@counters[at].logged_at, @counters[at].resent_at)
+    @counters[at] = Counter { sent: Int(is_lost), logged_at, began_at: @second }
+    if not is_lost { _ = @send(direction, "35=A", can_be_lost: false) }
   }
 
   if loses_logon {
     @second += 1
-    @send(unlucky, "35=0", can_be_lost: false)
+    _ = @send(unlucky, "35=0", can_be_lost: false)
   }
 }
 
 fn NumberedDay.place_order(edit self) {
   order = "C{@orders.size}"
-  @send(:outward, "35=D|11={order}|38=5", can_be_lost: false)
+  _ = @send(:outward, "35=D|11={order}|38=5", can_be_lost: false)
   @orders.push(Span { order, start: @second })
-  @send(:inward, "35=8|11={order}|150=0", can_be_lost: false)
+  _ = @send(:inward, "35=8|11={order}|150=0", can_be_lost: false)
 }
 
 fn NumberedDay.fill_order(edit self) {
   at = @orders.find_where(span => span.end is none) else return
-  @send(:inward, "35=8|11={@orders[at].order}|150=F|17=E{at}|32=5|31=10", can_be_lost: false)
+  _ = @send(:inward, "35=8|11={@orders[at].order}|150=F|17=E{at}|32=5|31=10", can_be_lost: false)
   @orders[at].end = @second
 }
 
@@ -137,26 +192,35 @@ fn NumberedDay.counter_of(self, direction: Direction) -> Int {
   Int(direction) + if @layout == :separate { 2 * @link } else { 0 }
 }
 
-fn NumberedDay.send(edit self, direction: Direction, body: Str, can_be_lost: Bool = true) {
+// Returns the places of its copies, of which there are none if it was lost.
+pub fn NumberedDay.send(
+  edit self,
+  direction: Direction,
+  body: Str,
+  can_be_lost: Bool = true,
+) -> List<Text> {
   at = @counter_of(direction)
-  if not @is_clock_stopped { @second += 1 }
+  @tick()
   @counters[at].sent += 1
-  if can_be_lost and @rng.chance(@loss_rate) { return }
+  if can_be_lost and @rng.chance(@loss_rate) { return [] }
 
-  Counter { sent, logged, logged_at } = @counters[at]
-  place = @write(direction, sent, body)
-  @counters[at] = Counter { sent, logged: sent, logged_at: @second }
+  Counter { sent, logged, logged_at, .. } = @counters[at]
+  places = @write(direction, sent, body)
+  @counters[at] = Counter { ..@counters[at], logged: sent, logged_at: @second }
   (first, last) = (logged + 1, sent - 1)
-  if first > last { return }
+  if first > last { return places }
   numbers = if first == last { "message {first}" } else { "messages {first} to {last}" }
-  description = "{numbers} from {direction.sender} to {direction.receiver}, before {place}"
+  description = "{numbers} from {direction.sender} to {direction.receiver}, before {places[0]}"
   @gaps.push(TrueGap { description, from: logged_at, until: @second })
+  places
 }
 
-// Returns the place of the first copy.
-fn NumberedDay.write(edit self, direction: Direction, number: Int, body: Str) -> Text {
+pub fn NumberedDay.in_use(self) -> List<Int> {
+  if @layout == :copied { [0, 1] } else { [@link] }
+}
+
+fn NumberedDay.write(edit self, direction: Direction, number: Int, body: Str) -> List<Text> {
   header = "49={direction.sender}|56={direction.receiver}|34={number}|52={timestamp(@second)}"
-  links: List<Int> = if @layout == :copied { [0, 1] } else { [@link] }
-  for link in links { @logs[link].push("8=FIX.4.4|{header}|{body}|") }
-  "{if links[0] == 0 { "microwave" } else { "fiber" }}:{@logs[links[0]].size}"
+  for link in @in_use() { @logs[link].push("8=FIX.4.4|{header}|{body}|") }
+  @in_use().map(link => "{if link == 0 { "microwave" } else { "fiber" }}:{@logs[link].size}")
 }

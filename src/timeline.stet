@@ -55,9 +55,11 @@ fn merge_links(steps: [Step], answers: [Size]) -> List<Size> {
 
 // Resends that have lost their place in a link's order get queues of their own.
 fn link_queues(steps: [Step], answers: [Size]) -> List<Deque<Size>> {
+  falls = falls_before(steps, answers)
   as_sent = answers.sorted_by(at => {
     event = steps[at].event
-    (if event.stamp.keeps_place { event.stamp.sent } else { event.happened }, event.stamp.number)
+    time = if event.stamp.keeps_place { event.stamp.sent } else { event.happened }
+    (time, falls[at], event.stamp.number)
   })
 
   var queues = Map<(Link, Bool), Deque<Size>>()
@@ -67,6 +69,29 @@ fn link_queues(steps: [Step], answers: [Size]) -> List<Deque<Size>> {
   }
 
   queues.values()
+}
+
+// A link's numbers may start again within one tick. So this counts, for each step that keeps its
+// place, how often they have fallen. A resend counts as the last of its tick.
+fn falls_before(steps: [Step], answers: [Size]) -> List<Int> {
+  var as_logged = answers.filter(at => steps[at].event.stamp.keeps_place)
+  as_logged.sort_by(at => {
+    stamp = steps[at].event.stamp
+    (Int(stamp.place.link), stamp.sent, stamp.is_resend, stamp.place.line)
+  })
+
+  var falls = List.filled(steps.size, 0), count = 0, previous = 0
+  for at in as_logged {
+    stamp = steps[at].event.stamp
+    if not stamp.is_resend {
+      if stamp.number <= previous { count += 1 }
+      previous = stamp.number
+    }
+
+    falls[at] = count
+  }
+
+  falls
 }
 
 fn traded_quantities(steps: [Step]) -> Map<Text, Int> {

@@ -111,3 +111,15 @@ test "within one tick, a report's identifier shows which side of an amendment it
     event_on(first, 2, 0, "35=8|11=B|{kind}|14=0"),
   ])
 }
+
+test "a link's order is kept if its numbers start again within one tick" {
+  var events: List<Event> = [
+    event_on(:fiber, 35, 0, "35=8|11=A|150=0|14=0"),
+    event_on(:fiber, 2, 0, fill("E1", 10, 10)),
+    event_on(:fiber, 3, 9, fill("E2", 10, 20) + "|43=Y|122=20270108-09:30:00"),
+    event_on(:fiber, 4, 0, fill("E3", 10, 30)),
+  ]
+
+  for at, line in [35, 38, 50, 40] { events[at].stamp.place.line = line }
+  expect_order(events)
+}
