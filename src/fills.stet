@@ -82,7 +82,7 @@ fn Ledger.revise(edit self, id: Str, revised: Trade?) -> Outcome {
 spec fn Ledger.stands(self, id: Str) -> Bool { @fills.get(id) is some(some(_)) }
 
 // The fill that an execution is about.
-spec fn Ledger.subject(self, execution: Execution) -> Str {
+pub spec fn Ledger.subject(self, execution: Execution) -> Str {
   match execution {
     :fill(id, _) => id
     :correction(_, target, _) | :bust(_, target) => @corrected.get(target) else target

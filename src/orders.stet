@@ -54,6 +54,71 @@ pub fn Order.apply(edit self, event: Event) -> Meaning {
     identical(@ledger, old @ledger)
   }
 
+  // A new correction replaces a standing fill, and moves the filled quantity by the difference.
+  claim if execution_in(event) is some(:correction(id, target, trade)) {
+    spec fill = (old @ledger).fill_id(target)
+    if (old @ledger).fills.get(fill) is some(some(earlier))
+        and not (old @ledger).corrected.has(id) {
+      @ledger.fills.get(fill) == some(some(trade))
+        and @ledger.filled == old @ledger.filled - earlier.quantity + trade.quantity
+        and @ledger.fill_id(id) == fill
+    } else {
+      identical(@ledger, old @ledger)
+    }
+  }
+
+  // A bust takes a standing fill off the filled quantity, as it was last corrected.
+  claim if execution_in(event) is some(:bust(_, target)) {
+    spec fill = (old @ledger).fill_id(target)
+    if (old @ledger).fills.get(fill) is some(some(earlier)) {
+      @ledger.fills.get(fill) == some(none)
+        and @ledger.filled == old @ledger.filled - earlier.quantity
+    } else {
+      identical(@ledger, old @ledger)
+    }
+  }
+
+  // No execution changes any fill but its own.
+  claim if execution_in(event) is some(execution) {
+    every other: Text {
+      other == (old @ledger).subject(execution)
+        or @ledger.fills.get(other) == (old @ledger).fills.get(other)
+    }
+  }
+
+  // A correction or a bust whose fill is missing never passes in silence.
+  claim if execution_in(event) is some(:correction(id, target, _) | :bust(id, target)) {
+    (old @ledger).fills.has((old @ledger).fill_id(target))
+      or (old @ledger).corrected.has(id)
+      or @noticed.size > old @noticed.size
+  }
+
+  claim (old @noticed).is_prefix_of(@noticed)
+
+  // An amendment is remembered as it was sent, until the exchange confirms it.
+  claim every id: Text {
+    if event.id == id and event.action is :amend(terms) and not (old @requests).has(id) {
+      @awaited(id) == terms
+    } else if event.id == id and report_in(event)?.effect is :replaced {
+      @awaited(id) is none
+    } else {
+      @awaited(id) == (old self).awaited(id)
+    }
+  }
+
+  // A confirmed amendment has the firm's quantity and the exchange's price. If one doesn't say, the
+  // other is used, and then the earlier value. A restatement has only the exchange's word.
+  claim if report_in(event) is some(report) and report.effect is :replaced | :restated {
+    spec asked = if report.effect is :replaced and event.id is some(id) {
+      (old self).awaited(id)
+    } else {
+      none
+    }
+
+    @terms.quantity == (asked?.quantity else report.terms.quantity else old @terms.quantity)
+      and @terms.price == (report.terms.price else asked?.price else old @terms.price)
+  }
+
   @track_requests(event)
   match event.action {
     :new_order(_) | :amend(_) | :cancel => :as_stated
@@ -64,6 +129,20 @@ pub fn Order.apply(edit self, event: Event) -> Meaning {
       :not_applied
     }
   }
+}
+
+// The terms of an amendment that was sent under this identifier, and hasn't been confirmed.
+spec fn Order.awaited(self, id: Str) -> Terms? {
+  request = try @requests.get(id)
+  if request.kind is :amend(terms) and request.answer is not :confirmed { terms } else { none }
+}
+
+spec fn report_in(event: Event) -> Report? {
+  if event.action is :report(report) { report } else { none }
+}
+
+pub spec fn execution_in(event: Event) -> Execution? {
+  if report_in(event)?.effect is :execution(execution) { execution } else { none }
 }
 
 fn Order.track_requests(edit self, event: Event) {

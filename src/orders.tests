@@ -100,3 +100,21 @@ test "a rejection that may be for either copy is doubted" {
     == [:unclear_rejection(place)]
   expect order_after(["35=8|11=A|150=8|103=6"], was_sent_again: true).doubts().is_empty()
 }
+
+test "a correction of a canceled fill isn't applied, and is doubted" {
+  order = order_after([
+    "35=8|11=A|150=F|17=E1|32=30|31=10",
+    "35=8|11=A|150=H|17=E2|19=E1",
+    "35=8|11=A|150=G|17=E3|19=E1|32=20|31=10",
+  ])
+
+  expect order.ledger.filled == 0
+  expect order.doubts().map(doubt => doubt.description())
+    == ["microwave:1 corrects fill E1, which had been canceled"]
+}
+
+test "rejecting an amendment whose request is missing doesn't end the order" {
+  order = order_after(["35=8|11=B|41=A|150=8|39=8|38=200|44=11"])
+  expect order.terms == terms(100, "10") and order.open() == 100
+  expect order.doubts() == [:missing_request("B")]
+}
