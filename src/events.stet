@@ -80,3 +80,11 @@ pub table Ending | text: Str {
 }
 
 pub fn Event.is_request(self) -> Bool { @action is :new_order(_) | :amend(_) | :cancel }
+
+pub spec fn Event.report(self) -> Report? {
+  if @action is :report(report) { report } else { none }
+}
+
+pub spec fn Event.execution(self) -> Execution? {
+  if @report()?.effect is :execution(execution) { execution } else { none }
+}

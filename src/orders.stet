@@ -55,7 +55,7 @@ pub fn Order.apply(edit self, event: Event) -> Meaning {
   }
 
   // A new correction replaces a standing fill, and moves the filled quantity by the difference.
-  claim if execution_in(event) is some(:correction(id, target, trade)) {
+  claim if event.execution() is some(:correction(id, target, trade)) {
     spec fill = (old @ledger).fill_id(target)
     if (old @ledger).fills.get(fill) is some(some(earlier))
         and not (old @ledger).corrected.has(id) {
@@ -68,7 +68,7 @@ pub fn Order.apply(edit self, event: Event) -> Meaning {
   }
 
   // A bust takes a standing fill off the filled quantity, as it was last corrected.
-  claim if execution_in(event) is some(:bust(_, target)) {
+  claim if event.execution() is some(:bust(_, target)) {
     spec fill = (old @ledger).fill_id(target)
     if (old @ledger).fills.get(fill) is some(some(earlier)) {
       @ledger.fills.get(fill) == some(none)
@@ -79,7 +79,7 @@ pub fn Order.apply(edit self, event: Event) -> Meaning {
   }
 
   // No execution changes any fill but its own.
-  claim if execution_in(event) is some(execution) {
+  claim if event.execution() is some(execution) {
     every other: Text {
       other == (old @ledger).subject(execution)
         or @ledger.fills.get(other) == (old @ledger).fills.get(other)
@@ -87,7 +87,7 @@ pub fn Order.apply(edit self, event: Event) -> Meaning {
   }
 
   // A correction or a bust whose fill is missing never passes in silence.
-  claim if execution_in(event) is some(:correction(id, target, _) | :bust(id, target)) {
+  claim if event.execution() is some(:correction(id, target, _) | :bust(id, target)) {
     (old @ledger).fills.has((old @ledger).fill_id(target))
       or (old @ledger).corrected.has(id)
       or @noticed.size > old @noticed.size
@@ -99,7 +99,7 @@ pub fn Order.apply(edit self, event: Event) -> Meaning {
   claim every id: Text {
     if event.id == id and event.action is :amend(terms) and not (old @requests).has(id) {
       @awaited(id) == terms
-    } else if event.id == id and report_in(event)?.effect is :replaced {
+    } else if event.id == id and event.report()?.effect is :replaced {
       @awaited(id) is none
     } else {
       @awaited(id) == (old self).awaited(id)
@@ -108,7 +108,7 @@ pub fn Order.apply(edit self, event: Event) -> Meaning {
 
   // A confirmed amendment has the firm's quantity and the exchange's price. If one doesn't say, the
   // other is used, and then the earlier value. A restatement has only the exchange's word.
-  claim if report_in(event) is some(report) and report.effect is :replaced | :restated {
+  claim if event.report() is some(report) and report.effect is :replaced | :restated {
     spec asked = if report.effect is :replaced and event.id is some(id) {
       (old self).awaited(id)
     } else {
@@ -135,14 +135,6 @@ pub fn Order.apply(edit self, event: Event) -> Meaning {
 spec fn Order.awaited(self, id: Str) -> Terms? {
   request = try @requests.get(id)
   if request.kind is :amend(terms) and request.answer is not :confirmed { terms } else { none }
-}
-
-spec fn report_in(event: Event) -> Report? {
-  if event.action is :report(report) { report } else { none }
-}
-
-pub spec fn execution_in(event: Event) -> Execution? {
-  if report_in(event)?.effect is :execution(execution) { execution } else { none }
 }
 
 fn Order.track_requests(edit self, event: Event) {

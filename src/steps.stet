@@ -22,6 +22,13 @@ pub type Identity =
   | unreadable(problem: Problem, id: Text?, happened: Time)
 
 pub fn identity(event: Event) -> Identity {
+  // A fill is the same as every other fill with its ExecID, and as nothing else.
+  claim if event.execution() is some(:fill(id, _)) {
+    result == :fill(id)
+  } else {
+    result is not :fill(_)
+  }
+
   match event.action {
     :new_order(_) => :new_order(event.id)
     :amend(_) | :cancel => :change(event.id)
@@ -49,9 +56,38 @@ fn says_the_same(a: Event, b: Event) -> Bool {
 }
 
 pub fn merge_copies(take events: List<Event>) -> List<Step> {
+  // Each line is in exactly one step.
+  claim every place: Place {
+    result.sum(step => step.times_seen_at(place))
+      == (old events).count(event => event.stamp.place == place)
+  }
+
+  // No two steps are the same message, and no step is made up.
+  claim result.all_distinct(step => identity(step.event))
+  claim every step in result { (old events).has(step.event) }
+
+  // Every event has its step, which notes it if it says something else.
+  claim every event in old events {
+    any step in result { step.stands_for(event) }
+  }
+
   events.sort_by(event => (event.stamp.is_resend, event.stamp.sent))
   var steps = List<Step>(), positions = Map<Identity, Size>()
-  for event in take events {
+  spec sorted = events
+  for done, event in take events {
+    invariant positions.size == steps.size
+    invariant every key, at in positions { at < steps.size and identity(steps[at].event) == key }
+    invariant every at, step in steps { positions.get(identity(step.event)) == at }
+    invariant every step in steps { sorted.has(step.event) }
+    invariant every earlier in sorted[..done] {
+      positions.get(identity(earlier)) is some(at) and steps[at].stands_for(earlier)
+    }
+
+    invariant every place: Place {
+      steps.sum(step => step.times_seen_at(place))
+        == sorted[..done].count(event => event.stamp.place == place)
+    }
+
     at = positions.get_or_insert(identity(event), steps.size)
     if at == steps.size {
       steps.push(Step { event })
@@ -64,4 +100,16 @@ pub fn merge_copies(take events: List<Event>) -> List<Step> {
   }
 
   steps
+}
+
+pub spec fn Step.times_seen_at(self, place: Place) -> Int {
+  Int(@event.stamp.place == place) + @copies.count_of(place)
+}
+
+pub spec fn Step.stands_for(self, event: Event) -> Bool {
+  place = event.stamp.place
+  @event == event
+    or (identity(@event) == identity(event)
+      and @copies.has(place)
+      and (says_the_same(@event, event) or @conflicts.has(place)))
 }
