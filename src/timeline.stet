@@ -4,8 +4,14 @@ import ./steps { Step }
 
 // Returns the position of every step, once each.
 pub fn arrange(steps: [Step]) -> List<Size> {
+  claim every at: Size { result.count_of(at) == Int(at < steps.size) }
+
   var requests = List<Size>(), answers = List<Size>()
   for at, step in steps {
+    invariant every other: Size {
+      requests.count_of(other) + answers.count_of(other) == Int(other < at)
+    }
+
     if step.event.is_request() { requests.push(at) } else { answers.push(at) }
   }
 
@@ -35,10 +41,16 @@ fn position_of(event: Event, positions: Map<Text, Size>) -> Size? { positions.ge
 // Each link's own order is kept, and the exchange's clock decides between the links. Within one
 // tick of that clock, the next report is the one that carries on from the running filled quantity.
 fn merge_links(steps: [Step], answers: [Size]) -> List<Size> {
+  claim every at: Size { result.count_of(at) == answers.count_of(at) }
+
   traded = traded_quantities(steps)
   var queues = link_queues(steps, answers), merged = List<Size>(), filled: i128 = 0
   var unconfirmed = Set.of(steps.filter_map(step => confirmed_id(step.event)))
   loop {
+    invariant every at: Size {
+      merged.count_of(at) + queues.sum(queue => queue.items().count_of(at)) == answers.count_of(at)
+    }
+
     queues.retain(queue => not queue.is_empty())
     next = queues.find_min_by(queue => {
       event = steps[queue[0]].event
@@ -55,6 +67,10 @@ fn merge_links(steps: [Step], answers: [Size]) -> List<Size> {
 
 // Resends that have lost their place in a link's order get queues of their own.
 fn link_queues(steps: [Step], answers: [Size]) -> List<Deque<Size>> {
+  claim every at: Size {
+    result.sum(queue => queue.items().count_of(at)) == answers.count_of(at)
+  }
+
   falls = falls_before(steps, answers)
   as_sent = answers.sorted_by(at => {
     event = steps[at].event
@@ -63,7 +79,11 @@ fn link_queues(steps: [Step], answers: [Size]) -> List<Deque<Size>> {
   })
 
   var queues = Map<(Link, Bool), Deque<Size>>()
-  for at in as_sent {
+  for done, at in as_sent {
+    invariant every other: Size {
+      queues.values().sum(queue => queue.items().count_of(other)) == as_sent[..done].count_of(other)
+    }
+
     stamp = steps[at].event.stamp
     queues.get_or_insert((stamp.place.link, stamp.keeps_place), Deque()).push_back(at)
   }
@@ -165,9 +185,16 @@ fn needs(event: Event) -> Cause? {
 
 // Whatever the clocks say, a correction follows its fill, and an amendment the one that it amends.
 fn after_causes(steps: [Step], answers: [Size]) -> List<Size> {
+  claim every at: Size { result.count_of(at) == answers.count_of(at) }
+
   var to_come = Set.of(answers.filter_map(at => provides(steps[at].event)))
   var waiting = Map<Cause, List<Size>>(), arranged = List<Size>()
-  for at in answers {
+  for done, at in answers {
+    invariant every other: Size {
+      arranged.count_of(other) + waiting.values().sum(held => held.count_of(other))
+        == answers[..done].count_of(other)
+    }
+
     if needs(steps[at].event) is some(cause) and to_come.has(cause) {
       waiting.get_or_insert(cause, []).push(at)
       continue
@@ -176,6 +203,11 @@ fn after_causes(steps: [Step], answers: [Size]) -> List<Size> {
     var next = arranged.size
     arranged.push(at)
     while next < arranged.size {
+      invariant every other: Size {
+        arranged.count_of(other) + waiting.values().sum(held => held.count_of(other))
+          == answers[..done + 1].count_of(other)
+      }
+
       if provides(steps[arranged[next]].event) is some(cause) {
         _ = to_come.swap_remove(cause)
         if waiting.swap_remove(cause) is some(released) { arranged.extend(released) }
@@ -185,18 +217,41 @@ fn after_causes(steps: [Step], answers: [Size]) -> List<Size> {
     }
   }
 
-  for _, circular in waiting { arranged.extend(circular) }
+  circular = waiting.values()
+  for done, group in circular {
+    invariant every other: Size {
+      arranged.count_of(other) + circular[done..].sum(held => held.count_of(other))
+        == answers.count_of(other)
+    }
+
+    arranged.extend(group)
+  }
+
   arranged
 }
 
 // The firm's clock may be ahead of the exchange's, so a request is moved up to precede its answer.
 fn interleave(steps: [Step], requests: [Size], answers: [Size]) -> List<Size> {
+  claim every at: Size {
+    result.count_of(at) == requests.count_of(at) + answers.count_of(at)
+  }
+
   positions = first_positions(steps, requests)
   var arranged = List<Size>(), done = 0
-  for at in answers {
+  for position, at in answers {
+    invariant every other: Size {
+      arranged.count_of(other)
+        == requests[..done].count_of(other) + answers[..position].count_of(other)
+    }
+
     answer = steps[at].event
     answered = position_of(answer, positions) else -1
     while done < requests.size {
+      invariant every other: Size {
+        arranged.count_of(other)
+          == requests[..done].count_of(other) + answers[..position].count_of(other)
+      }
+
       request = steps[requests[done]].event
       is_due =
         done <= answered or request.action is :new_order(_) or request.happened < answer.happened
