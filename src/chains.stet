@@ -1,64 +1,221 @@
 // Links the identifiers that an order has had, to find which events belong together.
-import graph { UnionFind }
 import ./events { Event }
-
-// The firm and the exchange choose their identifiers separately, so they may look alike.
-type Issuer = firm | exchange
-
-type Chains {
-  nodes: Map<(Issuer, Text), Size> = Map(),
-  sets: UnionFind = UnionFind.new(),
-  placed: Set<Size> = Set(),  // The roots of the chains that have a new order in them.
-}
+import ./identifiers { Chains, Identifier }
 
 // Returns the positions of each order's events. Every event must have some identifier.
 pub fn group(events: [Event]) -> List<List<Size>> {
-  var chains = Chains {}
-  for event in events {
-    if event.action is :new_order(_) { chains.placed.add(chains.home(event)) }
+  // Every event is in exactly one group.
+  claim every at: Size {
+    result.sum(group => group.count_of(at)) == Int(at < events.size)
+  }
+
+  claim every group in result { not group.is_empty() and group.all(at => at < events.size) }
+
+  // No group has another order's events. If no event mixes some identifiers with others, then no
+  // group does. And whatever they share, two new orders with different ClOrdIDs are never joined.
+  claim every owned: Set<Identifier> {
+    if is_closed(owned, events) {
+      every group in result {
+        every i in group {
+          every j in group {
+            owned.has(subject(events[i])) == owned.has(subject(events[j]))
+          }
+        }
+      }
+    }
+  }
+
+  claim every group in result {
+    every i in group {
+      every j in group {
+        if is_new_order(events[i]) and is_new_order(events[j]) {
+          subject(events[i]) == subject(events[j])
+        }
+      }
+    }
+  }
+
+  // An order has one group. Events that share an identifier are only apart if they're about
+  // different ones, and each of their groups has its own new order.
+  claim every g, first in result {
+    every h, second in result {
+      every i in first {
+        every j in second {
+          if g != h {
+            subject(events[i]) != subject(events[j])
+              and if share_an_identifier(events[i], events[j]) {
+                first.any(at => is_new_order(events[at]))
+              }
+          }
+        }
+      }
+    }
+  }
+
+  var chains = link(events), groups = Map<Size, List<Size>>()
+  spec linked = chains
+  for at, event in events {
+    invariant every a: Identifier {
+      every b: Identifier { chains.has_joined(a, b) == linked.has_joined(a, b) }
+    }
+
+    invariant every other: Size {
+      groups.values().sum(group => group.count_of(other)) == Int(other < at)
+    }
+
+    invariant every root, group in groups {
+      not group.is_empty() and every other in group {
+        other < at and chains.root_of(subject(events[other])) == root
+      }
+    }
+
+    invariant every other in 0..at {
+      chains.root_of(subject(events[other])) is some(root)
+        and groups.get(root) is some(group)
+        and group.has(other)
+    }
+
+    groups.get_or_insert(chains.root(home(event)), []).push(at)
+  }
+
+  groups.values()
+}
+
+fn link(events: [Event]) -> Chains {
+  claim is_sound(result, events)
+  claim every event in events {
+    (if own_id(event) is some(id) { result.is_settled(id, subject(event)) })
+      and (if exchange_id(event) is some(id) { result.is_settled(id, subject(event)) })
+  }
+
+  var chains = Chains.new()
+  for done, event in events {
+    invariant every a: Identifier {
+      every b: Identifier { chains.has_joined(a, b) == (a == b) }
+    }
+
+    invariant every id: Identifier {
+      chains.is_placed(id)
+        == any other in events[..done] { is_new_order(other) and subject(other) == id }
+    }
+
+    if event.action is :new_order(_) { chains.place(home(event)) }
   }
 
   // The surest links are made first, in case an identifier was used for two orders.
   for event in events {
-    if event.action is :report(report) and report.effect is :replaced { chains.link_ids(event) }
+    invariant is_sound(chains, events)
+
+    if event.action is :report(report)
+        and report.effect is :replaced
+        and own_id(event) is some(id) {
+      chains.join(id, home(event))
+    }
   }
 
-  for event in events { chains.link_ids(event) }
-  for event in events { chains.link_exchange_id(event) }
+  for done, event in events {
+    invariant is_sound(chains, events)
+    invariant every other in events[..done] {
+      if own_id(other) is some(id) { chains.is_settled(id, subject(other)) }
+    }
 
-  var groups = Map<Size, List<Size>>()
-  for at, event in events { groups.get_or_insert(chains.home(event), []).push(at) }
-  groups.values()
-}
+    if own_id(event) is some(id) { chains.join(id, home(event)) }
+  }
 
-fn Chains.root(edit self, issuer: Issuer, id: Str) -> Size {
-  count = @nodes.size
-  node = @nodes.get_or_insert((issuer, id), count)
-  @sets.find(node)
+  for done, event in events {
+    invariant is_sound(chains, events)
+    invariant every other in events {
+      if own_id(other) is some(id) { chains.is_settled(id, subject(other)) }
+    }
+
+    invariant every other in events[..done] {
+      if exchange_id(other) is some(id) { chains.is_settled(id, subject(other)) }
+    }
+
+    if exchange_id(event) is some(id) { chains.join(id, home(event)) }
+  }
+
+  chains
 }
 
 // A request is about the order that it names, even if its own identifier was used for another.
-fn Chains.home(edit self, event: Event) -> Size {
-  if event.action is not :new_order(_) and event.previous_id is some(id) { return @root(:firm, id) }
-  if event.id is some(id) { return @root(:firm, id) }
-  @root(:exchange, event.exchange_id else panic("an event with no identifier isn't decoded"))
+fn home(event: Event) -> Identifier {
+  claim result == subject(event)
+
+  if event.action is not :new_order(_) and event.previous_id is some(id) { return :firm(id) }
+  if event.id is some(id) { return :firm(id) }
+  :exchange(event.exchange_id else panic("an event with no identifier isn't decoded"))
 }
 
-fn Chains.link_ids(edit self, event: Event) {
-  @join(@root(:firm, event.id else return), @home(event))
-}
+fn own_id(event: Event) -> Identifier? { :firm(try event.id) }
 
 // This bridges an amendment whose messages are all lost. Rejections are left out, since exchanges
 // put all sorts of placeholders in them.
-fn Chains.link_exchange_id(edit self, event: Event) {
-  :report(report) = event.action else return
-  if report.effect is :rejected(_) { return }
-  @join(@root(:exchange, event.exchange_id else return), @home(event))
+fn exchange_id(event: Event) -> Identifier? {
+  :report(report) = event.action else return none
+  if report.effect is :rejected(_) { return none }
+  :exchange(try event.exchange_id)
 }
 
-// Two orders that were each placed are never joined, whatever else they share.
-fn Chains.join(edit self, a: Size, b: Size) {
-  if @placed.has(a) and @placed.has(b) { return }
-  _ = @sets.union(a, b)
-  if @placed.has(a) or @placed.has(b) { @placed.add(@sets.find(a)) }
+spec fn is_new_order(event: Event) -> Bool { event.action is :new_order(_) }
+
+// The identifier of the order that an event is about.
+spec fn subject(event: Event) -> Identifier {
+  named = if is_new_order(event) { event.id } else { event.previous_id else event.id }
+  if named is some(id) { :firm(id) } else { :exchange(event.exchange_id else "") }
+}
+
+// Whether an event has this identifier in a field that counts.
+spec fn carries(event: Event, identifier: Identifier) -> Bool {
+  identifier == subject(event) or match identifier {
+    :firm(id) => event.id == id
+    :exchange(id) => {
+      event.exchange_id == id
+        and event.report() is some(report)
+        and report.effect is not :rejected(_)
+    }
+  }
+}
+
+spec fn share_an_identifier(a: Event, b: Event) -> Bool {
+  any id: Identifier { carries(a, id) and carries(b, id) }
+}
+
+// No event has one identifier in the set and another outside it.
+spec fn is_closed(owned: Set<Identifier>, events: [Event]) -> Bool {
+  every event in events {
+    every id: Identifier {
+      if carries(event, id) { owned.has(id) == owned.has(subject(event)) }
+    }
+  }
+}
+
+// A chain is placed exactly when it has a new order, has only one, and has no needless link.
+spec fn is_sound(chains: Chains, events: [Event]) -> Bool {
+  (every event in events {
+    if is_new_order(event) { chains.is_placed(subject(event)) }
+  })
+    and (every id: Identifier {
+      if chains.is_placed(id) {
+        any event in events {
+          is_new_order(event) and chains.has_joined(id, subject(event))
+        }
+      }
+    })
+    and (every a in events {
+      every b in events {
+        if is_new_order(a) and is_new_order(b) and chains.has_joined(subject(a), subject(b)) {
+          subject(a) == subject(b)
+        }
+      }
+    })
+    and (every owned: Set<Identifier> {
+      if is_closed(owned, events) {
+        every a: Identifier {
+          every b: Identifier {
+            if chains.has_joined(a, b) { owned.has(a) == owned.has(b) }
+          }
+        }
+      }
+    })
 }
