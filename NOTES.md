@@ -27,6 +27,8 @@ None.
   ResetSeqNumFlag. If one side's logon is lost, the other's shows the restart. If both are, it's seen
   at the first number that's used for a second message, or is below all those since the last restart.
 - Numbers that are lost just after a restart are a gap from the last message before the restart.
+- An order is clear of a gap if the message just before the gap finished it, or the one just after
+  began it. A repeat with PossResend, or without OrigSendingTime, doesn't count as beginning it.
 - A resend belongs to the side of a restart that its OrigSendingTime gives, or else to where it's seen.
   So one that was first sent in the very tick of a restart is taken to follow the restart.
 - Reports keep their link's order, and TransactTime decides between the links. Within one tick of

@@ -71,14 +71,18 @@ fn would_leave_hole(runs: [Run], time: Time) -> Bool {
   (runs[0].lowest == 1 and time < runs[0].until) or runs.any(run => run.from <= time < run.until)
 }
 
-// When an order was working, and its first and last messages. One that never finished has no last.
-pub data Lifetime { start: Time, end: Time, first: Place, last: Place? }
+// When an order was working, and the messages that began and finished it, where those are known.
+// One that never finished has no end.
+pub data Lifetime { start: Time, end: Time?, first: Place?, last: Place? }
+
+fn Lifetime.ended_before(self, time: Time) -> Bool { @end is some(end) and end < time }
 
 // Times that are equal may be in either order. But an order is clear of a gap if the very message
 // before the gap finished it, or the very message after the gap began it.
 fn touches(gap: Gap, life: Lifetime) -> Bool {
-  if gap.before == life.first or (life.last is not none and gap.after == life.last) { return false }
-  life.start <= gap.until and gap.from <= life.end
+  if life.first is not none and gap.before == life.first { return false }
+  if life.last is not none and gap.after == life.last { return false }
+  life.start <= gap.until and not life.ended_before(gap.from)
 }
 
 // Gaps in the order that they began, so that each order needn't look at them all.
@@ -107,23 +111,25 @@ pub fn Index.new(found: [Gap]) -> Index {
 pub fn Index.first_during(self, life: Lifetime) -> read Gap? {
   // If the order was working at any moment of a gap, and doesn't just border it, a gap is found.
   claim every gap in @gaps {
-    if max(life.start, gap.from) <= min(life.end, gap.until) and not borders(gap, life) {
-      result is not none
-    }
+    if overlaps(gap, life) and not borders(gap, life) { result is not none }
   }
 
-  // An order isn't doubted if each gap was wholly before or after it.
-  claim if @gaps.all(gap => life.end < gap.from or gap.until < life.start) { result is none }
+  // An order isn't doubted for a gap that was wholly before or after it.
+  claim if result is some(gap) { @gaps.has(gap) and overlaps(gap, life) }
 
   for at in @reach.partition_point(time => time < life.start)..@gaps.size {
-    if @gaps[at].from > life.end { return none }
+    if life.ended_before(@gaps[at].from) { return none }
     if touches(@gaps[at], life) { return @gaps[at] }
   }
 
   none
 }
 
+spec fn overlaps(gap: Gap, life: Lifetime) -> Bool {
+  life.start <= gap.until and if life.end is some(end) { gap.from <= end } else { true }
+}
+
 spec fn borders(gap: Gap, life: Lifetime) -> Bool {
-  (gap.before is some(next) and next == life.first)
+  (gap.before is some(next) and life.first == next)
     or (gap.after is some(previous) and life.last == previous)
 }

@@ -1,14 +1,13 @@
 // Builds one history for each order from the events in both logs.
 import ./chains
 import ./doubts { Doubt }
-import ./events { Event, Terms }
+import ./events { Event, Place, Terms }
 import ./figures { Disagreement }
 import ./gaps { Lifetime }
 import ./orders { Meaning, Order }
 import ./steps { Step }
 import ./ties { Ties }
 import ./timeline
-import ./values
 
 pub data History { entries: List<Entry>, order: Order, doubts: List<Doubt> }
 
@@ -42,19 +41,21 @@ fn build(take events: List<Event>, lost: gaps.Index) -> History {
 }
 
 fn lifetime(entries: [Entry], order: Order) -> Lifetime {
-  var start = values.latest, end = values.earliest
+  (first, last) = (entries[0].step.event, entries[entries.size - 1].step.event)
+  var start = first.happened, end = first.happened
   for entry in entries {
     event = entry.step.event
     start = min(start, min(event.happened, event.stamp.sent))
     end = max(end, max(event.happened, event.stamp.sent))
   }
 
-  first = entries[0].step.event.stamp.place
+  // A repeat that has lost its place didn't begin the order, and its original may be in the gap.
+  began: Place? = if first.stamp.keeps_place { first.stamp.place } else { none }
   if order.figures().open != 0 {
-    return Lifetime { start, end: values.latest, first, last: none }
+    return Lifetime { start, end: none, first: began, last: none }
   }
 
-  Lifetime { start, end, first, last: entries[entries.size - 1].step.event.stamp.place }
+  Lifetime { start, end, first: began, last: last.stamp.place }
 }
 
 // If the new order is missing, the exchange's first report may still say what it was.

@@ -4,7 +4,7 @@ import server/scenarios { CommandResult, run_command, start_command, write_file 
 import ./market { Trace, TrueOrder }
 import ./mixed_day { TrueRow }
 import ./numbered_day { Layout, TrueGap }
-import ./samples { line }
+import ./samples { from_firm, line }
 import ./trading_day
 
 fn with_tool(scene: fn()) { scenarios.run(main, autostart: false, scene) }
@@ -101,6 +101,19 @@ test "a lost message makes the orders that were open uncertain, and no others" w
       "Uncertain: 1\n  Resting: it was open during a gap: {gap}\nGaps: 1\n  {gap}\n"
     )
     expect run(log + [line(3, 8, "35=4|43=Y|123=Y|36=4")], []).exit_code == 0
+  })
+}
+
+test "an order is uncertain if its first copy was lost, though a repeat ends the gap"
+    with scenarios {
+  log: List<Text> = [
+    from_firm(1, 0, "35=A"),
+    line(1, 2, "35=8|11=A|150=0"),
+    line(3, 5, "{new_order}|97=Y"),
+  ]
+
+  with_tool(() => {
+    expect run(log, []).stdout.contains("  A: it was open during a gap: message 2 from FIRM")
   })
 }
 
