@@ -125,11 +125,11 @@ pub fn Index.first_during(self, life: Lifetime) -> read Gap? {
   none
 }
 
-spec fn overlaps(gap: Gap, life: Lifetime) -> Bool {
+pub spec fn overlaps(gap: Gap, life: Lifetime) -> Bool {
   life.start <= gap.until and if life.end is some(end) { gap.from <= end } else { true }
 }
 
-spec fn borders(gap: Gap, life: Lifetime) -> Bool {
+pub spec fn borders(gap: Gap, life: Lifetime) -> Bool {
   (gap.before is some(next) and life.first == next)
     or (gap.after is some(previous) and life.last == previous)
 }

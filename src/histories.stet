@@ -3,11 +3,12 @@ import ./chains
 import ./doubts { Doubt }
 import ./events { Event, Place, Terms }
 import ./figures { Disagreement }
-import ./gaps { Lifetime }
+import ./gaps { Gap, Lifetime }
 import ./orders { Meaning, Order }
 import ./steps { Step }
 import ./ties { Ties }
 import ./timeline
+import ./values { Time }
 
 pub data History { entries: List<Entry>, order: Order, doubts: List<Doubt> }
 
@@ -23,27 +24,67 @@ pub fn each_history<E>(events: [Event], lost: gaps.Index, handle: fn(History) fa
 }
 
 fn build(take events: List<Event>, lost: gaps.Index) -> History {
+  // An order that was open during a gap is marked with a gap, unless it only borders it.
+  claim every gap in lost.gaps {
+    if result.was_open_during(gap) and not result.borders(gap) {
+      result.doubts.any(doubt => doubt is :gap(_))
+    }
+  }
+
+  // And it's marked with no gap that was wholly before or after it.
+  claim every doubt in result.doubts {
+    if doubt is :gap(gap) { lost.gaps.has(gap) and result.was_open_during(gap) }
+  }
+
   merged = steps.merge_copies(events)
   arranged = timeline.arrange(merged).map(at => merged[at])
   was_sent_again = arranged.any(step => step.event.action is :new_order(_) and step.copies.size > 0)
   var order = Order.new(opening_terms(arranged), was_sent_again)
   var entries = List<Entry>(), conflicts = List<Doubt>(), tied = Ties.new()
   for step in take arranged {
+    invariant conflicts.all(doubt => doubt is not :gap(_))
+
     meaning = order.apply(step.event)
     tied.add(step.event, order.ledger)
     for other in step.conflicts { conflicts.push(:conflict(step.event.stamp.place, other)) }
     entries.push(Entry { step, meaning, terms: order.terms, filled: order.ledger.filled })
   }
 
-  var found = order.doubts() + conflicts + tied.doubts
-  if lost.first_during(lifetime(entries, order)) is some(gap) { found.push(:gap(gap)) }
-  History { entries, order, doubts: found }
+  var history = History { entries, order, doubts: order.doubts() + conflicts + tied.doubts }
+  history.mark_gap(lost)
+  history
 }
 
-fn lifetime(entries: [Entry], order: Order) -> Lifetime {
-  (first, last) = (entries[0].step.event, entries[entries.size - 1].step.event)
+fn History.mark_gap(edit self, lost: gaps.Index) {
+  claim identical(@entries, old @entries) and identical(@order, old @order)
+  claim every gap in lost.gaps {
+    if @was_open_during(gap) and not @borders(gap) { @doubts.any(doubt => doubt is :gap(_)) }
+  }
+
+  claim every doubt in @doubts {
+    (old @doubts).has(doubt)
+      or (doubt is :gap(gap) and lost.gaps.has(gap) and @was_open_during(gap))
+  }
+
+  if lost.first_during(@lifetime()) is some(gap) { @doubts.push(:gap(gap)) }
+}
+
+fn History.lifetime(self) -> Lifetime {
+  claim every gap: Gap { gaps.overlaps(gap, result) == @was_open_during(gap) }
+  claim every gap: Gap { gaps.borders(gap, result) == @borders(gap) }
+
+  (first, last) = (@entries[0].step.event, @entries[@entries.size - 1].step.event)
   var start = first.happened, end = first.happened
-  for entry in entries {
+  for done, entry in @entries {
+    invariant every other in @entries[..done] {
+      start <= other.earliest() and other.latest() <= end
+    }
+
+    invariant (done == 0 and start == first.happened)
+      or any other in @entries { start == other.earliest() }
+    invariant (done == 0 and end == first.happened)
+      or any other in @entries { end == other.latest() }
+
     event = entry.step.event
     start = min(start, min(event.happened, event.stamp.sent))
     end = max(end, max(event.happened, event.stamp.sent))
@@ -51,11 +92,30 @@ fn lifetime(entries: [Entry], order: Order) -> Lifetime {
 
   // A repeat that has lost its place didn't begin the order, and its original may be in the gap.
   began: Place? = if first.stamp.keeps_place { first.stamp.place } else { none }
-  if order.figures().open != 0 {
+  if @order.figures().open != 0 {
     return Lifetime { start, end: none, first: began, last: none }
   }
 
   Lifetime { start, end, first: began, last: last.stamp.place }
+}
+
+spec fn Entry.earliest(self) -> Time { min(@step.event.happened, @step.event.stamp.sent) }
+spec fn Entry.latest(self) -> Time { max(@step.event.happened, @step.event.stamp.sent) }
+
+// It had begun by the gap's end, by either clock, and hadn't finished for good before its start.
+spec fn History.was_open_during(self, gap: Gap) -> Bool {
+  @entries.any(entry => entry.earliest() <= gap.until)
+    and (not @order.is_finished() or @entries.any(entry => gap.from <= entry.latest()))
+}
+
+// The message after the gap began it, and wasn't just a repeat, or the one before finished it.
+spec fn History.borders(self, gap: Gap) -> Bool {
+  (@entries.first()?.step.event.stamp is some(stamp)
+      and stamp.keeps_place
+      and gap.before == stamp.place)
+    or (@entries.last()?.step.event.stamp is some(stamp)
+      and @order.is_finished()
+      and gap.after == stamp.place)
 }
 
 // If the new order is missing, the exchange's first report may still say what it was.

@@ -17,6 +17,7 @@ pub type Order {
   unrequested: Set<Text> = Set(),  // Identifiers that were used with no request seen.
   noticed: List<Doubt> = [],
 }
+  claim @noticed.all(doubt => doubt is not :gap(_))
 
 type Request { kind: RequestKind, answer: Answer? = none }
 type RequestKind = new_order | amend(Terms) | cancel
@@ -264,12 +265,22 @@ fn Order.open(self) -> i128? {
   max((try @terms.quantity) - @ledger.filled, 0)
 }
 
+// It has ended, or all of its quantity is filled.
+pub spec fn Order.is_finished(self) -> Bool {
+  @ending is not none or (@terms.quantity is some(quantity) and @ledger.filled >= quantity)
+}
+
 pub fn Order.figures(self) -> Figures {
+  claim (result.open == 0) == @is_finished()
+
   Figures { quantity: widened(@terms.quantity), filled: @ledger.filled, open: @open() }
 }
 
 // The signs, in the order's own messages, that some of them are missing.
 pub fn Order.doubts(self) -> List<Doubt> {
+  claim result.all(doubt => doubt is not :gap(_))
+  claim every doubt in @noticed { result.has(doubt) }
+
   var found = List<Doubt>()
   if not @is_placed { found.push(:no_new_order) }
   for id in @unrequested {

@@ -6,6 +6,7 @@ import ./fills { Ledger }
 type Subject = terms | fill(id: Text)
 
 pub type Ties { latest: Map<Subject, Event> = Map(), pub readonly doubts: List<Doubt> = [] }
+  claim @doubts.all(doubt => doubt is :unclear_order(_, _))
 
 pub fn Ties.new() -> Ties { Ties {} }
 
