@@ -22,6 +22,7 @@ pub type Outcome = applied | repeated | unknown_target | target_was_canceled
 pub fn Ledger.fill_id(self, target: Str) -> Text { @corrected.get(target) else target }
 
 pub fn Ledger.apply(edit self, execution: Execution) -> Outcome {
+  claim identical(@book(), (old self).book().after(execution))
   claim if result != :applied { identical(self, old self) }
 
   // A fill counts in full the first time, and never again, even after it's corrected or canceled.
@@ -86,5 +87,38 @@ pub spec fn Ledger.subject(self, execution: Execution) -> Str {
   match execution {
     :fill(id, _) => id
     :correction(_, target, _) | :bust(_, target) => @corrected.get(target) else target
+  }
+}
+
+// A plain model of a ledger, in which a whole history can be replayed.
+pub spec data Book { fills: SpecMap<Text, Trade?>, corrected: SpecMap<Text, Text> }
+
+pub spec fn Book.empty() -> Book { Book { fills: SpecMap(), corrected: SpecMap() } }
+
+pub spec fn Ledger.book(self) -> Book {
+  Book { fills: SpecMap.of(@fills), corrected: SpecMap.of(@corrected) }
+}
+
+pub spec fn Book.after(self, execution: Execution?) -> Book {
+  given = execution else return self
+  match given {
+    :fill(id, trade) => if @fills.has(id) {
+      self
+    } else {
+      Book { ..self, fills: @fills.with_entry(id, trade) }
+    }
+    :correction(id, target, trade) => {
+      fill = @corrected.get(target) else target
+      if @corrected.has(id) or @fills.get(fill) is not some(some(_)) { return self }
+      Book { fills: @fills.with_entry(fill, trade), corrected: @corrected.with_entry(id, fill) }
+    }
+    :bust(_, target) => {
+      fill = @corrected.get(target) else target
+      if @fills.get(fill) is some(some(_)) {
+        Book { ..self, fills: @fills.with_entry(fill, none) }
+      } else {
+        self
+      }
+    }
   }
 }

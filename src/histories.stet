@@ -3,6 +3,7 @@ import ./chains
 import ./doubts { Doubt }
 import ./events { Event, Place, Terms }
 import ./figures { Disagreement }
+import ./fills { Book }
 import ./gaps { Gap, Lifetime }
 import ./orders { Meaning, Order }
 import ./steps { Step }
@@ -17,13 +18,48 @@ pub data Entry { step: Step, meaning: Meaning, terms: Terms, filled: i128 }
 
 // Passes on the histories one at a time, in the order that they began.
 pub fn each_history<E>(events: [Event], lost: gaps.Index, handle: fn(History) fails E) {
-  var groups =
-    chains.group(events).map(group => (group.map(at => events[at].happened).min(), group))
-  groups.sort_by(((began, _)) => began else panic("no group is empty"))
-  for (_, group) in groups { handle(build(group.map(at => events[at]), lost)) }
+  // Each group of events gets one history, which is checked against these gaps.
+  claim if succeeds { build.calls.size == chains.group(events).size }
+  claim before build(own, marks) {
+    identical(marks, lost)
+      and any group in chains.group(events) { own == group.map(at => events[at]) }
+  }
+
+  for group in by_beginning(events, chains.group(events)) {
+    handle(build(group.map(at => events[at]), lost))
+  }
+}
+
+fn by_beginning(events: [Event], groups: [List<Size>]) -> List<List<Size>> {
+  claim is_permutation(result, groups)
+
+  var dated = groups.map(group => (group.map(at => events[at].happened).min(), group))
+  spec unsorted = dated
+  dated.sort_by(((began, _)) => began else panic("no group is empty"))
+  proof permutation_map(dated, unsorted, pair => pair.1)
+  prove identical(unsorted.map(pair => pair.1), groups)
+  dated.map(pair => pair.1)
 }
 
 fn build(take events: List<Event>, lost: gaps.Index) -> History {
+  // Each of the order's lines is in exactly one row, and each message has just one row.
+  claim every place: Place {
+    result.entries.sum(entry => entry.step.times_seen_at(place))
+      == (old events).count(event => event.stamp.place == place)
+  }
+
+  claim result.entries.all_distinct(entry => steps.identity(entry.step.event))
+
+  // The fills that count are just those in the logs, as the rows go on to correct and cancel them.
+  claim every id: Text {
+    result.order.ledger.fills.has(id) == (old events).any(event => is_fill(event, id))
+  }
+
+  claim identical(result.order.ledger.book(), replayed(result.entries))
+
+  // Only the exchange's confirmation changes the price or the quantity from one row to the next.
+  claim keeps_terms(result.entries, result.order)
+
   // An order that was open during a gap is marked with a gap, unless it only borders it.
   claim every gap in lost.gaps {
     if result.was_open_during(gap) and not result.borders(gap) {
@@ -37,11 +73,56 @@ fn build(take events: List<Event>, lost: gaps.Index) -> History {
   }
 
   merged = steps.merge_copies(events)
-  arranged = timeline.arrange(merged).map(at => merged[at])
+  var history = follow(in_order(merged))
+  spec arranged = history.entries.map(entry => entry.step)
+  prove every place: Place {
+    history.entries.sum(entry => entry.step.times_seen_at(place))
+      == merged.sum(step => step.times_seen_at(place))
+  } by {
+    permutation_sum(arranged, merged, step => step.times_seen_at(place))
+  }
+
+  history.mark_gap(lost)
+  history
+}
+
+fn in_order(merged: [Step]) -> List<Step> {
+  claim is_permutation(result, merged)
+
+  positions = timeline.arrange(merged)
+  spec all = range_list(0, merged.size).map(at => Size(at))
+  prove every at in positions { at < merged.size }
+  prove every at in 0..merged.size { all.count_of(at) == 1 }
+  prove every at in 0..merged.size { positions.count_of(at) == 1 }
+  prove every at in positions + all { 0 <= at < merged.size }
+  prove is_permutation(positions, all)
+  prove identical(all.map(at => merged[at]), merged)
+  proof permutation_map(positions, all, at => merged[at])
+  positions.map(at => merged[at])
+}
+
+fn follow(take arranged: List<Step>) -> History {
+  claim identical(result.entries.map(entry => entry.step), old arranged)
+  claim identical(result.order.ledger.book(), replayed(result.entries))
+  claim every id: Text {
+    result.order.ledger.fills.has(id) == (old arranged).any(step => is_fill(step.event, id))
+  }
+
+  claim keeps_terms(result.entries, result.order)
+  claim result.doubts.all(doubt => doubt is not :gap(_))
+
   was_sent_again = arranged.any(step => step.event.action is :new_order(_) and step.copies.size > 0)
   var order = Order.new(opening_terms(arranged), was_sent_again)
   var entries = List<Entry>(), conflicts = List<Doubt>(), tied = Ties.new()
-  for step in take arranged {
+  for done, step in take arranged {
+    invariant identical(entries.map(entry => entry.step), (old arranged)[..done])
+    invariant identical(order.ledger.book(), replayed(entries))
+    invariant every id: Text {
+      order.ledger.fills.has(id)
+        == (old arranged)[..done].any(earlier => is_fill(earlier.event, id))
+    }
+
+    invariant keeps_terms(entries, order)
     invariant conflicts.all(doubt => doubt is not :gap(_))
 
     meaning = order.apply(step.event)
@@ -50,9 +131,23 @@ fn build(take events: List<Event>, lost: gaps.Index) -> History {
     entries.push(Entry { step, meaning, terms: order.terms, filled: order.ledger.filled })
   }
 
-  var history = History { entries, order, doubts: order.doubts() + conflicts + tied.doubts }
-  history.mark_gap(lost)
-  history
+  History { entries, order, doubts: order.doubts() + conflicts + tied.doubts }
+}
+
+spec fn keeps_terms(entries: [Entry], order: Order) -> Bool {
+  (if entries.last() is some(last) { last.terms == order.terms }) and every at in 1..entries.size {
+    entries[at].terms == entries[at - 1].terms
+      or entries[at].step.event.report()?.effect is :replaced | :restated
+  }
+}
+
+spec fn is_fill(event: Event, id: Str) -> Bool {
+  event.execution() is some(:fill(own, _)) and own == id
+}
+
+spec fn replayed(entries: [Entry]) -> Book {
+  last = entries.last() else return Book.empty()
+  replayed(entries[..entries.size - 1]).after(last.step.event.execution())
 }
 
 fn History.mark_gap(edit self, lost: gaps.Index) {

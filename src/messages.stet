@@ -21,6 +21,10 @@ pub fn Route.reversed(self) -> Route { Route { sender: @receiver, receiver: @sen
 
 pub type Body = event(Event) | logon | gap_fill(next: SequenceNumber) | other
 
+pub spec fn Message.events(self) -> [Event] {
+  if @body is :event(event) { [event] } else { [] }
+}
+
 pub fn decode(fields: Fields, place: Place) -> Message {
   kind = fields.required(:message_type, parse_text)
   sent = fields.required(:sent, parse_time)

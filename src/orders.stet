@@ -80,6 +80,7 @@ pub fn Order.apply(edit self, event: Event) -> Meaning {
   }
 
   // No execution changes any fill but its own.
+  claim identical(@ledger.book(), (old @ledger).book().after(event.execution()))
   claim if event.execution() is some(execution) {
     every other: Text {
       other == (old @ledger).subject(execution)
