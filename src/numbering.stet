@@ -27,9 +27,21 @@ pub data Fit {
 pub data Hole { first: Int, last: Int, after: Place?, before: Place, from: Time, until: Time }
 
 pub fn runs(session: [read Message], logons: Logons) -> List<Run> {
+  // There's a run for each side of each restart.
+  spec sides = restarts.split(session, logons)
+  claim result.size == sides.size
+  claim every at, run in result {
+    run.has_holes_of(sides[at], sides.get(at - 1)?.messages.last())
+  }
+
   stretches = restarts.split(session, logons)
   var found = List<Run>(), earlier_links = List<Link>()
   for at, stretch in stretches {
+    invariant found.size == at
+    invariant every i, run in found {
+      run.has_holes_of(stretches[i], stretches.get(i - 1)?.messages.last())
+    }
+
     before_restart = stretches.get(at - 1)?.last()
     run = run_of(stretch, before_restart, earlier_links, logons)
     for link in run.links { earlier_links.push_unique(link) }
@@ -45,6 +57,8 @@ fn run_of(
   earlier_links: [Link],
   logons: Logons,
 ) -> Run {
+  claim result.has_holes_of(stretch, before_restart)
+
   run = stretch.messages
   by_number = (run + stretch.repeats).sorted_by(message => message.stamp.number)
   lowest = by_number[0].stamp.number
@@ -80,9 +94,28 @@ fn first_on(link: Link, run: [read Message]) -> read Message? {
 }
 
 fn holes_in(by_number: [read Message], before_restart: read Message?) -> List<Hole> {
+  proved require by_number.size > 0
+  proved require every j in 0..by_number.size {
+    every i in 0..j { by_number[i].stamp.number <= by_number[j].stamp.number }
+  }
+
+  claim every number: Int {
+    result.count(hole => hole.has(number))
+      == Int(is_missing(number, by_number, before_restart is not none))
+  }
+
+  claim every hole in result { hole.is_dated_by(by_number, before_restart) }
+
   // A resend comes late, so it only shows that lower numbers had been sent by then.
   var sent_by = by_number.map(message => message.transmitted)
-  for at in reverse 1..sent_by.size { sent_by[at - 1] = min(sent_by[at - 1], sent_by[at]) }
+  for at in reverse 1..sent_by.size {
+    invariant sent_by.size == by_number.size
+    invariant every i in 0..sent_by.size {
+      any j in i..by_number.size { sent_by[i] == by_number[j].transmitted }
+    }
+
+    sent_by[at - 1] = min(sent_by[at - 1], sent_by[at])
+  }
 
   // A log may begin in the middle of a session, but numbers that start again start at 1.
   var holes = List<Hole>(), covered = by_number[0].stamp.number - 1
@@ -91,7 +124,30 @@ fn holes_in(by_number: [read Message], before_restart: read Message?) -> List<Ho
     (covered, from, after) = (0, last.transmitted, last.stamp.place)
   }
 
+  spec floor = covered
   for at, message in by_number {
+    invariant covered >= floor
+      and every earlier in by_number[..at] { earlier.stamp.number <= covered }
+    invariant every n: Int {
+      if n > covered { not by_number[..at].any(earlier => covers(earlier, n)) }
+    }
+
+    invariant every n: Int {
+      if floor < n <= covered and (at == 0 or n > by_number[at - 1].stamp.number) {
+        by_number[..at].any(earlier => covers(earlier, n))
+      }
+    }
+
+    invariant every n: Int {
+      holes.count(hole => hole.has(n))
+        == Int(floor < n <= covered and not by_number.any(other => covers(other, n)))
+    }
+
+    invariant from == values.earliest
+      or before_restart?.transmitted == from
+      or by_number[..at].any(earlier => not earlier.stamp.is_resend and earlier.transmitted == from)
+    invariant every hole in holes { hole.is_dated_by(by_number, before_restart) }
+
     number = message.stamp.number
     if number - 1 > covered {
       before = message.stamp.place
@@ -114,4 +170,48 @@ fn holes_in(by_number: [read Message], before_restart: read Message?) -> List<Ho
   }
 
   holes
+}
+
+// Each missing number is in exactly one hole, and no other number is in any. Only the messages on
+// this side of the restarts count.
+pub spec fn Run.has_holes_of(self, stretch: Stretch, before_restart: read Message?) -> Bool {
+  own = stretch.messages + stretch.repeats
+  (every number: Int {
+    @holes.count(hole => hole.has(number))
+      == Int(is_missing(number, own, before_restart is not none))
+  }) and every hole in @holes { hole.is_dated_by(own, before_restart) }
+}
+
+spec fn Hole.has(self, number: Int) -> Bool { @first <= number <= @last }
+
+// A message covers its own number, and a gap fill also covers those that it skips.
+spec fn covers(message: Message, number: Int) -> Bool {
+  number == message.stamp.number
+    or (message.body is :gap_fill(next) and message.stamp.number <= number < next)
+}
+
+// A later number shows that it was sent, it isn't from before the log began, and nothing covers it.
+spec fn is_missing(number: Int, run: [read Message], follows_restart: Bool) -> Bool {
+  run.any(message => number < message.stamp.number)
+    and (if follows_restart {
+      number >= 1
+    } else {
+      run.any(message => message.stamp.number < number)
+    })
+    and not run.any(message => covers(message, number))
+}
+
+// It ends when a higher number was sent. It begins when a lower one was first sent, or else at the
+// last message before the restart, or at the earliest time.
+spec fn Hole.is_dated_by(self, run: [read Message], before_restart: read Message?) -> Bool {
+  @first <= @last
+    and run.any(message => message.stamp.number == @last + 1 and message.stamp.place == @before)
+    and run.any(message => message.stamp.number > @last and message.transmitted == @until)
+    and (@from == values.earliest
+      or before_restart?.transmitted == @from
+      or run.any(
+        message => message.stamp.number < @first
+          and not message.stamp.is_resend
+          and message.transmitted == @from
+      ))
 }
