@@ -123,3 +123,16 @@ test "the holes are exactly the numbers that were left out" (is_kept: List<Bool>
     expect found.count(((first, last)) => first <= n <= last) == Int(not kept[n - 1])
   }
 }
+
+test "a gap fill stands in for a message that was seen, and isn't a restart" {
+  log: List<Sent> = [(1, 1, logon), (2, 2, beat), (1, 3, logon), (2, 4, beat)]
+  expect missing(log + [(2, 5, "35=4|43=Y|123=Y|36=3|122=20270108-09:30:02")]).is_empty()
+  expect missing(log + [(2, 5, "35=4|123=Y|36=4"), (4, 6, beat)]).is_empty()
+}
+
+test "a gap fill covers no number on the other side of a restart" {
+  before: List<Sent> = [(1, 1, logon), (4, 4, beat), (1, 5, logon), (4, 8, beat)]
+  fill = "35=4|43=Y|123=Y|36=4|122=20270108-09:30:0"
+  expect holes(before + [(2, 9, "{fill}2")]).map(hole => hole.until) == [at(8)]
+  expect holes(before + [(2, 9, "{fill}6")]).map(hole => hole.until) == [at(4)]
+}

@@ -50,11 +50,68 @@ pub type Stretch {
   lowest: Int = Int.max_value(),
   highest: Int = 0,
 }
+  // A number's holder is the first message that had it, other than a gap fill.
+  claim every number, at in @holders { is_first_with(number, @messages, at) }
+  claim every message in @messages {
+    message.body is :gap_fill(_) or @holders.has(message.stamp.number)
+  }
+  claim every message in @messages { message.stamp.number <= @highest }
+  claim @highest == 0 or @messages.any(message => message.stamp.number == @highest)
 
 pub fn split(session: [read Message], logons: Logons) -> List<Stretch> {
+  // Each message is on exactly one side of each restart. Apart from repeats, they keep their order.
+  claim every place: Place {
+    result.sum(side => side.times_seen_at(place)) == count_at(place, session)
+  }
+
+  claim is_subsequence(result.flat_map(side => side.messages), session)
+
+  // No side goes on through a restart, where a number could fill a gap from before it.
+  claim every side in result {
+    not side.messages.is_empty() and hides_no_restart(side.messages)
+  }
+
+  // A side only begins with an original whose number had been reached.
+  claim every at in 1..result.size { may_restart(result[at - 1].messages, result[at].messages[0]) }
+
+  // A message only goes back to an earlier side if it was first sent after that one began, and
+  // before the next did.
+  claim every at, side in result {
+    every repeat in side.repeats {
+      at + 1 < result.size and side.began <= repeat.stamp.sent < result[at + 1].began
+    }
+  }
+
   if session.is_empty() { return [] }
   var ended = List<Stretch>(), current = Stretch { began: values.earliest }
-  for message in session {
+  for done, message in session {
+    invariant every place: Place {
+      ended.sum(side => side.times_seen_at(place)) + current.times_seen_at(place)
+        == count_at(place, session[..done])
+    }
+
+    invariant is_subsequence(
+      ended.flat_map(side => side.messages) + current.messages,
+      session[..done],
+    )
+    invariant current.repeats.is_empty() and current.messages.is_empty() == (done == 0)
+    invariant done > 0 or ended.is_empty()
+    invariant hides_no_restart(current.messages)
+    invariant every side in ended {
+      not side.messages.is_empty() and hides_no_restart(side.messages)
+    }
+
+    invariant every at in 1..ended.size {
+      may_restart(ended[at - 1].messages, ended[at].messages[0])
+    }
+
+    invariant if ended.last() is some(side) { may_restart(side.messages, current.messages[0]) }
+    invariant every at, side in ended {
+      every repeat in side.repeats {
+        side.began <= repeat.stamp.sent < (ended.get(at + 1)?.began else current.began)
+      }
+    }
+
     sent = message.stamp.sent
     if sent < current.began
         and ended.find_last_where(stretch => stretch.began <= sent) is some(at)
@@ -107,10 +164,60 @@ fn Stretch.is_repeated_by(self, message: Message) -> Bool {
 }
 
 fn Stretch.is_ended_by(self, message: Message, logons: Logons) -> Bool {
+  claim if shows_restart(@messages, message) { result }
+  claim if result { may_restart(@messages, message) }
+
   number = message.stamp.number
   if number > @highest or message.stamp.is_resend or message.body is :gap_fill(_) { return false }
   if @holder(number) is some(holder) { return clash(holder, message) }
   message.body is :logon
     or logons.is_reset(message)
     or (number < @lowest and message.transmitted > @last().transmitted)
+}
+
+pub spec fn count_at(place: Place, messages: [read Message]) -> Int {
+  messages.count(message => message.stamp.place == place)
+}
+
+pub spec fn Stretch.times_seen_at(self, place: Place) -> Int {
+  count_at(place, @messages) + count_at(place, @repeats)
+}
+
+spec fn is_subsequence(part: [read Message], whole: [read Message]) -> Bool {
+  if whole.size == 0 { return part.size == 0 }
+  rest = whole[..whole.size - 1]
+  is_subsequence(part, rest)
+    or (part.size > 0
+      and identical(part[part.size - 1], whole[whole.size - 1])
+      and is_subsequence(part[..part.size - 1], rest))
+}
+
+spec fn has_number(message: Message, number: Int) -> Bool {
+  message.stamp.number == number and message.body is not :gap_fill(_)
+}
+
+spec fn is_first_with(number: Int, messages: [read Message], at: Int) -> Bool {
+  0 <= at < messages.size
+    and has_number(messages[at], number)
+    and every i in 0..at { not has_number(messages[i], number) }
+}
+
+// It's an original, and its number had been reached.
+spec fn may_restart(earlier: [read Message], message: Message) -> Bool {
+  not message.stamp.is_resend
+    and message.body is not :gap_fill(_)
+    and earlier.any(other => other.stamp.number >= message.stamp.number)
+}
+
+// Its number was first used for some other message, or it's a logon that isn't a copy.
+spec fn shows_restart(earlier: [read Message], message: Message) -> Bool {
+  number = message.stamp.number
+  may_restart(earlier, message)
+    and ((any at in 0..earlier.size {
+      is_first_with(number, earlier, at) and clash(earlier[at], message)
+    }) or (message.body is :logon and not earlier.any(other => has_number(other, number))))
+}
+
+spec fn hides_no_restart(messages: [read Message]) -> Bool {
+  every at, message in messages { not shows_restart(messages[..at], message) }
 }

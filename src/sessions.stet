@@ -1,7 +1,8 @@
 // Decides whether the links carry one FIX session or one each, by reading the logs both ways.
+import ./events { Place }
 import ./messages { Message, Route }
 import ./numbering { Fit, Run }
-import ./restarts { Logons }
+import ./restarts { Logons, count_at }
 
 data Traffic { microwave: List<read Message> = [], fiber: List<read Message> = [] }
 
@@ -53,8 +54,16 @@ fn Readings.saved_by_two(self, count: fn(Fit) -> Int) -> i128 {
 
 // Each log keeps its own order, whatever its clocks do.
 fn merged(a: [read Message], b: [read Message]) -> List<read Message> {
+  claim every place: Place {
+    count_at(place, result) == count_at(place, a) + count_at(place, b)
+  }
+
   var all = List<read Message>(), in_a = 0, in_b = 0, last: read Message? = none
   while in_a < a.size and in_b < b.size {
+    invariant every place: Place {
+      count_at(place, all) == count_at(place, a[..in_a]) + count_at(place, b[..in_b])
+    }
+
     is_from_b = precedes(b[in_b], a[in_a], last)
     message = if is_from_b { b[in_b] } else { a[in_a] }
     if is_from_b { in_b += 1 } else { in_a += 1 }
