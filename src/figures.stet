@@ -13,6 +13,9 @@ pub fn Figures.after(self, report: Report) -> Figures {
     result.filled == @filled
   }
 
+  claim result.quantity == widened(report.terms.quantity)
+  claim result.open == if report.ending is none { widened(report.open) } else { 0 }
+
   Figures {
     quantity: widened(report.terms.quantity),
     filled: widened(report.filled) else @filled,
@@ -21,7 +24,11 @@ pub fn Figures.after(self, report: Report) -> Figures {
   }
 }
 
-pub fn widened(quantity: Int?) -> i128? { i128(try quantity) }
+pub fn widened(quantity: Int?) -> i128? {
+  claim if quantity is some(number) { result == i128(number) } else { result is none }
+
+  i128(try quantity)
+}
 
 pub type Figure = quantity | filled | open
 
@@ -51,4 +58,4 @@ pub fn disagreements(ours: Figures, exchange: Figures) -> List<Disagreement> {
   found
 }
 
-spec fn differ(a: i128?, b: i128?) -> Bool { a is not none and b is not none and a != b }
+pub spec fn differ(a: i128?, b: i128?) -> Bool { a is not none and b is not none and a != b }

@@ -16,6 +16,19 @@ pub data Gap {
 }
 
 pub fn find(microwave: LinkLog, fiber: LinkLog) -> Index {
+  // Every hole is listed. If every line could be read, nothing else is.
+  spec read_runs = sessions.runs(microwave.messages, fiber.messages)
+  claim every run in read_runs {
+    every hole in run.holes { result.gaps.has(hole_gap(run.route, hole)) }
+  }
+
+  claim if microwave.damage.is_empty() and fiber.damage.is_empty() {
+    is_permutation(
+      result.gaps,
+      read_runs.flat_map(run => run.holes.map(hole => hole_gap(run.route, hole))),
+    )
+  }
+
   runs = sessions.runs(microwave.messages, fiber.messages)
   var found = runs.flat_map(run => run.holes.map(hole => hole_gap(run.route, hole)))
   found.append(damage_gaps(microwave, runs))
@@ -24,6 +37,9 @@ pub fn find(microwave: LinkLog, fiber: LinkLog) -> Index {
 }
 
 fn hole_gap(route: Route, hole: Hole) -> Gap {
+  claim (result.from, result.until) == (min(hole.from, hole.until), max(hole.from, hole.until))
+  claim result.after == hole.after and result.before == hole.before
+
   numbers = if hole.first == hole.last {
     "message {hole.first}"
   } else {
@@ -42,6 +58,8 @@ fn hole_gap(route: Route, hole: Hole) -> Gap {
 // An unreadable line normally leaves a hole in the numbers, unless it's resent. At either end of a
 // run it leaves none, so there it's a gap by itself.
 fn damage_gaps(log: LinkLog, runs: [Run]) -> List<Gap> {
+  claim result.size <= log.damage.size
+
   on_link = runs.filter(run => run.links.has(log.link)).group_by(run => run.route)
   var found = List<Gap>(), next = 0, reached = values.earliest
   for damage in log.damage {

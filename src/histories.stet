@@ -2,7 +2,7 @@
 import ./chains
 import ./doubts { Doubt }
 import ./events { Event, Place, Terms }
-import ./figures { Disagreement }
+import ./figures { Disagreement, differ }
 import ./fills { Book }
 import ./gaps { Gap, Lifetime }
 import ./orders { Meaning, Order }
@@ -234,6 +234,13 @@ pub fn History.disagreements(self) -> List<Disagreement> {
   claim if @order.exchange.filled is some(filled) and filled != @order.ledger.filled {
     not result.is_empty()
   }
+
+  spec ours = @order.figures()
+  spec theirs = @order.exchange
+  claim result.is_empty()
+    == not (differ(ours.quantity, theirs.quantity)
+      or differ(ours.filled, theirs.filled)
+      or differ(ours.open, theirs.open))
 
   figures.disagreements(@order.figures(), @order.exchange)
 }

@@ -121,6 +121,16 @@ pub fn Order.apply(edit self, event: Event) -> Meaning {
       and @terms.price == (report.terms.price else asked?.price else old @terms.price)
   }
 
+  // The exchange's figures are those of its latest report, unless that only rejects an amendment, a
+  // cancel or a second copy.
+  claim if event.report() is some(report) and report.effect is not :rejected(_) {
+    @exchange == (old @exchange).after(report)
+  } else if event.report() is some(report) and result is :order_rejected {
+    @exchange == (old @exchange).after(Report { ..report, ending: :rejected })
+  } else {
+    @exchange == old @exchange and @ending == old @ending
+  }
+
   @track_requests(event)
   match event.action {
     :new_order(_) | :amend(_) | :cancel => :as_stated
@@ -272,7 +282,11 @@ pub spec fn Order.is_finished(self) -> Bool {
 }
 
 pub fn Order.figures(self) -> Figures {
+  claim result.quantity == widened(@terms.quantity) and result.filled == @ledger.filled
   claim (result.open == 0) == @is_finished()
+  claim if not @is_finished() and @terms.quantity is some(quantity) {
+    result.open is some(open) and open + @ledger.filled == quantity
+  }
 
   Figures { quantity: widened(@terms.quantity), filled: @ledger.filled, open: @open() }
 }

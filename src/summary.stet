@@ -13,6 +13,8 @@ pub type Summary {
 }
 
 pub fn Summary.new(lost: [Gap], damage: [Damage]) -> Summary {
+  claim result.gaps == lost.map(gap => gap.description) and result.damage.size == damage.size
+
   Summary {
     gaps: lost.map(gap => gap.description),
     damage: damage.map(line => "{line.place.text()}: {line.problem.description()}"),
