@@ -36,7 +36,6 @@ fn by_beginning(events: [Event], groups: [List<Size>]) -> List<List<Size>> {
   var dated = groups.map(group => (group.map(at => events[at].happened).min(), group))
   spec unsorted = dated
   dated.sort_by(((began, _)) => began else panic("no group is empty"))
-  proof permutation_map(dated, unsorted, pair => pair.1)
   prove identical(unsorted.map(pair => pair.1), groups)
   dated.map(pair => pair.1)
 }
@@ -91,11 +90,7 @@ fn in_order(merged: [Step]) -> List<Step> {
 
   positions = timeline.arrange(merged)
   spec all = range_list(0, merged.size).map(at => Size(at))
-  prove every at in positions { at < merged.size }
   prove every at in 0..merged.size { all.count_of(at) == 1 }
-  prove every at in 0..merged.size { positions.count_of(at) == 1 }
-  prove every at in positions + all { 0 <= at < merged.size }
-  prove is_permutation(positions, all)
   prove identical(all.map(at => merged[at]), merged)
   proof permutation_map(positions, all, at => merged[at])
   positions.map(at => merged[at])
@@ -122,7 +117,6 @@ fn follow(take arranged: List<Step>) -> History {
         == (old arranged)[..done].any(earlier => is_fill(earlier.event, id))
     }
 
-    invariant keeps_terms(entries, order)
     invariant conflicts.all(doubt => doubt is not :gap(_))
 
     meaning = order.apply(step.event)

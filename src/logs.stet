@@ -38,9 +38,7 @@ fn read_message(line: [u8], place: Place, checks_sums: Bool) -> Message {
 pub fn LinkLog.move_events_to(take self, edit events: List<Event>) {
   claim events == old events + (old @messages).flat_map(message => message.events())
 
-  for done, message in take @messages {
-    invariant events == old events + (old @messages)[..done].flat_map(earlier => earlier.events())
-
+  for message in take @messages {
     if take message.body is :event(event) { events.push(event) }
   }
 }

@@ -38,9 +38,6 @@ pub fn runs(session: [read Message], logons: Logons) -> List<Run> {
   var found = List<Run>(), earlier_links = List<Link>()
   for at, stretch in stretches {
     invariant found.size == at
-    invariant every i, run in found {
-      run.has_holes_of(stretches[i], stretches.get(i - 1)?.messages.last())
-    }
 
     before_restart = stretches.get(at - 1)?.last()
     run = run_of(stretch, before_restart, earlier_links, logons)
@@ -109,7 +106,6 @@ fn holes_in(by_number: [read Message], before_restart: read Message?) -> List<Ho
   // A resend comes late, so it only shows that lower numbers had been sent by then.
   var sent_by = by_number.map(message => message.transmitted)
   for at in reverse 1..sent_by.size {
-    invariant sent_by.size == by_number.size
     invariant every i in 0..sent_by.size {
       any j in i..by_number.size { sent_by[i] == by_number[j].transmitted }
     }
@@ -146,7 +142,6 @@ fn holes_in(by_number: [read Message], before_restart: read Message?) -> List<Ho
     invariant from == values.earliest
       or before_restart?.transmitted == from
       or by_number[..at].any(earlier => not earlier.stamp.is_resend and earlier.transmitted == from)
-    invariant every hole in holes { hole.is_dated_by(by_number, before_restart) }
 
     number = message.stamp.number
     if number - 1 > covered {

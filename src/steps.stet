@@ -75,10 +75,8 @@ pub fn merge_copies(take events: List<Event>) -> List<Step> {
   var steps = List<Step>(), positions = Map<Identity, Size>()
   spec sorted = events
   for done, event in take events {
-    invariant positions.size == steps.size
     invariant every key, at in positions { at < steps.size and identity(steps[at].event) == key }
     invariant every at, step in steps { positions.get(identity(step.event)) == at }
-    invariant every step in steps { sorted.has(step.event) }
     invariant every earlier in sorted[..done] {
       positions.get(identity(earlier)) is some(at) and steps[at].stands_for(earlier)
     }

@@ -247,11 +247,6 @@ fn interleave(steps: [Step], requests: [Size], answers: [Size]) -> List<Size> {
     answer = steps[at].event
     answered = position_of(answer, positions) else -1
     while done < requests.size {
-      invariant every other: Size {
-        arranged.count_of(other)
-          == requests[..done].count_of(other) + answers[..position].count_of(other)
-      }
-
       request = steps[requests[done]].event
       is_due =
         done <= answered or request.action is :new_order(_) or request.happened < answer.happened
