@@ -19,10 +19,12 @@ pub data Entry { step: Step, meaning: Meaning, terms: Terms, filled: i128 }
 // Passes on the histories one at a time, in the order that they began.
 pub fn each_history<E>(events: [Event], lost: gaps.Index, handle: fn(History) fails E) {
   // Each group of events gets one history, which is checked against these gaps.
-  claim if succeeds { build.calls.size == chains.group(events).size }
+  spec groups = by_beginning(events, chains.group(events))
+  claim if succeeds { build.calls.size == groups.size }
   claim before build(own, marks) {
     identical(marks, lost)
-      and any group in chains.group(events) { own == group.map(at => events[at]) }
+      and groups.get(build.calls.size) is some(group)
+      and own == group.map(at => events[at])
   }
 
   for group in by_beginning(events, chains.group(events)) {
