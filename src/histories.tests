@@ -65,3 +65,12 @@ test "two corrections of one fill are doubted if either order would fit" {
   expect history.doubts.map(doubt => doubt.description())
     == ["fiber:7 may have come before microwave:2"]
 }
+
+test "an order's first terms aren't taken from a report that changes them" {
+  history = histories([
+    event_on(:fiber, 1, 0, "35=G|11=B|41=A|38=80"),
+    event_on(:fiber, 1, 1, "35=8|11=B|41=A|150=5|38=80"),
+  ])[0]
+
+  expect history.entries.map(entry => entry.terms.quantity) == [none, 80]
+}
