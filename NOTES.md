@@ -1,7 +1,9 @@
 # Notes
 
 ## Open questions
-None.
+- Rule 9 can fail for a resend that was first sent in the very tick of a restart, as its time doesn't
+  show its side. It's taken to follow the restart, so it may fill a gap there and leave its own open.
+  Should it count on neither side instead? That would list a gap where nothing was lost (rule 8).
 
 ## Rules that must always hold
 1. A fill counts once, however often it's repeated and on whichever links.
@@ -30,7 +32,6 @@ None.
 - An order is clear of a gap if the message just before the gap finished it, or the one just after
   began it. A repeat with PossResend, or without OrigSendingTime, doesn't count as beginning it.
 - A resend belongs to the side of a restart that its OrigSendingTime gives, or else to where it's seen.
-  So one that was first sent in the very tick of a restart is taken to follow the restart.
 - Reports keep their link's order, and TransactTime decides between the links. Within one tick of
   that clock they follow CumQty, and then the order's identifiers. If a fill is corrected or canceled
   in a tick in which both links carry reports, several orders of events may fit. A wrong choice among
