@@ -99,6 +99,10 @@ fn in_order(merged: [Step]) -> List<Step> {
 }
 
 fn follow(take arranged: List<Step>) -> History {
+  // The order is given each step once, in turn.
+  claim Order.apply.calls.size == (old arranged).size
+  claim before Order.apply(_, event) { (old arranged).get(Order.apply.calls.size)?.event == event }
+
   claim identical(result.entries.map(entry => entry.step), old arranged)
   claim identical(result.order.ledger.book(), replayed(result.entries))
   claim every id: Text {
