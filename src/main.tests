@@ -117,6 +117,33 @@ test "an order is uncertain if its first copy was lost, though a repeat ends the
   })
 }
 
+const acceptance = "35=8|11=A|37=X|150=0|17=K|38=100|14=0|151=100"
+const placed: List<Text> = [line(1, 0, new_order), line(1, 1, acceptance)]
+
+fn correction(id: Str, quantity: Int) -> Text {
+  "35=8|11=A|150=G|17={id}|19=E1|32={quantity}|31=10|14={quantity}"
+}
+
+// The only order ends like this, and nothing is flagged.
+fn expect_sound(microwave: [Text], fiber: [Text], final: Str) {
+  with_tool(() => {
+    result = run(microwave, fiber)
+    expect result.stdout.contains("  final: {final}\n\nOrders: 1\n") and result.exit_code == 0
+  })
+}
+
+test "a link's order is kept though its clock is set back" with scenarios {
+  log = placed
+    + [line(2, 2, fill), line(3, 5, correction("C1", 20)), line(4, 4, correction("C2", 10))]
+  expect_sound(log, [], "100 at 10.00, filled 10, open 90")
+}
+
+test "a link's order is kept though the other link has some of its reports" with scenarios {
+  start = placed + [line(2, 2, fill)]
+  (first, last) = (line(3, 5, correction("C1", 20)), line(4, 5, correction("C2", 10)))
+  expect_sound(start + [last], start + [first, last], "100 at 10.00, filled 10, open 90")
+}
+
 // The one history that lists the order's first identifier.
 fn history_of(order: TrueOrder, output: Str) -> Text {
   found = output.split_text("\n\n").filter(text => {
