@@ -1,9 +1,11 @@
 // These tests run the real main on a simulated machine.
+import random
 import tasks
 import server/scenarios { CommandResult, run_command, start_command, write_file }
 import ./market { Trace, TrueOrder }
 import ./mixed_day { TrueRow }
 import ./numbered_day { Layout, TrueGap }
+import ./plain_day { Wire }
 import ./samples { from_firm, line }
 import ./trading_day
 
@@ -196,6 +198,36 @@ test "when messages are lost, an order that isn't marked lost none and is right"
       expect_true_ending(text, day.market.orders[at], day.traces[at])
     }
   })
+}
+
+fn expect_true_endings(orders: [TrueOrder], microwave: [Text], fiber: [Text]) {
+  with_tool(() => {
+    result = run(microwave, fiber)
+    for order in orders {
+      expect_true_ending(history_of(order, result.stdout), order, Trace {})
+    }
+
+    expect result.exit_code == 0
+  })
+}
+
+test "one whole link gives the true endings, whatever the clock does and the other link copies" (
+  seed: u64,
+  is_fiber_whole: Bool,
+) with scenarios {
+  day = plain_day.play(seed)
+  var rng = random.new(seed), whole = Wire.new(0), partial = Wire.new(1), second = 500
+  for sent in day.sent {
+    if rng.chance(0.3) { second += rng.between(-2, 4) }
+    whole.send(sent, second)
+    if rng.chance(0.5) { partial.send(sent, second) }
+  }
+
+  if is_fiber_whole {
+    expect_true_endings(day.orders, partial.lines, whole.lines)
+  } else {
+    expect_true_endings(day.orders, whole.lines, partial.lines)
+  }
 }
 
 fn expect_listed(lost: [TrueGap], output: Str) {

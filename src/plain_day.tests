@@ -1,0 +1,25 @@
+// A random day of trading in its true order, and a link that a test can send any of it on.
+import ./market { Market, Sent, TrueOrder }
+import ./samples { from_firm, line }
+
+pub data PlainDay { sent: List<Sent>, orders: List<TrueOrder> }
+
+pub fn play(seed: u64) -> PlainDay {
+  var market = Market.new(seed), sent = List<Sent>()
+  for _ in 0..60 { sent.append(market.step()) }
+  sent.append(market.close())
+  PlainDay { sent, orders: market.orders }
+}
+
+// A link with a session of its own, whose numbers show no loss.
+pub type Wire { pub readonly lines: List<Text>, numbers: [Int; 2] = [1, 1] }
+
+pub fn Wire.new(second: Int) -> Wire {
+  Wire { lines: [from_firm(1, second, "35=A"), line(1, second, "35=A")] }
+}
+
+pub fn Wire.send(edit self, sent: Sent, second: Int, more_fields: Str = "") {
+  edit number = @numbers[Int(sent.is_from_firm())]
+  number += 1
+  @lines.push(line(number, second, "{sent.fields}{more_fields}"))
+}
