@@ -32,12 +32,13 @@
 - An order is clear of a gap if the message just before the gap finished it, or the one just after
   began it. A repeat with PossResend, or without OrigSendingTime, doesn't count as beginning it.
 - A resend belongs to the side of a restart that its OrigSendingTime gives, or else to where it's seen.
-- Reports keep their link's order, and TransactTime decides between the links. Within one tick of
-  that clock they follow CumQty, and then the order's identifiers. If a fill is corrected or canceled
-  in a tick in which both links carry reports, several orders of events may fit. A wrong choice among
-  them can flag a sound order.
+- Reports keep the order of any link that carried them, even if its clock is set back. A resend is
+  placed by its OrigSendingTime, and a copy that comes after newer reports shows no order.
+- Where neither link shows the order, TransactTime decides. Within one tick of that clock reports
+  follow CumQty, and then the order's identifiers. If a fill is corrected or canceled in such a tick,
+  several orders of events may fit. A wrong choice among them can flag a sound order.
 - Two corrections of one fill, or two changes of the terms, make the order uncertain if they come in
-  one tick on different links and their identifiers don't show which was last.
+  one tick, and neither a link nor their identifiers show which was last.
 - Copies of a fill have the same ExecID, and copies of a request the same ClOrdID. If they differ, the
   first original that was sent is used.
 - A correction or a cancellation may name a fill or any correction of it. One whose fill is missing

@@ -5,6 +5,7 @@ import ./events { Event, Place, Terms }
 import ./figures { Disagreement, differ }
 import ./fills { Book }
 import ./gaps { Gap, Lifetime }
+import ./link_order { LinkOrder }
 import ./orders { Meaning, Order }
 import ./steps { Step }
 import ./ties { Ties }
@@ -114,7 +115,7 @@ fn follow(take arranged: List<Step>) -> History {
 
   was_sent_again = arranged.any(step => step.event.action is :new_order(_) and step.copies.size > 0)
   var order = Order.new(opening_terms(arranged), was_sent_again)
-  var entries = List<Entry>(), conflicts = List<Doubt>(), tied = Ties.new()
+  var entries = List<Entry>(), conflicts = List<Doubt>(), tied = Ties.new(LinkOrder.of(arranged))
   for done, step in take arranged {
     invariant identical(entries.map(entry => entry.step), (old arranged)[..done])
     invariant identical(order.ledger.book(), replayed(entries))

@@ -146,6 +146,17 @@ test "a link's order is kept though the other link has some of its reports" with
   expect_sound(start + [last], start + [first, last], "100 at 10.00, filled 10, open 90")
 }
 
+test "status reports that look alike don't upset a link's order" with scenarios {
+  status = "35=8|11=A|150=I|17=0|14=30"
+  whole = [status, correction("C1", 20), correction("C2", 30), status, correction("C3", 10)]
+  start = placed + [line(2, 2, fill)]
+  expect_sound(
+    start + [line(3, 5, whole[2]), line(4, 5, status)],
+    start + List.filled_by(whole.size, at => line(3 + at, 5, whole[at])),
+    "100 at 10.00, filled 10, open 90",
+  )
+}
+
 // The one history that lists the order's first identifier.
 fn history_of(order: TrueOrder, output: Str) -> Text {
   found = output.split_text("\n\n").filter(text => {

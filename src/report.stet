@@ -68,7 +68,7 @@ fn entries_table(entries: [Entry]) -> Text {
   var rows: List<List<Text>> = [["time", "quantity", "price", "filled", "event", "seen at"]]
   for entry in entries {
     event = entry.step.event
-    places = [event.stamp.place] + entry.step.copies
+    places = entry.step.events().map(each => each.stamp.place)
     rows.push([
       event.happened.text(),
       quantity_text(entry.terms),

@@ -6,8 +6,14 @@ import ./values { Time }
 // One thing that happened to an order.
 pub data Step {
   event: Event,                 // The first copy that was sent.
-  copies: List<Place> = [],     // Where it was seen again.
+  copies: List<Event> = [],     // The others, with originals ahead of resends.
   conflicts: List<Place> = [],  // Those of the copies that say something else.
+}
+
+pub fn Step.events(self) -> List<read Event> {
+  var all: List<read Event> = [@event]
+  for other in @copies { all.push(other) }
+  all
 }
 
 // What makes two messages copies of each other. Sequence numbers can't, as each link has its own.
@@ -93,21 +99,20 @@ pub fn merge_copies(take events: List<Event>) -> List<Step> {
     }
 
     edit step = steps[at]
-    step.copies.push(event.stamp.place)
     if not says_the_same(step.event, event) { step.conflicts.push(event.stamp.place) }
+    step.copies.push(event)
   }
 
   steps
 }
 
 pub spec fn Step.times_seen_at(self, place: Place) -> Int {
-  Int(@event.stamp.place == place) + @copies.count_of(place)
+  Int(@event.stamp.place == place) + @copies.count(other => other.stamp.place == place)
 }
 
 pub spec fn Step.stands_for(self, event: Event) -> Bool {
-  place = event.stamp.place
   @event == event
     or (identity(@event) == identity(event)
-      and @copies.has(place)
-      and (says_the_same(@event, event) or @conflicts.has(place)))
+      and @copies.has(event)
+      and (says_the_same(@event, event) or @conflicts.has(event.stamp.place)))
 }

@@ -5,8 +5,7 @@ const fill = "35=8|11=A|150=F|17=E1|32=30|31=10"
 test "the original is kept, with the places of its copies" {
   original = event_on(:fiber, 9, 5, fill)
   resend = event_on(:microwave, 4, 20, "35=8|11=B|150=F|17=E1|32=30|31=10.0|14=90|97=Y")
-  expect merge_copies([resend, original])
-    == [Step { event: original, copies: [resend.stamp.place] }]
+  expect merge_copies([resend, original]) == [Step { event: original, copies: [resend] }]
 }
 
 test "every kind of message can be repeated" {

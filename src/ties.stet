@@ -2,19 +2,26 @@
 import ./doubts { Doubt }
 import ./events { Event }
 import ./fills { Ledger }
+import ./link_order { LinkOrder }
 
 type Subject = terms | fill(id: Text)
 
-pub type Ties { latest: Map<Subject, Event> = Map(), pub readonly doubts: List<Doubt> = [] }
+pub type Ties {
+  order: LinkOrder,
+  latest: Map<Subject, Event> = Map(),
+  pub readonly doubts: List<Doubt> = [],
+}
   claim @doubts.all(doubt => doubt is :unclear_order(_, _))
 
-pub fn Ties.new() -> Ties { Ties {} }
+pub fn Ties.new(take order: LinkOrder) -> Ties { Ties { order } }
 
 // Takes one order's events as they were arranged, each with the fills so far.
 pub fn Ties.add(edit self, event: Event, ledger: Ledger) {
   subject = overwritten_by(event, ledger) else return
   earlier = @latest.put(subject, event) else return
-  if is_tied(earlier, event) and not builds_on(event, earlier) {
+  if is_tied(earlier, event)
+      and not builds_on(event, earlier)
+      and not @order.shows(earlier, event) {
     @doubts.push(:unclear_order(earlier.stamp.place, event.stamp.place))
   }
 }
@@ -28,7 +35,7 @@ fn overwritten_by(event: Event, ledger: Ledger) -> Subject? {
   }
 }
 
-// Neither the clock nor a link's own order separates them.
+// The clock doesn't separate them, and they came by different ways.
 fn is_tied(a: Event, b: Event) -> Bool {
   a.happened == b.happened
     and (a.stamp.place.link, a.stamp.keeps_place) != (b.stamp.place.link, b.stamp.keeps_place)

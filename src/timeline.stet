@@ -1,5 +1,6 @@
 // Puts one order's steps in the order that they happened.
 import ./events { Event, Link }
+import ./link_order { LinkOrder }
 import ./steps { Step }
 
 // Returns the position of every step, once each.
@@ -43,8 +44,9 @@ fn position_of(event: Event, positions: Map<Text, Size>) -> Size? { positions.ge
 fn merge_links(steps: [Step], answers: [Size]) -> List<Size> {
   claim every at: Size { result.count_of(at) == answers.count_of(at) }
 
-  traded = traded_quantities(steps)
-  var queues = link_queues(steps, answers), merged = List<Size>(), filled: i128 = 0
+  (traded, order) = (traded_quantities(steps), LinkOrder.of(steps))
+  var queues = link_queues(steps, answers, order), merged = List<Size>(), filled: i128 = 0
+  var passed = [0, 0]  // How many of each link's reports have been merged.
   var unconfirmed = Set.of(steps.filter_map(step => confirmed_id(step.event)))
   loop {
     invariant every at: Size {
@@ -55,27 +57,31 @@ fn merge_links(steps: [Step], answers: [Size]) -> List<Size> {
     next = queues.find_min_by(queue => {
       event = steps[queue[0]].event
       before = filled_before(event, traded) else filled
-      (event.happened, before != filled, before, stage(event, unconfirmed))
+      has_to_wait = Link.all.any(link => (order.position(event, link) else 0) > passed[Int(link)])
+      (has_to_wait, event.happened, before != filled, before, stage(event, unconfirmed))
     }) else return merged
 
     at = queues[next].pop_front() else panic("empty queues were removed")
     merged.push(at)
+    for link in Link.all {
+      if order.position(steps[at].event, link) is not none { passed[Int(link)] += 1 }
+    }
+
     if confirmed_id(steps[at].event) is some(id) { _ = unconfirmed.swap_remove(id) }
     if steps[at].event.action is :report(report) and report.filled is some(total) { filled = total }
   }
 }
 
 // Resends that have lost their place in a link's order get queues of their own.
-fn link_queues(steps: [Step], answers: [Size]) -> List<Deque<Size>> {
+fn link_queues(steps: [Step], answers: [Size], order: LinkOrder) -> List<Deque<Size>> {
   claim every at: Size {
     result.sum(queue => queue.items().count_of(at)) == answers.count_of(at)
   }
 
-  falls = falls_before(steps, answers)
   as_sent = answers.sorted_by(at => {
     event = steps[at].event
-    time = if event.stamp.keeps_place { event.stamp.sent } else { event.happened }
-    (time, falls[at], event.stamp.number)
+    position = if order.link_for(event) is some(link) { order.position(event, link) } else { none }
+    (position else 0, event.happened, event.stamp.number)
   })
 
   var queues = Map<(Link, Bool), Deque<Size>>()
@@ -84,34 +90,12 @@ fn link_queues(steps: [Step], answers: [Size]) -> List<Deque<Size>> {
       queues.values().sum(queue => queue.items().count_of(other)) == as_sent[..done].count_of(other)
     }
 
-    stamp = steps[at].event.stamp
-    queues.get_or_insert((stamp.place.link, stamp.keeps_place), Deque()).push_back(at)
+    event = steps[at].event
+    link = order.link_for(event)
+    queues.get_or_insert((link else event.stamp.place.link, link is none), Deque()).push_back(at)
   }
 
   queues.values()
-}
-
-// A link's numbers may start again within one tick. So this counts, for each step that keeps its
-// place, how often they have fallen. A resend counts as the last of its tick.
-fn falls_before(steps: [Step], answers: [Size]) -> List<Int> {
-  var as_logged = answers.filter(at => steps[at].event.stamp.keeps_place)
-  as_logged.sort_by(at => {
-    stamp = steps[at].event.stamp
-    (Int(stamp.place.link), stamp.sent, stamp.is_resend, stamp.place.line)
-  })
-
-  var falls = List.filled(steps.size, 0), count = 0, previous = 0
-  for at in as_logged {
-    stamp = steps[at].event.stamp
-    if not stamp.is_resend {
-      if stamp.number <= previous { count += 1 }
-      previous = stamp.number
-    }
-
-    falls[at] = count
-  }
-
-  falls
 }
 
 fn traded_quantities(steps: [Step]) -> Map<Text, Int> {

@@ -123,3 +123,15 @@ test "a link's order is kept if its numbers start again within one tick" {
   for at, line in [35, 38, 50, 40] { events[at].stamp.place.line = line }
   expect_order(events)
 }
+
+test "a late copy doesn't reorder the reports, though it isn't marked as a repeat" {
+  steps = [
+    Step {
+      event: event_on(:microwave, 1, 1, fill("E1", 10, 10)),
+      copies: [event_on(:fiber, 2, 3, fill("E1", 10, 10))],
+    },
+    Step { event: event_on(:fiber, 1, 2, fill("E2", 10, 20)) },
+  ]
+
+  expect arrange(steps) == [0, 1]
+}
