@@ -157,6 +157,34 @@ test "status reports that look alike don't upset a link's order" with scenarios 
   )
 }
 
+test "a repeated confirmation doesn't undo a later amendment, though it has no ExecID or time"
+    with scenarios {
+  confirmation = "35=8|11=B|41=A|150=5|38=200|44=11"
+  log = placed + [
+    line(2, 2, "35=G|11=B|41=A|38=200|44=11"),
+    line(2, 3, confirmation),
+    line(3, 4, "35=G|11=C|41=B|38=50|44=12"),
+    line(3, 5, "35=8|11=C|41=B|150=5|38=50|44=12"),
+  ]
+
+  repeat = line(1, 9, confirmation + each("|97=Y", "|43=Y", ""))
+  expect_sound(log, [repeat], "50 at 12.00, filled 0, open 50")
+}
+
+test "a repeated status report isn't the exchange's last word" with scenarios {
+  status = "35=8|11=A|150=I|17=0|14=0|151=100"
+  log = placed + [line(2, 2, status), line(3, 3, fill), line(4, 9, "{status}|97=Y")]
+  expect_sound(log, [], "100 at 10.00, filled 30, open 70")
+}
+
+test "a repeat with no time and no original may be older than what it overwrites" with scenarios {
+  log = placed + [line(2, 2, fill)]
+  later: List<Text> = [line(1, 5, correction("C2", 10)), line(2, 9, correction("C1", 20) + "|97=Y")]
+  with_tool(() => {
+    expect run(log, later).stdout.contains("  A: fiber:2 may have come before fiber:1\n")
+  })
+}
+
 // The one history that lists the order's first identifier.
 fn history_of(order: TrueOrder, output: Str) -> Text {
   found = output.split_text("\n\n").filter(text => {
