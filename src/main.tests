@@ -269,6 +269,28 @@ test "one whole link gives the true endings, whatever the clock does and the oth
   }
 }
 
+test "repeats change no ending, though they don't say when they happened" (
+  seed: u64,
+  has_execution_ids: Bool,
+) with scenarios {
+  day = plain_day.play(seed)
+  all = day.sent.map(sent => if has_execution_ids {
+    sent
+  } else {
+    plain_day.without_execution_id(sent)
+  })
+
+  var rng = random.new(seed), wires = [Wire.new(0), Wire.new(1)]
+  for at, sent in all {
+    wires[rng.below(2)].send(sent, 2 * at + 2)
+    if rng.chance(0.5) {
+      wires[rng.below(2)].send(all[rng.below(at + 1)], 2 * at + 3, "|97=Y")
+    }
+  }
+
+  expect_true_endings(day.orders, wires[0].lines, wires[1].lines)
+}
+
 fn expect_listed(lost: [TrueGap], output: Str) {
   listed = output.lines().filter(text => text.starts_with("  message"))
   expect listed.sorted().join("\n") == lost.map(gap => "  {gap.description}").sorted().join("\n")

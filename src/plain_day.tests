@@ -23,3 +23,13 @@ pub fn Wire.send(edit self, sent: Sent, second: Int, more_fields: Str = "") {
   number += 1
   @lines.push(line(number, second, "{sent.fields}{more_fields}"))
 }
+
+// Only fills, corrections and busts need an ExecID.
+pub fn without_execution_id(sent: Sent) -> Sent {
+  is_fill = sent.fields.contains("|32=") and not sent.fields.contains("|32=0|")
+  if is_fill or sent.fields.contains("|19=") { return sent }
+  Sent {
+    ..sent,
+    fields: sent.fields.split('|').filter(field => not field.starts_with("17=")).join("|"),
+  }
+}
