@@ -38,9 +38,12 @@
   follow CumQty, and then the order's identifiers. If a fill is corrected or canceled in such a tick,
   several orders of events may fit. A wrong choice among them can flag a sound order.
 - Two corrections of one fill, or two changes of the terms, make the order uncertain if they come in
-  one tick, and neither a link nor their identifiers show which was last.
+  one tick, or the second is a repeat with no time of its own, and neither a link nor their
+  identifiers show which was last.
 - Copies of a fill have the same ExecID, and copies of a request the same ClOrdID. If they differ, the
   first original that was sent is used.
+- A repeat with no ExecID, TransactTime or OrigSendingTime is a copy of the last report that said the
+  same. It has to be marked as a repeat, unless it confirms an amendment.
 - A correction or a cancellation may name a fill or any correction of it. One whose fill is missing
   isn't applied, and nor is a correction of a canceled fill.
 - A confirmed amendment takes its quantity from the firm's request, and its price from the exchange's

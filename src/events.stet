@@ -22,6 +22,7 @@ pub data Stamp {
 pub data Event {
   stamp: Stamp,
   happened: Time,
+  is_dated: Bool = true,      // If not, `happened` is only when it was repeated.
   id: Text? = none,           // ClOrdID, which is new for each request
   previous_id: Text? = none,  // OrigClOrdID
   exchange_id: Text? = none,  // OrderID

@@ -103,6 +103,10 @@ pub fn Fields.get(self, tag: Tag) -> [u8]? {
   if field.value_start == field.end { none } else { @message[field.value_start..field.end] }
 }
 
+pub fn Fields.has(self, tag: Tag) -> Bool {
+  @all.any(field => field.number == tag.number and field.value_start < field.end)
+}
+
 pub fn Fields.has_value(self, tag: Tag, expected: Str) -> Bool {
   @get(tag) is some(value) and value == expected.bytes
 }

@@ -74,7 +74,7 @@ fn build(take events: List<Event>, lost: gaps.Index) -> History {
     if doubt is :gap(gap) { lost.gaps.has(gap) and result.was_open_during(gap) }
   }
 
-  merged = steps.merge_copies(events)
+  merged = steps.merge_copies(steps.date_repeats(events))
   var history = follow(in_order(merged))
   spec arranged = history.entries.map(entry => entry.step)
   prove every place: Place {

@@ -77,6 +77,7 @@ fn decode_event(fields: Fields, kind: Str, stamp: Stamp) -> Event {
   Event {
     stamp,
     happened,
+    is_dated: stamp.keeps_place or fields.has(:happened) or fields.has(:first_sent),
     id,
     previous_id,
     exchange_id,

@@ -1,5 +1,5 @@
 // Merges the copies of each of one order's messages, whether resent or seen on both links.
-import ./events { Effect, Event, Place }
+import ./events { Action, Effect, Event, Place }
 import ./fields { Problem }
 import ./values { Time }
 
@@ -21,6 +21,7 @@ pub type Identity =
   | new_order(id: Text?)
   | change(id: Text?)
   | refusal(id: Text?)
+  | confirmation(id: Text?)
   | fill(execution_id: Text)
   | revision(execution_id: Text)
   | named_report(effect: Effect, id: Text?, execution_id: Text)
@@ -43,6 +44,9 @@ pub fn identity(event: Event) -> Identity {
     :report(report) => match (report.effect, report.execution_id) {
       (:execution(:fill(id, _)), _) => :fill(id)
       (:execution(:correction(id, _, _) | :bust(id, _)), _) => :revision(id)
+      (:replaced, none) if event.previous_id is some(previous) and event.id != previous => {
+        :confirmation(event.id)
+      }
       (:status, _) | (_, none) => {
         :unnamed_report(report.effect, event.id, event.happened, report.filled)
       }
@@ -59,6 +63,27 @@ fn says_the_same(a: Event, b: Event) -> Bool {
   }
 
   a.action == b.action and (not a.is_request() or (a.symbol == b.symbol and a.side == b.side))
+}
+
+// A report with no ExecID is known by its time. So a repeat that doesn't give that takes the time
+// of the last message that said the same.
+pub fn date_repeats(take events: List<Event>) -> List<Event> {
+  claim result.size == (old events).size
+  claim every at, event in result {
+    identical(event, Event { ..(old events)[at], happened: event.happened })
+  }
+
+  if events.all(event => event.is_dated) { return events }
+  var as_sent = List.filled_by(events.size, at => at), times = Map<(Text?, Action), Time>()
+  as_sent.sort_by(at => (events[at].stamp.sent, not events[at].is_dated))
+  for at in as_sent {
+    edit event = events[at]
+    said = (event.id, event.action)
+    if not event.is_dated and times.get(said) is some(time) { event.happened = time }
+    times[said] = event.happened
+  }
+
+  events
 }
 
 pub fn merge_copies(take events: List<Event>) -> List<Step> {

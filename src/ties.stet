@@ -37,7 +37,7 @@ fn overwritten_by(event: Event, ledger: Ledger) -> Subject? {
 
 // The clock doesn't separate them, and they came by different ways.
 fn is_tied(a: Event, b: Event) -> Bool {
-  a.happened == b.happened
+  (a.happened == b.happened or not b.is_dated)
     and (a.stamp.place.link, a.stamp.keeps_place) != (b.stamp.place.link, b.stamp.keeps_place)
 }
 
