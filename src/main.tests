@@ -185,6 +185,43 @@ test "a repeat with no time and no original may be older than what it overwrites
   })
 }
 
+// Microwave falls silent once the order is accepted, so no number shows what it lost.
+fn expect_doubt(on_fiber: [Str], doubt: Str) {
+  var fiber: List<Text> = [from_firm(1, 5, "35=A"), line(1, 5, "35=A")], numbers = [1, 1]
+  for at, body in on_fiber {
+    edit number = numbers[Int(body.starts_with("35=8") or body.starts_with("35=9"))]
+    number += 1
+    fiber.push(line(number, 6 + at, body))
+  }
+
+  with_tool(() => {
+    expect run(placed, fiber).stdout.contains("Uncertain: 1\n  A: {doubt}\nGaps: 0\n")
+  })
+}
+
+test "an order is uncertain if it's too late to cancel, and nothing shows why" with scenarios {
+  (status, words) = each(("2", "finished"), ("4", "finished"), ("1", "partly filled"))
+  expect_doubt(
+    ["35=F|11=B|41=A", each("35=9", "35=8|150=8") + "|11=B|41=A|39={status}"],
+    "fiber:4 says that it's {words}, but no report shows how",
+  )
+}
+
+test "an order is uncertain if a copy of a fill shows that there were more" with scenarios {
+  expect_doubt(
+    [fill, fill.replace("14=30|151=70", "14=60|151=40") + each("|97=Y", "")],
+    "fiber:4 says that 60 was filled, which its fills never came to",
+  )
+}
+
+test "an order is uncertain if the exchange takes each copy for an order" with scenarios {
+  second = "35=8|11=A|37=Y|150=0|17={each("K", "L")}"
+  expect_doubt(
+    ["{new_order}|97=Y", second, "35=8|11=A|37=Y|150=4"],
+    "fiber:4 accepts it under another OrderID than microwave:2, so there may be two orders",
+  )
+}
+
 // The one history that lists the order's first identifier.
 fn history_of(order: TrueOrder, output: Str) -> Text {
   found = output.split_text("\n\n").filter(text => {
