@@ -2,10 +2,10 @@
 import random
 import tasks
 import server/scenarios { CommandResult, run_command, start_command, write_file }
-import ./market { Trace, TrueOrder }
+import ./market { Sent, Trace, TrueOrder }
 import ./mixed_day { TrueRow }
 import ./numbered_day { Layout, TrueGap }
-import ./plain_day { Wire }
+import ./plain_day { Wire, value_of }
 import ./samples { from_firm, line }
 import ./trading_day
 
@@ -326,6 +326,45 @@ test "repeats change no ending, though they don't say when they happened" (
   }
 
   expect_true_endings(day.orders, wires[0].lines, wires[1].lines)
+}
+
+// Each row's filled quantity.
+fn totals_in(history: Str) -> List<Text> {
+  rows = history.lines().filter(text => text.starts_with("  2027-"))
+  rows.map(row => Text(row.words().list()[4]))
+}
+
+test "though no number shows a loss, an order that isn't flagged is as the exchange last said" (
+  seed: u64,
+) with scenarios {
+  day = plain_day.play(seed)
+  var rng = random.new(seed), wire = Wire.new(0), heard = Map<Int, Sent>()
+  for at, sent in day.sent {
+    if not sent.is_from_firm() and rng.chance(0.2) { continue }
+    wire.send(sent, at + 1)
+    if not sent.is_from_firm() { heard[sent.order] = sent }
+  }
+
+  // Some orders' last fills are repeated, with the totals that they came to in the end.
+  var is_repeated = List.filled(day.orders.size, false)
+  for at, sent in heard {
+    if value_of("32", sent) is none | some("0") or rng.chance(0.5) { continue }
+    fields = sent.fields.replace("|14={sent.after.filled()}|", "|14={day.orders[at].filled()}|")
+    wire.send(Sent { ..sent, fields }, day.sent.size + 1, "|97=Y")
+    is_repeated[at] = true
+  }
+
+  with_tool(() => {
+    output = run(wire.lines, []).stdout
+    for at, sent in heard {
+      history = history_of(day.orders[at], output)
+      if history.contains("[UNCERTAIN]") or history.contains("[DISAGREES]") { continue }
+      if value_of("39", sent) is some("2" | "4" | "C") { expect history.ends_with("open 0") }
+
+      if value_of("39", sent) == "1" { expect totals_in(history).last() != "0" }
+      if is_repeated[at] { expect totals_in(history).has("{day.orders[at].filled()}") }
+    }
+  })
 }
 
 fn expect_listed(lost: [TrueGap], output: Str) {

@@ -33,3 +33,7 @@ pub fn without_execution_id(sent: Sent) -> Sent {
     fields: sent.fields.split('|').filter(field => not field.starts_with("17=")).join("|"),
   }
 }
+
+pub fn value_of(tag: Str, sent: Sent) -> Str? {
+  (try sent.fields.split('|').first_where(field => field.starts_with("{tag}=")))[tag.size + 1..]
+}
