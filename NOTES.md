@@ -52,6 +52,9 @@
   joined.
 - Rejecting a second copy of an order or an amendment leaves the first in force. If the order was
   sent twice and accepted, and the rejection doesn't say that it's for a duplicate, it's uncertain.
+- An OrdStatus of partly filled or finished, on a rejection too, makes the order uncertain if its
+  history doesn't get that far. So does a CumQty, on a copy or a rejection, that it never had.
+- An order is uncertain if it's accepted under two OrderIDs, unless it was done for the day between.
 - A session-level or business-level reject isn't an answer, so its request stays unanswered.
 - An order that was rejected or done for the day is open again if the exchange goes on working it.
 - A resend or a gap fill closes a gap. A SequenceReset that isn't a gap fill doesn't.

@@ -1,5 +1,5 @@
 // The reasons that an order can be uncertain.
-import ./events { Place }
+import ./events { Place, Progress }
 import ./fields { Problem }
 import ./gaps { Gap }
 
@@ -11,6 +11,9 @@ pub type Doubt =
   | unknown_fill(place: Place, target: Text)
   | corrected_after_bust(place: Place, target: Text)
   | unexplained_change(place: Place, quantity: i128)
+  | unseen_progress(place: Place, progress: Progress)
+  | unseen_total(place: Place, total: Int)
+  | second_order(first: Place, second: Place)
   | unclear_rejection(place: Place)
   | unclear_order(first: Place, second: Place)
   | conflict(kept: Place, other: Place)
@@ -28,6 +31,15 @@ pub fn Doubt.description(self) -> Text {
     }
     :unexplained_change(place, quantity) => {
       "at {place.text()} the exchange's filled quantity has an unexplained change of {quantity}"
+    }
+    :unseen_progress(place, progress) => {
+      "{place.text()} says that it's {progress.text}, but no report shows how"
+    }
+    :unseen_total(place, total) => {
+      "{place.text()} says that {total} was filled, which its fills never came to"
+    }
+    :second_order(first, second) => {
+      "{second.text()} accepts it under another OrderID than {first.text()}, so there may be two orders"
     }
     :unclear_rejection(place) => "{place.text()} may reject the order, or only its second copy"
     :unclear_order(first, second) => "{second.text()} may have come before {first.text()}"

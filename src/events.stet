@@ -29,7 +29,14 @@ pub data Event {
   side: Text? = none,
   symbol: Text? = none,
   text: Text? = none,
+  progress: Progress? = none,  // OrdStatus
   action: Action,
+}
+
+// How far the exchange says that an order has got.
+pub table Progress | text: Str {
+  partly_filled    | "partly filled"
+  finished         | "finished"
 }
 
 pub type Action =

@@ -5,6 +5,7 @@ import ./events { Event, Place, Terms }
 import ./figures { Disagreement, differ }
 import ./fills { Book }
 import ./gaps { Gap, Lifetime }
+import ./hints
 import ./link_order { LinkOrder }
 import ./orders { Meaning, Order }
 import ./steps { Step }
@@ -15,7 +16,7 @@ import ./values { Time }
 pub data History { entries: List<Entry>, order: Order, doubts: List<Doubt> }
 
 // A step, and how the order stood after it.
-pub data Entry { step: Step, meaning: Meaning, terms: Terms, filled: i128 }
+pub data Entry { step: Step, meaning: Meaning, terms: Terms, filled: i128, open: i128? }
 
 // Passes on the histories one at a time, in the order that they began.
 pub fn each_history<E>(events: [Event], lost: gaps.Index, handle: fn(History) fails E) {
@@ -129,10 +130,12 @@ fn follow(take arranged: List<Step>) -> History {
     meaning = order.apply(step.event)
     tied.add(step.event, order.ledger)
     for other in step.conflicts { conflicts.push(:conflict(step.event.stamp.place, other)) }
-    entries.push(Entry { step, meaning, terms: order.terms, filled: order.ledger.filled })
+    (filled, open) = (order.ledger.filled, order.figures().open)
+    entries.push(Entry { step, meaning, terms: order.terms, filled, open })
   }
 
-  History { entries, order, doubts: order.doubts() + conflicts + tied.doubts }
+  found = order.doubts() + conflicts + tied.doubts + hints.doubts(entries)
+  History { entries, order, doubts: found }
 }
 
 spec fn keeps_terms(entries: [Entry], order: Order) -> Bool {

@@ -74,3 +74,27 @@ test "an order's first terms aren't taken from a report that changes them" {
 
   expect history.entries.map(entry => entry.terms.quantity) == [none, 80]
 }
+
+fn doubts_after(bodies: [Str]) -> List<Doubt> {
+  all = ["35=D|11=A|38=100", "35=8|11=A|37=X|150=0|17=K"] + bodies
+  histories(List.filled_by(all.size, at => event_on(:fiber, at + 1, at, all[at])))[0].doubts
+}
+
+test "a rejection may tell of a fill that's reported after it" {
+  expect doubts_after([
+    "35=F|11=B|41=A", "35=9|11=B|41=A|39=2", "35=8|11=A|150=F|17=E1|32=100|31=10",
+  ]).is_empty()
+}
+
+test "a copy may give a later total, and a rejection none" {
+  fill = "35=8|11=A|150=F|17=E1|32=30|31=10|14=30"
+  expect doubts_after([
+    fill,
+    "35=8|11=A|150=F|17=E2|32=30|31=10|14=60",
+    each(fill.replace("14=30", "14=60|97=Y"), "35=8|11=A|150=8|103=6|14=0"),
+  ]).is_empty()
+}
+
+test "an order may get a new OrderID on its next day" {
+  expect doubts_after(["35=8|11=A|37=X|150=3", "35=8|11=A|37=Y|150=0|17=L"]).is_empty()
+}

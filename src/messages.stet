@@ -1,6 +1,7 @@
 // Decodes the messages of FIX 4.2 and later.
 import ./events {
-  Action, Effect, Ending, Event, Execution, Place, Report, SequenceNumber, Stamp, Terms, Trade,
+  Action, Effect, Ending, Event, Execution, Place, Progress, Report, SequenceNumber, Stamp, Terms,
+  Trade,
 }
 import ./fields { Fields, Problem, Tag }
 import ./values { Time, parse_price, parse_quantity, parse_time }
@@ -66,9 +67,10 @@ fn decode_event(fields: Fields, kind: Str, stamp: Stamp) -> Event {
   exchange_id = optional_id(fields, :exchange_id)
   if id is none and (exchange_id is none or kind != "8") { fail Problem.missing(:order_id) }
 
-  var happened = stamp.sent
+  var happened = stamp.sent, progress: Progress? = none
   action = {
     happened = fields.optional(:happened, parse_time) else stamp.sent
+    if kind is "8" | "9" { progress = decode_progress(fields) }
     decode_action(fields, kind)
   } catch problem {
     :unreadable(problem)
@@ -84,6 +86,7 @@ fn decode_event(fields: Fields, kind: Str, stamp: Stamp) -> Event {
     side: fields.get(:side).map(value => value.utf8_lossy()),
     symbol: fields.get(:symbol).map(value => value.utf8_lossy()),
     text: fields.get(:text).map(value => value.utf8_lossy()),
+    progress,
     action,
   }
 }
@@ -102,6 +105,12 @@ fn decode_action(fields: Fields, kind: Str) -> Action {
     "9" => :refusal
     else => :report(decode_report(fields))
   }
+}
+
+fn decode_progress(fields: Fields) -> Progress? {
+  status = try fields.optional(:order_status, parse_text)
+  if status == "1" { return :partly_filled }
+  if status == "2" or ending_for(status) is not none { :finished } else { none }
 }
 
 fn decode_terms(fields: Fields) -> Terms {
