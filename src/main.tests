@@ -185,6 +185,33 @@ test "a repeat with no time and no original may be older than what it overwrites
   })
 }
 
+test "a disagreement stands though later reports leave the figure out" with scenarios {
+  (accepted, later, listed) = each(
+    ("38=1000", "150=F|17=E1|32=30|31=10|14=30", "quantity is 100, but the exchange says 1000"),
+    ("151=90", "150=I|14=0", "open is 100, but the exchange says 90"),
+  )
+
+  log: List<Text> = [
+    line(1, 0, new_order),
+    line(1, 1, "35=8|11=A|150=0|{accepted}"),
+    line(2, 2, "35=8|11=A|{later}"),
+  ]
+  with_tool(() => {
+    expect run(log, []).stdout.contains("Disagree with the exchange: 1\n  A: {listed}\n")
+  })
+}
+
+test "a rejected amendment is no disagreement, though its pending report gave its quantity"
+    with scenarios {
+  log = placed + [
+    line(2, 2, "35=G|11=B|41=A|38=200|44=11"),
+    line(2, 3, "35=8|11=B|41=A|150=E|17=P|38=200|44=11|14=0|151=200"),
+    line(3, 4, "35=9|11=B|41=A"),
+  ]
+
+  expect_sound(log, [], "100 at 10.00, filled 0, open 100")
+}
+
 // Microwave falls silent once the order is accepted, so no number shows what it lost.
 fn expect_doubt(on_fiber: [Str], doubt: Str) {
   var fiber: List<Text> = [from_firm(1, 5, "35=A"), line(1, 5, "35=A")], numbers = [1, 1]
