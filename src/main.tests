@@ -5,7 +5,7 @@ import server/scenarios { CommandResult, run_command, start_command, write_file 
 import ./market { Sent, Trace, TrueOrder }
 import ./mixed_day { TrueRow }
 import ./numbered_day { Layout, TrueGap }
-import ./plain_day { Wire, value_of }
+import ./plain_day { Wire, value_of, without }
 import ./samples { from_firm, line }
 import ./trading_day
 
@@ -353,6 +353,45 @@ test "repeats change no ending, though they don't say when they happened" (
   }
 
   expect_true_endings(day.orders, wires[0].lines, wires[1].lines)
+}
+
+// Some exchanges give the quantities that were asked for while an amendment is pending.
+fn echoing(sent: Sent) -> Sent {
+  (quantity, _) = sent.after.request?.terms else return sent
+  if value_of("150", sent) != "E" { return sent }
+  open = max(quantity - sent.after.filled(), 0)
+  Sent { ..sent, fields: "{without("38", without("151", sent)).fields}|38={quantity}|151={open}" }
+}
+
+test "just the orders that the exchange has wrong are listed, whatever its reports leave out" (
+  seed: u64,
+) with scenarios {
+  day = plain_day.play(seed)
+  var rng = random.new(seed), wire = Wire.new(0)
+  is_mistaken = day.orders.map(_ => rng.chance(0.3))
+  for at, sent in day.sent {
+    var told = echoing(sent)
+    if sent.fields.starts_with("35=8") {
+      if value_of("150", sent) is some("0" | "5" | "8" | "D") {
+        if is_mistaken[sent.order] { told.fields = "{without("38", told).fields}|38=9999" }
+      } else if is_mistaken[sent.order] or rng.chance(0.5) {
+        told = without("38", without("151", told))
+      }
+    }
+
+    wire.send(told, at + 1)
+  }
+
+  with_tool(() => {
+    output = run(wire.lines, []).stdout
+    for at, order in day.orders {
+      history = history_of(order, output)
+      if not is_mistaken[at] { expect_true_ending(history, order, Trace {}) }
+      if is_mistaken[at] and not history.contains("restated") {
+        expect history.contains("quantity is {order.quantity}, but the exchange says 9999")
+      }
+    }
+  })
 }
 
 // Each row's filled quantity.

@@ -27,13 +27,16 @@ pub fn Wire.send(edit self, sent: Sent, second: Int, more_fields: Str = "") {
 // Only fills, corrections and busts need an ExecID.
 pub fn without_execution_id(sent: Sent) -> Sent {
   is_fill = sent.fields.contains("|32=") and not sent.fields.contains("|32=0|")
-  if is_fill or sent.fields.contains("|19=") { return sent }
-  Sent {
-    ..sent,
-    fields: sent.fields.split('|').filter(field => not field.starts_with("17=")).join("|"),
-  }
+  if is_fill or sent.fields.contains("|19=") { sent } else { without("17", sent) }
 }
 
 pub fn value_of(tag: Str, sent: Sent) -> Str? {
   (try sent.fields.split('|').first_where(field => field.starts_with("{tag}=")))[tag.size + 1..]
+}
+
+pub fn without(tag: Str, sent: Sent) -> Sent {
+  Sent {
+    ..sent,
+    fields: sent.fields.split('|').filter(field => not field.starts_with("{tag}=")).join("|"),
+  }
 }
