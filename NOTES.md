@@ -62,5 +62,7 @@
   end of a log. A line with neither BodyLength nor CheckSum is trusted to be whole.
 - A quantity may be written as `100.00`. One that's fractional, negative or above 2^63 - 1 makes its
   message unusable and its order uncertain. Totals and prices have no limit.
-- A figure that the exchange's last report leaves out isn't compared, except that its last CumQty
-  stands. The figures on a rejected amendment or duplicate are ignored.
+- If reports leave a figure out, the last CumQty stands, the last OrderQty stands until the terms
+  change, and the last LeavesQty stands through pending and status reports. Otherwise it isn't compared.
+- The figures on a rejected amendment or duplicate aren't compared. Nor are OrderQty and LeavesQty on
+  a pending report that gives the quantity that was asked for.

@@ -4,8 +4,8 @@ import ./events { Report }
 // A figure is none if it isn't known.
 pub data Figures { quantity: i128? = none, filled: i128? = none, open: i128? = none }
 
-// The exchange's figures after one more report. Its last word on the filled quantity stands until
-// the next, but the other two are often left out of a report that changes them.
+// The exchange's figures after one more report. One that it leaves out stands, unless it's the kind
+// of report that changes that figure. The filled quantity always stands.
 pub fn Figures.after(self, report: Report) -> Figures {
   claim if report.filled is some(filled) {
     result.filled == i128(filled)
@@ -13,14 +13,29 @@ pub fn Figures.after(self, report: Report) -> Figures {
     result.filled == @filled
   }
 
-  claim result.quantity == widened(report.terms.quantity)
-  claim result.open == if report.ending is none { widened(report.open) } else { 0 }
+  claim result.quantity
+    == if report.terms.quantity is none and report.effect is not :replaced | :restated {
+      @quantity
+    } else {
+      widened(report.terms.quantity)
+    }
 
+  claim result.open
+    == if report.ending is not none {
+      0
+    } else if report.open is none and report.effect is :pending | :status {
+      @open
+    } else {
+      widened(report.open)
+    }
+
+  quantity = if report.effect is :replaced | :restated { none } else { @quantity }
+  open = if report.effect is :pending | :status { @open } else { none }
   Figures {
-    quantity: widened(report.terms.quantity),
+    quantity: widened(report.terms.quantity) else quantity,
     filled: widened(report.filled) else @filled,
     // FIX lets the report that ends an order give what was left of it, in place of 0.
-    open: if report.ending is none { widened(report.open) } else { 0 },
+    open: if report.ending is none { widened(report.open) else open } else { 0 },
   }
 }
 

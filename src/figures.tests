@@ -7,9 +7,11 @@ test "each figure that both sides know is compared" {
   ]
 }
 
-test "only the filled quantity outlasts a report that leaves it out" {
+test "a figure outlasts a report that leaves it out, unless the report may change it" {
   earlier = Figures { quantity: 100, filled: 30, open: 70 }
   expect earlier.after(Report { effect: :replaced }) == Figures { filled: 30 }
+  expect earlier.after(Report { effect: :accepted }) == Figures { quantity: 100, filled: 30 }
+  expect earlier.after(Report { effect: :status }) == earlier
 }
 
 test "an order that has ended has nothing open, whatever was left of it" {

@@ -122,8 +122,15 @@ pub fn Order.apply(edit self, event: Event) -> Meaning {
   }
 
   // The exchange's figures are those of its latest report, unless that only rejects an amendment, a
-  // cancel or a second copy.
-  claim if event.report() is some(report) and report.effect is not :rejected(_) {
+  // cancel or a second copy. A pending report that echoes an amendment only gives the filled one.
+  claim if event.report() is some(report)
+      and report.effect is :pending
+      and event.id is some(id)
+      and (old self).awaited(id)?.quantity is some(asked)
+      and report.terms.quantity == asked
+      and old @terms.quantity != asked {
+    @exchange == (old @exchange).after(Report { ..report, terms: Terms {}, open: none })
+  } else if event.report() is some(report) and report.effect is not :rejected(_) {
     @exchange == (old @exchange).after(report)
   } else if event.report() is some(report) and result is :order_rejected {
     @exchange == (old @exchange).after(Report { ..report, ending: :rejected })
@@ -202,8 +209,24 @@ fn Order.apply_report(edit self, event: Event, report: Report) -> Meaning {
     :accepted | :ended(_) | :rejected(_) | :pending | :status => {}
   }
 
-  @note_figures(event.stamp.place, report)
+  if @is_echo(event, report) {
+    @note_figures(event.stamp.place, Report { ..report, terms: Terms {}, open: none })
+  } else {
+    @note_figures(event.stamp.place, report)
+  }
+
   meaning
+}
+
+// While an amendment is pending, some exchanges give the quantities that it asks for.
+fn Order.is_echo(self, event: Event, report: Report) -> Bool {
+  if report.effect is not :pending { return false }
+  request = @request_for(event) else return false
+  :amend(asked) = request.kind else return false
+  quantity = asked.quantity else return false
+  request.answer is not :confirmed
+    and report.terms.quantity == quantity
+    and @terms.quantity != quantity
 }
 
 // If the exchange's running total moves differently from ours, an execution is probably missing.
