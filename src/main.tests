@@ -212,6 +212,35 @@ test "a rejected amendment is no disagreement, though its pending report gave it
   expect_sound(log, [], "100 at 10.00, filled 0, open 100")
 }
 
+fn expect_marked_for(garbled_at: Str, microwave: [Text], fiber: [Text]) {
+  with_tool(() => {
+    expect run(microwave, fiber).stdout
+      .contains("  A: it was open during a gap: the unreadable line at {garbled_at}\n")
+  })
+}
+
+fn garbled(text: Str) -> Text { "{text}10=999|" }
+
+fn both_ways(number: Int, second: Int, body: Str) -> List<Text> {
+  [from_firm(number, second, body), line(number, second, body)]
+}
+
+test "a garbled last line marks an order that began after the line before it" with scenarios {
+  fiber = both_ways(1, 1, "35=A") + [line(2, 2, new_order), line(2, 3, acceptance)]
+  expect_marked_for("microwave:3", both_ways(1, 0, "35=A") + [garbled(line(2, 9, fill))], fiber)
+}
+
+test "a garbled line marks an order, if it's all that the exchange sent on its link"
+    with scenarios {
+  fiber: List<Text> = [from_firm(1, 5, "35=A"), garbled(line(1, 6, fill)), from_firm(2, 9, "35=0")]
+  expect_marked_for("fiber:2", placed + both_ways(2, 20, "35=0") + both_ways(3, 21, "35=0"), fiber)
+}
+
+test "a garbled line marks an order, if the numbers start again in the same tick" with scenarios {
+  log = placed + both_ways(2, 5, "35=0") + [garbled(line(3, 5, fill))]
+  expect_marked_for("microwave:5", log + both_ways(1, 5, "35=A") + both_ways(2, 9, "35=0"), [])
+}
+
 // Microwave falls silent once the order is accepted, so no number shows what it lost.
 fn expect_doubt(on_fiber: [Str], doubt: Str) {
   var fiber: List<Text> = [from_firm(1, 5, "35=A"), line(1, 5, "35=A")], numbers = [1, 1]
