@@ -6,7 +6,7 @@ import ./market { Sent, Trace, TrueOrder }
 import ./mixed_day { TrueRow }
 import ./numbered_day { Layout, TrueGap }
 import ./plain_day { Wire, value_of, without }
-import ./samples { from_firm, line }
+import ./samples { from_firm, line, timestamp }
 import ./trading_day
 
 fn with_tool(scene: fn()) { scenarios.run(main, autostart: false, scene) }
@@ -488,6 +488,45 @@ test "however the links are numbered, the gaps are the true losses, and mark the
   loses_messages: Bool,
 ) with scenarios {
   expect_true_gaps(seed, layout, loses_messages)
+}
+
+fn second_of(text: Str) -> Int {
+  var second = 0
+  while not text.contains("|52={timestamp(second)}|") { second += 1 }
+  second
+}
+
+// The logs often end with the garbled line, so that no later number shows it.
+fn expect_garbled_line_to_mark(seed: u64, layout: Layout) {
+  day = numbered_day.play(seed, layout, loses_messages: false)
+  var rng = random.new(seed), logs = day.logs
+  link = rng.below(2)
+  at = rng.below(logs[link].size)
+  if logs[link][at].contains("|43=Y|") { return }  // Its loss is dated by the original.
+  second = second_of(logs[link][at])
+  logs[link][at] = garbled(logs[link][at])
+  if rng.chance(0.7) {
+    logs[link].truncate(at + 1)
+    logs[1 - link].retain(text => second_of(text) <= second)
+  }
+
+  with_tool(() => {
+    histories = run(logs[0], logs[1]).stdout.split_text("\n\n").list()
+    for span in day.orders {
+      if span.start < second < (span.end else Int.max_value()) {
+        expect histories.any(text => {
+          text.starts_with("Order {span.order}:") and text.contains("it was open during a gap")
+        })
+      }
+    }
+  })
+}
+
+test "whichever line is garbled, the orders that were open when it was sent are marked" (
+  seed: u64,
+  is_one_session: Bool,
+) with scenarios {
+  expect_garbled_line_to_mark(seed, if is_one_session { :moving } else { :separate })
 }
 
 test "links that count side by side have a session each, though many logons are lost"
