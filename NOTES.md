@@ -26,8 +26,9 @@
 - The logs are for one firm at one exchange, with no ClOrdID used for two new orders. If one is, they
   share a history, marked uncertain if they differ.
 - Numbers start again at a logon whose number had already been reached, with or without
-  ResetSeqNumFlag. If one side's logon is lost, the other's shows the restart. If both are, it's seen
-  at the first number that's used for a second message, or is below all those since the last restart.
+  ResetSeqNumFlag. If one side's logon is lost, the other's shows the restart, provided that the next
+  number had been reached too. If both are, it's seen at the first number that's used for a second
+  message, or is below all those since the last restart.
 - Numbers that are lost just after a restart are a gap from the last message before the restart.
 - An order is clear of a gap if the message just before the gap finished it, or the one just after
   began it. A repeat with PossResend, or without OrigSendingTime, doesn't count as beginning it.
@@ -59,7 +60,8 @@
 - An order that was rejected or done for the day is open again if the exchange goes on working it.
 - A resend or a gap fill closes a gap. A SequenceReset that isn't a gap fill doesn't.
 - An unreadable line is a gap by itself only where sequence numbers couldn't show its loss, as at the
-  end of a log. A line with neither BodyLength nor CheckSum is trusted to be whole.
+  end of a log or at number 1. That gap takes in the lines on each side, and its own SendingTime if
+  that can be made out. A line with neither BodyLength nor CheckSum is trusted to be whole.
 - A quantity may be written as `100.00`. One that's fractional, negative or above 2^63 - 1 makes its
   message unusable and its order uncertain. Totals and prices have no limit.
 - If reports leave a figure out, the last CumQty stands, the last OrderQty stands until the terms

@@ -71,7 +71,7 @@ fn is_free_text(field: Field) -> Bool { field.number is 58 | 96 | 355 }
 // Anything before "8=FIX", such as the logger's own timestamp, is left out.
 pub fn split(line: [u8]) -> Fields {
   message = line[(line.find_bytes("8=FIX") else 0)..].trim()
-  delimiter: u8 = if message.has(soh) { soh } else { '|' }
+  delimiter = delimiter_of(message)
   var all = List<Field>(), start = 0
   while start < message.size {
     end = start + message[start..].find_or_end(delimiter)
@@ -88,6 +88,20 @@ pub fn split(line: [u8]) -> Fields {
   }
 
   Fields { message, delimiter, all }
+}
+
+fn delimiter_of(message: [u8]) -> u8 {
+  if message.has(soh) { soh } else { '|' }
+}
+
+// What a field seems to hold, in a line that can't be read as a whole.
+pub fn salvage<T: Owned>(line: [u8], tag: Tag, parse: fn([u8]) -> T?) -> T? {
+  for field in line.split(delimiter_of(line)) {
+    (name, value) = field.cut('=')
+    if name.parse_digits(10) == tag.number { return parse(try value) }
+  }
+
+  none
 }
 
 fn Fields.find(self, tag: Tag) -> Field? {

@@ -1,5 +1,5 @@
 // The stretches of time in which a message was lost, and which orders they may have touched.
-import ./events { Place }
+import ./events { Link, Place }
 import ./logs { Damage, LinkLog }
 import ./messages { Route }
 import ./numbering { Hole, Run }
@@ -60,7 +60,7 @@ fn hole_gap(route: Route, hole: Hole) -> Gap {
 fn damage_gaps(log: LinkLog, runs: [Run]) -> List<Gap> {
   claim result.size <= log.damage.size
 
-  on_link = runs.filter(run => run.links.has(log.link)).group_by(run => run.route)
+  on_link = runs_on(log.link, runs)
   var found = List<Gap>(), next = 0, reached = values.earliest
   for damage in log.damage {
     while log.messages.get(next) is some(message) and message.stamp.place.line < damage.place.line {
@@ -68,25 +68,45 @@ fn damage_gaps(log: LinkLog, runs: [Run]) -> List<Gap> {
       next += 1
     }
 
-    is_in_runs = on_link.all((_, of_route) => would_leave_hole(of_route, reached))
-    if is_in_runs and not on_link.is_empty() { continue }
+    is_in_runs = on_link.all((_, of_route) => {
+      would_leave_hole(of_route, reached) and would_leave_hole(of_route, damage.sent else reached)
+    })
+
+    // Number 1 may have begun a restart that nothing else shows.
+    if is_in_runs and not on_link.is_empty() and damage.number != 1 { continue }
     earlier = log.messages.get(next - 1).map(message => message.transmitted)
     later = log.messages.get(next).map(message => message.transmitted)
     from = earlier else later else values.earliest
     until = later else earlier else values.latest
+    sent = damage.sent else from
     found.push(Gap {
       description: "the unreadable line at {damage.place.text()}",
-      from: min(from, until),
-      until: max(from, until),
+      from: min(min(from, until), sent),
+      until: max(max(from, until), sent),
     })
   }
 
   found
 }
 
-// Nothing can be lost ahead of a link's first run, if that starts at 1.
+// The runs of each route that the link carries, in the order that they ended. If the opposite route
+// is only seen on the other link, it's here with no runs.
+fn runs_on(link: Link, runs: [Run]) -> Map<Route, List<Run>> {
+  var on_link =
+    runs.filter(run => run.links.has(link)).sorted_by(run => run.until).group_by(run => run.route)
+  for run in runs {
+    if on_link.has(run.route.reversed()) { _ = on_link.get_or_insert(run.route, []) }
+  }
+
+  on_link
+}
+
+// A time that two runs share may be past the end of the earlier. Nothing can be lost ahead of a
+// link's first run, if that starts at 1.
 fn would_leave_hole(runs: [Run], time: Time) -> Bool {
-  (runs[0].lowest == 1 and time < runs[0].until) or runs.any(run => run.from <= time < run.until)
+  at = runs.partition_point(run => run.until < time)
+  run = runs.get(at) else return false
+  time < run.until and (run.from <= time or (at == 0 and run.lowest == 1))
 }
 
 // When an order was working, and the messages that began and finished it, where those are known.

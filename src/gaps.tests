@@ -107,3 +107,13 @@ test "an order that ends just before a gap, or begins just after it, is clear" {
   expect not is_touched(0, 3, last: 10) and not is_touched(5, 9, first: 11)
   expect is_touched(3, 5, first: 10, last: 11)
 }
+
+test "a garbled logon is a gap, though the next number follows on from before its restart" {
+  log = [line(1, 1, "35=A"), line(1, 5, "35=A|10=999"), line(2, 6, "35=0")]
+  expect gaps_in(log).map(gap => (gap.from, gap.until)) == [(at(1), at(6))]
+}
+
+test "a garbled line is a gap, if only a resend of a lower number follows it" {
+  log = [beat(1), beat(3), garbled, line(2, 9, "35=0|43=Y|122=20270108-09:30:02")]
+  expect gaps_in(log).map(gap => gap.description) == ["the unreadable line at microwave:3"]
+}

@@ -2,8 +2,10 @@
 import ./events { Event, Link, Place }
 import ./fields { Problem }
 import ./messages { Message }
+import ./values { Time, parse_time }
 
-pub data Damage { place: Place, problem: Problem }
+// `sent` and `number` are what the line seems to say, where that can be made out.
+pub data Damage { place: Place, problem: Problem, sent: Time?, number: Int? }
 
 pub type LinkLog {
   pub readonly link: Link,
@@ -22,7 +24,9 @@ pub fn LinkLog.add_line(edit self, line: [u8]) {
   if line.trim().is_empty() or line.starts_with("#") { return }
   place = Place { link: @link, line: @line_count }
   message = read_message(line, place, @checks_sums) catch problem {
-    @damage.push(Damage { place, problem })
+    sent = fields.salvage(line, :sent, parse_time)
+    number = fields.salvage(line, :sequence_number, value => value.parse_digits(10))
+    @damage.push(Damage { place, problem, sent, number })
     return
   }
 

@@ -13,6 +13,11 @@ pub data Message {
   body: Body,
 }
 
+// When it was given its number. A repeat that has lost its place only shows when it was repeated.
+pub fn Message.numbered_at(self) -> Time {
+  if @stamp.keeps_place { @stamp.sent } else { @transmitted }
+}
+
 // One direction between two parties. Each route numbers its own messages.
 pub data Route { sender: Text, receiver: Text }
 

@@ -75,7 +75,7 @@ fn run_of(
     route: run[0].route,
     links: Link.all.filter(link => first_on(link, run) is not none),
     from: run[0].transmitted,
-    until: stretch.last().transmitted,
+    until: by_number[by_number.size - 1].numbered_at(),
     lowest,
     holes,
     fit: Fit {
