@@ -241,6 +241,14 @@ test "a garbled line marks an order, if the numbers start again in the same tick
   expect_marked_for("microwave:5", log + both_ways(1, 5, "35=A") + both_ways(2, 9, "35=0"), [])
 }
 
+test "an order whose acceptance is lost is marked, though the firm's clock is ahead"
+    with scenarios {
+  log = both_ways(1, 0, "35=A") + [line(2, 5, new_order), line(3, 3, "35=0"), line(4, 9, fill)]
+  with_tool(() => {
+    expect run(log, []).stdout.contains("  A: it was open during a gap: message 2 from EXCH")
+  })
+}
+
 // Microwave falls silent once the order is accepted, so no number shows what it lost.
 fn expect_doubt(on_fiber: [Str], doubt: Str) {
   var fiber: List<Text> = [from_firm(1, 5, "35=A"), line(1, 5, "35=A")], numbers = [1, 1]
