@@ -392,6 +392,35 @@ test "repeats change no ending, though they don't say when they happened" (
   expect_true_endings(day.orders, wires[0].lines, wires[1].lines)
 }
 
+test "however the clocks differ, a lost message marks its order, and none that began later" (
+  seed: u64,
+  firm_ahead_by: i8,
+) with scenarios {
+  day = plain_day.play(seed)
+  var rng = random.new(seed), wire = Wire.new(0)
+  lost = rng.below(day.sent.size)
+  if day.sent[lost].is_from_firm() or not day.sent[lost].can_be_lost { return }
+  for at, sent in day.sent {
+    second = 200 + 2 * at
+    if at == lost {
+      wire.lose(second + 1)
+    } else {
+      wire.send(sent, second + if sent.is_from_firm() { Int(firm_ahead_by) } else { 0 })
+    }
+  }
+
+  with_tool(() => {
+    output = run(wire.lines, []).stdout
+    for at, order in day.orders {
+      is_marked = history_of(order, output).contains("it was open during a gap")
+      if at == day.sent[lost].order { expect is_marked }
+      if firm_ahead_by >= 0 and day.sent[..lost].all(sent => sent.order != at) {
+        expect not is_marked
+      }
+    }
+  })
+}
+
 // Some exchanges give the quantities that were asked for while an amendment is pending.
 fn echoing(sent: Sent) -> Sent {
   (quantity, _) = sent.after.request?.terms else return sent

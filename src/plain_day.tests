@@ -24,6 +24,12 @@ pub fn Wire.send(edit self, sent: Sent, second: Int, more_fields: Str = "") {
   @lines.push(line(number, second, "{sent.fields}{more_fields}"))
 }
 
+// Loses a message from the exchange, and shows that with a heartbeat.
+pub fn Wire.lose(edit self, second: Int) {
+  @numbers[0] += 2
+  @lines.push(line(@numbers[0], second, "35=0"))
+}
+
 // Only fills, corrections and busts need an ExecID.
 pub fn without_execution_id(sent: Sent) -> Sent {
   is_fill = sent.fields.contains("|32=") and not sent.fields.contains("|32=0|")
