@@ -30,6 +30,8 @@
   number had been reached too. If both are, it's seen at the first number that's used for a second
   message, or is below all those since the last restart.
 - Numbers that are lost just after a restart are a gap from the last message before the restart.
+- An order had begun by the earliest time on its messages, or on the exchange's next line in the log
+  that placed it. So the firm's clock may be ahead, but the exchange's links have to share a clock.
 - An order is clear of a gap if the message just before the gap finished it, or the one just after
   began it. A repeat with PossResend, or without OrigSendingTime, doesn't count as beginning it.
 - A resend belongs to the side of a restart that its OrigSendingTime gives, or else to where it's seen.

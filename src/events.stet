@@ -23,6 +23,7 @@ pub data Event {
   stamp: Stamp,
   happened: Time,
   is_dated: Bool = true,      // If not, `happened` is only when it was repeated.
+  next_heard: Time? = none,   // For a new order, the time on the exchange's next line in its log.
   id: Text? = none,           // ClOrdID, which is new for each request
   previous_id: Text? = none,  // OrigClOrdID
   exchange_id: Text? = none,  // OrderID

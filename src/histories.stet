@@ -186,6 +186,7 @@ fn History.lifetime(self) -> Lifetime {
 
     event = entry.step.event
     start = min(start, min(event.happened, event.stamp.sent))
+    if event.next_heard is some(time) { start = min(start, time) }
     end = max(end, max(event.happened, event.stamp.sent))
   }
 
@@ -198,7 +199,11 @@ fn History.lifetime(self) -> Lifetime {
   Lifetime { start, end, first: began, last: last.stamp.place }
 }
 
-spec fn Entry.earliest(self) -> Time { min(@step.event.happened, @step.event.stamp.sent) }
+spec fn Entry.earliest(self) -> Time {
+  own = min(@step.event.happened, @step.event.stamp.sent)
+  min(own, @step.event.next_heard else own)
+}
+
 spec fn Entry.latest(self) -> Time { max(@step.event.happened, @step.event.stamp.sent) }
 
 // It had begun by the gap's end, by either clock, and hadn't finished for good before its start.

@@ -11,6 +11,7 @@ pub type LinkLog {
   pub readonly link: Link,
   checks_sums: Bool,
   line_count: Int = 0,
+  new_orders: List<Size> = [],  // The messages that are new orders, since the exchange's last.
   pub readonly messages: List<Message> = [],
   pub readonly damage: List<Damage> = [],
 }
@@ -30,7 +31,21 @@ pub fn LinkLog.add_line(edit self, line: [u8]) {
     return
   }
 
+  @note_reply(message)
+  if message.body is :event(event) and event.action is :new_order(_) {
+    @new_orders.push(@messages.size)
+  }
+
   @messages.push(message)
+}
+
+// The firm's clock may be ahead, so a log's own order shows when an order began by the exchange's.
+fn LinkLog.note_reply(edit self, message: Message) {
+  last = @new_orders.last() else return
+  if @messages[last].route.sender == message.route.sender { return }
+  for at in replace(edit @new_orders, []) {
+    if edit @messages[at].body is :event(event) { event.next_heard = message.transmitted }
+  }
 }
 
 fn read_message(line: [u8], place: Place, checks_sums: Bool) -> Message {

@@ -412,8 +412,14 @@ test "however the clocks differ, a lost message marks its order, and none that b
   with_tool(() => {
     output = run(wire.lines, []).stdout
     for at, order in day.orders {
-      is_marked = history_of(order, output).contains("it was open during a gap")
-      if at == day.sent[lost].order { expect is_marked }
+      history = history_of(order, output)
+      is_marked = history.contains("it was open during a gap")
+      if at == day.sent[lost].order {
+        // A finished order isn't marked for the gap, but misses the rejection of its last request.
+        is_too_late = day.sent[lost].fields.starts_with("35=9") and day.sent[lost].after.open() == 0
+        expect if is_too_late { history.contains(" has no answer") } else { is_marked }
+      }
+
       if firm_ahead_by >= 0 and day.sent[..lost].all(sent => sent.order != at) {
         expect not is_marked
       }
