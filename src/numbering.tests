@@ -136,3 +136,16 @@ test "a gap fill covers no number on the other side of a restart" {
   expect holes(before + [(2, 9, "{fill}2")]).map(hole => hole.until) == [at(8)]
   expect holes(before + [(2, 9, "{fill}6")]).map(hole => hole.until) == [at(4)]
 }
+
+test "a repeat under a new number has that number, though it's the one it had before a restart" {
+  order = "35=D|11=A"
+  repeat = "{order}|97=Y|122=20270108-09:30:02"
+  log: List<Sent> = [
+    (1, 1, "35=F|11=Y"),
+    (2, 2, order),
+    (1, 5, "35=F|11=Z"),
+    (2, 6, repeat),
+    (3, 7, "35=F|11=X"),
+  ]
+  expect missing(log).is_empty()
+}
