@@ -74,11 +74,11 @@ pub fn split(session: [read Message], logons: Logons) -> List<Stretch> {
   // A side only begins with an original whose number had been reached.
   claim every at in 1..result.size { may_restart(result[at - 1].messages, result[at].messages[0]) }
 
-  // A message only goes back to an earlier side if it was first sent after that one began, and
-  // before the next did.
+  // A message only goes back to an earlier side if it was given its number after that one began,
+  // and before the next did.
   claim every at, side in result {
     every repeat in side.repeats {
-      at + 1 < result.size and side.began <= repeat.stamp.sent < result[at + 1].began
+      at + 1 < result.size and side.began <= repeat.numbered_at() < result[at + 1].began
     }
   }
 
@@ -108,7 +108,7 @@ pub fn split(session: [read Message], logons: Logons) -> List<Stretch> {
     invariant if ended.last() is some(side) { may_restart(side.messages, current.messages[0]) }
     invariant every at, side in ended {
       every repeat in side.repeats {
-        side.began <= repeat.stamp.sent < (ended.get(at + 1)?.began else current.began)
+        side.began <= repeat.numbered_at() < (ended.get(at + 1)?.began else current.began)
       }
     }
 
