@@ -35,6 +35,7 @@
 - An order is clear of a gap if the message just before the gap finished it, or the one just after
   began it. A repeat with PossResend, or without OrigSendingTime, doesn't count as beginning it.
 - A resend belongs to the side of a restart that its OrigSendingTime gives, or else to where it's seen.
+  One with PossResend has a new number, so it always belongs where it's seen.
 - Reports keep the order of any link that carried them, even if its clock is set back. A resend is
   placed by its OrigSendingTime, and a copy that comes after newer reports shows no order.
 - Where neither link shows the order, TransactTime decides. Within one tick of that clock reports

@@ -112,9 +112,9 @@ pub fn split(session: [read Message], logons: Logons) -> List<Stretch> {
       }
     }
 
-    sent = message.stamp.sent
-    if sent < current.began
-        and ended.find_last_where(stretch => stretch.began <= sent) is some(at)
+    numbered = message.numbered_at()
+    if numbered < current.began
+        and ended.find_last_where(stretch => stretch.began <= numbered) is some(at)
         and ended[at].is_repeated_by(message) {
       ended[at].repeats.push(message)
       continue
