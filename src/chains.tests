@@ -35,3 +35,18 @@ test "a rejected request that reuses an identifier stays with its own order" {
 test "a loop of identifiers is one order" {
   expect groups(["35=G|11=A|41=B", "35=G|11=B|41=A", "35=G|11=A|41=A"]) == [[0, 1, 2]]
 }
+
+test "a placeholder for one of the firm's identifiers links nothing" {
+  placed = ["35=D|11=A", "35=D|11=B", "35=8|11=A|37=X|150=0", "35=8|11=B|37=Y|150=0"]
+  later = each(
+    ["35=8|11=A|41=0|150=4", "35=8|11=B|41=0|150=4"],
+    ["35=8|11=NONE|37=X|150=4", "35=8|11=NONE|37=Y|150=4"],
+  )
+
+  expect groups(placed[..] + later[..]) == [[0, 2, 4], [1, 3, 5]]
+}
+
+test "an order may really be called 0" {
+  expect groups(["35=D|11=0", "35=G|11=1|41=0", "35=8|11=1|41=0|150=8", "35=8|11=2|41=0|150=5"])
+    == [[0, 1, 2, 3]]
+}
