@@ -427,6 +427,22 @@ test "however the clocks differ, a lost message marks its order, and none that b
   })
 }
 
+test "placeholders for identifiers change no ending" (seed: u64) with scenarios {
+  day = plain_day.play(seed)
+  var rng = random.new(seed), wire = Wire.new(0)
+  for at, sent in day.sent {
+    if not sent.fields.starts_with("35=8") or sent.fields.contains("|41=") {
+      wire.send(sent, at + 1)
+    } else if value_of("150", sent) is some("F" | "1" | "2" | "C") and rng.chance(0.5) {
+      wire.send(without("11", sent), at + 1, "|11=NONE")
+    } else {
+      wire.send(sent, at + 1, ["", "|41=0", "|41=NONE"][rng.below(3)])
+    }
+  }
+
+  expect_true_endings(day.orders, wire.lines, [])
+}
+
 // Some exchanges give the quantities that were asked for while an amendment is pending.
 fn echoing(sent: Sent) -> Sent {
   (quantity, _) = sent.after.request?.terms else return sent
