@@ -54,6 +54,8 @@
   report. If one doesn't say, the other is used, and then the earlier value.
 - The exchange's OrderID links identifiers too, but two new orders with different ClOrdIDs are never
   joined.
+- Placeholders link nothing. Those are an OrderID of NONE or 0, an OrigClOrdID of NONE, and on an
+  execution report a ClOrdID of NONE beside an OrderID, or an OrigClOrdID of 0 unless it's a replacement.
 - Rejecting a second copy of an order or an amendment leaves the first in force. If the order was
   sent twice and accepted, and the rejection doesn't say that it's for a duplicate, it's uncertain.
 - An OrdStatus of partly filled or finished, on a rejection too, makes the order uncertain if its

@@ -67,10 +67,10 @@ fn parse_sequence_number(value: [u8]) -> SequenceNumber? {
 
 // Once the order is known, a fault in the rest is kept as an event, so that the order is doubted.
 fn decode_event(fields: Fields, kind: Str, stamp: Stamp) -> Event {
-  id = fields.optional(:order_id, parse_text)
-  previous_id = optional_id(fields, :previous_id)
+  var id = fields.optional(:order_id, parse_text), previous_id = optional_id(fields, :previous_id)
   exchange_id = optional_id(fields, :exchange_id)
   if id is none and (exchange_id is none or kind != "8") { fail Problem.missing(:order_id) }
+  if kind == "8" and id == "NONE" and exchange_id is not none { id = none }
 
   var happened = stamp.sent, progress: Progress? = none
   action = {
@@ -80,6 +80,10 @@ fn decode_event(fields: Fields, kind: Str, stamp: Stamp) -> Event {
   } catch problem {
     :unreadable(problem)
   }
+
+  // An order may really be called 0, but then a request or a replacement names it so.
+  is_replacement = action is :report(report) and report.effect is :replaced
+  if kind == "8" and previous_id == "0" and not is_replacement { previous_id = none }
 
   Event {
     stamp,
