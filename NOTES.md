@@ -4,6 +4,27 @@
 - Rule 9 can fail for a resend that was first sent in the very tick of a restart, as its time doesn't
   show its side. It's taken to follow the restart, so it may fill a gap there and leave its own open.
   Should it count on neither side instead? That would list a gap where nothing was lost (rule 8).
+- Should a gap mark the orders that had finished? A lost or garbled bust of a filled order leaves it
+  printed as filled, with only the gap listed. Marking every earlier order with a fill would catch
+  that, but one lost heartbeat would then mark most of the day.
+- Should a session that ends without a logout count as a gap? What's lost after its last message, or
+  just before a restart, leaves no hole, and shows only if the order gets a later report. Nor does a
+  lost logon, if the next number is past all of those before its restart. Counting such endings would
+  mark the open orders whenever a link drops.
+- Can the exchange's gap fills be trusted to skip only session messages? FIX lets one skip a report,
+  and nothing is flagged then. Otherwise every reconnection would be a gap.
+- Does the exchange give a correction or a bust its trade's TransactTime? If so, one that comes on
+  the other link is placed too early, and a sound order can be flagged. SendingTime could decide
+  instead, if both links share a clock.
+- Can the clocks be trusted in two cases where the lines show no order? A resend that was first sent
+  just as the clock was set back is placed too early, so an earlier correction can win with no flag.
+  And if the firm's clock is ahead, a new order isn't marked for a gap that ends just then on the
+  other link. A stated limit on the clocks' error would let both be marked.
+- Should a line be refused if it has no CheckSum and no final delimiter? Today `32=30` cut to `32=3`
+  is a fill of 3. Refusing would also refuse logs that never write that delimiter.
+- How long does a garbled last line's gap go on, if its time can't be made out? Today it ends at the
+  line before, so an order that began later on the other link isn't marked. With no end, it would
+  mark the rest of the day.
 
 ## Rules that must always hold
 1. A fill counts once, however often it's repeated and on whichever links.
@@ -34,8 +55,8 @@
   that placed it. So the firm's clock may be ahead, but the exchange's links have to share a clock.
 - An order is clear of a gap if the message just before the gap finished it, or the one just after
   began it. A repeat with PossResend, or without OrigSendingTime, doesn't count as beginning it.
-- A resend belongs to the side of a restart that its OrigSendingTime gives, or else to where it's seen.
-  One with PossResend has a new number, so it always belongs where it's seen.
+- A resend belongs to the side of a restart that its OrigSendingTime gives, or else to where it's
+  seen. One with PossResend has a new number, so it always belongs where it's seen.
 - Reports keep the order of any link that carried them, even if its clock is set back. A resend is
   placed by its OrigSendingTime, and a copy that comes after newer reports shows no order.
 - Where neither link shows the order, TransactTime decides. Within one tick of that clock reports
@@ -44,8 +65,8 @@
 - Two corrections of one fill, or two changes of the terms, make the order uncertain if they come in
   one tick, or the second is a repeat with no time of its own, and neither a link nor their
   identifiers show which was last.
-- Copies of a fill have the same ExecID, and copies of a request the same ClOrdID. If they differ, the
-  first original that was sent is used.
+- Copies of a fill have the same ExecID, and copies of a request the same ClOrdID. If they differ,
+  the first original that was sent is used.
 - A repeat with no ExecID, TransactTime or OrigSendingTime is a copy of the last report that said the
   same. It has to be marked as a repeat, unless it confirms an amendment.
 - A correction or a cancellation may name a fill or any correction of it. One whose fill is missing
@@ -55,7 +76,8 @@
 - The exchange's OrderID links identifiers too, but two new orders with different ClOrdIDs are never
   joined.
 - Placeholders link nothing. Those are an OrderID of NONE or 0, an OrigClOrdID of NONE, and on an
-  execution report a ClOrdID of NONE beside an OrderID, or an OrigClOrdID of 0 unless it's a replacement.
+  execution report a ClOrdID of NONE beside an OrderID, or an OrigClOrdID of 0 unless it's a
+  replacement.
 - Rejecting a second copy of an order or an amendment leaves the first in force. If the order was
   sent twice and accepted, and the rejection doesn't say that it's for a duplicate, it's uncertain.
 - An OrdStatus of partly filled or finished, on a rejection too, makes the order uncertain if its
@@ -70,6 +92,7 @@
 - A quantity may be written as `100.00`. One that's fractional, negative or above 2^63 - 1 makes its
   message unusable and its order uncertain. Totals and prices have no limit.
 - If reports leave a figure out, the last CumQty stands, the last OrderQty stands until the terms
-  change, and the last LeavesQty stands through pending and status reports. Otherwise it isn't compared.
+  change, and the last LeavesQty stands through pending and status reports. Otherwise it isn't
+  compared.
 - The figures on a rejected amendment or duplicate aren't compared. Nor are OrderQty and LeavesQty on
   a pending report that gives the quantity that was asked for.

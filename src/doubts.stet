@@ -39,7 +39,8 @@ pub fn Doubt.description(self) -> Text {
       "{place.text()} says that {total} was filled, which its fills never came to"
     }
     :second_order(first, second) => {
-      "{second.text()} accepts it under another OrderID than {first.text()}, so there may be two orders"
+      "{second.text()} accepts it under another OrderID than {first.text()}, "
+        + "so there may be two orders"
     }
     :unclear_rejection(place) => "{place.text()} may reject the order, or only its second copy"
     :unclear_order(first, second) => "{second.text()} may have come before {first.text()}"
