@@ -1,30 +1,13 @@
 # Notes
 
 ## Open questions
-- Rule 9 can fail for a resend that was first sent in the very tick of a restart, as its time doesn't
-  show its side. It's taken to follow the restart, so it may fill a gap there and leave its own open.
-  Should it count on neither side instead? That would list a gap where nothing was lost (rule 8).
-- Should a gap mark the orders that had finished? A lost or garbled bust of a filled order leaves it
-  printed as filled, with only the gap listed. Marking every earlier order with a fill would catch
-  that, but one lost heartbeat would then mark most of the day.
 - Should a session that ends without a logout count as a gap? What's lost after its last message, or
   just before a restart, leaves no hole, and shows only if the order gets a later report. Nor does a
   lost logon, if the next number is past all of those before its restart. Counting such endings would
   mark the open orders whenever a link drops.
-- Can the exchange's gap fills be trusted to skip only session messages? FIX lets one skip a report,
-  and nothing is flagged then. Otherwise every reconnection would be a gap.
 - Does the exchange give a correction or a bust its trade's TransactTime? If so, one that comes on
   the other link is placed too early, and a sound order can be flagged. SendingTime could decide
   instead, if both links share a clock.
-- Can the clocks be trusted in two cases where the lines show no order? A resend that was first sent
-  just as the clock was set back is placed too early, so an earlier correction can win with no flag.
-  And if the firm's clock is ahead, a new order isn't marked for a gap that ends just then on the
-  other link. A stated limit on the clocks' error would let both be marked.
-- Should a line be refused if it has no CheckSum and no final delimiter? Today `32=30` cut to `32=3`
-  is a fill of 3. Refusing would also refuse logs that never write that delimiter.
-- How long does a garbled last line's gap go on, if its time can't be made out? Today it ends at the
-  line before, so an order that began later on the other link isn't marked. With no end, it would
-  mark the rest of the day.
 
 ## Rules that must always hold
 1. A fill counts once, however often it's repeated and on whichever links.
@@ -37,7 +20,8 @@
 7. A loss that the numbers show is listed, and the orders that were open during it are uncertain,
    whether or not the numbers start again before or after it.
 8. Where the logs show how the links are numbered and nothing was lost, no gap is listed.
-9. A number from one side of a restart never fills a gap on the other.
+9. A number from one side of a restart never fills a gap on the other, except that a resend first
+   sent in the very tick of a restart is taken to follow it.
 
 ## Other rules
 - A log that starts above number 1 was started mid-session. That's no gap, unless it carries on the
@@ -88,7 +72,7 @@
 - A resend or a gap fill closes a gap. A SequenceReset that isn't a gap fill doesn't.
 - An unreadable line is a gap by itself only where sequence numbers couldn't show its loss, as at the
   end of a log or at number 1. That gap takes in the lines on each side, and its own SendingTime if
-  that can be made out. A line with neither BodyLength nor CheckSum is trusted to be whole.
+  that can be made out.
 - A quantity may be written as `100.00`. One that's fractional, negative or above 2^63 - 1 makes its
   message unusable and its order uncertain. Totals and prices have no limit.
 - If reports leave a figure out, the last CumQty stands, the last OrderQty stands until the terms
@@ -96,3 +80,17 @@
   compared.
 - The figures on a rejected amendment or duplicate aren't compared. Nor are OrderQty and LeavesQty on
   a pending report that gives the quantity that was asked for.
+
+## Known limits
+- A resend that was first sent in a restart's tick follows the restart, as its time doesn't show its
+  side. So it may fill a gap there, and leave its own open.
+- A gap doesn't mark the orders that had finished. A lost or garbled bust of a filled order leaves it
+  printed as filled, with only the gap listed.
+- Gap fills are trusted to skip only session messages. If one skips a report, no gap is listed.
+- The clocks are trusted in two cases where the lines show no order. A resend that was first sent just
+  as the clock was set back is placed too early, so an earlier correction can win with no flag. And if
+  the firm's clock is ahead, a new order isn't marked for a gap that ends just then on the other link.
+- A line with neither BodyLength nor CheckSum is trusted to be whole, so `32=30` cut to `32=3` is a
+  fill of 3.
+- A garbled last line whose time can't be made out ends its gap at the line before. An order that
+  began later on the other link isn't marked.
