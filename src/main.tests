@@ -728,3 +728,7 @@ test "two sessions that begin midway have no gap between their numbers" with sce
 test "it's a gap if microwave falls silent and fiber begins at a higher number" with scenarios {
   expect_golden_report("higher-on-fiber", 1)
 }
+
+test "a bust or a correction with its trade's time belongs where it was sent" with scenarios {
+  expect_golden_report(each("late-bust", "late-correction"), 0)
+}
