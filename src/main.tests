@@ -392,6 +392,58 @@ test "repeats change no ending, though they don't say when they happened" (
   expect_true_endings(day.orders, wires[0].lines, wires[1].lines)
 }
 
+test "corrections with their trades' times change no ending, whichever way they come" (seed: u64)
+    with scenarios {
+  day = plain_day.play(seed)
+  var rng = random.new(seed), wires = [Wire.new(0), Wire.new(1)], late = List<(Sent, Text)>()
+  delay = rng.below(4)  // Each message is sent this long after it happened.
+  for at, transacted in day.backdated(at => 2 + at) {
+    (sent, second) = (day.sent[at], 2 + at + delay)
+    time = "|60={timestamp(transacted)}"
+    is_dropped = rng.chance(0.2)
+    if not is_dropped { wires[rng.below(2)].send(sent, second, time) }
+    if is_dropped or rng.chance(0.2) {
+      is_dated = is_dropped or rng.chance(0.5)
+      late.push((sent, "{time}|97=Y" + if is_dated { "|122={timestamp(second)}" } else { "" }))
+    }
+
+    if rng.chance(0.2) or at == day.sent.size - 1 {
+      for (repeat, more) in replace(edit late, []) {
+        wires[rng.below(2)].send(repeat, second, more)
+      }
+    }
+  }
+
+  expect_true_endings(day.orders, wires[0].lines, wires[1].lines)
+}
+
+test "if nothing shows when such a correction was first sent, its order is right or uncertain" (
+  seed: u64,
+) with scenarios {
+  day = plain_day.play(seed)
+  var rng = random.new(seed), wires = [Wire.new(0), Wire.new(1)], late = List<(Sent, Text)>()
+  for at, transacted in day.backdated(at => 2 + at) {
+    var sent = day.sent[at]
+    if rng.chance(0.5) { sent = without("14", without("151", without("39", sent))) }
+    time = "|60={timestamp(transacted)}"
+    if value_of("19", sent) is not none and rng.chance(0.3) {
+      late.push((sent, "{time}|97=Y"))
+    } else {
+      wires[rng.below(2)].send(sent, 2 + at, time)
+    }
+  }
+
+  for (repeat, more) in late { wires[1].send(repeat, 2 + day.sent.size, more) }
+  with_tool(() => {
+    output = run(wires[0].lines, wires[1].lines).stdout
+    for order in day.orders {
+      history = history_of(order, output)
+      expect history.contains("[UNCERTAIN]")
+        or history.contains(", filled {order.filled()}, open {order.open()}")
+    }
+  })
+}
+
 test "however the clocks differ, a lost message marks its order, and none that began later" (
   seed: u64,
   firm_ahead_by: i8,

@@ -46,3 +46,20 @@ pub fn without(tag: Str, sent: Sent) -> Sent {
     fields: sent.fields.split('|').filter(field => not field.starts_with("{tag}=")).join("|"),
   }
 }
+
+// Each message's TransactTime, given when it happened. A correction or a bust gets its trade's.
+pub fn PlainDay.backdated(self, happened: fn(Int) -> Int) -> List<Int> {
+  var seconds = List<Int>(), traded = Map<Text, Int>()
+  for at, sent in @sent {
+    second = if value_of("19", sent) is some(target) {
+      traded.get(target) else panic("its target came first")
+    } else {
+      happened(at)
+    }
+
+    if value_of("17", sent) is some(id) { traded[id] = second }
+    seconds.push(second)
+  }
+
+  seconds
+}
