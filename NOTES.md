@@ -5,9 +5,6 @@
   just before a restart, leaves no hole, and shows only if the order gets a later report. Nor does a
   lost logon, if the next number is past all of those before its restart. Counting such endings would
   mark the open orders whenever a link drops.
-- Does the exchange give a correction or a bust its trade's TransactTime? If so, one that comes on
-  the other link is placed too early, and a sound order can be flagged. SendingTime could decide
-  instead, if both links share a clock.
 
 ## Rules that must always hold
 1. A fill counts once, however often it's repeated and on whichever links.
@@ -22,6 +19,8 @@
 8. Where the logs show how the links are numbered and nothing was lost, no gap is listed.
 9. A number from one side of a restart never fills a gap on the other, except that a resend first
    sent in the very tick of a restart is taken to follow it.
+10. A correction or a bust with its trade's time gives the same final figures as one with its own,
+    where the logs show when it was first sent.
 
 ## Other rules
 - A log that starts above number 1 was started mid-session. That's no gap, unless it carries on the
@@ -46,6 +45,10 @@
 - Where neither link shows the order, TransactTime decides. Within one tick of that clock reports
   follow CumQty, and then the order's identifiers. If a fill is corrected or canceled in such a tick,
   several orders of events may fit. A wrong choice among them can flag a sound order.
+- A correction or a bust whose TransactTime is no later than its trade's, or whose trade is missing,
+  is placed by when it and the other reports were first sent. Its row still shows its TransactTime. If
+  it's only seen as a repeat with no OrigSendingTime, it goes where CumQty fits, between the trade and
+  the repeat, and counts as being in one tick with any report between those.
 - Two corrections of one fill, or two changes of the terms, make the order uncertain if they come in
   one tick, or the second is a repeat with no time of its own, and neither a link nor their
   identifiers show which was last.

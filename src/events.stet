@@ -16,6 +16,7 @@ pub data Stamp {
   number: SequenceNumber,
   sent: Time,  // For a resend, this is when the original was sent, if the message says.
   is_resend: Bool,
+  is_dated: Bool,     // If not, `sent` is only when it was repeated.
   keeps_place: Bool,  // Whether `number` and `sent` are the original's, and so show its order.
 }
 

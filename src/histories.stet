@@ -11,6 +11,7 @@ import ./orders { Meaning, Order }
 import ./steps { Step }
 import ./ties { Ties }
 import ./timeline
+import ./timing { Timing }
 import ./values { Time }
 
 pub data History { entries: List<Entry>, order: Order, doubts: List<Doubt> }
@@ -116,7 +117,8 @@ fn follow(take arranged: List<Step>) -> History {
 
   was_sent_again = arranged.any(step => step.event.action is :new_order(_) and step.copies.size > 0)
   var order = Order.new(opening_terms(arranged), was_sent_again)
-  var entries = List<Entry>(), conflicts = List<Doubt>(), tied = Ties.new(LinkOrder.of(arranged))
+  var entries = List<Entry>(), conflicts = List<Doubt>()
+  var tied = Ties.new(LinkOrder.of(arranged), Timing.of(arranged))
   for done, step in take arranged {
     invariant identical(entries.map(entry => entry.step), (old arranged)[..done])
     invariant identical(order.ledger.book(), replayed(entries))

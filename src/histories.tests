@@ -66,6 +66,32 @@ test "two corrections of one fill are doubted if either order would fit" {
     == ["fiber:7 may have come before microwave:2"]
 }
 
+test "two corrections with their trade's time are doubted unless they were sent in turn" {
+  correction = "35=8|11=A|150=G|19=E1|31=10|60=20270108-09:30:01"
+  (second, flags, is_tied) = each((2, "", true), (3, "", false), (3, "|97=Y", true))
+  first = each(
+    event_on(:microwave, 2, 2, "{correction}|17=C1|32=3"),
+    event_on(:microwave, 2, 8, "{correction}|17=C1|32=3|97=Y|122=20270108-09:30:02"),
+  )
+
+  expect histories([
+    event_on(:microwave, 1, 0, "35=D|11=A|38=100"),
+    event_on(:microwave, 1, 1, "35=8|11=A|150=F|17=E1|32=17|31=10"),
+    first,
+    event_on(:fiber, 7, second, "{correction}|17=C2|32=12{flags}"),
+  ])[0].is_uncertain() == is_tied
+}
+
+test "repeats of such corrections on one link are doubted if just one says when it was first sent" {
+  correction = "35=8|11=A|150=G|19=E1|31=10|60=20270108-09:30:01|97=Y"
+  expect histories([
+    event_on(:microwave, 1, 0, "35=D|11=A|38=100"),
+    event_on(:microwave, 1, 1, "35=8|11=A|150=F|17=E1|32=17|31=10"),
+    event_on(:fiber, 2, 8, "{correction}|17=C1|32=3|122=20270108-09:30:02"),
+    event_on(:fiber, 3, 9, "{correction}|17=C2|32=12"),
+  ])[0].is_uncertain()
+}
+
 test "an order's first terms aren't taken from a report that changes them" {
   history = histories([
     event_on(:fiber, 1, 0, "35=G|11=B|41=A|38=80"),

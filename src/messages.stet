@@ -42,6 +42,7 @@ pub fn decode(fields: Fields, place: Place) -> Message {
     number: fields.required(:sequence_number, parse_sequence_number),
     sent: first_sent else sent,
     is_resend: is_duplicate or is_renumbered,
+    is_dated: not (is_duplicate or is_renumbered) or first_sent is not none,
     keeps_place: not is_renumbered and (not is_duplicate or first_sent is not none),
   }
 
@@ -88,7 +89,7 @@ fn decode_event(fields: Fields, kind: Str, stamp: Stamp) -> Event {
   Event {
     stamp,
     happened,
-    is_dated: stamp.keeps_place or fields.has(:happened) or fields.has(:first_sent),
+    is_dated: stamp.is_dated or fields.has(:happened),
     id,
     previous_id,
     exchange_id,

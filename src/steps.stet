@@ -1,5 +1,5 @@
 // Merges the copies of each of one order's messages, whether resent or seen on both links.
-import ./events { Action, Effect, Event, Place }
+import ./events { Action, Effect, Event, Place, Stamp }
 import ./fields { Problem }
 import ./values { Time }
 
@@ -14,6 +14,16 @@ pub fn Step.events(self) -> List<read Event> {
   var all: List<read Event> = [@event]
   for other in @copies { all.push(other) }
   all
+}
+
+// The stamp that shows the earliest sending, which may be a resend's.
+pub fn Step.first_sent(self) -> Stamp {
+  var first = @event.stamp
+  for other in @copies {
+    if other.stamp.sent < first.sent { first = other.stamp }
+  }
+
+  first
 }
 
 // What makes two messages copies of each other. Sequence numbers can't, as each link has its own.

@@ -1,25 +1,27 @@
 // Finds reports that overwrite each other, where nothing shows which of them came last.
 import ./doubts { Doubt }
-import ./events { Event }
+import ./events { Event, Link }
 import ./fills { Ledger }
 import ./link_order { LinkOrder }
+import ./timing { Basis, Timing }
 
 type Subject = terms | fill(id: Text)
 
 pub type Ties {
   order: LinkOrder,
+  timing: Timing,
   latest: Map<Subject, Event> = Map(),
   pub readonly doubts: List<Doubt> = [],
 }
   claim @doubts.all(doubt => doubt is :unclear_order(_, _))
 
-pub fn Ties.new(take order: LinkOrder) -> Ties { Ties { order } }
+pub fn Ties.new(take order: LinkOrder, take timing: Timing) -> Ties { Ties { order, timing } }
 
 // Takes one order's events as they were arranged, each with the fills so far.
 pub fn Ties.add(edit self, event: Event, ledger: Ledger) {
   subject = overwritten_by(event, ledger) else return
   earlier = @latest.put(subject, event) else return
-  if is_tied(earlier, event)
+  if is_tied(earlier, event, @timing)
       and not builds_on(event, earlier)
       and not @order.shows(earlier, event) {
     @doubts.push(:unclear_order(earlier.stamp.place, event.stamp.place))
@@ -36,9 +38,13 @@ fn overwritten_by(event: Event, ledger: Ledger) -> Subject? {
 }
 
 // The clock doesn't separate them, and they came by different ways.
-fn is_tied(a: Event, b: Event) -> Bool {
-  (a.happened == b.happened or not b.is_dated)
-    and (a.stamp.place.link, a.stamp.keeps_place) != (b.stamp.place.link, b.stamp.keeps_place)
+fn is_tied(a: Event, b: Event, timing: Timing) -> Bool {
+  (not (timing.shows(a, b) or timing.shows(b, a)) or not b.is_dated)
+    and way(a, timing) != way(b, timing)
+}
+
+fn way(event: Event, timing: Timing) -> (Link, Basis?) {
+  (event.stamp.place.link, if event.stamp.keeps_place { none } else { timing.basis(event) })
 }
 
 // Whether their identifiers show that `later` is the later.

@@ -3,7 +3,7 @@ import ./samples { event_on }
 
 // The first report is on microwave, at second 0.
 fn ties_of(first: Str, second: Str, link: Link = :fiber, time: Int = 0) -> List<Doubt> {
-  var ties = Ties.new(LinkOrder.of([]))
+  var ties = Ties.new(LinkOrder.of([]), Timing.of([]))
   ties.add(event_on(:microwave, 1, 0, first), Ledger.new())
   ties.add(event_on(link, 2, time, second), Ledger.new())
   ties.doubts

@@ -2,6 +2,7 @@
 import ./events { Event, Link }
 import ./link_order { LinkOrder }
 import ./steps { Step }
+import ./timing { Basis, Timing }
 
 // Returns the position of every step, once each.
 pub fn arrange(steps: [Step]) -> List<Size> {
@@ -16,7 +17,8 @@ pub fn arrange(steps: [Step]) -> List<Size> {
     if step.event.is_request() { requests.push(at) } else { answers.push(at) }
   }
 
-  answers = after_causes(steps, merge_links(steps, answers))
+  timing = Timing.of(steps)
+  answers = after_causes(steps, merge_links(steps, answers, timing))
   first_answers = first_positions(steps, answers)
   requests.sort_by(at => {
     event = steps[at].event
@@ -24,7 +26,7 @@ pub fn arrange(steps: [Step]) -> List<Size> {
     (event.action is not :new_order(_), event.happened, answered_at, event.stamp.number)
   })
 
-  interleave(steps, requests, answers)
+  interleave(steps, requests, answers, timing)
 }
 
 // Where each of the firm's identifiers first appears among the chosen steps.
@@ -39,13 +41,18 @@ fn first_positions(steps: [Step], chosen: [Size]) -> Map<Text, Size> {
 
 fn position_of(event: Event, positions: Map<Text, Size>) -> Size? { positions.get(try event.id) }
 
+// The first report in a queue, and whether some link has others before it.
+data Head { event: read Event, has_to_wait: Bool }
+
 // Each link's own order is kept, and the exchange's clock decides between the links. Within one
 // tick of that clock, the next report is the one that carries on from the running filled quantity.
-fn merge_links(steps: [Step], answers: [Size]) -> List<Size> {
+// If a fill fits as well as a backdated correction, the correction is first, or it wouldn't fit
+// again.
+fn merge_links(steps: [Step], answers: [Size], timing: Timing) -> List<Size> {
   claim every at: Size { result.count_of(at) == answers.count_of(at) }
 
   (traded, order) = (traded_quantities(steps), LinkOrder.of(steps))
-  var queues = link_queues(steps, answers, order), merged = List<Size>(), filled: i128 = 0
+  var queues = link_queues(steps, answers, order, timing), merged = List<Size>(), filled: i128 = 0
   var passed = [0, 0]  // How many of each link's reports have been merged.
   var unconfirmed = Set.of(steps.filter_map(step => confirmed_id(step.event)))
   loop {
@@ -54,11 +61,18 @@ fn merge_links(steps: [Step], answers: [Size]) -> List<Size> {
     }
 
     queues.retain(queue => not queue.is_empty())
-    next = queues.find_min_by(queue => {
+    heads = queues.map(queue => {
       event = steps[queue[0]].event
-      before = filled_before(event, traded) else filled
       has_to_wait = Link.all.any(link => (order.position(event, link) else 0) > passed[Int(link)])
-      (has_to_wait, event.happened, before != filled, before, stage(event, unconfirmed))
+      Head { event, has_to_wait }
+    })
+
+    next = heads.find_min_by(head => {
+      Head { event, has_to_wait } = head
+      is_later =
+        heads.any(other => other.has_to_wait == has_to_wait and timing.shows(other.event, event))
+      before = filled_before(event, traded) else filled
+      (has_to_wait, is_later, before != filled, before, stage(event, unconfirmed), event.happened)
     }) else return merged
 
     at = queues[next].pop_front() else panic("empty queues were removed")
@@ -72,8 +86,14 @@ fn merge_links(steps: [Step], answers: [Size]) -> List<Size> {
   }
 }
 
-// Resends that have lost their place in a link's order get queues of their own.
-fn link_queues(steps: [Step], answers: [Size], order: LinkOrder) -> List<Deque<Size>> {
+// Resends that have lost their place in a link's order get queues of their own, one for each kind
+// of time that they're known by.
+fn link_queues(
+  steps: [Step],
+  answers: [Size],
+  order: LinkOrder,
+  timing: Timing,
+) -> List<Deque<Size>> {
   claim every at: Size {
     result.sum(queue => queue.items().count_of(at)) == answers.count_of(at)
   }
@@ -81,10 +101,10 @@ fn link_queues(steps: [Step], answers: [Size], order: LinkOrder) -> List<Deque<S
   as_sent = answers.sorted_by(at => {
     event = steps[at].event
     position = if order.link_for(event) is some(link) { order.position(event, link) } else { none }
-    (position else 0, event.happened, event.stamp.number)
+    (position else 0, timing.time(event), event.stamp.number)
   })
 
-  var queues = Map<(Link, Bool), Deque<Size>>()
+  var queues = Map<(Link, Basis?), Deque<Size>>()
   for done, at in as_sent {
     invariant every other: Size {
       queues.values().sum(queue => queue.items().count_of(other)) == as_sent[..done].count_of(other)
@@ -92,7 +112,8 @@ fn link_queues(steps: [Step], answers: [Size], order: LinkOrder) -> List<Deque<S
 
     event = steps[at].event
     link = order.link_for(event)
-    queues.get_or_insert((link else event.stamp.place.link, link is none), Deque()).push_back(at)
+    basis: Basis? = if link is none { timing.basis(event) } else { none }
+    queues.get_or_insert((link else event.stamp.place.link, basis), Deque()).push_back(at)
   }
 
   queues.values()
@@ -215,7 +236,7 @@ fn after_causes(steps: [Step], answers: [Size]) -> List<Size> {
 }
 
 // The firm's clock may be ahead of the exchange's, so a request is moved up to precede its answer.
-fn interleave(steps: [Step], requests: [Size], answers: [Size]) -> List<Size> {
+fn interleave(steps: [Step], requests: [Size], answers: [Size], timing: Timing) -> List<Size> {
   claim every at: Size {
     result.count_of(at) == requests.count_of(at) + answers.count_of(at)
   }
@@ -232,8 +253,9 @@ fn interleave(steps: [Step], requests: [Size], answers: [Size]) -> List<Size> {
     answered = position_of(answer, positions) else -1
     while done < requests.size {
       request = steps[requests[done]].event
-      is_due =
-        done <= answered or request.action is :new_order(_) or request.happened < answer.happened
+      is_due = done <= answered
+        or request.action is :new_order(_)
+        or request.happened < timing.time(answer)
       if not is_due { break }
       arranged.push(requests[done])
       done += 1

@@ -135,3 +135,45 @@ test "a late copy doesn't reorder the reports, though it isn't marked as a repea
 
   expect arrange(steps) == [0, 1]
 }
+
+const traded_at = "60=20270108-09:30:01"
+
+test "a backdated bust goes where it was first sent, among requests too" {
+  bust = "35=8|11=A|150=H|17=E3|19=E1|{traded_at}"
+  expect_order([
+    event_on(:microwave, 1, 1, fill("E1", 10, 10)),
+    event_on(:microwave, 2, 2, fill("E2", 10, 20)),
+    event_on(:microwave, 3, 3, "35=F|11=B|41=A"),
+    each(
+      event_on(:fiber, 1, 4, bust),
+      event_on(:fiber, 1, 9, "{bust}|122=20270108-09:30:04|{each("43=Y", "97=Y")}"),
+    ),
+    event_on(:microwave, 4, 5, fill("E4", 10, 20)),
+  ])
+}
+
+test "a correction with its own time goes by that, though it's sent late" {
+  expect_order([
+    event_on(:microwave, 1, 1, fill("E1", 10, 10)),
+    event_on(:microwave, 2, 2, "35=8|11=A|150=G|17=C1|19=E1|32=5|31=10"),
+    event_on(:fiber, 1, 9, "35=8|11=A|150=G|17=C2|19=C1|32=4|31=10|60=20270108-09:30:02"),
+    event_on(:microwave, 3, 5, fill("E2", 10, 14)),
+  ])
+}
+
+test "a bust whose trade is missing goes where it was sent" {
+  expect_order([
+    event_on(:microwave, 1, 2, fill("E2", 10, 20)),
+    event_on(:fiber, 1, 4, "35=8|11=A|150=H|17=E3|19=E1|{traded_at}"),
+  ])
+}
+
+test "a backdated repeat that doesn't say when it was first sent follows the running total" {
+  expect_order([
+    event_on(:microwave, 1, 1, fill("E1", 10, 10)),
+    event_on(:fiber, 1, 8, fill("E2", 5, 15) + "|97=Y|60=20270108-09:30:02"),
+    event_on(:fiber, 2, 9, "35=8|11=A|150=H|17=E3|19=E1|14=5|97=Y|{traded_at}"),
+    event_on(:fiber, 3, 9, "35=8|11=A|150=G|17=C1|19=E2|32=5|31=9|14=5|97=Y|60=20270108-09:30:02"),
+    event_on(:microwave, 2, 5, fill("E4", 1, 6)),
+  ])
+}
