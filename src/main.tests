@@ -784,3 +784,16 @@ test "it's a gap if microwave falls silent and fiber begins at a higher number" 
 test "a bust or a correction with its trade's time belongs where it was sent" with scenarios {
   expect_golden_report(each("late-bust", "late-correction"), 0)
 }
+
+test "corrections of one fill in one tick are doubted, by whichever of its ids they name it"
+    with scenarios {
+  expect_golden_report("tied-corrections", 1)
+}
+
+test "copies with another side or other terms make their orders uncertain" with scenarios {
+  expect_golden_report("differing-copies", 1)
+}
+
+test "an unreadable line alone means exit code 1" with scenarios {
+  expect_golden_report("damage-only", 1)
+}

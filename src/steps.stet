@@ -67,6 +67,16 @@ pub fn identity(event: Event) -> Identity {
 
 // A resend may carry the order's later figures, so those aren't compared.
 fn says_the_same(a: Event, b: Event) -> Bool {
+  // Copies can't pass for the same if it matters to the history which of them is used.
+  claim if result and a.is_request() {
+    a.action == b.action and a.side == b.side and a.symbol == b.symbol
+  }
+
+  claim if result and a.report() is some(report) {
+    b.report()?.effect == report.effect
+      and if report.effect is :replaced | :restated { b.report()?.terms == report.terms }
+  }
+
   if a.action is :report(first) and b.action is :report(second) {
     return first.effect == second.effect
       and (first.effect is not :replaced | :restated or first.terms == second.terms)

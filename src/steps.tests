@@ -34,6 +34,9 @@ test "copies that differ are a conflict" {
     (fill, fill.replace("32=30", "32=31")),
     ("35=D|11=A|38=5", "35=D|11=A|38=6"),
     ("35=D|11=A|55=ACME", "35=D|11=A|55=APEX"),
+    ("35=D|11=A|54=1", "35=D|11=A|54=2"),
+    ("35=8|11=A|150=D|17=S|44=9", "35=8|11=A|150=D|17=S|44=8"),
+    ("35=8|11=B|41=A|150=5|38=9", "35=8|11=B|41=A|150=5|38=8"),
     ("35=G|11=B|41=A", "35=F|11=B|41=A"),
   )
 

@@ -39,6 +39,9 @@ pub fn Summary.add(edit self, history: History) {
 }
 
 pub fn Summary.is_clean(self) -> Bool {
+  // All is well only if nothing at all is listed.
+  claim result == (@disagreeing.size + @uncertain.size + @gaps.size + @damage.size == 0)
+
   @disagreeing.is_empty() and @uncertain.is_empty() and @gaps.is_empty() and @damage.is_empty()
 }
 

@@ -1,5 +1,5 @@
 import ./events { Link, Place }
-import ./samples { event_on }
+import ./samples { event_on, trade }
 
 // The first report is on microwave, at second 0.
 fn ties_of(first: Str, second: Str, link: Link = :fiber, time: Int = 0) -> List<Doubt> {
@@ -25,6 +25,15 @@ test "reports that overwrite each other are doubted unless a link or the clock o
     == [:unclear_order(Place { link: :microwave, line: 1 }, Place { link: :fiber, line: 2 })]
   expect ties_of(first, second, link: :microwave).is_empty()
   expect ties_of(first, second, time: 1).is_empty()
+}
+
+test "two corrections are tied by whichever of the fill's ids they name it" {
+  var ledger = Ledger.new(), ties = Ties.new(LinkOrder.of([]), Timing.of([]))
+  _ = ledger.apply(:fill("E1", trade(9, "10")))
+  _ = ledger.apply(:correction("C1", "E1", trade(8, "10")))
+  ties.add(event_on(:microwave, 1, 0, correction("C2", each("E1", "C1"))), ledger)
+  ties.add(event_on(:fiber, 2, 0, correction("C3", each("E1", "C1"))), ledger)
+  expect ties.doubts.size == 1
 }
 
 test "there's no tie if one report builds on the other, or they change different things" {
