@@ -797,3 +797,11 @@ test "copies with another side or other terms make their orders uncertain" with 
 test "an unreadable line alone means exit code 1" with scenarios {
   expect_golden_report("damage-only", 1)
 }
+
+test "an open order is uncertain if it's never heard of after a session breaks off" with scenarios {
+  expect_golden_report(each("link-dies", "link-falls-silent"), 1)
+}
+
+test "a session doesn't break off at a logout, or in 60 seconds of silence" with scenarios {
+  expect_golden_report("link-logs-out", 0)
+}
