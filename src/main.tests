@@ -4,7 +4,7 @@ import tasks
 import server/scenarios { CommandResult, run_command, start_command, write_file }
 import ./market { Sent, Trace, TrueOrder }
 import ./mixed_day { TrueRow }
-import ./numbered_day { Layout, TrueGap }
+import ./numbered_day { Layout, NumberedDay, Seen, TrueGap }
 import ./plain_day { Wire, value_of, without }
 import ./samples { from_firm, line, timestamp }
 import ./trading_day
@@ -578,13 +578,36 @@ fn expect_listed(lost: [TrueGap], output: Str) {
   expect listed.sorted().join("\n") == lost.map(gap => "  {gap.description}").sorted().join("\n")
 }
 
+const unheard = "  uncertain: nothing was heard of it after a session broke off at "
+
+// The history has that reason once, after its others, if there's such a break, and otherwise not.
+fn expect_break(history: Str, place: Text?) {
+  reasons = history.lines().filter(text => text.starts_with("  uncertain: "))
+  expect reasons.count(text => text.starts_with(unheard)) == Int(place is not none)
+  if place is some(first) { expect reasons.last() == "{unheard}{first}" }
+}
+
 fn expect_true_gaps(seed: u64, layout: Layout, loses_messages: Bool) {
-  day = numbered_day.play(seed, layout, loses_messages)
+  expect_true_marks(numbered_day.play(seed, layout, loses_messages))
+}
+
+fn expect_true_marks(day: NumberedDay) {
+  breaks = day.orders.map(span => if span.end is none {
+    day.first_break_since(span.reported)
+  } else {
+    none
+  })
+
   with_tool(() => {
     result = run(day.logs[0], day.logs[1])
     expect_listed(day.gaps, result.stdout)
-    expect result.exit_code == if day.gaps.is_empty() { 0 } else { 1 }
-    for span in day.orders {
+    expect result.exit_code
+      == if day.gaps.is_empty() and breaks.all(place => place is none) { 0 } else { 1 }
+    histories = result.stdout.split_text("\n\n").list()
+    for at, span in day.orders {
+      history = histories.first_where(text => text.starts_with("Order {span.order}:"))
+        else panic("it has a history")
+      expect_break(history, breaks[at])
       end = span.end else Int.max_value()
       is_marked = result.stdout.contains("  {span.order}: it was open during a gap")
       if day.gaps.any(gap => span.start < gap.until and gap.from < end) { expect is_marked }
@@ -599,6 +622,13 @@ test "however the links are numbered, the gaps are the true losses, and mark the
   loses_messages: Bool,
 ) with scenarios {
   expect_true_gaps(seed, layout, loses_messages)
+}
+
+test "just the open orders that aren't heard of after a session breaks off are marked for that" (
+  seed: u64,
+  layout: Layout,
+) with scenarios {
+  expect_true_marks(numbered_day.play_outages(seed, layout))
 }
 
 fn second_of(text: Str) -> Int {
@@ -708,7 +738,15 @@ fn expect_true_histories(seed: u64, layout: Layout, loses_messages: Bool) {
       is_marked = history.contains("it was open during a gap")
       if lost.any(gap => was_open_during(rows, gap)) { expect is_marked }
       if lost.all(gap => is_clear_of(rows, gap)) { expect not is_marked }
-      others = history.lines().filter(text => not text.contains("it was open during a gap"))
+      last = rows.last_where(row => row.sent.fields.starts_with("35=8")) else panic("it's answered")
+      reported = Seen { second: last.second, place: last.places[0] }
+      expect_break(
+        history,
+        if order.open() > 0 { day.links.first_break_since(reported) } else { none },
+      )
+      others = history.lines().filter(
+        text => not text.contains("it was open during a gap") and not text.starts_with(unheard)
+      )
       expect_true_ending(others.join("\n"), order, seen)
     }
   })

@@ -10,7 +10,13 @@ pub type Layout =
 
 // Times are in seconds. A gap lies between the messages that were sent at `from` and `until`.
 pub data TrueGap { description: Text, from: Int, until: Int }
-pub data Span { order: Text, start: Int, end: Int? = none }
+pub data Span { order: Text, start: Int, end: Int? = none, reported: Seen }
+
+// The second in which a message was first sent, and the first line that has it.
+pub data Seen { second: Int, place: Text }
+
+// A message that was logged. `side` counts its session's restarts so far.
+data Logged { seen: Seen, direction: Direction, link: Int, counter: Int, side: Int, body: Text }
 
 pub table Direction | sender: Str | receiver: Str {
   outward           | "FIRM"      | "EXCH"
@@ -23,6 +29,7 @@ data Counter {
   logged: Int = 0,
   logged_at: Int = 0,
   began_at: Int = 0,
+  restarts: Int = 0,
   resent_at: Int = 0,  // When it last resent one of its own numbers.
 }
 
@@ -37,6 +44,7 @@ pub type NumberedDay {
   second: Int = 0,
   is_clock_stopped: Bool = false,
   counters: [Counter; 4] = [Counter {}; 4],
+  logged: List<Logged> = [],
   pub readonly logs: [List<Text>; 2] = [[], []],
   pub readonly gaps: List<TrueGap> = [],  // Only those that a later number shows.
   pub readonly orders: List<Span> = [],
@@ -67,6 +75,49 @@ pub fn play(seed: u64, layout: Layout, loses_messages: Bool) -> NumberedDay {
   }
 
   day
+}
+
+// Sessions log out, start again and fall silent, while the exchange tells of some of the orders.
+pub fn play_outages(seed: u64, layout: Layout) -> NumberedDay {
+  var day = NumberedDay.new(seed, layout, loses_messages: false)
+  for _ in 0..day.rng.below(25) {
+    match day.rng.below(12) {
+      0 => day.restart()
+      1 => day.log_out()
+      2 | 3 => day.change_link()
+      4 | 5 | 6 => day.place_order()
+      7 => day.fill_order()
+      8 => day.second += day.rng.between(55, 60)
+      else => day.mention_order()
+    }
+  }
+
+  day
+}
+
+fn NumberedDay.log_out(edit self) {
+  for direction in Direction.all { _ = @send(direction, "35=5") }
+  if @rng.chance(0.5) { @restart() } else { @change_link() }
+}
+
+// Only the status report is news of the order.
+fn NumberedDay.mention_order(edit self) {
+  if @orders.is_empty() { return }
+  at = @rng.below(@orders.size)
+  Span { order, start, .. } = copy @orders[at]
+  match @rng.below(3) {
+    0 => @orders[at].reported = @report("11={order}|150=I")
+    1 => {
+      marks = ["", "|122={timestamp(start + 1)}"]
+      _ = @report("11={order}|150=0|97=Y{marks[@rng.below(2)]}")
+      _ = @send(:inward, "35=0")
+    }
+    else => {
+      ids = "11=R{@second}|41={order}"
+      _ = @send(:outward, "35=F|{ids}")
+      _ = @send(:inward, "35=9|{ids}")
+    }
+  }
 }
 
 // The numbers of two sessions may overlap, or be far apart.
@@ -165,7 +216,8 @@ pub fn NumberedDay.restart(edit self) {
     at = @counter_of(direction)
     is_lost = loses_logon and direction == unlucky
     logged_at = max(@counters[at].logged_at, @counters[at].resent_at)
-    @counters[at] = Counter { sent: Int(is_lost), logged_at, began_at: @second }
+    restarts = @counters[at].restarts + 1
+    @counters[at] = Counter { sent: Int(is_lost), logged_at, began_at: @second, restarts }
     if not is_lost { _ = @send(direction, "35=A", can_be_lost: false) }
   }
 
@@ -178,8 +230,14 @@ pub fn NumberedDay.restart(edit self) {
 fn NumberedDay.place_order(edit self) {
   order = "C{@orders.size}"
   _ = @send(:outward, "35=D|11={order}|38=5", can_be_lost: false)
-  @orders.push(Span { order, start: @second })
-  _ = @send(:inward, "35=8|11={order}|150=0", can_be_lost: false)
+  start = @second
+  reported = @report("11={order}|150=0")
+  @orders.push(Span { order, start, reported })
+}
+
+fn NumberedDay.report(edit self, fields: Str) -> Seen {
+  places = @send(:inward, "35=8|{fields}", can_be_lost: false)
+  Seen { second: @second, place: places[0] }
 }
 
 fn NumberedDay.fill_order(edit self) {
@@ -222,5 +280,49 @@ pub fn NumberedDay.in_use(self) -> List<Int> {
 fn NumberedDay.write(edit self, direction: Direction, number: Int, body: Str) -> List<Text> {
   header = "49={direction.sender}|56={direction.receiver}|34={number}|52={timestamp(@second)}"
   for link in @in_use() { @logs[link].push("8=FIX.4.4|{header}|{body}|") }
-  @in_use().map(link => "{if link == 0 { "microwave" } else { "fiber" }}:{@logs[link].size}")
+  places =
+    @in_use().map(link => "{if link == 0 { "microwave" } else { "fiber" }}:{@logs[link].size}")
+  (seen, counter) = (Seen { second: @second, place: places[0] }, @counter_of(direction))
+  @logged.push(Logged {
+    seen,
+    direction,
+    link: @link,
+    counter,
+    side: @counters[counter].restarts,
+    body,
+  })
+
+  places
+}
+
+// Whether a session breaks off at that message, in the words of README.md.
+fn NumberedDay.breaks_off_at(self, at: Int) -> Bool {
+  last = @logged[at]
+  if last.direction != :inward or last.body == "35=5" { return false }
+  if @logged[at + 1..].first_where(next => next.counter == last.counter) is some(next) {
+    return next.side != last.side
+  }
+
+  @logged.any(other => {
+    wait = if other.body == "35=A" { 0 } else { 60 }
+    other.direction == :inward
+      and other.counter != last.counter
+      and other.seen.second > last.seen.second + wait
+  })
+}
+
+// Where a session first breaks off, from an order's last report on. Within one tick, nothing shows
+// the order of two sessions' messages.
+pub fn NumberedDay.first_break_since(self, report: Seen) -> Text? {
+  position = @logged.find_where(each => each.seen.place == report.place) else panic("it was logged")
+  var found = List<Logged>()
+  for at, last in @logged {
+    is_earlier = last.seen.second < report.second
+      or (last.seen.second == report.second
+        and at < position
+        and (@layout != :separate or last.link == @logged[position].link))
+    if not is_earlier and @breaks_off_at(at) { found.push(last) }
+  }
+
+  (try found.min_by(last => last.seen.second)).seen.place
 }
