@@ -1,10 +1,9 @@
 # Notes
 
 ## Open questions
-- Should a session that ends without a logout count as a gap? What's lost after its last message, or
-  just before a restart, leaves no hole, and shows only if the order gets a later report. Nor does a
-  lost logon, if the next number is past all of those before its restart. Counting such endings would
-  mark the open orders whenever a link drops.
+- After a break, should a report count if it's only seen as a repeat, with no OrigSendingTime and no
+  TransactTime after the break? Today it doesn't, as it may be an earlier report. If it was lost in
+  the break itself, its order is marked though it's right.
 
 ## Rules that must always hold
 1. A fill counts once, however often it's repeated and on whichever links.
@@ -21,6 +20,8 @@
    sent in the very tick of a restart is taken to follow it.
 10. A correction or a bust with its trade's time gives the same final figures as one with its own,
     where the logs show when it was first sent.
+11. An open order that's never heard of after a session breaks off is uncertain, and no other order
+    gets that reason.
 
 ## Other rules
 - A log that starts above number 1 was started mid-session. That's no gap, unless it carries on the
@@ -72,6 +73,15 @@
 - An order is uncertain if it's accepted under two OrderIDs, unless it was done for the day between.
 - A session-level or business-level reject isn't an answer, so its request stays unanswered.
 - An order that was rejected or done for the day is open again if the exchange goes on working it.
+- A session's last message may be a resend. If both links carry it, the first copy is named.
+- On a break's own link, the lines show whether an original came after it. Otherwise the time of
+  first sending has to be later, unless the message follows that session's restart. Of two sessions
+  that break off in one tick, microwave's is named.
+- After a break, an execution report counts even if it can't be used. A cancel reject doesn't, and nor
+  does a status report with the same TransactTime and CumQty as an earlier one, which is a copy.
+- An order that's sent after a session's last message wasn't open at that break.
+- The exchange is whoever sends reports, or receives requests. In a session with none, and with names
+  that aren't seen elsewhere, it's the party that's seen second.
 - A resend or a gap fill closes a gap. A SequenceReset that isn't a gap fill doesn't.
 - An unreadable line is a gap by itself only where sequence numbers couldn't show its loss, as at the
   end of a log or at number 1. That gap takes in the lines on each side, and its own SendingTime if
@@ -89,6 +99,7 @@
   side. So it may fill a gap there, and leave its own open.
 - A gap doesn't mark the orders that had finished. A lost or garbled bust of a filled order leaves it
   printed as filled, with only the gap listed.
+- A lost logon shows no restart if the next number is past all of those before it, so there's no break.
 - Gap fills are trusted to skip only session messages. If one skips a report, no gap is listed.
 - The clocks are trusted in two cases where the lines show no order. A resend that was first sent just
   as the clock was set back is placed too early, so an earlier correction can win with no flag. And if

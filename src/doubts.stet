@@ -5,6 +5,7 @@ import ./gaps { Gap }
 
 pub type Doubt =
   | gap(Gap)
+  | broke_off(Place)
   | no_new_order
   | missing_request(id: Text)
   | unanswered(id: Text)
@@ -22,6 +23,7 @@ pub type Doubt =
 pub fn Doubt.description(self) -> Text {
   match self {
     :gap(gap) => "it was open during a gap: {gap.description}"
+    :broke_off(place) => "nothing was heard of it after a session broke off at {place.text()}"
     :no_new_order => "the message that placed the order is missing"
     :missing_request(id) => "the request for {id} is missing"
     :unanswered(id) => "the request for {id} has no answer"

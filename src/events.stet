@@ -32,6 +32,7 @@ pub data Event {
   symbol: Text? = none,
   text: Text? = none,
   progress: Progress? = none,  // OrdStatus
+  is_execution_report: Bool,   // Even if it's unreadable.
   action: Action,
 }
 

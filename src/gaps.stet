@@ -3,7 +3,6 @@ import ./events { Link, Place }
 import ./logs { Damage, LinkLog }
 import ./messages { Route }
 import ./numbering { Hole, Run }
-import ./sessions
 import ./values { Time }
 
 // `after` and `before` are the messages on each side, where there are any.
@@ -15,21 +14,19 @@ pub data Gap {
   before: Place? = none,
 }
 
-pub fn find(microwave: LinkLog, fiber: LinkLog) -> Index {
+pub fn find(microwave: LinkLog, fiber: LinkLog, runs: [Run]) -> Index {
   // Every hole is listed. If every line could be read, nothing else is.
-  spec read_runs = sessions.runs(microwave.messages, fiber.messages)
-  claim every run in read_runs {
+  claim every run in runs {
     every hole in run.holes { result.gaps.has(hole_gap(run.route, hole)) }
   }
 
   claim if microwave.damage.is_empty() and fiber.damage.is_empty() {
     is_permutation(
       result.gaps,
-      read_runs.flat_map(run => run.holes.map(hole => hole_gap(run.route, hole))),
+      runs.flat_map(run => run.holes.map(hole => hole_gap(run.route, hole))),
     )
   }
 
-  runs = sessions.runs(microwave.messages, fiber.messages)
   var found = runs.flat_map(run => run.holes.map(hole => hole_gap(run.route, hole)))
   found.append(damage_gaps(microwave, runs))
   found.append(damage_gaps(fiber, runs))

@@ -1,11 +1,12 @@
 import ./events { Link }
 import ./samples { at, from_firm, line }
+import ./sessions
 
 fn gaps_in(microwave: [Text], fiber: [Text] = []) -> List<Gap> {
   var first = LinkLog.new(:microwave), second = LinkLog.new(:fiber)
   for text in microwave { first.add_line(text) }
   for text in fiber { second.add_line(text) }
-  find(first, second).gaps
+  find(first, second, sessions.runs(first.messages, second.messages)).gaps
 }
 
 fn beat(number: Int) -> Text { line(number, number, "35=0") }

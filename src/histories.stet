@@ -8,6 +8,7 @@ import ./gaps { Gap, Lifetime }
 import ./hints
 import ./link_order { LinkOrder }
 import ./orders { Meaning, Order }
+import ./silence
 import ./steps { Step }
 import ./ties { Ties }
 import ./timeline
@@ -20,18 +21,24 @@ pub data History { entries: List<Entry>, order: Order, doubts: List<Doubt> }
 pub data Entry { step: Step, meaning: Meaning, terms: Terms, filled: i128, open: i128? }
 
 // Passes on the histories one at a time, in the order that they began.
-pub fn each_history<E>(events: [Event], lost: gaps.Index, handle: fn(History) fails E) {
-  // Each group of events gets one history, which is checked against these gaps.
+pub fn each_history<E>(
+  events: [Event],
+  lost: gaps.Index,
+  broken: silence.Index,
+  handle: fn(History) fails E,
+) {
+  // Each group of events gets one history, which is checked against these gaps and breaks.
   spec groups = by_beginning(events, chains.group(events))
   claim if succeeds { build.calls.size == groups.size }
-  claim before build(own, marks) {
+  claim before build(own, marks, breaks) {
     identical(marks, lost)
+      and identical(breaks, broken)
       and groups.get(build.calls.size) is some(group)
       and own == group.map(at => events[at])
   }
 
   for group in by_beginning(events, chains.group(events)) {
-    handle(build(group.map(at => events[at]), lost))
+    handle(build(group.map(at => events[at]), lost, broken))
   }
 }
 
@@ -45,7 +52,7 @@ fn by_beginning(events: [Event], groups: [List<Size>]) -> List<List<Size>> {
   dated.map(pair => pair.1)
 }
 
-fn build(take events: List<Event>, lost: gaps.Index) -> History {
+fn build(take events: List<Event>, lost: gaps.Index, broken: silence.Index) -> History {
   // Each of the order's lines is in exactly one row, and each message has just one row.
   claim every place: Place {
     result.entries.sum(entry => entry.step.times_seen_at(place))
@@ -87,6 +94,7 @@ fn build(take events: List<Event>, lost: gaps.Index) -> History {
   }
 
   history.mark_gap(lost)
+  history.mark_break(broken)
   history
 }
 
@@ -168,6 +176,11 @@ fn History.mark_gap(edit self, lost: gaps.Index) {
   }
 
   if lost.first_during(@lifetime()) is some(gap) { @doubts.push(:gap(gap)) }
+}
+
+fn History.mark_break(edit self, broken: silence.Index) {
+  if @order.figures().open == 0 { return }
+  if broken.first_to_silence(@entries) is some(first) { @doubts.push(:broke_off(first.place)) }
 }
 
 fn History.lifetime(self) -> Lifetime {

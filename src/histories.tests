@@ -3,7 +3,7 @@ import ./samples { event_on }
 
 fn histories(events: [Event]) -> List<History> {
   var all = List<History>()
-  each_history(events, gaps.Index.new([]), history => all.push(history))
+  each_history(events, gaps.Index.new([]), silence.Index.new([]), history => all.push(history))
   all
 }
 

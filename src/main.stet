@@ -1,11 +1,14 @@
 // orderlog MICROWAVE FIBER
 import cli
 import io
+import ./breaks
 import ./events { Event, Link }
 import ./gaps
 import ./histories
 import ./logs { LinkLog }
 import ./report
+import ./sessions
+import ./silence
 import ./summary { Summary }
 
 // Reads the FIX logs of two links, and writes one history for each order. Exits with 1 if anything
@@ -24,13 +27,18 @@ fn read_log(path: Path, link: Link, options: Options) -> LinkLog {
   log
 }
 
+fn find_losses(microwave: LinkLog, fiber: LinkLog) -> (gaps.Index, silence.Index) {
+  runs = sessions.runs(microwave.messages, fiber.messages)
+  (gaps.find(microwave, fiber, runs), silence.Index.new(breaks.find(runs)))
+}
+
 fn write_report(take microwave: LinkLog, take fiber: LinkLog) -> Summary {
-  lost = gaps.find(microwave, fiber)
+  (lost, broken) = find_losses(microwave, fiber)
   var totals = Summary.new(lost.gaps, microwave.damage + fiber.damage), all = List<Event>()
   microwave.move_events_to(edit all)
   fiber.move_events_to(edit all)
   io.with_stdout(add => {
-    histories.each_history(all, lost, history => {
+    histories.each_history(all, lost, broken, history => {
       add(report.history_text(history) + "\n")
       totals.add(history)
     })

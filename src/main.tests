@@ -212,10 +212,10 @@ test "a rejected amendment is no disagreement, though its pending report gave it
   expect_sound(log, [], "100 at 10.00, filled 0, open 100")
 }
 
-fn expect_marked_for(garbled_at: Str, microwave: [Text], fiber: [Text]) {
+fn expect_marked_for(garbled_at: Str, microwave: [Text], fiber: [Text], more: Str = "") {
   with_tool(() => {
     expect run(microwave, fiber).stdout
-      .contains("  A: it was open during a gap: the unreadable line at {garbled_at}\n")
+      .contains("  A: it was open during a gap: the unreadable line at {garbled_at}{more}\n")
   })
 }
 
@@ -238,7 +238,8 @@ test "a garbled line marks an order, if it's all that the exchange sent on its l
 
 test "a garbled line marks an order, if the numbers start again in the same tick" with scenarios {
   log = placed + both_ways(2, 5, "35=0") + [garbled(line(3, 5, fill))]
-  expect_marked_for("microwave:5", log + both_ways(1, 5, "35=A") + both_ways(2, 9, "35=0"), [])
+  restart = both_ways(1, 5, "35=A") + both_ways(2, 9, "35=0")
+  expect_marked_for("microwave:5", log + restart, [], more: " (and 1 more)")  // It broke off, too.
 }
 
 test "an order whose acceptance is lost is marked, though the firm's clock is ahead"
@@ -265,9 +266,12 @@ fn expect_doubt(on_fiber: [Str], doubt: Str) {
 
 test "an order is uncertain if it's too late to cancel, and nothing shows why" with scenarios {
   (status, words) = each(("2", "finished"), ("4", "finished"), ("1", "partly filled"))
+
+  // A cancel reject isn't an execution report, so the order is also unheard of since the break.
+  (rejection, more) = each(("35=9", " (and 1 more)"), ("35=8|150=8", ""))
   expect_doubt(
-    ["35=F|11=B|41=A", each("35=9", "35=8|150=8") + "|11=B|41=A|39={status}"],
-    "fiber:4 says that it's {words}, but no report shows how",
+    ["35=F|11=B|41=A", "{rejection}|11=B|41=A|39={status}"],
+    "fiber:4 says that it's {words}, but no report shows how{more}",
   )
 }
 

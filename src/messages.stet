@@ -25,7 +25,7 @@ pub Route is Ordered
 
 pub fn Route.reversed(self) -> Route { Route { sender: @receiver, receiver: @sender } }
 
-pub type Body = event(Event) | logon | gap_fill(next: SequenceNumber) | other
+pub type Body = event(Event) | logon | logout | gap_fill(next: SequenceNumber) | other
 
 pub spec fn Message.events(self) -> [Event] {
   if @body is :event(event) { [event] } else { [] }
@@ -51,6 +51,7 @@ pub fn decode(fields: Fields, place: Place) -> Message {
   body: Body = match kind {
     "D" | "G" | "F" | "8" | "9" => :event(decode_event(fields, kind, stamp))
     "A" => :logon
+    "5" => :logout
     "4" if fields.has_value(:is_gap_fill, "Y") => {
       :gap_fill(fields.required(:next_number, parse_sequence_number))
     }
@@ -97,6 +98,7 @@ fn decode_event(fields: Fields, kind: Str, stamp: Stamp) -> Event {
     symbol: fields.get(:symbol).map(value => value.utf8_lossy()),
     text: fields.get(:text).map(value => value.utf8_lossy()),
     progress,
+    is_execution_report: kind == "8",
     action,
   }
 }

@@ -312,7 +312,7 @@ fn NumberedDay.breaks_off_at(self, at: Int) -> Bool {
 }
 
 // Where a session first breaks off, from an order's last report on. Within one tick, nothing shows
-// the order of two sessions' messages.
+// the order of two sessions' messages, so microwave's break is named.
 pub fn NumberedDay.first_break_since(self, report: Seen) -> Text? {
   position = @logged.find_where(each => each.seen.place == report.place) else panic("it was logged")
   var found = List<Logged>()
@@ -324,5 +324,7 @@ pub fn NumberedDay.first_break_since(self, report: Seen) -> Text? {
     if not is_earlier and @breaks_off_at(at) { found.push(last) }
   }
 
-  (try found.min_by(last => last.seen.second)).seen.place
+  (try found.min_by(
+    last => (last.seen.second, if @layout == :separate { last.link } else { 0 })
+  )).seen.place
 }

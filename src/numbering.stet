@@ -1,5 +1,6 @@
 // Follows the sequence numbers of one direction of a FIX session, to find those that were never
 // seen.
+import ./breaks { Activity }
 import ./events { Link, Place, SequenceNumber }
 import ./messages { Message, Route }
 import ./restarts { Logons, Stretch }
@@ -14,6 +15,7 @@ pub data Run {
   lowest: SequenceNumber,
   holes: List<Hole>,
   fit: Fit,
+  activity: Activity,
 }
 
 // How badly a run's messages fit together as one session's.
@@ -83,6 +85,7 @@ fn run_of(
       unseen: before_log + holes.sum(hole => hole.last - hole.first + 1),
       misfits: clashes + bare_restarts + bare_rejoins + side_by_side,
     },
+    activity: Activity.of(stretch, follows_restart: before_restart is not none),
   }
 }
 

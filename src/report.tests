@@ -1,11 +1,17 @@
 import ./gaps
 import ./samples { event_on }
+import ./silence
 
 // Each message is sent a second after the one before.
 fn text_of(bodies: [Str]) -> Text {
   var text = ""
   events = List.filled_by(bodies.size, at => event_on(:fiber, at + 1, at, bodies[at]))
-  histories.each_history(events, gaps.Index.new([]), history => text.add(history_text(history)))
+  histories.each_history(
+    events,
+    gaps.Index.new([]),
+    silence.Index.new([]),
+    history => text.add(history_text(history)),
+  )
   text
 }
 

@@ -45,6 +45,7 @@ pub fn clash(a: Message, b: Message) -> Bool {
 pub type Stretch {
   pub readonly messages: List<read Message> = [],
   pub readonly repeats: List<read Message> = [],  // Those that came again after a later restart.
+  pub readonly newest: read Message? = none,  // The last that was sent, which may be any resend.
   began: Time,
   holders: Map<SequenceNumber, Size> = Map(),
   lowest: Int = Int.max_value(),
@@ -117,6 +118,7 @@ pub fn split(session: [read Message], logons: Logons) -> List<Stretch> {
         and ended.find_last_where(stretch => stretch.began <= numbered) is some(at)
         and ended[at].is_repeated_by(message) {
       ended[at].repeats.push(message)
+      if current.is_fresh_resend(message) { current.newest = message }
       continue
     }
 
@@ -139,8 +141,17 @@ pub fn Stretch.last(self) -> read Message { @messages[@messages.size - 1] }
 fn Stretch.add(edit self, take message: read Message) {
   number = message.stamp.number
   if message.body is not :gap_fill(_) { _ = @holders.get_or_insert(number, @messages.size) }
+  if number > @highest or @is_fresh_resend(message) { @newest = message }
   (@lowest, @highest) = (min(@lowest, number), max(@highest, number))
   @messages.push(message)
+}
+
+// It was sent after the newest message, and isn't just the other link's copy.
+fn Stretch.is_fresh_resend(self, message: Message) -> Bool {
+  newest = @newest else return false
+  message.stamp.is_resend
+    and (message.stamp.place.link == newest.stamp.place.link
+      or message.transmitted > newest.transmitted)
 }
 
 fn Stretch.holder(self, number: SequenceNumber) -> read Message? {

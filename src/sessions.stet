@@ -9,6 +9,7 @@ data Traffic { microwave: List<read Message> = [], fiber: List<read Message> = [
 // The runs of both directions between two parties, as one session and as two.
 data Readings { one: List<Run> = [], two: List<Run> = [] }
 
+// The runs of one direction of one session are together, and in order.
 pub fn runs(microwave: [Message], fiber: [Message]) -> List<Run> {
   var logons = Logons.new()
   logons.add_log(microwave)

@@ -39,6 +39,12 @@ pub Time is Ordered
 pub const earliest = Time { day: -719_528, second: -1, picosecond: 0 }
 pub const latest = Time { day: 2_932_896, second: 86_401, picosecond: 0 }
 
+// Whether it's more than that many seconds after the other time. A leap second isn't counted.
+pub fn Time.is_over(self, seconds: Int, after: Time) -> Bool {
+  whole = (@day - after.day) * 86_400 + @second - after.second
+  (whole, @picosecond) > (seconds, after.picosecond)
+}
+
 const picosecond_digits = 12
 
 // Reads YYYYMMDD-HH:MM:SS, with an optional fraction.

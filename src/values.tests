@@ -39,3 +39,17 @@ test "no time is outside earliest and latest" {
   time = parse_time(each("00000101-00:00:00", "99991231-23:59:60.999999999999"))
   expect time is some(read) and earliest < read < latest
 }
+
+test "a time is over a minute later by as little as a picosecond, and across midnight" {
+  (earlier, later, is_over) = each(
+    ("20270108-09:30:00.5", "20270108-09:31:00.5", false),
+    ("20270108-09:30:00.5", "20270108-09:31:00.500000000001", true),
+    ("20270108-09:30:00.5", "20270108-09:31:01.4", true),
+    ("20270108-23:59:30", "20270109-00:00:30", false),
+    ("20270108-23:59:30", "20270109-00:00:31", true),
+    ("20270109-09:30:00", "20270108-09:35:00", false),
+  )
+
+  (some(first), some(second)) = (parse_time(earlier), parse_time(later)) else panic("they're times")
+  expect second.is_over(60, after: first) == is_over
+}
