@@ -5,7 +5,7 @@ import ./histories { Entry }
 import ./values { Quantity }
 
 pub fn doubts(entries: [Entry]) -> List<Doubt> {
-  claim result.all(doubt => doubt is not :gap(_))
+  claim result.all(doubt => doubt is not :gap(_) | :broke_off(_))
 
   unseen_progress(entries) + unseen_totals(entries) + second_orders(entries)
 }

@@ -83,6 +83,10 @@ fn build(take events: List<Event>, lost: gaps.Index, broken: silence.Index) -> H
     if doubt is :gap(gap) { lost.gaps.has(gap) and result.was_open_during(gap) }
   }
 
+  // It's marked for a break, once and last, exactly if it's left open and unheard of after one.
+  claim result.doubts.count(doubt => doubt is :broke_off(_)) == Int(result.is_left_open(broken))
+  claim if result.is_left_open(broken) { result.ends_with_break(broken) }
+
   merged = steps.merge_copies(steps.date_repeats(events))
   var history = follow(in_order(merged))
   spec arranged = history.entries.map(entry => entry.step)
@@ -121,7 +125,7 @@ fn follow(take arranged: List<Step>) -> History {
   }
 
   claim keeps_terms(result.entries, result.order)
-  claim result.doubts.all(doubt => doubt is not :gap(_))
+  claim result.doubts.all(doubt => doubt is not :gap(_) | :broke_off(_))
 
   was_sent_again = arranged.any(step => step.event.action is :new_order(_) and step.copies.size > 0)
   var order = Order.new(opening_terms(arranged), was_sent_again)
@@ -135,7 +139,7 @@ fn follow(take arranged: List<Step>) -> History {
         == (old arranged)[..done].any(earlier => is_fill(earlier.event, id))
     }
 
-    invariant conflicts.all(doubt => doubt is not :gap(_))
+    invariant conflicts.all(doubt => doubt is not :gap(_) | :broke_off(_))
 
     meaning = order.apply(step.event)
     tied.add(step.event, order.ledger)
@@ -179,8 +183,22 @@ fn History.mark_gap(edit self, lost: gaps.Index) {
 }
 
 fn History.mark_break(edit self, broken: silence.Index) {
+  claim identical(@entries, old @entries) and identical(@order, old @order)
+  claim (old @doubts).is_prefix_of(@doubts)
+  claim @doubts.size == (old @doubts).size + Int(@is_left_open(broken))
+  claim if @is_left_open(broken) { @ends_with_break(broken) }
+
   if @order.figures().open == 0 { return }
   if broken.first_to_silence(@entries) is some(first) { @doubts.push(:broke_off(first.place)) }
+}
+
+spec fn History.is_left_open(self, broken: silence.Index) -> Bool {
+  not @order.is_finished() and broken.breaks().any(each => each.silences(@entries))
+}
+
+spec fn History.ends_with_break(self, broken: silence.Index) -> Bool {
+  @doubts.last() is some(:broke_off(place))
+    and broken.breaks().any(each => each.place == place and each.silences(@entries))
 }
 
 fn History.lifetime(self) -> Lifetime {

@@ -17,7 +17,7 @@ pub type Order {
   unrequested: Set<Text> = Set(),  // Identifiers that were used with no request seen.
   noticed: List<Doubt> = [],
 }
-  claim @noticed.all(doubt => doubt is not :gap(_))
+  claim @noticed.all(doubt => doubt is not :gap(_) | :broke_off(_))
 
 type Request { kind: RequestKind, answer: Answer? = none }
 type RequestKind = new_order | amend(Terms) | cancel
@@ -316,7 +316,7 @@ pub fn Order.figures(self) -> Figures {
 
 // The signs, in the order's own messages, that some of them are missing.
 pub fn Order.doubts(self) -> List<Doubt> {
-  claim result.all(doubt => doubt is not :gap(_))
+  claim result.all(doubt => doubt is not :gap(_) | :broke_off(_))
   claim every doubt in @noticed { result.has(doubt) }
 
   var found = List<Doubt>()

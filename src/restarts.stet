@@ -140,8 +140,8 @@ pub fn Stretch.last(self) -> read Message { @messages[@messages.size - 1] }
 
 fn Stretch.add(edit self, take message: read Message) {
   number = message.stamp.number
-  if message.body is not :gap_fill(_) { _ = @holders.get_or_insert(number, @messages.size) }
   if number > @highest or @is_fresh_resend(message) { @newest = message }
+  if message.body is not :gap_fill(_) { _ = @holders.get_or_insert(number, @messages.size) }
   (@lowest, @highest) = (min(@lowest, number), max(@highest, number))
   @messages.push(message)
 }

@@ -34,8 +34,21 @@ fn Break.is_followed_by(self, step: Step) -> Bool {
 
 // The order had begun by the break, and no execution report about it was first sent afterward.
 pub fn Break.silences(self, entries: [Entry]) -> Bool {
+  // An order whose reports all came before the break on its link is caught, however they're
+  // repeated.
+  claim if entries.any(entry => @is_logged_after(entry.step.event))
+      and entries.all(
+        entry => @is_logged_after(entry.step.event) or not entry.step.event.is_execution_report
+      ) {
+    result
+  }
+
   entries.any(entry => @has_seen(entry.step))
     and not entries.any(entry => @is_followed_by(entry.step))
+}
+
+spec fn Break.is_logged_after(self, event: Event) -> Bool {
+  event.stamp.place.link == @place.link and event.stamp.place.line <= @place.line
 }
 
 // Whatever comes after the later of the two also comes after the earlier.
@@ -53,28 +66,68 @@ type LinkBreaks { breaks: List<Break> }
   }
 
 fn LinkBreaks.new(found: [Break], link: Link) -> LinkBreaks {
-  var breaks = found.filter(each => each.place.link == link).sorted_by(each => each.place.line)
+  claim every place: Place {
+    result.breaks.any(each => each.place == place)
+      == (place.link == link and found.any(each => each.place == place))
+  }
+
+  sorted = found.filter(each => each.place.link == link).sorted_by(each => each.place.line)
 
   // A clock may have been set back, and a restart may not reach the other link until a later one.
-  for at in 1..breaks.size { breaks[at].time = max(breaks[at].time, breaks[at - 1].time) }
-  for at in reverse 1..breaks.size {
-    breaks[at - 1].next_line = min(breaks[at - 1].next_line, breaks[at].next_line)
+  var times = sorted.map(each => each.time), next_lines = sorted.map(each => each.next_line)
+  for at in 1..times.size {
+    invariant every j in 0..min(at, times.size) {
+      every i in 0..=j { times[i] <= times[j] }
+    }
+
+    times[at] = max(times[at], times[at - 1])
   }
+
+  for at in reverse 0..next_lines.size {
+    invariant every j in at..next_lines.size {
+      every i in at..=j { next_lines[i] <= next_lines[j] }
+    }
+
+    if next_lines.get(at + 1) is some(line) { next_lines[at] = min(next_lines[at], line) }
+  }
+
+  breaks = List.filled_by(sorted.size, at => Break {
+    place: sorted[at].place,
+    time: times[at],
+    next_line: next_lines[at],
+  })
 
   LinkBreaks { breaks }
 }
 
 fn LinkBreaks.first_to_silence(self, entries: [Entry]) -> Break? {
+  claim (result is not none) == @breaks.any(each => each.silences(entries))
+  claim if result is some(first) {
+    @breaks.has(first) and first.silences(entries) and every other in @breaks {
+      if other.silences(entries) { first.time <= other.time }
+    }
+  }
+
   try @breaks.get(@breaks.partition_point(each => not each.silences(entries)))
 }
 
 pub type Index { microwave: LinkBreaks, fiber: LinkBreaks }
 
+pub spec fn Index.breaks(self) -> [Break] { @microwave.breaks + @fiber.breaks }
+
 pub fn Index.new(found: [Break]) -> Index {
+  // No break is lost, and none is made up.
+  claim every place: Place {
+    result.breaks().any(each => each.place == place) == found.any(each => each.place == place)
+  }
+
   Index { microwave: LinkBreaks.new(found, :microwave), fiber: LinkBreaks.new(found, :fiber) }
 }
 
 pub fn Index.first_to_silence(self, entries: [Entry]) -> Break? {
+  claim (result is not none) == @breaks().any(each => each.silences(entries))
+  claim if result is some(first) { @breaks().has(first) and first.silences(entries) }
+
   microwave = @microwave.first_to_silence(entries) else return @fiber.first_to_silence(entries)
   fiber = @fiber.first_to_silence(entries) else return microwave
   is_fiber_first = fiber.time < microwave.time or fiber.next_line <= microwave.place.line
