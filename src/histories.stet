@@ -133,6 +133,8 @@ fn follow(take arranged: List<Step>) -> History {
   var tied = Ties.new(LinkOrder.of(arranged), Timing.of(arranged))
   for done, step in take arranged {
     invariant identical(entries.map(entry => entry.step), (old arranged)[..done])
+
+    // The ledger is what the rows so far come to.
     invariant identical(order.ledger.book(), replayed(entries))
     invariant every id: Text {
       order.ledger.fills.has(id)
