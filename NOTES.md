@@ -4,6 +4,11 @@
 - After a break, should a report count if it's only seen as a repeat, with no OrigSendingTime and no
   TransactTime after the break? Today it doesn't, as it may be an earlier report. If it was lost in
   the break itself, its order is marked though it's right.
+- If several orders have a statement row's `client_id`, should its `order_id` choose among them? Today
+  it doesn't, so the row has no order. As the ticket says, that row then only holds back an order with
+  its OrderID or with an unanswered request, so another that shares its `client_id` can be confirmed.
+- Should a statement row with quantity 0 be skipped even if it has an empty id or a bad price? Today
+  the file is refused.
 
 ## Rules that must always hold
 1. A fill counts once, however often it's repeated and on whichever links.
@@ -22,6 +27,11 @@
     where the logs show when it was first sent.
 11. An open order that's never heard of after a session breaks off is uncertain, and no other order
     gets that reason.
+12. Every statement row that isn't skipped, and every standing fill, is either paired with exactly one
+    equal counterpart or listed.
+13. An order leaves the Uncertain list only if its standing fills are exactly the statement's rows for
+    it. It keeps its mark and its reasons.
+14. A statement never changes an order's events, final figures, reasons or disagreements.
 
 ## Other rules
 - A log that starts above number 1 was started mid-session. That's no gap, unless it carries on the
@@ -93,6 +103,15 @@
   compared.
 - The figures on a rejected amendment or duplicate aren't compared. Nor are OrderQty and LeavesQty on
   a pending report that gives the quantity that was asked for.
+- A statement's column names and fields are taken as written, with their case and spaces. A line of
+  only spaces is blank. An empty `client_id` is none.
+- A statement is also refused, with its line, if it's empty, has a stray or unclosed quote or a lone
+  CR, or names one of the five columns twice. Bytes that aren't UTF-8 are read as U+FFFD.
+- If a row's `exec_id` is both one fill's own and that of another's correction, it names the first. The
+  ExecID of a bust, or of a correction that wasn't applied, names a missing fill.
+- A fill that was reported with quantity 0 counts as canceled against the statement, like one that was
+  corrected to 0.
+- Only an uncertain order with no differences gets an `unconfirmed:` line.
 
 ## Known limits
 - A resend that was first sent in a restart's tick follows the restart, as its time doesn't show its
