@@ -2,6 +2,7 @@
 import ./events { Event, Link, Place, Trade }
 import ./fields
 import ./messages { Message }
+import ./statement { Row }
 import ./values { Quantity, Time }
 
 pub fn timestamp(second: Int) -> Text {
@@ -37,4 +38,8 @@ pub fn event(body: Str) -> Event { event_on(:microwave, 1, 0, body) }
 
 pub fn trade(quantity: Quantity, price: Str) -> Trade {
   Trade { quantity, price: values.parse_price(price) else panic("that's a price") }
+}
+
+pub fn row(line_number: Int, exec_id: Str, quantity: Quantity, price: Str = "10") -> Row {
+  Row { line: line_number, order_id: "X", client_id: none, exec_id, trade: trade(quantity, price) }
 }
