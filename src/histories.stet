@@ -6,6 +6,7 @@ import ./figures { Disagreement, differ }
 import ./fills { Book }
 import ./gaps { Gap, Lifetime }
 import ./hints
+import ./identifiers { Identifier }
 import ./link_order { LinkOrder }
 import ./orders { Meaning, Order }
 import ./silence
@@ -302,6 +303,10 @@ pub fn History.ids(self) -> List<Text> {
 
 pub fn History.exchange_ids(self) -> List<Text> {
   Set.of(@entries.filter_map(entry => entry.step.event.exchange_id)).keys()
+}
+
+pub fn History.identifiers(self) -> List<Identifier> {
+  @ids().map(id => Identifier.firm(id)) + @exchange_ids().map(id => Identifier.exchange(id))
 }
 
 pub fn History.name(self) -> Text {

@@ -847,3 +847,56 @@ test "an open order is uncertain if it's never heard of after a session breaks o
 test "a session doesn't break off at a logout, or in 60 seconds of silence" with scenarios {
   expect_golden_report("link-logs-out", 0)
 }
+
+// These logs have a golden statement, and the report that it gives.
+fn expect_golden_check(name: Str, exit_code: u8) {
+  with_tool(() => {
+    write_file("m.log", golden_file("{name}.microwave.log"))
+    write_file("f.log", golden_file("{name}.fiber.log"))
+    write_file("trades.csv", golden_file("{name}.trades.csv"))
+    expect run_command("--statement trades.csv m.log f.log")
+      == CommandResult { exit_code, stdout: golden_file("{name}.report.txt") }
+  })
+}
+
+fn run_with_rows(microwave: [Text], rows: Str) -> CommandResult {
+  write_file("trades.csv", "order_id,exec_id,quantity,price\n{rows}")
+  run(microwave, [], "--statement trades.csv")
+}
+
+test "a statement agrees across an amendment, a correction and a bust" with scenarios {
+  expect_golden_check("statement-agrees", 0)
+}
+
+test "each kind of difference from the statement is listed" with scenarios {
+  expect_golden_check("statement-differs", 1)
+}
+
+test "the statement shows a lost bust of a finished order" with scenarios {
+  whole_fill = "35=8|11=A|37=X|150=F|17=E1|32=100|31=10|14=100|151=0"
+  log = placed + [line(2, 2, whole_fill), line(4, 4, "35=0")]
+  with_tool(() => {
+    output = run_with_rows(log, "").stdout
+    expect output.starts_with("Order A: buy ACME, filled [STATEMENT DIFFERS]\n")
+    expect output.contains("  A: fill E1 is 100 at 10.00, but the statement doesn't have it\n")
+  })
+}
+
+test "a row with no order alone means exit code 1, and can't forge a line" with scenarios {
+  with_tool(() => {
+    result = run_with_rows(placed, "X7,\"E\u{1b}[2J\n9\",10,10.5")
+    expect result.exit_code == 1 and not result.stdout.has('\u{1b}')
+    [.., title, listed, _] = result.stdout.lines() else panic("there's a summary")
+    expect title == "Statement rows with no order: 1"
+    expect listed.starts_with("  statement:2: fill E") and listed.ends_with("9 of X7, 10 at 10.50")
+  })
+}
+
+test "a statement that's bad or missing means exit code 2, and no report" with scenarios {
+  with_tool(() => {
+    expect run_with_rows(placed, "X1,E5,30,10.50\n\nX2,E4,50.5,3\n")
+      == CommandResult { exit_code: 2, stderr: "orderlog: statement:4: its quantity isn't valid\n" }
+    expect run(placed, [], "--statement x")
+      == CommandResult { exit_code: 2, stderr: "orderlog: \"x\": no such file or folder\n" }
+  })
+}

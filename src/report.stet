@@ -1,18 +1,22 @@
 // Writes a history as text.
 import printf
 import unicode
+import ./differences { Difference }
 import ./events { Event, Execution, Report, Terms, Trade }
 import ./figures { Disagreement }
 import ./histories { Entry, History }
+import ./statement { Row, line_name }
+import ./verdicts { Verdict }
 
-pub fn history_text(history: History) -> Text {
+pub fn history_text(history: History, verdict: Verdict = :no_remark) -> Text {
   var lines: List<Text> = [identifiers_line(history)]
   lines.extend(entries_table(history.entries).lines().map(line => Text(line)))
   lines.push(final_line(history))
   for doubt in history.doubts { lines.push("uncertain: {doubt.description()}") }
   for each in history.disagreements() { lines.push("disagrees: {disagreement_text(each)}") }
+  lines.append(verdict_lines(verdict))
 
-  var text = printable_line(heading(history))
+  var text = printable_line(heading(history) + verdict_mark(verdict))
   for line in lines { text.add("  " + printable_line(line)) }
   text
 }
@@ -27,6 +31,11 @@ fn heading(history: History) -> Text {
   if history.is_uncertain() { text.add(" [UNCERTAIN]") }
   if not history.disagreements().is_empty() { text.add(" [DISAGREES]") }
   text
+}
+
+table verdict_mark(verdict: Verdict) -> Str {
+  :no_remark  => ""
+  :differs(_) => " [STATEMENT DIFFERS]"
 }
 
 fn first_stated(history: History, part: fn(Event) -> Text?) -> Text? {
@@ -148,4 +157,27 @@ fn final_line(history: History) -> Text {
 
 pub fn disagreement_text(disagreement: Disagreement) -> Text {
   "{disagreement.figure.name} is {disagreement.ours}, but the exchange says {disagreement.exchange}"
+}
+
+fn verdict_lines(verdict: Verdict) -> List<Text> {
+  match verdict {
+    :no_remark => []
+    :differs(found) => found.map(each => "differs: {difference_text(each)}")
+  }
+}
+
+pub fn difference_text(difference: Difference) -> Text {
+  match difference {
+    :unequal(fill, ours, row) => "fill {fill} is {trade_text(ours)}, but {row_says(row)}"
+    :canceled(fill, row) => "fill {fill} is canceled, but {row_says(row)}"
+    :missing(row) => "fill {row.exec_id} is missing, but {row_says(row)}"
+    :repeat(row, first_line) => "{line_name(row.line)} repeats {line_name(first_line)}"
+    :unlisted(fill, ours) => "fill {fill} is {trade_text(ours)}, but the statement doesn't have it"
+  }
+}
+
+fn row_says(row: Row) -> Text { "{line_name(row.line)} says {trade_text(row.trade)}" }
+
+pub fn stray_text(row: Row) -> Text {
+  "{line_name(row.line)}: fill {row.exec_id} of {row.order_id}, {trade_text(row.trade)}"
 }

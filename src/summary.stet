@@ -2,14 +2,19 @@
 import ./gaps { Gap }
 import ./histories { History }
 import ./logs { Damage }
-import ./report { disagreement_text, printable_line }
+import ./report { difference_text, disagreement_text, printable_line, stray_text }
+import ./statement { Row }
+import ./verdicts { Verdict }
 
 pub type Summary {
-  order_count: Int = 0,
+  pub readonly order_count: Size = 0,
   disagreeing: List<Text> = [],
   uncertain: List<Text> = [],
   gaps: List<Text>,
   damage: List<Text>,
+  has_statement: Bool = false,
+  differing: List<Text> = [],
+  strays: List<Text> = [],
 }
 
 pub fn Summary.new(lost: [Gap], damage: [Damage]) -> Summary {
@@ -21,10 +26,18 @@ pub fn Summary.new(lost: [Gap], damage: [Damage]) -> Summary {
   }
 }
 
-pub fn Summary.add(edit self, history: History) {
+pub fn Summary.add_statement(edit self, strays: [Row]) {
+  claim @has_statement and @strays.size == strays.size
+
+  @has_statement = true
+  @strays = strays.map(row => stray_text(row))
+}
+
+pub fn Summary.add(edit self, history: History, verdict: Verdict) {
   // An order is listed exactly when it should be.
   claim @disagreeing.size == old @disagreeing.size + Int(not history.disagreements().is_empty())
   claim @uncertain.size == old @uncertain.size + Int(not history.doubts.is_empty())
+  claim @differing.size == old @differing.size + Int(verdict is :differs(_))
 
   @order_count += 1
   found = history.disagreements()
@@ -36,13 +49,29 @@ pub fn Summary.add(edit self, history: History) {
     more = if history.doubts.size > 1 { " (and {history.doubts.size - 1} more)" } else { "" }
     @uncertain.push("{history.name()}: {doubt.description()}{more}")
   }
+
+  if verdict is :differs(all) {
+    @differing.push("{history.name()}: {all.map(each => difference_text(each)).join("; ")}")
+  }
 }
 
 pub fn Summary.is_clean(self) -> Bool {
   // All is well only if nothing at all is listed.
-  claim result == (@disagreeing.size + @uncertain.size + @gaps.size + @damage.size == 0)
+  claim result
+    == (@disagreeing.size
+        + @uncertain.size
+        + @gaps.size
+        + @damage.size
+        + @differing.size
+        + @strays.size
+      == 0)
 
-  @disagreeing.is_empty() and @uncertain.is_empty() and @gaps.is_empty() and @damage.is_empty()
+  @disagreeing.is_empty()
+    and @uncertain.is_empty()
+    and @gaps.is_empty()
+    and @damage.is_empty()
+    and @differing.is_empty()
+    and @strays.is_empty()
 }
 
 pub fn Summary.text(self) -> Text {
@@ -51,6 +80,13 @@ pub fn Summary.text(self) -> Text {
     + section("Uncertain", @uncertain)
     + section("Gaps", @gaps)
     + section("Unreadable lines", @damage)
+    + if @has_statement { @statement_text() } else { "" }
+}
+
+fn Summary.statement_text(self) -> Text {
+  section("Differ from the statement", @differing)
+    + section("Statement rows with no order", @strays)
+    + "Uncertain, but fills confirmed: 0\n"
 }
 
 fn section(title: Str, lines: [Text]) -> Text {
