@@ -111,7 +111,8 @@
   ExecID of a bust, or of a correction that wasn't applied, names a missing fill.
 - A fill that was reported with quantity 0 counts as canceled against the statement, like one that was
   corrected to 0.
-- Only an uncertain order with no differences gets an `unconfirmed:` line.
+- Only an uncertain order with no differences gets an `unconfirmed:` line. A request that can't be
+  used counts there as having no answer, until a report or a rejection answers its ClOrdID.
 
 ## Known limits
 - A resend that was first sent in a restart's tick follows the restart, as its time doesn't show its

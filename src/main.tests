@@ -900,3 +900,15 @@ test "a statement that's bad or missing means exit code 2, and no report" with s
       == CommandResult { exit_code: 2, stderr: "orderlog: \"x\": no such file or folder\n" }
   })
 }
+
+test "uncertain orders whose fills are confirmed leave the list, and all is well" with scenarios {
+  expect_golden_check("confirmed", 0)
+}
+
+test "an uncertain order stays listed if the statement has a fill that it lost" with scenarios {
+  expect_golden_check(each("lost-fill", "unanswered-with-client-id"), 1)
+}
+
+test "an order isn't confirmed while a row with no order may be its own" with scenarios {
+  expect_golden_check(each("unanswered", "shared-order-id"), 1)
+}

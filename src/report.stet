@@ -34,8 +34,10 @@ fn heading(history: History) -> Text {
 }
 
 table verdict_mark(verdict: Verdict) -> Str {
-  :no_remark  => ""
-  :differs(_) => " [STATEMENT DIFFERS]"
+  :no_remark      => ""
+  :differs(_)     => " [STATEMENT DIFFERS]"
+  :confirmed      => " [FILLS CONFIRMED]"
+  :unconfirmed(_) => ""
 }
 
 fn first_stated(history: History, part: fn(Event) -> Text?) -> Text? {
@@ -161,8 +163,9 @@ pub fn disagreement_text(disagreement: Disagreement) -> Text {
 
 fn verdict_lines(verdict: Verdict) -> List<Text> {
   match verdict {
-    :no_remark => []
+    :no_remark | :confirmed => []
     :differs(found) => found.map(each => "differs: {difference_text(each)}")
+    :unconfirmed(line) => ["unconfirmed: {line_name(line)} may be its fill"]
   }
 }
 

@@ -15,6 +15,7 @@ pub type Summary {
   has_statement: Bool = false,
   differing: List<Text> = [],
   strays: List<Text> = [],
+  confirmed_count: Int = 0,
 }
 
 pub fn Summary.new(lost: [Gap], damage: [Damage]) -> Summary {
@@ -36,7 +37,9 @@ pub fn Summary.add_statement(edit self, strays: [Row]) {
 pub fn Summary.add(edit self, history: History, verdict: Verdict) {
   // An order is listed exactly when it should be.
   claim @disagreeing.size == old @disagreeing.size + Int(not history.disagreements().is_empty())
-  claim @uncertain.size == old @uncertain.size + Int(not history.doubts.is_empty())
+  claim @uncertain.size
+    == old @uncertain.size + Int(not history.doubts.is_empty() and verdict is not :confirmed)
+  claim @confirmed_count == old @confirmed_count + Int(verdict is :confirmed)
   claim @differing.size == old @differing.size + Int(verdict is :differs(_))
 
   @order_count += 1
@@ -45,7 +48,9 @@ pub fn Summary.add(edit self, history: History, verdict: Verdict) {
     @disagreeing.push("{history.name()}: {found.map(each => disagreement_text(each)).join("; ")}")
   }
 
-  if history.doubts.first() is some(doubt) {
+  if verdict is :confirmed {
+    @confirmed_count += 1
+  } else if history.doubts.first() is some(doubt) {
     more = if history.doubts.size > 1 { " (and {history.doubts.size - 1} more)" } else { "" }
     @uncertain.push("{history.name()}: {doubt.description()}{more}")
   }
@@ -86,7 +91,7 @@ pub fn Summary.text(self) -> Text {
 fn Summary.statement_text(self) -> Text {
   section("Differ from the statement", @differing)
     + section("Statement rows with no order", @strays)
-    + "Uncertain, but fills confirmed: 0\n"
+    + "Uncertain, but fills confirmed: {@confirmed_count}\n"
 }
 
 fn section(title: Str, lines: [Text]) -> Text {
