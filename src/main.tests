@@ -6,6 +6,7 @@ import ./market { Sent, Trace, TrueOrder }
 import ./mixed_day { TrueRow }
 import ./numbered_day { Layout, NumberedDay, Seen, TrueGap }
 import ./plain_day { Wire, value_of, without }
+import ./plain_statement { PlainRow }
 import ./samples { from_firm, line, timestamp }
 import ./trading_day
 
@@ -911,4 +912,52 @@ test "an uncertain order stays listed if the statement has a fill that it lost" 
 
 test "an order isn't confirmed while a row with no order may be its own" with scenarios {
   expect_golden_check(each("unanswered", "shared-order-id"), 1)
+}
+
+fn run_checked(microwave: [Text], fiber: [Text], rows: [PlainRow]) -> CommandResult {
+  write_file("trades.csv", plain_statement.csv_of(rows))
+  run(microwave, fiber, "--statement trades.csv")
+}
+
+// On some days the exchange gives the first order's OrderID to the last order too.
+fn with_shared_id(log: [Text], orders: [TrueOrder], is_shared: Bool) -> List<Text> {
+  id = orders[if is_shared { 0 } else { orders.size - 1 }].exchange_id
+  log.map(text => text.replace("|37={orders[orders.size - 1].exchange_id}|", "|37={id}|"))
+}
+
+test "a statement adds just what a plain model says, and changes nothing else" (
+  seed: u64,
+  shares_id: Bool,
+) with scenarios {
+  day = trading_day.play(seed, loses_messages: true)
+  var rng = random.new(seed), rows = plain_statement.true_rows(day.market.orders, edit rng)
+  for _ in 0..rng.below(8) { plain_statement.spoil(edit rows, edit rng) }
+  logs = [0, 1].map(link => with_shared_id(day.log(link), day.market.orders, shares_id))
+  with_tool(() => {
+    stdout = plain_statement.checked_report(run(logs[0], logs[1]).stdout, rows)
+    (_, some(summary)) = stdout.cut_text("\nOrders: ") else panic("there's a summary")
+    expect run_checked(logs[0], logs[1], rows)
+      == CommandResult { exit_code: if summary.contains("\n  ") { 1 } else { 0 }, stdout }
+  })
+}
+
+test "with a true statement, an order that's confirmed or unmarked has its true fills" (
+  seed: u64,
+  loses_messages: Bool,
+) with scenarios {
+  day = trading_day.play(seed, loses_messages)
+  var rng = random.new(seed)
+  rows = plain_statement.true_rows(day.market.orders, edit rng)
+  with_tool(() => {
+    result = run_checked(day.log(0), day.log(1), rows)
+    if not day.traces.any(trace => trace.lost_a_message) { expect result.exit_code == 0 }
+    for order in day.market.orders {
+      for text in result.stdout.split_text("\n\n") {
+        if not text.starts_with("Order {order.name}:") { continue }
+        if text.contains("[FILLS CONFIRMED]") or not text.contains("[") {
+          expect text.contains(", filled {order.filled()}, open ")
+        }
+      }
+    }
+  })
 }

@@ -14,7 +14,7 @@ pub data TrueOrder {
 }
 
 // A fill's first id is its own, and the others are those of its corrections.
-pub data TrueFill { ids: List<Text>, quantity: Int }
+pub data TrueFill { ids: List<Text>, quantity: Int, price: Int }
 
 // A cancel has no quantity and price.
 pub data Request { id: Text, terms: (Int, Int)?, is_pending: Bool = false }
@@ -117,7 +117,7 @@ fn Market.act_on(edit self, at: Int) {
 
 fn Market.fill(edit self, at: Int) {
   (id, quantity) = (@new_id("E"), min(@rng.between(1, 60), @orders[at].open()))
-  @orders[at].fills.push(TrueFill { ids: [id], quantity })
+  @orders[at].fills.push(TrueFill { ids: [id], quantity, price: @orders[at].price })
   @report_execution(at, "0", "F", "17={id}|32={quantity}|31={@orders[at].price}")
 }
 
@@ -129,7 +129,7 @@ fn Market.revise_fill(edit self, at: Int, is_bust: Bool) {
   }
 
   quantity = @rng.between(1, earlier.quantity)
-  @orders[at].fills.push(TrueFill { ids: earlier.ids + [id], quantity })
+  @orders[at].fills.push(TrueFill { ids: earlier.ids + [id], quantity, price: 9 })
   @report_execution(at, "2", "G", "17={id}|19={target}|32={quantity}|31=9")
   @outbox[@outbox.size - 1].overwrites_unnamed = target != earlier.ids.last()
 }
