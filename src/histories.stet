@@ -302,6 +302,10 @@ pub fn History.ids(self) -> List<Text> {
 }
 
 pub fn History.exchange_ids(self) -> List<Text> {
+  claim every id: Text {
+    result.has(id) == @entries.any(entry => entry.step.event.exchange_id == id)
+  }
+
   Set.of(@entries.filter_map(entry => entry.step.event.exchange_id)).keys()
 }
 
