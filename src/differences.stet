@@ -119,14 +119,7 @@ spec fn named_quantity(ledger: Ledger, rows: [Row], fill: MapEntry<Text, Trade?>
 proof fn pairs_add_up(ledger: Ledger, rows: [Row]) {
   claim if pair_off(ledger, rows) { rows.sum(row => row.trade.quantity) == ledger.filled }
 
-  if pair_off(ledger, rows) {
-    first_rows_add_up(ledger, rows, rows.size)
-    sum_same(
-      ledger.fills.entry_list(),
-      fill => named_quantity(ledger, rows, fill),
-      fill => fill.value?.quantity else 0,
-    )
-  }
+  if pair_off(ledger, rows) { first_rows_add_up(ledger, rows, rows.size) }
 }
 
 // Each row adds just the quantity of its own fill, which no earlier row had named.
@@ -137,7 +130,6 @@ proof fn first_rows_add_up(ledger: Ledger, rows: [Row], count: Int) {
 
   if count > 0 {
     first_rows_add_up(ledger, rows, count - 1)
-    prove is_paired(ledger, rows, count - 1)
     spec fills = ledger.fills.entry_list()
     spec at = fills.find_where(fill => fill.key == fill_of(ledger, rows[count - 1])) else 0
     sum_differs_at(
