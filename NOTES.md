@@ -118,7 +118,7 @@
 - A resend that was first sent in a restart's tick follows the restart, as its time doesn't show its
   side. So it may fill a gap there, and leave its own open.
 - A gap doesn't mark the orders that had finished. A lost or garbled bust of a filled order leaves it
-  printed as filled, with only the gap listed.
+  printed as filled, with only the gap listed, unless a statement is given.
 - A lost logon shows no restart if the next number is past all of those before it, so there's no break.
 - Gap fills are trusted to skip only session messages. If one skips a report, no gap is listed.
 - The clocks are trusted in two cases where the lines show no order. A resend that was first sent just

@@ -791,6 +791,19 @@ test "the README's example" with scenarios {
   })
 }
 
+const example_trades: [u8] = embed "../examples/trades.csv"
+const example_checked: [u8] = embed "../examples/checked.txt"
+
+test "the README's example with a statement" with scenarios {
+  with_tool(() => {
+    write_file("m.log", example_microwave)
+    write_file("f.log", example_fiber)
+    write_file("trades.csv", example_trades)
+    expect run_command("--statement trades.csv m.log f.log")
+      == CommandResult { exit_code: 1, stdout: example_checked.utf8_lossy() }
+  })
+}
+
 const golden = embed "../golden/"
 
 fn golden_file(name: Str) -> Text {
