@@ -1,14 +1,12 @@
 # Notes
 
 ## Open questions
-- After a break, should a report count if it's only seen as a repeat, with no OrigSendingTime and no
-  TransactTime after the break? Today it doesn't, as it may be an earlier report. If it was lost in
-  the break itself, its order is marked though it's right.
-- If several orders have a statement row's `client_id`, should its `order_id` choose among them? Today
-  it doesn't, so the row has no order. As the ticket says, that row then only holds back an order with
-  its OrderID or with an unanswered request, so another that shares its `client_id` can be confirmed.
-- Should a statement row with quantity 0 be skipped even if it has an empty id or a bad price? Today
-  the file is refused.
+- Should a reject name a request from before a restart? Today it does, as the ticket says "the last
+  before it in the same log". So if it's really for a heartbeat, or for a request that was lost or
+  can't be read, an older order with that number is printed as rejected. Only a gap would mark it.
+- Should a reject name a request from a SenderCompID other than its own TargetCompID? The ticket's
+  words allow it, but today it doesn't. Where two sessions share a log, that would put one order's
+  reject in another's history, against rule 4.
 
 ## Rules that must always hold
 1. A fill counts once, however often it's repeated and on whichever links.
@@ -32,6 +30,8 @@
 13. An order leaves the Uncertain list only if its standing fills are exactly the statement's rows for
     it. It keeps its mark and its reasons.
 14. A statement never changes an order's events, final figures, reasons or disagreements.
+15. A session or business reject never changes an order's fills, and logs with none that names a
+    request have the histories that they would have with no rejects.
 
 ## Other rules
 - A log that starts above number 1 was started mid-session. That's no gap, unless it carries on the
@@ -81,14 +81,21 @@
 - An OrdStatus of partly filled or finished, on a rejection too, makes the order uncertain if its
   history doesn't get that far. So does a CumQty, on a copy or a rejection, that it never had.
 - An order is uncertain if it's accepted under two OrderIDs, unless it was done for the day between.
-- A session-level or business-level reject isn't an answer, so its request stays unanswered.
+- Rejects (35=3 or j) of one ClOrdID are copies if they have the same Text. A resend is also a copy of
+  the reject in its log with its RefSeqNum and its OrigSendingTime, even if that number has been used
+  again since. A reject is never a copy of an execution report or a cancel reject.
+- A reject can name a request that can't be used, but not an unreadable line. The order stays
+  uncertain, as it does after the usual rejection.
+- A reject with two RefSeqNums names nothing, and one with two Texts shows neither. Its TransactTime
+  is ignored, and it has no say in the order of the other reports.
 - An order that was rejected or done for the day is open again if the exchange goes on working it.
 - A session's last message may be a resend. If both links carry it, the first copy is named.
 - On a break's own link, the lines show whether an original came after it. Otherwise the time of
   first sending has to be later, unless the message follows that session's restart. Of two sessions
   that break off in one tick, microwave's is named.
-- After a break, an execution report counts even if it can't be used. A cancel reject doesn't, and nor
-  does a status report with the same TransactTime and CumQty as an earlier one, which is a copy.
+- After a break, an execution report counts even if it can't be used. A cancel reject or a reject
+  doesn't, and nor does a status report with the same TransactTime and CumQty as an earlier one, which
+  is a copy.
 - An order that's sent after a session's last message wasn't open at that break.
 - The exchange is whoever sends reports, or receives requests. In a session with none, and with names
   that aren't seen elsewhere, it's the party that's seen second.
@@ -107,6 +114,8 @@
   only spaces is blank. An empty `client_id` is none.
 - A statement is also refused, with its line, if it's empty, has a stray or unclosed quote or a lone
   CR, or names one of the five columns twice. Bytes that aren't UTF-8 are read as U+FFFD.
+- A statement row with quantity 0 is skipped even if its ids or price are empty or bad. It still needs
+  as many fields as the header.
 - If a row's `exec_id` is both one fill's own and that of another's correction, it names the first. The
   ExecID of a bust, or of a correction that wasn't applied, names a missing fill.
 - A fill that was reported with quantity 0 counts as canceled against the statement, like one that was
@@ -128,3 +137,9 @@
   fill of 3.
 - A garbled last line whose time can't be made out ends its gap at the line before. An order that
   began later on the other link isn't marked.
+- After a break, a report doesn't count if it's only seen as a repeat, with no OrigSendingTime and no
+  TransactTime after the break, as it may be an earlier report. If it was lost in the break itself, its
+  order is marked though it's right.
+- If several orders have a statement row's `client_id`, its `order_id` doesn't choose among them, so
+  the row has no order. It then only holds back an order with its OrderID or with an unanswered
+  request, so another that shares its `client_id` can be confirmed.
