@@ -47,8 +47,7 @@ fn read_rows(edit reader: csv.Reader) -> List<Row> {
   header = Header.new(reader.row)
   var rows = List<Row>()
   while next_row(edit reader) {
-    row = header.decode(reader.row, reader.line)
-    if row.trade.quantity > 0 { rows.push(row) }
+    if header.decode(reader.row, reader.line) is some(row) { rows.push(row) }
   }
 
   rows
@@ -81,8 +80,10 @@ fn Header.new(names: [Text]) -> Header {
   Header { size: names.size, positions }
 }
 
-fn Header.decode(self, cells: [Text], line: Int) -> Row {
+// Returns none if the quantity is 0, whatever the other cells hold.
+fn Header.decode(self, cells: [Text], line: Int) -> Row? {
   if cells.size != @size { fail Problem.field_count(cells.size, @size) }
+  if @optional(cells, :quantity) is some(cell) and parse_quantity(cell) == 0 { return none }
   Row {
     line,
     order_id: @required(cells, :order_id),

@@ -21,6 +21,11 @@ test "columns come in any order, and a row is called by its first line" {
 
 test "a header alone is a day with no trades" { expect parse(header).is_empty() }
 
+test "a row with quantity 0 is skipped, though its ids or price are empty or bad" {
+  skipped = each("X1,E4,0,", ",,0,n/a", "X1,,0.00,10", ",E4,000,1e3")
+  expect parse("{header}{skipped}\nX,E,1,2").map(row => row.line) == [3]
+}
+
 test "a column that's ignored needn't be UTF-8" {
   expect parse(concat(["note,{header}caf", [u8(0xe9)], ",X,E,1,2"])).size == 1
 }
@@ -42,7 +47,9 @@ test refusal {
   "{header}X,E,9223372036854775808,2" => "statement:2: its quantity isn't valid"
   "{header}X,E,9223372036854775807,2" => "accepted"
   "{header}X,\"E\n\",1,1e3"           => "statement:2: its price isn't valid"
-  "{header}X,E,0,n/a"                 => "statement:2: its price isn't valid"
+  "{header}X,E,1,n/a"                 => "statement:2: its price isn't valid"
+  "{header}X,E,0,n/a"                 => "accepted"
+  "{header}X,E,0"                     => "statement:2: it has 3 fields, but the header has 4"
 }
 
 test "a row that isn't CSV is called by its first line too" {
