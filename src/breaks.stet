@@ -40,7 +40,7 @@ fn Activity.add(edit self, message: Message) {
   @latest = max(@latest, message.transmitted)
   if message.body is :logon { @latest_logon = max(@latest_logon, message.transmitted) }
   :event(event) = message.body else return
-  if event.is_execution_report or event.action is :refusal { @is_exchange = true }
+  if event.kind is :execution_report or event.action is :refusal { @is_exchange = true }
   if event.is_request() and @is_exchange is none { @is_exchange = false }
 }
 

@@ -32,9 +32,12 @@ pub data Event {
   symbol: Text? = none,
   text: Text? = none,
   progress: Progress? = none,  // OrdStatus
-  is_execution_report: Bool,   // Even if it's unreadable.
+  kind: Kind,
   action: Action,
 }
+
+// The type of message, which is known even if it's unreadable.
+pub type Kind = new_order | amendment | cancel | execution_report | cancel_reject
 
 // How far the exchange says that an order has got.
 pub table Progress | text: Str {

@@ -1,7 +1,7 @@
 // Decodes the messages of FIX 4.2 and later.
 import ./events {
-  Action, Effect, Ending, Event, Execution, Place, Progress, Report, SequenceNumber, Stamp, Terms,
-  Trade,
+  Action, Effect, Ending, Event, Execution, Kind, Place, Progress, Report, SequenceNumber, Stamp,
+  Terms, Trade,
 }
 import ./fields { Fields, Problem, Tag }
 import ./values { Time, parse_price, parse_quantity, parse_time }
@@ -49,7 +49,11 @@ pub fn decode(fields: Fields, place: Place) -> Message {
   sender = fields.required(:sender, parse_text)
   receiver = fields.optional(:receiver, parse_text) else "?"
   body: Body = match kind {
-    "D" | "G" | "F" | "8" | "9" => :event(decode_event(fields, kind, stamp))
+    "D" => :event(decode_event(fields, :new_order, stamp))
+    "G" => :event(decode_event(fields, :amendment, stamp))
+    "F" => :event(decode_event(fields, :cancel, stamp))
+    "8" => :event(decode_event(fields, :execution_report, stamp))
+    "9" => :event(decode_event(fields, :cancel_reject, stamp))
     "A" => :logon
     "5" => :logout
     "4" if fields.has_value(:is_gap_fill, "Y") => {
@@ -68,16 +72,17 @@ fn parse_sequence_number(value: [u8]) -> SequenceNumber? {
 }
 
 // Once the order is known, a fault in the rest is kept as an event, so that the order is doubted.
-fn decode_event(fields: Fields, kind: Str, stamp: Stamp) -> Event {
+fn decode_event(fields: Fields, kind: Kind, stamp: Stamp) -> Event {
   var id = fields.optional(:order_id, parse_text), previous_id = optional_id(fields, :previous_id)
   exchange_id = optional_id(fields, :exchange_id)
-  if id is none and (exchange_id is none or kind != "8") { fail Problem.missing(:order_id) }
-  if kind == "8" and id == "NONE" and exchange_id is not none { id = none }
+  is_report = kind is :execution_report
+  if id is none and (exchange_id is none or not is_report) { fail Problem.missing(:order_id) }
+  if is_report and id == "NONE" and exchange_id is not none { id = none }
 
   var happened = stamp.sent, progress: Progress? = none
   action = {
     happened = fields.optional(:happened, parse_time) else stamp.sent
-    if kind is "8" | "9" { progress = decode_progress(fields) }
+    if kind is :execution_report | :cancel_reject { progress = decode_progress(fields) }
     decode_action(fields, kind)
   } catch problem {
     :unreadable(problem)
@@ -85,7 +90,7 @@ fn decode_event(fields: Fields, kind: Str, stamp: Stamp) -> Event {
 
   // An order may really be called 0, but then a request or a replacement names it so.
   is_replacement = action is :report(report) and report.effect is :replaced
-  if kind == "8" and previous_id == "0" and not is_replacement { previous_id = none }
+  if is_report and previous_id == "0" and not is_replacement { previous_id = none }
 
   Event {
     stamp,
@@ -98,7 +103,7 @@ fn decode_event(fields: Fields, kind: Str, stamp: Stamp) -> Event {
     symbol: fields.get(:symbol).map(value => value.utf8_lossy()),
     text: fields.get(:text).map(value => value.utf8_lossy()),
     progress,
-    is_execution_report: kind == "8",
+    kind,
     action,
   }
 }
@@ -109,13 +114,13 @@ fn optional_id(fields: Fields, tag: Tag) -> Text? {
   if id == "NONE" or (id == "0" and tag != :previous_id) { none } else { id }
 }
 
-fn decode_action(fields: Fields, kind: Str) -> Action {
+fn decode_action(fields: Fields, kind: Kind) -> Action {
   match kind {
-    "D" => :new_order(decode_terms(fields))
-    "G" => :amend(decode_terms(fields))
-    "F" => :cancel
-    "9" => :refusal
-    else => :report(decode_report(fields))
+    :new_order => :new_order(decode_terms(fields))
+    :amendment => :amend(decode_terms(fields))
+    :cancel => :cancel
+    :cancel_reject => :refusal
+    :execution_report => :report(decode_report(fields))
   }
 }
 

@@ -53,3 +53,16 @@ test "a fault stays with its order, if the message names one" {
   expect message(:fiber, 1, 0, "35=8|150=0") fails Problem.missing(:order_id)
   expect message(:fiber, 0, 0, "35=0") fails Problem.invalid(:sequence_number)
 }
+
+test "a message's kind is known though it can't be used" {
+  (code, kind) = each(
+    ("D", Kind.new_order),
+    ("G", Kind.amendment),
+    ("F", Kind.cancel),
+    ("8", Kind.execution_report),
+    ("9", Kind.cancel_reject),
+  )
+
+  unusable = event("35={code}|11=A|60=noon")
+  expect unusable.kind == kind and unusable.action == :unreadable(:invalid(:happened))
+}

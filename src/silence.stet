@@ -25,7 +25,7 @@ fn Break.has_seen(self, step: Step) -> Bool {
 // A repeat that doesn't say when it was first sent only counts if it happened after the break.
 fn Break.is_followed_by(self, step: Step) -> Bool {
   event = step.event
-  event.is_execution_report
+  event.kind is :execution_report
     and not @has_seen(step)
     and (event.stamp.is_dated
       or step.copies.any(other => other.stamp.is_dated)
@@ -38,7 +38,8 @@ pub fn Break.silences(self, entries: [Entry]) -> Bool {
   // repeated.
   claim if entries.any(entry => @is_logged_after(entry.step.event))
       and entries.all(
-        entry => @is_logged_after(entry.step.event) or not entry.step.event.is_execution_report
+        entry => @is_logged_after(entry.step.event)
+          or entry.step.event.kind is not :execution_report
       ) {
     result
   }

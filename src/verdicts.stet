@@ -63,7 +63,11 @@ fn answered_id(event: Event) -> Text? {
   }
 }
 
-// A cancel reject that can't be used looks the same, and is taken for one.
+// A cancel reject that can't be used is taken for one too.
 fn unusable_request(event: Event) -> Text? {
-  if event.action is :unreadable(_) and not event.is_execution_report { event.id } else { none }
+  if event.action is :unreadable(_) and event.kind is not :execution_report {
+    event.id
+  } else {
+    none
+  }
 }
