@@ -36,8 +36,9 @@ pub data Event {
   action: Action,
 }
 
-// The type of message, which is known even if it's unreadable.
-pub type Kind = new_order | amendment | cancel | execution_report | cancel_reject
+// The type of message, which is known even if it's unreadable. A reject is a session or business
+// one.
+pub type Kind = new_order | amendment | cancel | execution_report | cancel_reject | reject
 
 // How far the exchange says that an order has got.
 pub table Progress | text: Str {

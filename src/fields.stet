@@ -23,6 +23,7 @@ pub table Tag     | number: Int | title: Str {
   previous_id     | 41          | "OrigClOrdID"
   is_duplicate    | 43          | "PossDupFlag"
   price           | 44          | "Price"
+  rejected_number | 45          | "RefSeqNum"
   sender          | 49          | "SenderCompID"
   sent            | 52          | "SendingTime"
   side            | 54          | "Side"

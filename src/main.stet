@@ -9,6 +9,7 @@ import ./histories
 import ./identifiers { Identifier }
 import ./logs { LinkLog }
 import ./matches { Matches }
+import ./rejects
 import ./report
 import ./sessions
 import ./silence
@@ -55,8 +56,10 @@ fn match_rows(rows: [Row], all: [Event], lost: gaps.Index, broken: silence.Index
 fn write_report(take microwave: LinkLog, take fiber: LinkLog, rows: List<Row>?) -> Summary {
   (lost, broken) = find_losses(microwave, fiber)
   var totals = Summary.new(lost.gaps, microwave.damage + fiber.damage), all = List<Event>()
+  rejections = rejects.find(microwave.messages, fiber.messages)
   microwave.move_events_to(edit all)
   fiber.move_events_to(edit all)
+  all.append(rejections)
   matched = rows.map(given => match_rows(given, all, lost, broken))
   if matched is some(found) { totals.add_statement(found.strays) }
   io.with_stdout(add => {

@@ -862,6 +862,23 @@ test "a session doesn't break off at a logout, or in 60 seconds of silence" with
   expect_golden_report("link-logs-out", 0)
 }
 
+test "a session or business reject answers the request that it names" with scenarios {
+  expect_golden_report(each("rejected-order", "rejected-changes", "rejected-on-fiber"), 0)
+}
+
+test "copies of a reject share one row" with scenarios { expect_golden_report("reject-copies", 0) }
+
+test "a reject counts toward the sequence numbers as any other message does" with scenarios {
+  // The second has the same number and time, so it's no restart, whatever it says.
+  again = each("35=3|45=8|58=No", "35=j|45=9", "35=3|45=x", "35=0")
+  log = placed + [line(2, 2, "35=3|45=8"), line(2, 2, again), line(3, 3, "35=0")]
+  expect_sound(log, [], "100 at 10.00, filled 0, open 100")
+}
+
+test "a reject changes no history if the firm sent it, or it names no request" with scenarios {
+  expect_golden_report("rejects-ignored", 1)
+}
+
 // These logs have a golden statement, and the report that it gives.
 fn expect_golden_check(name: Str, exit_code: u8) {
   with_tool(() => {
@@ -925,6 +942,10 @@ test "an uncertain order stays listed if the statement has a fill that it lost" 
 
 test "an order isn't confirmed while a row with no order may be its own" with scenarios {
   expect_golden_check(each("unanswered", "shared-order-id"), 1)
+}
+
+test "an order whose request got a reject can be confirmed" with scenarios {
+  expect_golden_check("rejected-with-statement", 1)
 }
 
 fn run_checked(microwave: [Text], fiber: [Text], rows: [PlainRow]) -> CommandResult {

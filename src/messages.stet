@@ -23,9 +23,17 @@ pub data Route { sender: Text, receiver: Text }
 
 pub Route is Ordered
 
+pub const no_receiver = "?"
+
 pub fn Route.reversed(self) -> Route { Route { sender: @receiver, receiver: @sender } }
 
-pub type Body = event(Event) | logon | logout | gap_fill(next: SequenceNumber) | other
+pub type Body =
+  | event(Event)
+  | logon
+  | logout
+  | gap_fill(next: SequenceNumber)
+  | reject(number: SequenceNumber, text: Text?)  // It refuses the message with that number.
+  | other
 
 pub spec fn Message.events(self) -> [Event] {
   if @body is :event(event) { [event] } else { [] }
@@ -47,13 +55,14 @@ pub fn decode(fields: Fields, place: Place) -> Message {
   }
 
   sender = fields.required(:sender, parse_text)
-  receiver = fields.optional(:receiver, parse_text) else "?"
+  receiver = fields.optional(:receiver, parse_text) else no_receiver
   body: Body = match kind {
     "D" => :event(decode_event(fields, :new_order, stamp))
     "G" => :event(decode_event(fields, :amendment, stamp))
     "F" => :event(decode_event(fields, :cancel, stamp))
     "8" => :event(decode_event(fields, :execution_report, stamp))
     "9" => :event(decode_event(fields, :cancel_reject, stamp))
+    "3" | "j" => decode_reject(fields)
     "A" => :logon
     "5" => :logout
     "4" if fields.has_value(:is_gap_fill, "Y") => {
@@ -69,6 +78,13 @@ fn parse_text(value: [u8]) -> Text? { try value.utf8() }
 
 fn parse_sequence_number(value: [u8]) -> SequenceNumber? {
   SequenceNumber.of(try value.parse_digits(10))
+}
+
+// Whatever is wrong with these fields, the message counts toward the sequence numbers.
+fn decode_reject(fields: Fields) -> Body {
+  number = fields.required(:rejected_number, parse_sequence_number) catch _ { return :other }
+  text: Text? = fields.get(:text).map(value => value.utf8_lossy()) catch _ { none }
+  :reject(number, text)
 }
 
 // Once the order is known, a fault in the rest is kept as an event, so that the order is doubted.
@@ -121,6 +137,7 @@ fn decode_action(fields: Fields, kind: Kind) -> Action {
     :cancel => :cancel
     :cancel_reject => :refusal
     :execution_report => :report(decode_report(fields))
+    :reject => panic("a reject only becomes an event once its request is found")
   }
 }
 

@@ -1,5 +1,5 @@
 // Merges the copies of each of one order's messages, whether resent or seen on both links.
-import ./events { Action, Effect, Event, Place, Stamp }
+import ./events { Action, Effect, Event, Place, Report, Stamp }
 import ./fields { Problem }
 import ./values { Time }
 
@@ -31,6 +31,7 @@ pub type Identity =
   | new_order(id: Text?)
   | change(id: Text?)
   | refusal(id: Text?)
+  | reject(action: Action, id: Text?, text: Text?)
   | confirmation(id: Text?)
   | fill(execution_id: Text)
   | revision(execution_id: Text)
@@ -47,6 +48,9 @@ pub fn identity(event: Event) -> Identity {
   }
 
   match event.action {
+    :refusal | :report(Report { effect: :rejected(_), .. }) if event.kind is :reject => {
+      :reject(event.action, event.id, event.text)
+    }
     :new_order(_) => :new_order(event.id)
     :amend(_) | :cancel => :change(event.id)
     :refusal => :refusal(event.id)
@@ -98,6 +102,7 @@ pub fn date_repeats(take events: List<Event>) -> List<Event> {
   as_sent.sort_by(at => (events[at].stamp.sent, not events[at].is_dated))
   for at in as_sent {
     edit event = events[at]
+    if event.kind is :reject { continue }
     said = (event.id, event.action)
     if not event.is_dated and times.get(said) is some(time) { event.happened = time }
     times[said] = event.happened

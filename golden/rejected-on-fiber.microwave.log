@@ -1,0 +1,6 @@
+8=FIX.4.4|9=63|35=A|49=FIRM|56=EXCH|34=1|52=20270108-09:30:00.000|98=0|108=30|10=069|
+8=FIX.4.4|9=63|35=A|49=EXCH|56=FIRM|34=1|52=20270108-09:30:00.001|98=0|108=30|10=070|
+8=FIX.4.4|9=91|35=D|49=FIRM|56=EXCH|34=2|52=20270108-09:30:00.102|11=A1|55=ACME|54=1|38=100|40=2|44=10.50|10=132|
+8=FIX.4.4|9=100|35=8|49=EXCH|56=FIRM|34=2|52=20270108-09:30:00.106|11=A1|37=X1|17=E1|150=0|39=0|38=100|14=0|151=100|10=003|
+8=FIX.4.4|9=51|35=5|49=FIRM|56=EXCH|34=3|52=20270108-09:30:00.500|10=036|
+8=FIX.4.4|9=51|35=5|49=EXCH|56=FIRM|34=3|52=20270108-09:30:00.501|10=037|

@@ -1,0 +1,81 @@
+// Turns each session or business reject into the usual rejection of the request that it names.
+import ./events { Action, Event, Report, SequenceNumber, Stamp }
+import ./messages { Message, no_receiver }
+import ./steps { Identity }
+import ./values { Time }
+
+pub fn find(microwave: [Message], fiber: [Message]) -> List<Event> {
+  var found = in_log(microwave) + in_log(fiber), first_sent = Map<Identity, Time>()
+  for event in found {
+    edit first = first_sent.get_or_insert(steps.identity(event), event.happened)
+    first = min(first, event.happened)
+  }
+
+  // The earliest sending may only be shown by a resend.
+  for edit event in found {
+    event.happened = first_sent.get(steps.identity(event)) else panic("each was dated")
+  }
+
+  found
+}
+
+fn in_log(log: [Message]) -> List<Event> {
+  var found = List<Event>(), originals = Map<(Str, SequenceNumber, Time), Size>()
+  for at, named in named_requests(log) {
+    Message { stamp, route, .. } = log[at]
+    (:reject(number, text), :event(request)) =
+      (log[at].body, log[named].body) else panic("a reject names a request")
+
+    // The number may have been used for another request since the original was sent.
+    key = (route.receiver[..], number, stamp.sent)
+    if stamp.is_resend and originals.get(key) is some(first) {
+      found.push(Event { ..found[first], stamp })
+    } else {
+      originals[key] = found.size
+      found.push(rejection(request, stamp, text))
+    }
+  }
+
+  found
+}
+
+// For each reject that names a request, the position of that request.
+fn named_requests(log: [Message]) -> Map<Size, Size> {
+  var named = Map<Size, Size>()
+  if not log.any(message => message.body is :reject(_, _)) { return named }
+
+  // Each request is kept under the two receivers that its reject may have.
+  var latest = Map<(Str, SequenceNumber), Size>()
+  for at, message in log {
+    Message { stamp, route, body, .. } = message
+    if body is :event(event) and event.kind is :new_order | :amendment | :cancel {
+      latest[(route.sender, stamp.number)] = at
+      latest[(no_receiver, stamp.number)] = at
+    } else if body is :reject(number, _)
+        and latest.get((route.receiver, number)) is some(request)
+        and log[request].route.sender != route.sender {
+      named[at] = request
+    }
+  }
+
+  named
+}
+
+fn rejection(request: Event, stamp: Stamp, text: Text?) -> Event {
+  action: Action = if request.kind is :new_order {
+    :report(Report { effect: :rejected(is_duplicate: false) })
+  } else {
+    :refusal
+  }
+
+  Event {
+    stamp,
+    happened: stamp.sent,
+    id: request.id,
+    // A new order's OrigClOrdID doesn't say which history it's in, and may be another order's.
+    previous_id: if request.action is :new_order(_) { none } else { request.previous_id },
+    text,
+    kind: :reject,
+    action,
+  }
+}

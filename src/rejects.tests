@@ -1,0 +1,122 @@
+import ./gaps
+import ./histories
+import ./logs { LinkLog }
+import ./samples { at, from_firm, line, timestamp }
+import ./silence
+
+fn logs_of(microwave: [Text], fiber: [Text]) -> (LinkLog, LinkLog) {
+  var first = LinkLog.new(:microwave), second = LinkLog.new(:fiber)
+  for text in microwave { first.add_line(text) }
+  for text in fiber { second.add_line(text) }
+  expect first.damage.is_empty() and second.damage.is_empty()
+  (first, second)
+}
+
+fn found_in(microwave: [Text], fiber: [Text] = []) -> List<Event> {
+  (first, second) = logs_of(microwave, fiber)
+  find(first.messages, second.messages)
+}
+
+fn rejected_ids(microwave: [Text], fiber: [Text] = []) -> List<Text> {
+  found_in(microwave, fiber).filter_map(event => event.id)
+}
+
+const order_a = line(2, 1, "35=D|11=A|38=100")
+const order_b = line(2, 5, "35=D|11=B|38=100")
+const reject = line(7, 9, "35=3|45=2")
+
+test "a reject names the last request before it in its own log" {
+  expect rejected_ids([order_a, order_b, reject, order_a]) == ["B"]
+  expect rejected_ids([order_a, from_firm(2, 5, "35=0"), line(2, 6, "35=9|11=C"), reject]) == ["A"]
+  expect rejected_ids([reject, order_a]).is_empty()
+  expect rejected_ids([order_a], [reject]).is_empty()
+}
+
+test "a reject with a bad RefSeqNum names nothing, and its line can still be read" {
+  bad = each(
+    "",
+    "|45=",
+    "|45=two",
+    "|45=0",
+    "|45=-2",
+    "|45=2.0",
+    "|45=2|45=2",
+    "|45={"9".repeat(30)}",
+  )
+  expect rejected_ids([order_a, line(7, 9, "35=j|379=A{bad}")]).is_empty()
+}
+
+test "a reject's other fields can't spoil it" {
+  [event] = found_in([order_a, line(7, 9, "35=j|45=002|379=B|11=B|60=noon|58=One|58=Two")])
+    else panic("it names the order")
+  expect event.id == "A" and event.happened == at(9) and event.text is none
+}
+
+test "only the exchange's reject counts, with or without TargetCompIDs" {
+  (to_exchange, to_firm) = (each("56=EXCH|", ""), each("56=FIRM|", ""))
+  log = [order_a, from_firm(3, 2, "35=3|45=2"), reject]
+  found =
+    found_in(log.map(text => text.replace("56=EXCH|", to_exchange).replace("56=FIRM|", to_firm)))
+  expect found.map(event => event.stamp.place.line) == [3]
+}
+
+test "a reject doesn't name a request from another session in its log" {
+  other = order_b.replace("49=FIRM", "49=DESK")
+  expect rejected_ids([order_a, other, reject]) == ["A"]
+  expect rejected_ids([other, reject]).is_empty()
+}
+
+test "a resend stays with its original, though the number has been used again" {
+  resend = line(3, 9, "35=3|45=2|{each("43=Y", "97=Y")}|122={timestamp(2)}")
+  expect rejected_ids([order_a, line(2, 2, "35=3|45=2"), order_b, resend]) == ["A", "A"]
+}
+
+test "copies have the time when the first was sent, though only a resend shows it" {
+  resend = line(2, 9, "35=3|45=2|43=Y|122={timestamp(2)}")
+  found = found_in([order_a, resend], [order_a, line(2, 3, "35=3|45=2")])
+  expect found.map(event => event.happened) == [at(2), at(2)]
+}
+
+// Each message has the next number, and is sent a second after the one before.
+fn histories_of(bodies: [Str]) -> List<histories.History> {
+  (log, _) = logs_of(List.filled_by(bodies.size, at => line(at + 1, at, bodies[at])), [])
+  var all = find(log.messages, []), built = List<histories.History>()
+  log.move_events_to(edit all)
+  histories.each_history(all, gaps.Index.new([]), silence.Index.new([]), each => built.push(each))
+  built
+}
+
+test "a reject means what the usual rejection does, even of a request that can't be used" {
+  (request, usual) = each(
+    ("35=D|11=B|38=5", "35=8|11=B|150=8"),
+    ("35=D|11=B|41=A|38=5", "35=8|11=B|150=8"),
+    ("35=D|11=B|38=many", "35=8|11=B|150=8"),
+    ("35=D|11=A|38=100", "35=8|11=A|150=8"),
+    ("35=G|11=B|41=A|38=5|44=9", "35=9|11=B|41=A"),
+    ("35=G|11=B|41=A|38=many", "35=9|11=B|41=A"),
+    ("35=G|11=B|38=many", "35=9|11=B"),
+    ("35=G|11=A|41=A|38=5", "35=9|11=A|41=A"),
+    ("35=F|11=B|41=A", "35=9|11=B|41=A"),
+  )
+
+  start = ["35=D|11=A|38=100|44=10", "35=8|11=A|150=F|17=E1|32=30|31=10|14=30|151=70", request]
+  (ours, theirs) = (histories_of(start + ["35=3|45=3"]), histories_of(start + [usual]))
+  expect ours.size == theirs.size
+  for at, history in ours {
+    expect history.order == theirs[at].order and history.doubts == theirs[at].doubts
+    expect history.entries.map(entry => entry.meaning)
+      == theirs[at].entries.map(entry => entry.meaning)
+  }
+}
+
+test "a repeat shares its reject's row, and another answer has its own" {
+  start = ["35=D|11=A|38=100", "35=G|11=B|41=A|38=5", "35=3|45=2|58=No"]
+  (next, rows) = each(
+    ("35=3|45=2|58=No|97=Y", 3),
+    ("35=3|45=2|58=No|43=Y", 3),
+    ("35=j|45=2|58=Never", 4),
+    ("35=9|11=B|41=A|58=No", 4),
+  )
+
+  expect histories_of(start + [next]).map(history => history.entries.size) == [rows]
+}
