@@ -9,11 +9,11 @@ pub type LinkOrder { positions: Map<(Place, Link), Int> }
 // A step's first copy, and the one that a link carried.
 data Sighting { first: Stamp, stamp: Stamp, time: Time, falls: Int = 0 }
 
-pub fn LinkOrder.of(steps: [Step]) -> LinkOrder {
+pub fn LinkOrder.of(steps: [Step], with_rejects: Bool = false) -> LinkOrder {
   var positions = Map<(Place, Link), Int>()
   for link in Link.all {
     var count = 0, newest = values.earliest
-    for seen in as_sent(steps.filter_map(step => sighting(step, link))) {
+    for seen in as_sent(steps.filter_map(step => sighting(step, link, with_rejects))) {
       // A copy that comes after newer reports is a repeat, whether or not it says so.
       if seen.first.sent < newest <= seen.stamp.sent { continue }
       newest = max(newest, seen.first.sent)
@@ -43,7 +43,8 @@ pub fn LinkOrder.shows(self, earlier: Event, later: Event) -> Bool {
   })
 }
 
-fn sighting(step: Step, link: Link) -> Sighting? {
+fn sighting(step: Step, link: Link, with_rejects: Bool) -> Sighting? {
+  if step.event.kind is :reject and not with_rejects { return none }
   if step.event.is_request() or may_be_another(step, link) { return none }
   events = step.events()
   stamp = (try events.first_where(event => is_in_place(event.stamp, link))).stamp

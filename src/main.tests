@@ -875,6 +875,19 @@ test "a reject counts toward the sequence numbers as any other message does" wit
   expect_sound(log, [], "100 at 10.00, filled 0, open 100")
 }
 
+test "a reject doesn't hold back the correction behind it, which happened before it was sent"
+    with scenarios {
+  microwave = placed + [
+    line(2, 2, fill),
+    line(2, 3, "35=F|11=B|41=A"),
+    line(3, 7, "35=3|45=2"),
+    line(4, 8, correction("C1", 20) + "|60={timestamp(5)}"),
+  ]
+
+  fiber: List<Text> = [line(1, 9, correction("C2", 10) + "|60={timestamp(6)}")]
+  expect_sound(microwave, fiber, "100 at 10.00, filled 10, open 90")
+}
+
 test "a reject changes no history if the firm sent it, or it names no request" with scenarios {
   expect_golden_report("rejects-ignored", 1)
 }

@@ -18,7 +18,7 @@ pub fn arrange(steps: [Step]) -> List<Size> {
   }
 
   timing = Timing.of(steps)
-  answers = after_causes(steps, merge_links(steps, answers, timing))
+  answers = arrange_answers(steps, answers, timing)
   first_answers = first_positions(steps, answers)
   requests.sort_by(at => {
     event = steps[at].event
@@ -27,6 +27,34 @@ pub fn arrange(steps: [Step]) -> List<Size> {
   })
 
   interleave(steps, requests, answers, timing)
+}
+
+// A reject only shows when it was sent, so it may hold up reports that happened earlier. That
+// mustn't decide which correction is last, so the other reports are put in order without the
+// rejects.
+fn arrange_answers(steps: [Step], answers: [Size], timing: Timing) -> List<Size> {
+  claim every at: Size { result.count_of(at) == answers.count_of(at) }
+
+  others = answers.filter(at => steps[at].event.kind is not :reject)
+  settled = after_causes(steps, merge_links(steps, others, LinkOrder.of(steps), timing))
+  if others.size == answers.size { return settled }
+  all = merge_links(steps, answers, LinkOrder.of(steps, with_rejects: true), timing)
+  insert_rejects(steps, settled, all)
+}
+
+// Each reject comes after as many of the other reports as it does in `all`.
+fn insert_rejects(steps: [Step], others: [Size], all: [Size]) -> List<Size> {
+  var arranged = List<Size>(), done = 0
+  for at in all {
+    if steps[at].event.kind is :reject {
+      arranged.push(at)
+    } else {
+      arranged.push(others[done])
+      done += 1
+    }
+  }
+
+  arranged + others[done..]
 }
 
 // Where each of the firm's identifiers first appears among the chosen steps.
@@ -48,10 +76,10 @@ data Head { event: read Event, has_to_wait: Bool }
 // tick of that clock, the next report is the one that carries on from the running filled quantity.
 // If a fill fits as well as a backdated correction, the correction is first, or it wouldn't fit
 // again.
-fn merge_links(steps: [Step], answers: [Size], timing: Timing) -> List<Size> {
+fn merge_links(steps: [Step], answers: [Size], order: LinkOrder, timing: Timing) -> List<Size> {
   claim every at: Size { result.count_of(at) == answers.count_of(at) }
 
-  (traded, order) = (traded_quantities(steps), LinkOrder.of(steps))
+  traded = traded_quantities(steps)
   var queues = link_queues(steps, answers, order, timing), merged = List<Size>(), filled: i128 = 0
   var passed = [0, 0]  // How many of each link's reports have been merged.
   var unconfirmed = Set.of(steps.filter_map(step => confirmed_id(step.event)))
