@@ -30,8 +30,8 @@
 13. An order leaves the Uncertain list only if its standing fills are exactly the statement's rows for
     it. It keeps its mark and its reasons.
 14. A statement never changes an order's events, final figures, reasons or disagreements.
-15. A session or business reject never changes an order's fills, and logs with none that names a
-    request have the histories that they would have with no rejects.
+15. A session or business reject never changes an order's fills. One that names no request changes no
+    history, and only counts toward the sequence numbers.
 
 ## Other rules
 - A log that starts above number 1 was started mid-session. That's no gap, unless it carries on the

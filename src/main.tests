@@ -500,6 +500,79 @@ test "placeholders for identifiers change no ending" (seed: u64) with scenarios 
   expect_true_endings(day.orders, wire.lines, [])
 }
 
+// The day's logs with the usual rejections, or with rejects in their place. A request takes one
+// link or both, and its rejection comes back the same way, maybe twice.
+fn logs_with_rejections(seed: u64, uses_rejects: Bool) -> [Wire; 2] {
+  var rng = random.new(seed), wires = [Wire.new(0), Wire.new(1)]
+  var requests = Map<Text, List<(Int, Int)>>()  // The link and the number of each copy.
+  for at, sent in plain_day.play(seed).sent {
+    (id, second) = (value_of("11", sent) else panic("it has a ClOrdID"), 2 + at)
+    if not sent.fields.starts_with("35=9") and value_of("150", sent) != "8" {
+      links: List<Int> = if rng.chance(0.3) { [0, 1] } else { [rng.below(2)] }
+      for link in links { wires[link].send(sent, second) }
+      if sent.is_from_firm() {
+        requests[id] = links.map(link => (link, wires[link].firm_number()))
+      }
+
+      continue
+    }
+
+    usual = if value_of("41", sent) is some(order) { "35=9|41={order}" } else { "35=8|150=8" }
+    (kind, text) = (["3", "j"][rng.below(2)], ["", "|58=Not now"][rng.below(2)])
+    for (link, number) in requests.get(id) else panic("its request came first") {
+      fields = if uses_rejects { "35={kind}|45={number}{text}" } else { "{usual}|11={id}{text}" }
+      wires[link].answer(fields, second)
+      if rng.chance(0.3) {
+        wires[link].answer("{fields}|97=Y|122={timestamp(second)}", second + 1)
+      }
+    }
+  }
+
+  wires
+}
+
+test "rejects give the very report that the usual rejections do, and the true endings" (seed: u64)
+    with scenarios {
+  (usual, rejected) = (logs_with_rejections(seed, false), logs_with_rejections(seed, true))
+  with_tool(() => {
+    expect run(rejected[0].lines, rejected[1].lines) == run(usual[0].lines, usual[1].lines)
+  })
+
+  expect_true_endings(plain_day.play(seed).orders, rejected[0].lines, rejected[1].lines)
+}
+
+// The rows about fills, and the final figures but for the open quantity.
+fn fills_in(history: Str) -> List<Text> {
+  rows = history.lines().filter(text => text.starts_with("  2027-") and text.contains("  fill "))
+  final = history.lines().filter(text => text.starts_with("  final: "))
+  rows.map(row => row.words().list().join(" ")) + final.map(text => Text(text.cut_text(", open").0))
+}
+
+test "whatever rejects name and whenever they're sent, fills and terms are as with heartbeats" (
+  seed: u64,
+) with scenarios {
+  day = plain_day.play(seed)
+  var rng = random.new(seed), wires = [Wire.new(0), Wire.new(1)]
+  (tick, delays) = (rng.between(1, 6), [rng.below(20), rng.below(20)])
+  for at, sent in day.sent {
+    (happened, link) = (2 + at / tick, rng.below(2))
+    wires[link].send(sent, happened + delays[link], "|60={timestamp(happened)}")
+    for other in 0..2 {
+      if rng.chance(0.7) { continue }
+      number = rng.between(1, wires[other].firm_number())
+      wires[other].answer("35=3|45={number}|58={rng.below(3)}", happened + delays[other])
+    }
+  }
+
+  quiet = [0, 1].map(link => wires[link].lines.map(text => text.replace("|35=3|", "|35=0|")))
+  with_tool(() => {
+    (ours, plain) = (run(wires[0].lines, wires[1].lines).stdout, run(quiet[0], quiet[1]).stdout)
+    for order in day.orders {
+      expect fills_in(history_of(order, ours)) == fills_in(history_of(order, plain))
+    }
+  })
+}
+
 // Some exchanges give the quantities that were asked for while an amendment is pending.
 fn echoing(sent: Sent) -> Sent {
   (quantity, _) = sent.after.request?.terms else return sent

@@ -24,6 +24,14 @@ pub fn Wire.send(edit self, sent: Sent, second: Int, more_fields: Str = "") {
   @lines.push(line(number, second, "{sent.fields}{more_fields}"))
 }
 
+// The number of the firm's last message.
+pub fn Wire.firm_number(self) -> Int { @numbers[1] }
+
+pub fn Wire.answer(edit self, fields: Str, second: Int) {
+  @numbers[0] += 1
+  @lines.push(line(@numbers[0], second, fields))
+}
+
 // Loses a message from the exchange, and shows that with a heartbeat.
 pub fn Wire.lose(edit self, second: Int) {
   @numbers[0] += 2
