@@ -5,6 +5,15 @@ import ./steps { Identity }
 import ./values { Time }
 
 pub fn find(microwave: [Message], fiber: [Message]) -> List<Event> {
+  // A reject is never taken for a fill, a correction, a bust or a change of the terms.
+  claim result.all(event => only_rejects(event))
+
+  // Each reject that names a request gives one event, and logs with no rejects give none.
+  claim result.size == named_requests(microwave).size + named_requests(fiber).size
+  claim if not (microwave + fiber).any(message => message.body is :reject(_, _)) {
+    result.is_empty()
+  }
+
   var found = in_log(microwave) + in_log(fiber), first_sent = Map<Identity, Time>()
   for event in found {
     edit first = first_sent.get_or_insert(steps.identity(event), event.happened)
@@ -20,6 +29,8 @@ pub fn find(microwave: [Message], fiber: [Message]) -> List<Event> {
 }
 
 fn in_log(log: [Message]) -> List<Event> {
+  claim result.size == named_requests(log).size and result.all(event => only_rejects(event))
+
   var found = List<Event>(), originals = Map<(Str, SequenceNumber, Time), Size>()
   for at, named in named_requests(log) {
     Message { stamp, route, .. } = log[at]
@@ -41,12 +52,26 @@ fn in_log(log: [Message]) -> List<Event> {
 
 // For each reject that names a request, the position of that request.
 fn named_requests(log: [Message]) -> Map<Size, Size> {
+  claim every at: Size {
+    result.get(at) == if at < log.size { named_by(log[at], log[..at]) } else { none }
+  }
+
   var named = Map<Size, Size>()
   if not log.any(message => message.body is :reject(_, _)) { return named }
 
   // Each request is kept under the two receivers that its reject may have.
   var latest = Map<(Str, SequenceNumber), Size>()
   for at, message in log {
+    invariant every receiver: Text {
+      every number: SequenceNumber {
+        latest.get((receiver, number)) == last_request(log[..at], receiver, number)
+      }
+    }
+
+    invariant every other: Size {
+      named.get(other) == if other < at { named_by(log[other], log[..other]) } else { none }
+    }
+
     Message { stamp, route, body, .. } = message
     if body is :event(event) and event.kind is :new_order | :amendment | :cancel {
       latest[(route.sender, stamp.number)] = at
@@ -62,6 +87,10 @@ fn named_requests(log: [Message]) -> Map<Size, Size> {
 }
 
 fn rejection(request: Event, stamp: Stamp, text: Text?) -> Event {
+  // Refusing an amendment or a cancel never ends the order.
+  claim only_rejects(result) and (result.action is :refusal) == (request.kind is not :new_order)
+  claim result.id == request.id
+
   action: Action = if request.kind is :new_order {
     :report(Report { effect: :rejected(is_duplicate: false) })
   } else {
@@ -78,4 +107,24 @@ fn rejection(request: Event, stamp: Stamp, text: Text?) -> Event {
     kind: :reject,
     action,
   }
+}
+
+spec fn only_rejects(event: Event) -> Bool {
+  event.action is :refusal or event.report()?.effect is :rejected(_)
+}
+
+// The position of the request that a message rejects, unless the firm sent that message too.
+spec fn named_by(message: Message, earlier: [Message]) -> Size? {
+  :reject(number, _) = message.body else return none
+  at = try last_request(earlier, message.route.receiver, number)
+  if earlier[at].route.sender == message.route.sender { none } else { at }
+}
+
+spec fn last_request(earlier: [Message], sender: Str, number: Int) -> Size? {
+  earlier.find_last_where(message => {
+    message.stamp.number == number
+      and (sender == no_receiver or sender == message.route.sender)
+      and message.body is :event(event)
+      and event.kind is :new_order | :amendment | :cancel
+  })
 }

@@ -44,8 +44,19 @@ fn arrange_answers(steps: [Step], answers: [Size], timing: Timing) -> List<Size>
 
 // Each reject comes after as many of the other reports as it does in `all`.
 fn insert_rejects(steps: [Step], others: [Size], all: [Size]) -> List<Size> {
+  claim every at: Size {
+    result.count_of(at)
+      == others.count_of(at) + if is_reject(steps, at) { all.count_of(at) } else { 0 }
+  }
+
   var arranged = List<Size>(), done = 0
-  for at in all {
+  for position, at in all {
+    invariant every other: Size {
+      arranged.count_of(other)
+        == others[..done].count_of(other)
+          + if is_reject(steps, other) { all[..position].count_of(other) } else { 0 }
+    }
+
     if steps[at].event.kind is :reject {
       arranged.push(at)
     } else {
@@ -56,6 +67,8 @@ fn insert_rejects(steps: [Step], others: [Size], all: [Size]) -> List<Size> {
 
   arranged + others[done..]
 }
+
+spec fn is_reject(steps: [Step], at: Size) -> Bool { steps.get(at)?.event.kind is :reject }
 
 // Where each of the firm's identifiers first appears among the chosen steps.
 fn first_positions(steps: [Step], chosen: [Size]) -> Map<Text, Size> {
