@@ -81,9 +81,10 @@
 - An OrdStatus of partly filled or finished, on a rejection too, makes the order uncertain if its
   history doesn't get that far. So does a CumQty, on a copy or a rejection, that it never had.
 - An order is uncertain if it's accepted under two OrderIDs, unless it was done for the day between.
-- Rejects (35=3 or j) of one ClOrdID are copies if they have the same Text. A resend is also a copy of
-  the reject in its log with its RefSeqNum and its OrigSendingTime, even if that number has been used
-  again since. A reject is never a copy of an execution report or a cancel reject.
+- A reject (35=3 or j) is a copy of the last one for its ClOrdID with the same Text, unless one log
+  shows that they were first sent at two times. It's never a copy of a report or a cancel reject.
+- A resent reject is a copy of the one in its log with its RefSeqNum and its OrigSendingTime, even if
+  that number has been used for another request since.
 - A reject can name a request that can't be used, but not an unreadable line. The order stays
   uncertain, as it does after the usual rejection.
 - A reject with two RefSeqNums names nothing, and one with two Texts shows neither. Its TransactTime

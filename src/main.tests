@@ -501,7 +501,8 @@ test "placeholders for identifiers change no ending" (seed: u64) with scenarios 
 }
 
 // The day's logs with the usual rejections, or with rejects in their place. A request takes one
-// link or both, and its rejection comes back the same way, maybe twice.
+// link or both, and its rejection comes back the same way, and may be resent. A FIX 4.2 status
+// report on a rejected order stands in for a further rejection.
 fn logs_with_rejections(seed: u64, uses_rejects: Bool) -> [Wire; 2] {
   var rng = random.new(seed), wires = [Wire.new(0), Wire.new(1)]
   var requests = Map<Text, List<(Int, Int)>>()  // The link and the number of each copy.
@@ -531,14 +532,22 @@ fn logs_with_rejections(seed: u64, uses_rejects: Bool) -> [Wire; 2] {
   wires
 }
 
-test "rejects give the very report that the usual rejections do, and the true endings" (seed: u64)
-    with scenarios {
+fn expect_usual_report(seed: u64) {
   (usual, rejected) = (logs_with_rejections(seed, false), logs_with_rejections(seed, true))
   with_tool(() => {
     expect run(rejected[0].lines, rejected[1].lines) == run(usual[0].lines, usual[1].lines)
   })
 
   expect_true_endings(plain_day.play(seed).orders, rejected[0].lines, rejected[1].lines)
+}
+
+test "rejects give the very report that the usual rejections do, and the true endings" (seed: u64)
+    with scenarios {
+  expect_usual_report(seed)
+}
+
+test "an order that's rejected again has a row for each reject" with scenarios {
+  expect_usual_report(900)
 }
 
 // The rows about fills, and the final figures but for the open quantity.

@@ -1,7 +1,6 @@
 // Turns each session or business reject into the usual rejection of the request that it names.
-import ./events { Action, Event, Report, SequenceNumber, Stamp }
+import ./events { Action, Event, Link, Report, SequenceNumber, Stamp }
 import ./messages { Message, no_receiver }
-import ./steps { Identity }
 import ./values { Time }
 
 pub fn find(microwave: [Message], fiber: [Message]) -> List<Event> {
@@ -14,18 +13,43 @@ pub fn find(microwave: [Message], fiber: [Message]) -> List<Event> {
     result.is_empty()
   }
 
-  var found = in_log(microwave) + in_log(fiber), first_sent = Map<Identity, Time>()
-  for event in found {
-    edit first = first_sent.get_or_insert(steps.identity(event), event.happened)
-    first = min(first, event.happened)
-  }
-
-  // The earliest sending may only be shown by a resend.
+  var found = in_log(microwave) + in_log(fiber)
+  first_sent = first_sendings(found)
   for edit event in found {
-    event.happened = first_sent.get(steps.identity(event)) else panic("each was dated")
+    event.happened = first_sent.get((said(event), event.happened)) else panic("each was dated")
   }
 
   found
+}
+
+data Said { is_of_change: Bool, id: Text?, text: Text? }
+
+fn said(event: Event) -> Said {
+  Said { is_of_change: event.action is :refusal, id: event.id, text: event.text }
+}
+
+// When a reject was first sent, and the links whose logs have shown a time for it so far.
+data Sendings { first: Time, links: List<Link> = [] }
+
+// Each link may give its copy a time of its own, and a repeat may give none. So a reject is a copy
+// of the last that said the same, unless one log shows that they were first sent at two times.
+fn first_sendings(found: [Event]) -> Map<(Said, Time), Time> {
+  var dated_on = Map<(Said, Time), List<Link>>()
+  for event in found {
+    edit links = dated_on.get_or_insert((said(event), event.happened), [])
+    if event.stamp.is_dated { links.push_unique(event.stamp.place.link) }
+  }
+
+  var first_sent = Map<(Said, Time), Time>(), latest = Map<Said, Sendings>()
+  for entry in dated_on.entry_list().sorted_by(entry => entry.key.1) {
+    (words, first) = entry.key
+    edit last = latest.get_or_insert(words, Sendings { first })
+    if entry.value.any(link => last.links.has(link)) { last = Sendings { first } }
+    last.links.extend(entry.value)
+    first_sent[entry.key] = last.first
+  }
+
+  first_sent
 }
 
 fn in_log(log: [Message]) -> List<Event> {

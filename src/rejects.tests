@@ -77,6 +77,17 @@ test "copies have the time when the first was sent, though only a resend shows i
   expect found.map(event => event.happened) == [at(2), at(2)]
 }
 
+test "a request that's rejected twice has two rejects, whichever links have copies of each" {
+  (first, second) = (line(2, 2, "35=3|45=2"), line(3, 6, "35=3|45=2"))
+  (microwave, fiber, seconds) = each(
+    ([order_a, first, second], [order_a, first, second], [2, 6, 2, 6]),
+    ([order_a, first, second], [order_a, line(2, 3, "35=3|45=2"), reject], [2, 6, 2, 6]),
+    ([order_a, second, line(4, 8, "35=3|45=2|97=Y")], [order_a, first, second], [6, 6, 2, 6]),
+  )
+
+  expect found_in(microwave, fiber).map(event => event.happened) == seconds.map(each => at(each))
+}
+
 // Each message has the next number, and is sent a second after the one before.
 fn histories_of(bodies: [Str]) -> List<histories.History> {
   (log, _) = logs_of(List.filled_by(bodies.size, at => line(at + 1, at, bodies[at])), [])
@@ -114,6 +125,7 @@ test "a repeat shares its reject's row, and another answer has its own" {
   (next, rows) = each(
     ("35=3|45=2|58=No|97=Y", 3),
     ("35=3|45=2|58=No|43=Y", 3),
+    ("35=3|45=2|58=No", 4),
     ("35=j|45=2|58=Never", 4),
     ("35=9|11=B|41=A|58=No", 4),
   )

@@ -31,7 +31,7 @@ pub type Identity =
   | new_order(id: Text?)
   | change(id: Text?)
   | refusal(id: Text?)
-  | reject(is_of_change: Bool, id: Text?, text: Text?)
+  | reject(is_of_change: Bool, id: Text?, text: Text?, first_sent: Time)
   | confirmation(id: Text?)
   | fill(execution_id: Text)
   | revision(execution_id: Text)
@@ -49,7 +49,7 @@ pub fn identity(event: Event) -> Identity {
 
   match event.action {
     :refusal | :report(Report { effect: :rejected(_), .. }) if event.kind is :reject => {
-      :reject(event.action is :refusal, event.id, event.text)
+      :reject(event.action is :refusal, event.id, event.text, event.happened)
     }
     :new_order(_) => :new_order(event.id)
     :amend(_) | :cancel => :change(event.id)
