@@ -974,6 +974,23 @@ test "a reject changes no history if the firm sent it, or it names no request" w
   expect_golden_report("rejects-ignored", 1)
 }
 
+test "refusing a second copy doesn't answer the first" with scenarios {
+  expect_golden_report(each("second-copy-refused", "second-amendment-refused"), 1)
+}
+
+test "a request is answered if each sending is refused, however it's repeated" with scenarios {
+  expect_golden_report("every-copy-refused", 0)
+}
+
+test "a refusal doesn't answer a sending that comes after it" with scenarios {
+  again = line(2, 2, new_order + each("", "|97=Y", "|97=Y|122={timestamp(0)}"))
+  with_tool(() => {
+    output = run([line(1, 0, new_order), line(1, 1, "35=j|45=1")], [again]).stdout
+    expect output.starts_with("Order A: buy ACME, rejected [UNCERTAIN]\n")
+    expect output.contains("  A: the request for A has no answer\n")
+  })
+}
+
 // These logs have a golden statement, and the report that it gives.
 fn expect_golden_check(name: Str, exit_code: u8) {
   with_tool(() => {
