@@ -7,6 +7,7 @@ import ./mixed_day { TrueRow }
 import ./numbered_day { Layout, NumberedDay, Seen, TrueGap }
 import ./plain_day { Wire, value_of, without }
 import ./plain_statement { PlainRow }
+import ./refused_day { Request }
 import ./samples { from_firm, line, timestamp }
 import ./trading_day
 
@@ -579,6 +580,32 @@ test "whatever rejects name and whenever they're sent, fills and terms are as wi
     for order in day.orders {
       expect fills_in(history_of(order, ours)) == fills_in(history_of(order, plain))
     }
+  })
+}
+
+test "a request has no answer exactly if it was sent more often than it was refused" (
+  seed: u64,
+  request: Request,
+) with scenarios {
+  day = refused_day.play(seed, request)
+  is_answered = day.sendings == day.refusals.size
+  with_tool(() => {
+    CommandResult { stdout, exit_code, .. } = run(day.logs[0], day.logs[1])
+    expect exit_code == if is_answered { 0 } else { 1 }
+    expect stdout.contains("  uncertain: the request for R has no answer\n") != is_answered
+    if day.refusals == [2] {
+      expect stdout.contains("  second copy of R rejected ") and stdout.contains(", open 100\n")
+    } else if is_answered or day.refusals == [1] {
+      expect stdout.contains("  {request.refused_row} ") and not stdout.contains("second copy")
+    }
+
+    open = if request is :new_order {
+      if is_answered { "0" } else { "" }
+    } else {
+      "100"
+    }
+
+    expect stdout.contains("  final: 100 at 10.00, filled 0, open {open}")
   })
 }
 
