@@ -32,6 +32,7 @@
 14. A statement never changes an order's events, final figures, reasons or disagreements.
 15. A session or business reject never changes an order's fills. One that names no request changes no
     history, and only counts toward the sequence numbers.
+16. One refusal never answers two sendings of a request.
 
 ## Other rules
 - A log that starts above number 1 was started mid-session. That's no gap, unless it carries on the
@@ -78,6 +79,15 @@
   replacement.
 - Rejecting a second copy of an order or an amendment leaves the first in force. If the order was
   sent twice and accepted, and the rejection doesn't say that it's for a duplicate, it's uncertain.
+- One message in both logs has the same CompIDs, MsgSeqNum and SendingTime in each. A request that
+  differs in any of those, or in PossResend, is another sending, even within one tick.
+- A resend with PossDupFlag counts in place of its original, if its OrigSendingTime and its number
+  both show that the original isn't in the logs.
+- Refusals with one ExecID count once. So does one that the other link repeats under a number of its
+  own, unless the request took both links.
+- A refusal is a second copy's if more sendings came before it than the request has refusals in all.
+  So an order that's refused and then sent again is still printed as rejected, and is uncertain.
+- A cancel needs no answer, however often it was sent, if its order ends as canceled.
 - An OrdStatus of partly filled or finished, on a rejection too, makes the order uncertain if its
   history doesn't get that far. So does a CumQty, on a copy or a rejection, that it never had.
 - An order is uncertain if it's accepted under two OrderIDs, unless it was done for the day between.

@@ -25,9 +25,9 @@ pub fn Activity.of(stretch: Stretch, follows_restart: Bool) -> Activity {
   var activity = Activity {
     follows_restart,
     last: last.stamp.place,
-    last_sent: last.transmitted,
+    last_sent: last.stamp.transmitted,
     logged_out: last.body is :logout,
-    latest: last.transmitted,
+    latest: last.stamp.transmitted,
   }
 
   for message in stretch.messages { activity.add(message) }
@@ -37,8 +37,11 @@ pub fn Activity.of(stretch: Stretch, follows_restart: Bool) -> Activity {
 fn Activity.add(edit self, message: Message) {
   Place { link, line } = message.stamp.place
   @first_lines[Int(link)] = min(@first_lines[Int(link)], line)
-  @latest = max(@latest, message.transmitted)
-  if message.body is :logon { @latest_logon = max(@latest_logon, message.transmitted) }
+  @latest = max(@latest, message.stamp.transmitted)
+  if message.body is :logon {
+    @latest_logon = max(@latest_logon, message.stamp.transmitted)
+  }
+
   :event(event) = message.body else return
   if event.kind is :execution_report or event.action is :refusal { @is_exchange = true }
   if event.is_request() and @is_exchange is none { @is_exchange = false }

@@ -14,10 +14,13 @@ pub type SequenceNumber = Int where it >= 1
 pub data Stamp {
   place: Place,
   number: SequenceNumber,
-  sent: Time,  // For a resend, this is when the original was sent, if the message says.
+  route_hash: u32,    // Of its sender and receiver, whose names would take much more memory.
+  sent: Time,         // For a resend, this is when the original was sent, if the message says.
+  transmitted: Time,  // When this copy was sent, even if it's a resend.
   is_resend: Bool,
-  is_dated: Bool,     // If not, `sent` is only when it was repeated.
-  keeps_place: Bool,  // Whether `number` and `sent` are the original's, and so show its order.
+  is_duplicate: Bool,  // Whether it's a resend with PossDupFlag, which keeps its number.
+  is_dated: Bool,      // If not, `sent` is only when it was repeated.
+  keeps_place: Bool,   // Whether `number` and `sent` are the original's, and so show its order.
 }
 
 pub data Event {
@@ -39,6 +42,8 @@ pub data Event {
 // The type of message, which is known even if it's unreadable. A reject is a session or business
 // one.
 pub type Kind = new_order | amendment | cancel | execution_report | cancel_reject | reject
+
+pub fn Kind.is_request(self) -> Bool { self is :new_order | :amendment | :cancel }
 
 // How far the exchange says that an order has got.
 pub table Progress | text: Str {
@@ -95,6 +100,10 @@ pub table Ending | text: Str {
 }
 
 pub fn Event.is_request(self) -> Bool { @action is :new_order(_) | :amend(_) | :cancel }
+
+pub fn Event.is_refusal(self) -> Bool {
+  @action is :refusal | :report(Report { effect: :rejected(_), .. })
+}
 
 pub spec fn Event.report(self) -> Report? {
   if @action is :report(report) { report } else { none }

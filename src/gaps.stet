@@ -61,7 +61,7 @@ fn damage_gaps(log: LinkLog, runs: [Run]) -> List<Gap> {
   var found = List<Gap>(), next = 0, reached = values.earliest
   for damage in log.damage {
     while log.messages.get(next) is some(message) and message.stamp.place.line < damage.place.line {
-      reached = max(reached, message.transmitted)
+      reached = max(reached, message.stamp.transmitted)
       next += 1
     }
 
@@ -71,8 +71,8 @@ fn damage_gaps(log: LinkLog, runs: [Run]) -> List<Gap> {
 
     // Number 1 may have begun a restart that nothing else shows.
     if is_in_runs and not on_link.is_empty() and damage.number != 1 { continue }
-    earlier = log.messages.get(next - 1).map(message => message.transmitted)
-    later = log.messages.get(next).map(message => message.transmitted)
+    earlier = log.messages.get(next - 1).map(message => message.stamp.transmitted)
+    later = log.messages.get(next).map(message => message.stamp.transmitted)
     from = earlier else later else values.earliest
     until = later else earlier else values.latest
     sent = damage.sent else from

@@ -44,7 +44,7 @@ fn LinkLog.note_reply(edit self, message: Message) {
   last = @new_orders.last() else return
   if @messages[last].route.sender == message.route.sender { return }
   for at in replace(edit @new_orders, []) {
-    if edit @messages[at].body is :event(event) { event.next_heard = message.transmitted }
+    if edit @messages[at].body is :event(event) { event.next_heard = message.stamp.transmitted }
   }
 }
 

@@ -6,6 +6,7 @@ import ./market { Sent, Trace, TrueOrder }
 import ./mixed_day { TrueRow }
 import ./numbered_day { Layout, NumberedDay, Seen, TrueGap }
 import ./plain_day { Wire, value_of, without }
+import ./plain_sendings
 import ./plain_statement { PlainRow }
 import ./refused_day { Request }
 import ./samples { from_firm, line, timestamp }
@@ -302,13 +303,29 @@ fn history_of(order: TrueOrder, output: Str) -> Text {
   found[0]
 }
 
-// Nothing follows the final line unless the order is flagged.
-fn expect_true_ending(history: Str, order: TrueOrder, seen: Trace) {
+// A refused order stays open if its refusal is taken for that of a second copy.
+fn is_left_open(history: Str, order: TrueOrder, unanswered: Set<Text>) -> Bool {
+  unanswered.has(order.name) and history.contains("second copy of {order.name} rejected")
+}
+
+// Nothing follows the final line unless the order is flagged, or a sending has no answer.
+fn expect_true_ending(history: Str, order: TrueOrder, seen: Trace, unanswered: Set<Text> = Set()) {
+  reasons = ([order.name] + order.requests)
+    .filter(id => unanswered.has(id))
+    .map(id => "  uncertain: the request for {id} has no answer")
+  for reason in reasons { expect history.lines().has(reason) }
+  if is_left_open(history, order, unanswered) {
+    expect history.lines().has("  final: 100 at 10.00, filled 0, open 100")
+    return
+  }
+
   if seen.may_have_tie() and history.contains(" may have come before ") { return }
   final =
     "final: {order.quantity} at {order.price}.00, filled {order.filled()}, open {order.open()}"
   expect history.lines().has("  {final}")
-  if not seen.is_ambiguous() { expect history.ends_with(final) }
+  if not seen.is_ambiguous() {
+    expect history.lines().last_where(text => not reasons.has(text)) == "  {final}"
+  }
 }
 
 test "however messages are repeated and delayed, each order ends as it truly did" (
@@ -320,8 +337,9 @@ test "however messages are repeated and delayed, each order ends as it truly did
     result = run(day.log(0), day.log(1))
     expect result.stdout.contains("Orders: {day.market.orders.size}\n")
     expect result.stdout.ends_with("Gaps: 0\nUnreadable lines: 0\n")
+    unanswered = plain_sendings.unanswered(day.market.orders, day.log(0), day.log(1))
     for at, order in day.market.orders {
-      expect_true_ending(history_of(order, result.stdout), order, day.traces[at])
+      expect_true_ending(history_of(order, result.stdout), order, day.traces[at], unanswered)
     }
   })
 }
@@ -347,13 +365,15 @@ test "when messages are lost, an order that isn't marked lost none and is right"
 }
 
 fn expect_true_endings(orders: [TrueOrder], microwave: [Text], fiber: [Text]) {
+  unanswered = plain_sendings.unanswered(orders, microwave, fiber)
   with_tool(() => {
     result = run(microwave, fiber)
     for order in orders {
-      expect_true_ending(history_of(order, result.stdout), order, Trace {})
+      expect_true_ending(history_of(order, result.stdout), order, Trace {}, unanswered)
     }
 
-    expect result.exit_code == 0
+    expect result.exit_code == if unanswered.is_empty() { 0 } else { 1 }
+    expect result.stdout.ends_with("Gaps: 0\nUnreadable lines: 0\n")
   })
 }
 
@@ -539,7 +559,7 @@ fn expect_usual_report(seed: u64) {
     expect run(rejected[0].lines, rejected[1].lines) == run(usual[0].lines, usual[1].lines)
   })
 
-  expect_true_endings(plain_day.play(seed).orders, rejected[0].lines, rejected[1].lines)
+  expect_true_endings(plain_day.play(seed).orders, usual[0].lines, usual[1].lines)
 }
 
 test "rejects give the very report that the usual rejections do, and the true endings" (seed: u64)
@@ -818,14 +838,14 @@ fn was_open_during(rows: [TrueRow], gap: TrueGap) -> Bool {
   false
 }
 
-fn is_clear_of(rows: [TrueRow], gap: TrueGap) -> Bool {
-  last = rows[rows.size - 1]
-  gap.until < rows[0].second or (last.sent.after.open() == 0 and last.second < gap.from)
+fn is_clear_of(rows: [TrueRow], gap: TrueGap, is_open: Bool) -> Bool {
+  gap.until < rows[0].second or (not is_open and rows[rows.size - 1].second < gap.from)
 }
 
 fn expect_true_histories(seed: u64, layout: Layout, loses_messages: Bool) {
   day = mixed_day.play(seed, layout, loses_messages)
   lost = day.links.gaps
+  unanswered = plain_sendings.unanswered(day.market.orders, day.log(0), day.log(1))
   with_tool(() => {
     result = run(day.log(0), day.log(1))
     expect_listed(lost, result.stdout)
@@ -851,17 +871,15 @@ fn expect_true_histories(seed: u64, layout: Layout, loses_messages: Bool) {
       expect_true_rows(history, rows)
       is_marked = history.contains("it was open during a gap")
       if lost.any(gap => was_open_during(rows, gap)) { expect is_marked }
-      if lost.all(gap => is_clear_of(rows, gap)) { expect not is_marked }
+      is_open = order.open() > 0 or is_left_open(history, order, unanswered)
+      if lost.all(gap => is_clear_of(rows, gap, is_open)) { expect not is_marked }
       last = rows.last_where(row => row.sent.fields.starts_with("35=8")) else panic("it's answered")
       reported = Seen { second: last.second, place: last.places[0] }
-      expect_break(
-        history,
-        if order.open() > 0 { day.links.first_break_since(reported) } else { none },
-      )
+      expect_break(history, if is_open { day.links.first_break_since(reported) } else { none })
       others = history.lines().filter(
         text => not text.contains("it was open during a gap") and not text.starts_with(unheard)
       )
-      expect_true_ending(others.join("\n"), order, seen)
+      expect_true_ending(others.join("\n"), order, seen, unanswered)
     }
   })
 }
@@ -1018,6 +1036,31 @@ test "a refusal doesn't answer a sending that comes after it" with scenarios {
   })
 }
 
+test "a refusal that the other link copies counts once, unless the request took that link too"
+    with scenarios {
+  (cancel, refusal) = ("35=F|11=B|41=A", "35=9|11=B|41=A")
+  start =
+    both_ways(1, 0, "35=A") + [line(2, 1, new_order), line(2, 2, acceptance), line(3, 3, cancel)]
+  logons = [from_firm(1, 0, "35=A"), line(1, 0, "35=A")].map(text => text.replace("EXCH", "GW"))
+  copied = line(2, 5, refusal).replace("EXCH", "GW")
+  with_tool(() => {
+    expect run(start + [line(4, 4, cancel), line(3, 5, refusal)], logons + [copied]).stdout
+      .contains("Uncertain: 1\n  A: the request for B has no answer\n")
+    expect run(
+      start + [line(3, 5, refusal)],
+      logons + [line(2, 4, cancel).replace("EXCH", "GW"), copied],
+    ).exit_code == 0
+  })
+}
+
+test "a resend stands for its original, if that was lost" with scenarios {
+  lost = line(1, 3, "{new_order}|43=Y|122={timestamp(0)}")
+  with_tool(() => {
+    expect run([lost], [line(2, 1, "{new_order}|97=Y"), line(1, 2, "35=j|45=2")]).stdout
+      .contains("  A: the request for A has no answer\n")
+  })
+}
+
 // These logs have a golden statement, and the report that it gives.
 fn expect_golden_check(name: Str, exit_code: u8) {
   with_tool(() => {
@@ -1121,9 +1164,22 @@ test "with a true statement, an order that's confirmed or unmarked has its true 
   day = trading_day.play(seed, loses_messages)
   var rng = random.new(seed)
   rows = plain_statement.true_rows(day.market.orders, edit rng)
+  unanswered = plain_sendings.unanswered(day.market.orders, day.log(0), day.log(1))
   with_tool(() => {
     result = run_checked(day.log(0), day.log(1), rows)
-    if not day.traces.any(trace => trace.lost_a_message) { expect result.exit_code == 0 }
+    if not day.traces.any(trace => trace.lost_a_message) {
+      // A refused order that's left open disagrees with a later status report.
+      disagreeing = day.market.orders.count(order => {
+        history = history_of(order, result.stdout)
+        is_left_open(history, order, unanswered) and history.contains("  status report ")
+      })
+
+      expect result.stdout.contains("Disagree with the exchange: {disagreeing}\n")
+      expect result.stdout.contains("\nUncertain: 0\nGaps: 0\nUnreadable lines: 0\n")
+      expect result.stdout.contains("statement: 0\nStatement rows with no order: 0\n")
+      expect result.exit_code == if disagreeing == 0 { 0 } else { 1 }
+    }
+
     for order in day.market.orders {
       for text in result.stdout.split_text("\n\n") {
         if not text.starts_with("Order {order.name}:") { continue }

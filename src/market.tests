@@ -11,6 +11,7 @@ pub data TrueOrder {
   fills: List<TrueFill> = [],  // Those that stand.
   ending: Text? = none,        // Its OrdStatus, if it was canceled, expired or was rejected.
   request: Request? = none,    // The one that's waiting for its answer.
+  requests: List<Text> = [],   // The ClOrdIDs of all its amendments and cancels.
 }
 
 // A fill's first id is its own, and the others are those of its corrections.
@@ -146,6 +147,7 @@ fn Market.request(edit self, at: Int, is_cancel: Bool) {
   @send(at, if is_cancel { "35=F|{ids}" } else { "35=G|{ids}|38={quantity}|44={price}" })
   request.is_pending = @rng.chance(0.5)
   @orders[at].request = request
+  @orders[at].requests.push(request.id)
   if request.is_pending { @report(at, request.pending_code(), ids) }
   if @rng.chance(0.4) { @answer(at) }
 }

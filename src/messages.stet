@@ -1,4 +1,5 @@
 // Decodes the messages of FIX 4.2 and later.
+import fnv
 import ./events {
   Action, Effect, Ending, Event, Execution, Kind, Place, Progress, Report, SequenceNumber, Stamp,
   Terms, Trade,
@@ -6,16 +7,11 @@ import ./events {
 import ./fields { Fields, Problem, Tag }
 import ./values { Time, parse_price, parse_quantity, parse_time }
 
-pub data Message {
-  stamp: Stamp,
-  transmitted: Time,  // When this copy was sent, even if it's a resend.
-  route: Route,
-  body: Body,
-}
+pub data Message { stamp: Stamp, route: Route, body: Body }
 
 // When it was given its number. A repeat that has lost its place only shows when it was repeated.
 pub fn Message.numbered_at(self) -> Time {
-  if @stamp.keeps_place { @stamp.sent } else { @transmitted }
+  if @stamp.keeps_place { @stamp.sent } else { @stamp.transmitted }
 }
 
 // One direction between two parties. Each route numbers its own messages.
@@ -45,17 +41,21 @@ pub fn decode(fields: Fields, place: Place) -> Message {
   first_sent = fields.optional(:first_sent, parse_time)
   is_duplicate = fields.has_value(:is_duplicate, "Y")
   is_renumbered = fields.has_value(:is_resent, "Y")
+  number = fields.required(:sequence_number, parse_sequence_number)
+  sender = fields.required(:sender, parse_text)
+  receiver = fields.optional(:receiver, parse_text) else no_receiver
   stamp = Stamp {
     place,
-    number: fields.required(:sequence_number, parse_sequence_number),
+    number,
+    route_hash: fnv.hash_32(receiver, fnv.hash_32("|", fnv.hash_32(sender))),
     sent: first_sent else sent,
+    transmitted: sent,
     is_resend: is_duplicate or is_renumbered,
+    is_duplicate,
     is_dated: not (is_duplicate or is_renumbered) or first_sent is not none,
     keeps_place: not is_renumbered and (not is_duplicate or first_sent is not none),
   }
 
-  sender = fields.required(:sender, parse_text)
-  receiver = fields.optional(:receiver, parse_text) else no_receiver
   body: Body = match kind {
     "D" => :event(decode_event(fields, :new_order, stamp))
     "G" => :event(decode_event(fields, :amendment, stamp))
@@ -71,7 +71,7 @@ pub fn decode(fields: Fields, place: Place) -> Message {
     else => :other
   }
 
-  Message { stamp, transmitted: sent, route: Route { sender, receiver }, body }
+  Message { stamp, route: Route { sender, receiver }, body }
 }
 
 fn parse_text(value: [u8]) -> Text? { try value.utf8() }

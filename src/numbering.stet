@@ -76,7 +76,7 @@ fn run_of(
   Run {
     route: run[0].route,
     links: Link.all.filter(link => first_on(link, run) is not none),
-    from: run[0].transmitted,
+    from: run[0].stamp.transmitted,
     until: by_number[by_number.size - 1].numbered_at(),
     lowest,
     holes,
@@ -107,10 +107,10 @@ fn holes_in(by_number: [read Message], before_restart: read Message?) -> List<Ho
   claim every hole in result { hole.is_dated_by(by_number, before_restart) }
 
   // A resend comes late, so it only shows that lower numbers had been sent by then.
-  var sent_by = by_number.map(message => message.transmitted)
+  var sent_by = by_number.map(message => message.stamp.transmitted)
   for at in reverse 1..sent_by.size {
     invariant every i in 0..sent_by.size {
-      any j in i..by_number.size { sent_by[i] == by_number[j].transmitted }
+      any j in i..by_number.size { sent_by[i] == by_number[j].stamp.transmitted }
     }
 
     sent_by[at - 1] = min(sent_by[at - 1], sent_by[at])
@@ -120,7 +120,7 @@ fn holes_in(by_number: [read Message], before_restart: read Message?) -> List<Ho
   var holes = List<Hole>(), covered = by_number[0].stamp.number - 1
   var from = values.earliest, after: Place? = none
   if before_restart is some(last) {
-    (covered, from, after) = (0, last.transmitted, last.stamp.place)
+    (covered, from, after) = (0, last.stamp.transmitted, last.stamp.place)
   }
 
   spec floor = covered
@@ -143,8 +143,10 @@ fn holes_in(by_number: [read Message], before_restart: read Message?) -> List<Ho
     }
 
     invariant from == values.earliest
-      or before_restart?.transmitted == from
-      or by_number[..at].any(earlier => not earlier.stamp.is_resend and earlier.transmitted == from)
+      or before_restart?.stamp.transmitted == from
+      or by_number[..at].any(
+        earlier => not earlier.stamp.is_resend and earlier.stamp.transmitted == from
+      )
 
     number = message.stamp.number
     if number - 1 > covered {
@@ -163,7 +165,7 @@ fn holes_in(by_number: [read Message], before_restart: read Message?) -> List<Ho
     if message.body is :gap_fill(next) {
       covered = max(covered, next - 1)
     } else if not message.stamp.is_resend {
-      (from, after) = (message.transmitted, message.stamp.place)
+      (from, after) = (message.stamp.transmitted, message.stamp.place)
     }
   }
 
@@ -204,12 +206,12 @@ spec fn is_missing(number: Int, run: [read Message], follows_restart: Bool) -> B
 spec fn Hole.is_dated_by(self, run: [read Message], before_restart: read Message?) -> Bool {
   @first <= @last
     and run.any(message => message.stamp.number == @last + 1 and message.stamp.place == @before)
-    and run.any(message => message.stamp.number > @last and message.transmitted == @until)
+    and run.any(message => message.stamp.number > @last and message.stamp.transmitted == @until)
     and (@from == values.earliest
-      or before_restart?.transmitted == @from
+      or before_restart?.stamp.transmitted == @from
       or run.any(
         message => message.stamp.number < @first
           and not message.stamp.is_resend
-          and message.transmitted == @from
+          and message.stamp.transmitted == @from
       ))
 }

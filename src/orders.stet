@@ -3,6 +3,7 @@ import ./doubts { Doubt }
 import ./events { Ending, Event, Execution, Place, Report, Terms }
 import ./figures { Figures, widened }
 import ./fills { Ledger }
+import ./sendings { Sendings }
 
 pub type Order {
   pub readonly terms: Terms,  // The price and quantity in force.
@@ -13,6 +14,7 @@ pub type Order {
   is_placed: Bool = false,
   is_accepted: Bool = false,
   was_sent_again: Bool,
+  sendings: Sendings,
   requests: Map<Text, Request> = Map(),
   unrequested: Set<Text> = Set(),  // Identifiers that were used with no request seen.
   noticed: List<Doubt> = [],
@@ -33,9 +35,13 @@ pub type Meaning =
   | unknown_request_rejected
   | duplicate_rejected
 
-// `was_sent_again` says that the firm sent the new order more than once.
-pub fn Order.new(terms: Terms, was_sent_again: Bool = false) -> Order {
-  Order { terms, was_sent_again }
+// `was_sent_again` says that the logs have more than one copy of the new order, of whatever kind.
+pub fn Order.new(
+  terms: Terms,
+  was_sent_again: Bool = false,
+  take sendings: Sendings = Sendings {},
+) -> Order {
+  Order { terms, was_sent_again, sendings }
 }
 
 pub fn Order.apply(edit self, event: Event) -> Meaning {
@@ -180,6 +186,7 @@ fn Order.refuse(edit self, event: Event) -> Meaning {
   edit request = @request_for(event) else return :unknown_request_rejected
   if request.answer is :confirmed { return :duplicate_rejected }
   request.answer = :refused
+  if @sendings.copy_refusals.has(event.stamp.place) { return :duplicate_rejected }
   match request.kind {
     :new_order => :unknown_request_rejected
     :amend(_) => :amendment_rejected
@@ -255,6 +262,7 @@ fn Order.reject(edit self, event: Event, report: Report, is_duplicate: Bool) -> 
     return :duplicate_rejected
   }
 
+  if @sendings.copy_refusals.has(event.stamp.place) { return :duplicate_rejected }
   @ending = :rejected
   @exchange = @exchange.after(Report { ..report, ending: :rejected })
   :order_rejected
@@ -319,6 +327,11 @@ pub fn Order.doubts(self) -> List<Doubt> {
   claim result.all(doubt => doubt is not :gap(_) | :broke_off(_))
   claim every doubt in @noticed { result.has(doubt) }
 
+  // Refusals don't answer a request while one of its sendings is left over.
+  claim every id, request in @requests {
+    if @sendings.outstanding.has(id) and not @has_taken(request) { result.has(:unanswered(id)) }
+  }
+
   var found = List<Doubt>()
   if not @is_placed { found.push(:no_new_order) }
   for id in @unrequested {
@@ -326,16 +339,27 @@ pub fn Order.doubts(self) -> List<Doubt> {
   }
 
   for id, request in @requests {
-    if not @is_answered(request) { found.push(:unanswered(id)) }
+    if not @is_answered(id, request) { found.push(:unanswered(id)) }
   }
 
   found + @noticed
 }
 
-fn Order.is_answered(self, request: Request) -> Bool {
+fn Order.is_answered(self, id: Str, request: Request) -> Bool {
+  is_refused = if request.kind is :new_order {
+    @ending is :rejected
+  } else {
+    request.answer is :refused
+  }
+
+  @has_taken(request) or (is_refused and not @sendings.outstanding.has(id))
+}
+
+// Whether the exchange accepted some sending of the request.
+fn Order.has_taken(self, request: Request) -> Bool {
   match request.kind {
-    :new_order => @is_accepted or @ending is not none
-    :amend(_) => request.answer is not none
-    :cancel => request.answer is not none or @ending is :canceled
+    :new_order => @is_accepted or @ending is not none | :rejected
+    :amend(_) => request.answer is :confirmed
+    :cancel => @ending is :canceled
   }
 }

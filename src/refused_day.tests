@@ -78,8 +78,10 @@ fn RefusedDay.refuse(edit self) {
     else => "35=8|{ids}|17=K{@refusals.size}|150=8|39=8"
   }
 
+  // It has a tick of its own, as nothing else orders it among the other link's messages.
   @second += 1
   @sent.push(@send(false, session, fields))
+  @second += 1
   @refusals.push(@sendings)
 }
 

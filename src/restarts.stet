@@ -126,7 +126,7 @@ pub fn split(session: [read Message], logons: Logons) -> List<Stretch> {
     if current.is_ended_by(message, logons) {
       // If number 1 was lost, it may have been sent at any time since the last message.
       first = if message.stamp.number == 1 { message } else { current.last() }
-      next = Stretch { began: first.transmitted }
+      next = Stretch { began: first.stamp.transmitted }
       ended.push(replace(edit current, next))
     }
 
@@ -152,7 +152,7 @@ fn Stretch.is_fresh_resend(self, message: Message) -> Bool {
   newest = @newest else return false
   message.stamp.is_resend
     and (message.stamp.place.link == newest.stamp.place.link
-      or message.transmitted > newest.transmitted)
+      or message.stamp.transmitted > newest.stamp.transmitted)
 }
 
 fn Stretch.holder(self, number: SequenceNumber) -> read Message? {
@@ -184,7 +184,7 @@ fn Stretch.is_ended_by(self, message: Message, logons: Logons) -> Bool {
   if @holder(number) is some(holder) { return clash(holder, message) }
   message.body is :logon
     or logons.is_reset(message)
-    or (number < @lowest and message.transmitted > @last().transmitted)
+    or (number < @lowest and message.stamp.transmitted > @last().stamp.transmitted)
 }
 
 pub spec fn count_at(place: Place, messages: [read Message]) -> Int {

@@ -76,7 +76,7 @@ fn merged(a: [read Message], b: [read Message]) -> List<read Message> {
 }
 
 fn precedes(a: Message, b: Message, last: read Message?) -> Bool {
-  if a.transmitted != b.transmitted { return a.transmitted < b.transmitted }
+  if a.stamp.transmitted != b.stamp.transmitted { return a.stamp.transmitted < b.stamp.transmitted }
   (not carries_on(a, last), a.stamp.number) < (not carries_on(b, last), b.stamp.number)
 }
 
