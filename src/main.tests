@@ -1061,6 +1061,10 @@ test "a resend stands for its original, if that was lost" with scenarios {
   })
 }
 
+test "a reject doesn't end an order that only has its number" with scenarios {
+  expect_golden_report(each("reject-after-restart", "reject-of-another-message"), 0)
+}
+
 // These logs have a golden statement, and the report that it gives.
 fn expect_golden_check(name: Str, exit_code: u8) {
   with_tool(() => {
