@@ -9,6 +9,7 @@ import ./plain_day { Wire, value_of, without }
 import ./plain_sendings
 import ./plain_statement { PlainRow }
 import ./refused_day { Request }
+import ./rejected_day
 import ./samples { from_firm, line, timestamp }
 import ./trading_day
 
@@ -812,6 +813,21 @@ test "links that count side by side have a session each, though many logons are 
 fn places_in(text: Str) -> List<Text> {
   found = text.words().filter(word => word.starts_with("microwave:") or word.starts_with("fiber:"))
   found.map(word => Text(word)).sorted()
+}
+
+test "across moves and restarts, a reject is only in the history of the order that it's about" (
+  seed: u64,
+  layout: Layout,
+) with scenarios {
+  day = rejected_day.play(seed, layout)
+  with_tool(() => {
+    histories = run(day.links.logs[0], day.links.logs[1]).stdout.split_text("\n\n").list()
+    for order, places in day.rejected_at {
+      rows = histories[order].lines().filter(text => text.contains(" rejected \"No "))
+      expect histories[order].starts_with("Order C{order}:")
+      expect places_in(rows.join("\n")) == places.sorted()
+    }
+  })
 }
 
 // The history has each of the order's lines once, and no others. If the clock tells its messages

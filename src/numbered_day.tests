@@ -250,6 +250,14 @@ fn NumberedDay.counter_of(self, direction: Direction) -> Int {
   Int(direction) + if @layout == :separate { 2 * @link } else { 0 }
 }
 
+// Which message a number stands for: its session, that session's restarts so far, and the number.
+pub data Numbered { counter: Int, side: Int, number: Int }
+
+pub fn NumberedDay.last_from_firm(self) -> Numbered {
+  counter = @counter_of(:outward)
+  Numbered { counter, side: @counters[counter].restarts, number: @counters[counter].sent }
+}
+
 // Returns the places of its copies, of which there are none if it was lost.
 pub fn NumberedDay.send(
   edit self,
