@@ -1,12 +1,7 @@
 # Notes
 
 ## Open questions
-- Should a reject name a request from before a restart? Today it does, as the ticket says "the last
-  before it in the same log". So if it's really for a heartbeat, or for a request that was lost or
-  can't be read, an older order with that number is printed as rejected. Only a gap would mark it.
-- Should a reject name a request from a SenderCompID other than its own TargetCompID? The ticket's
-  words allow it, but today it doesn't. Where two sessions share a log, that would put one order's
-  reject in another's history, against rule 4.
+None.
 
 ## Rules that must always hold
 1. A fill counts once, however often it's repeated and on whichever links.
@@ -33,6 +28,7 @@
 15. A session or business reject never changes an order's fills. One that names no request changes no
     history, and only counts toward the sequence numbers.
 16. One refusal never answers two sendings of a request.
+17. A restart never silently puts one order's message in another's history.
 
 ## Other rules
 - A log that starts above number 1 was started mid-session. That's no gap, unless it carries on the
@@ -93,8 +89,12 @@
 - An order is uncertain if it's accepted under two OrderIDs, unless it was done for the day between.
 - A reject (35=3 or j) is a copy of the last one for its ClOrdID with the same Text, unless one log
   shows that they were first sent at two times. It's never a copy of a report or a cancel reject.
-- A resent reject is a copy of the one in its log with its RefSeqNum and its OrigSendingTime, even if
-  that number has been used for another request since.
+- A resent reject's original has its CompIDs, its RefSeqNum and its OrigSendingTime, or if it gives no
+  time, is the last with its Text. That's looked for in its own log, and then in the other. If there's
+  none, the resend is on the side of a restart that its OrigSendingTime gives.
+- A restart in either direction comes between a message and a reject, whichever log shows it. But a
+  request that follows the firm's restart is on the new side, even before the exchange's logon.
+- A reject never names a message from its own sender, even where there are no TargetCompIDs.
 - A reject can name a request that can't be used, but not an unreadable line. The order stays
   uncertain, as it does after the usual rejection.
 - A reject with two RefSeqNums names nothing, and one with two Texts shows neither. Its TransactTime
@@ -140,6 +140,8 @@
 - A gap doesn't mark the orders that had finished. A lost or garbled bust of a filled order leaves it
   printed as filled, with only the gap listed, unless a statement is given.
 - A lost logon shows no restart if the next number is past all of those before it, so there's no break.
+- A reject that's first seen after the firm's restart, and before the exchange's, names nothing from
+  before them. That request has no answer.
 - Gap fills are trusted to skip only session messages. If one skips a report, no gap is listed.
 - The clocks are trusted in two cases where the lines show no order. A resend that was first sent just
   as the clock was set back is placed too early, so an earlier correction can win with no flag. And if

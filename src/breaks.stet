@@ -83,7 +83,7 @@ fn for_good(ends: [Activity]) -> List<Break> {
 }
 
 fn Activity.as_break(self, next: Activity?) -> Break {
-  other = if @last.link is :microwave { Link.fiber } else { Link.microwave }
+  other = @last.link.other()
   next_line = if next is some(run) { run.first_lines[Int(other)] } else { Int.max_value() }
   Break { place: @last, time: @last_sent, next_line }
 }

@@ -4,6 +4,10 @@ import ./values { Price, Quantity, Time }
 
 pub type Link = microwave | fiber
 
+pub fn Link.other(self) -> Link {
+  if self is :microwave { :fiber } else { :microwave }
+}
+
 pub data Place { link: Link, line: Int }
 
 pub fn Place.text(self) -> Text { "{@link.name}:{@line}" }

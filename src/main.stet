@@ -40,9 +40,11 @@ fn read_statement(options: Options) -> List<Row>? {
   statement.parse(io.read((try options.statement).path()))
 }
 
-fn find_losses(microwave: LinkLog, fiber: LinkLog) -> (gaps.Index, silence.Index) {
+// The gaps, the breaks, and the rejections that session and business rejects stand for.
+fn follow_sessions(microwave: LinkLog, fiber: LinkLog) -> (gaps.Index, silence.Index, List<Event>) {
   runs = sessions.runs(microwave.messages, fiber.messages)
-  (gaps.find(microwave, fiber, runs), silence.Index.new(breaks.find(runs)))
+  rejections = rejects.find(microwave.messages, fiber.messages, runs)
+  (gaps.find(microwave, fiber, runs), silence.Index.new(breaks.find(runs)), rejections)
 }
 
 // No row can be placed until every order is known. So the histories are built once just for their
@@ -54,9 +56,8 @@ fn match_rows(rows: [Row], all: [Event], lost: gaps.Index, broken: silence.Index
 }
 
 fn write_report(take microwave: LinkLog, take fiber: LinkLog, rows: List<Row>?) -> Summary {
-  (lost, broken) = find_losses(microwave, fiber)
+  (lost, broken, rejections) = follow_sessions(microwave, fiber)
   var totals = Summary.new(lost.gaps, microwave.damage + fiber.damage), all = List<Event>()
-  rejections = rejects.find(microwave.messages, fiber.messages)
   microwave.move_events_to(edit all)
   fiber.move_events_to(edit all)
   all.append(rejections)

@@ -14,6 +14,7 @@ pub data Run {
   until: Time,
   lowest: SequenceNumber,
   holes: List<Hole>,
+  repeats: List<Place>,  // Its messages that came again after a later restart.
   fit: Fit,
   activity: Activity,
 }
@@ -80,6 +81,7 @@ fn run_of(
     until: by_number[by_number.size - 1].numbered_at(),
     lowest,
     holes,
+    repeats: stretch.repeats.map(message => message.stamp.place),
     fit: Fit {
       breaks: holes.size + Int(before_log > 0) + clashes + bare_restarts + 2 * side_by_side,
       unseen: before_log + holes.sum(hole => hole.last - hole.first + 1),

@@ -13,7 +13,7 @@ data Reject { body: Text, second: Int, about: Placed?, is_shown: Bool, dropped: 
 pub type RejectedDay {
   rng: random.Rng,
   placed: Map<Numbered, Placed> = Map(),
-  rejects: List<Reject> = [],
+  rejects: List<Reject> = [],  // Those that haven't been resent.
   pub readonly links: NumberedDay,
   pub readonly rejected_at: List<List<Text>> = [],  // The lines that reject each order, C0 and on.
 }
@@ -47,7 +47,7 @@ fn RejectedDay.reject(edit self) {
   last = @links.last_from_firm()
   number = max(1, last.number - @rng.below(4))
   var reject = Reject {
-    body: "35=3|45={number}|58=No {@rejects.size}",
+    body: "35=3|45={number}|58=No {@links.next_second()}",
     second: @links.next_second(),
     about: @placed.get(Numbered { ..last, number }),
     is_shown: false,
@@ -68,7 +68,7 @@ fn RejectedDay.reject(edit self) {
 
 fn RejectedDay.resend(edit self) {
   if @rejects.is_empty() { return }
-  reject = copy @rejects[@rng.below(@rejects.size)]
+  reject = @rejects.remove(@rng.below(@rejects.size))
   is_dated = reject.dropped is not none or @rng.chance(0.5)
   places = if reject.dropped is some(dropped) {
     @links.resend(dropped)

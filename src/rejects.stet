@@ -1,19 +1,22 @@
 // Turns each session or business reject into the usual rejection of the request that it names.
 import ./events { Action, Event, Link, Report, SequenceNumber, Stamp }
-import ./messages { Message, no_receiver }
+import ./messages { Message, Route, no_receiver }
+import ./numbering { Run }
+import ./sides { Sides }
 import ./values { Time }
 
-pub fn find(microwave: [Message], fiber: [Message]) -> List<Event> {
+pub fn find(microwave: [Message], fiber: [Message], runs: [Run]) -> List<Event> {
   // A reject is never taken for a fill, a correction, a bust or a change of the terms.
   claim result.all(event => only_rejects(event))
 
   // Each reject that names a request gives one event, and logs with no rejects give none.
-  claim result.size == named_requests(microwave).size + named_requests(fiber).size
+  claim result.size == all_rejects(microwave, fiber, runs).count(each => each.request() is not none)
   claim if not (microwave + fiber).any(message => message.body is :reject(_, _)) {
     result.is_empty()
   }
 
-  var found = in_log(microwave) + in_log(fiber)
+  var found = all_rejects(microwave, fiber, runs)
+    .filter_map(each => rejection(try each.request(), each.message.stamp, each.text))
   first_sent = first_sendings(found)
   for edit event in found {
     event.happened = first_sent.get((said(event), event.happened)) else panic("each was dated")
@@ -52,65 +55,143 @@ fn first_sendings(found: [Event]) -> Map<(Said, Time), Time> {
   first_sent
 }
 
-fn in_log(log: [Message]) -> List<Event> {
-  claim result.size == named_requests(log).size and result.all(event => only_rejects(event))
+// A reject, its RefSeqNum and its Text, and the message that it names.
+data Reject { message: read Message, number: SequenceNumber, text: Str?, named: read Message? }
 
-  var found = List<Event>(), originals = Map<(Str, SequenceNumber, Time), Size>()
-  for at, named in named_requests(log) {
-    Message { stamp, route, .. } = log[at]
-    (:reject(number, text), :event(request)) =
-      (log[at].body, log[named].body) else panic("a reject names a request")
+fn Reject.request(self) -> read Event? {
+  if (try @named).body is :event(event) and event.kind.is_request() { event } else { none }
+}
 
-    // The number may have been used for another request since the original was sent.
-    key = (route.receiver[..], number, stamp.sent)
-    if stamp.is_resend and originals.get(key) is some(first) {
-      found.push(Event { ..found[first], stamp })
-    } else {
-      originals[key] = found.size
-      found.push(rejection(request, stamp, text))
-    }
+fn all_rejects(microwave: [Message], fiber: [Message], runs: [Run]) -> List<Reject> {
+  var all = in_log(microwave, :microwave, runs) + in_log(fiber, :fiber, runs)
+  follow_originals(edit all)
+  all
+}
+
+fn in_log(log: [Message], link: Link, runs: [Run]) -> List<Reject> {
+  claim result.size == log.count(message => message.body is :reject(_, _))
+
+  var found = List<Reject>()
+  if not log.any(message => message.body is :reject(_, _)) { return found }
+  named = named_messages(log, Sides.new(runs, link))
+  for at, message in log {
+    :reject(number, text) = message.body else continue
+    found.push(Reject {
+      message,
+      number,
+      text,
+      named: if named.get(at) is some(other) { log[other] } else { none },
+    })
   }
 
   found
 }
 
-// For each reject that names a request, the position of that request.
-fn named_requests(log: [Message]) -> Map<Size, Size> {
-  claim every at: Size {
-    result.get(at) == if at < log.size { named_by(log[at], log[..at]) } else { none }
+// What a resend shows of its original.
+type Clue = first_sent(Time) | text(Str?)
+
+// A resend names what its original does, since the number may have been used again. If the original
+// is in the other log and names nothing there, a resend that gives its time goes by its own log.
+fn follow_originals(edit all: List<Reject>) {
+  claim all.size == (old all).size
+  claim every at, each in all {
+    identical(each, (old all)[at]) or each.message.stamp.is_resend
   }
 
-  var named = Map<Size, Size>()
-  if not log.any(message => message.body is :reject(_, _)) { return named }
-
-  // Each request is kept under the two receivers that its reject may have.
-  var latest = Map<(Str, SequenceNumber), Size>()
-  for at, message in log {
-    invariant every receiver: Text {
-      every number: SequenceNumber {
-        latest.get((receiver, number)) == last_request(log[..at], receiver, number)
+  if not all.any(each => each.message.stamp.is_resend) { return }
+  var as_sent = List.filled_by(all.size, at => at)
+  as_sent.sort_by(at => (all[at].message.stamp.sent, all[at].message.stamp.is_resend))
+  var originals = Map<(Link, u32, SequenceNumber, Clue), Size>()
+  for at in as_sent {
+    Reject { message, number, text, .. } = copy all[at]
+    Stamp { place, route_hash, sent, is_resend, is_dated, .. } = message.stamp
+    if is_resend {
+      clue: Clue = if is_dated { :first_sent(sent) } else { :text(text) }
+      var original = originals.get((place.link, route_hash, number, clue))
+      if original is none
+          and originals.get((place.link.other(), route_hash, number, clue)) is some(other)
+          and (all[other].named is not none or not is_dated) {
+        original = other
       }
+
+      if original is some(first) { all[at] = Reject { ..all[first], message } }
+    }
+
+    originals[(place.link, route_hash, number, :first_sent(sent))] = at
+    originals[(place.link, route_hash, number, :text(text))] = at
+  }
+}
+
+// For each reject that names a message, the position of that message.
+fn named_messages(log: [Message], sides: Sides) -> Map<Size, Size> {
+  claim every at: Size {
+    result.get(at) == if at < log.size { named_by(log[at], log[..at], sides) } else { none }
+  }
+
+  var named = Map<Size, Size>(), latest = Map<Numbered, Size>(), routes = Set<Route>()
+  for at, message in log {
+    invariant every key, position in latest {
+      position < at and numbered(log[position], sides) == key and routes.has(key.route)
+    }
+
+    invariant every other in 0..at {
+      latest.get(numbered(log[other], sides)) is some(position) and other <= position
     }
 
     invariant every other: Size {
-      named.get(other) == if other < at { named_by(log[other], log[..other]) } else { none }
+      named.get(other) == if other < at { named_by(log[other], log[..other], sides) } else { none }
     }
 
-    Message { stamp, route, body, .. } = message
-    if body is :event(event) and event.kind is :new_order | :amendment | :cancel {
-      latest[(route.sender, stamp.number)] = at
-      latest[(no_receiver, stamp.number)] = at
-    } else if body is :reject(number, _)
-        and latest.get((route.receiver, number)) is some(request)
-        and log[request].route.sender != route.sender {
-      named[at] = request
+    if message.body is :reject(number, _) {
+      found = rejectable(message.route, routes).filter_map(route => try latest.get(Numbered {
+        route,
+        side: sides.count(route, message),
+        number,
+      }))
+
+      prove every other in found { other < at and fits(message, number, log[other], sides) }
+      prove every other in 0..at {
+        if fits(message, number, log[other], sides) { found.any(later => other <= later) }
+      }
+
+      if found.max() is some(last) and not sides.restarts_between(log[last], message) {
+        named[at] = last
+      }
     }
+
+    routes.add(message.route)
+    latest[numbered(message, sides)] = at
   }
 
   named
 }
 
-fn rejection(request: Event, stamp: Stamp, text: Text?) -> Event {
+// A number, on one side of its route's restarts.
+data Numbered { route: read Route, side: Int, number: SequenceNumber }
+
+fn numbered(message: Message, sides: Sides) -> Numbered {
+  Message { route, stamp, .. } = message
+  Numbered { route, side: sides.count(route, message), number: stamp.number }
+}
+
+// The routes whose messages a reject on this one may be for.
+fn rejectable(reply: Route, seen: Set<Route>) -> List<Route> {
+  claim every route in result { replies_to(reply, route) }
+  claim every route in seen {
+    if replies_to(reply, route) { result.has(route) }
+  }
+
+  Route { sender, receiver } = reply
+  routes: List<Route> = if receiver == no_receiver {
+    seen.keys().filter(route => route.receiver == sender or route.receiver == no_receiver)
+  } else {
+    [reply.reversed(), Route { sender: receiver, receiver: no_receiver }]
+  }
+
+  routes.filter(route => route.sender != sender)
+}
+
+fn rejection(request: Event, stamp: Stamp, text: Str?) -> Event {
   // Refusing an amendment or a cancel never ends the order.
   claim only_rejects(result) and (result.action is :refusal) == (request.kind is not :new_order)
   claim result.id == request.id
@@ -137,18 +218,22 @@ spec fn only_rejects(event: Event) -> Bool {
   event.action is :refusal or event.report()?.effect is :rejected(_)
 }
 
-// The position of the request that a message rejects, unless the firm sent that message too.
-spec fn named_by(message: Message, earlier: [Message]) -> Size? {
-  :reject(number, _) = message.body else return none
-  at = try last_request(earlier, message.route.receiver, number)
-  if earlier[at].route.sender == message.route.sender { none } else { at }
+// The position of the message that a reject names.
+spec fn named_by(reject: Message, earlier: [Message], sides: Sides) -> Size? {
+  :reject(number, _) = reject.body else return none
+  at = try earlier.find_last_where(message => fits(reject, number, message, sides))
+  if sides.restarts_between(earlier[at], reject) { none } else { at }
 }
 
-spec fn last_request(earlier: [Message], sender: Str, number: Int) -> Size? {
-  earlier.find_last_where(message => {
-    message.stamp.number == number
-      and (sender == no_receiver or sender == message.route.sender)
-      and message.body is :event(event)
-      and event.kind is :new_order | :amendment | :cancel
-  })
+spec fn fits(reject: Message, number: Int, message: Message, sides: Sides) -> Bool {
+  message.stamp.number == number
+    and replies_to(reject.route, message.route)
+    and sides.count(message.route, message) == sides.count(message.route, reject)
+}
+
+// A missing TargetCompID rules nothing out, but nobody rejects a message of their own.
+spec fn replies_to(reply: Route, sent: Route) -> Bool {
+  sent.sender != reply.sender
+    and (sent.receiver == no_receiver or sent.receiver == reply.sender)
+    and (reply.receiver == no_receiver or reply.receiver == sent.sender)
 }

@@ -2,6 +2,7 @@ import ./gaps
 import ./histories
 import ./logs { LinkLog }
 import ./samples { at, from_firm, line, timestamp }
+import ./sessions
 import ./silence
 
 fn logs_of(microwave: [Text], fiber: [Text]) -> (LinkLog, LinkLog) {
@@ -14,7 +15,7 @@ fn logs_of(microwave: [Text], fiber: [Text]) -> (LinkLog, LinkLog) {
 
 fn found_in(microwave: [Text], fiber: [Text] = []) -> List<Event> {
   (first, second) = logs_of(microwave, fiber)
-  find(first.messages, second.messages)
+  find(first.messages, second.messages, sessions.runs(first.messages, second.messages))
 }
 
 fn rejected_ids(microwave: [Text], fiber: [Text] = []) -> List<Text> {
@@ -25,9 +26,11 @@ const order_a = line(2, 1, "35=D|11=A|38=100")
 const order_b = line(2, 5, "35=D|11=B|38=100")
 const reject = line(7, 9, "35=3|45=2")
 
-test "a reject names the last request before it in its own log" {
+test "a reject names the last message before it in its own log" {
   expect rejected_ids([order_a, order_b, reject, order_a]) == ["B"]
-  expect rejected_ids([order_a, from_firm(2, 5, "35=0"), line(2, 6, "35=9|11=C"), reject]) == ["A"]
+  expect rejected_ids([order_a, line(2, 6, "35=9|11=C"), reject]) == ["A"]
+  expect rejected_ids([order_a, from_firm(2, 5, each("35=0", "35=4|43=Y|123=Y|36=3")), reject])
+    .is_empty()
   expect rejected_ids([reject, order_a]).is_empty()
   expect rejected_ids([order_a], [reject]).is_empty()
 }
@@ -66,9 +69,64 @@ test "a reject doesn't name a request from another session in its log" {
   expect rejected_ids([other, reject]).is_empty()
 }
 
+test "a reject only names a message that was sent to its sender, or doesn't say to whom" {
+  expect rejected_ids([order_a, order_b.replace("56=EXCH", "56=GW"), reject]) == ["A"]
+  expect rejected_ids([order_a, order_b.replace("56=EXCH|", ""), reject]) == ["B"]
+  log = [order_a, line(2, 2, "35=0"), reject]
+  expect rejected_ids(log.map(text => text.replace("56=EXCH|", "").replace("56=FIRM|", "")))
+    == ["A"]
+}
+
+const accepted_a: List<Text> = [
+  from_firm(1, 0, "35=A"),
+  line(1, 0, "35=A"),
+  order_a,
+  line(2, 2, "35=8|11=A|150=0"),
+]
+
+const firm_logon = from_firm(1, 4, "35=A")
+const exchange_logon = line(1, 6, "35=A")
+const next_reject = line(2, 9, "35=3|45=2")
+
+test "a reject names nothing from before a restart, whichever logon shows it" {
+  logons: List<Text> = each([firm_logon], [exchange_logon], [firm_logon, exchange_logon])
+  target = each("56=FIRM|", "")
+  last = if logons == [exchange_logon] {
+    next_reject
+  } else {
+    next_reject.replace("56=FIRM|", target)
+  }
+
+  expect rejected_ids(accepted_a + logons + [last]).is_empty()
+}
+
+test "a reject names a request that's sent before the exchange's logon is seen" {
+  (firm, exchange) = (each([firm_logon][..], []), each([exchange_logon][..], []))
+  expect rejected_ids(accepted_a + firm + [order_b] + exchange + [next_reject]) == ["B"]
+}
+
+test "a reject passes over a message that's repeated from before a restart" {
+  repeat = each(order_a, line(2, 8, "35=D|11=A|38=100|43=Y|122={timestamp(1)}"))
+  expect rejected_ids(accepted_a + [firm_logon, order_b, exchange_logon, repeat, next_reject])
+    == ["B"]
+}
+
+test "a resend names nothing if its original doesn't, or came before the session began" {
+  resend = line(2, 9, "35=3|45=2|97=Y|122={timestamp(3)}")
+  again: List<Text> = [firm_logon, order_b, exchange_logon, resend]
+  expect rejected_ids([from_firm(2, 1, "35=H|11=A"), line(2, 3, "35=3|45=2")] + again).is_empty()
+  expect rejected_ids(again).is_empty()
+}
+
 test "a resend stays with its original, though the number has been used again" {
   resend = line(3, 9, "35=3|45=2|{each("43=Y", "97=Y")}|122={timestamp(2)}")
   expect rejected_ids([order_a, line(2, 2, "35=3|45=2"), order_b, resend]) == ["A", "A"]
+}
+
+test "a resend on the other link stays with its original, and keeps its Text" {
+  resend = line(3, 9, "35=3|45=2|97=Y|122={timestamp(2)}")
+  found = found_in([order_a, line(2, 2, "35=3|45=2|58=No")], [order_b, resend])
+  expect found.size == 2 and found.all(event => event.id == "A" and event.text == "No")
 }
 
 test "copies have the time when the first was sent, though only a resend shows it" {
@@ -91,7 +149,8 @@ test "a request that's rejected twice has two rejects, whichever links have copi
 // Each message has the next number, and is sent a second after the one before.
 fn histories_of(bodies: [Str]) -> List<histories.History> {
   (log, _) = logs_of(List.filled_by(bodies.size, at => line(at + 1, at, bodies[at])), [])
-  var all = find(log.messages, []), built = List<histories.History>()
+  var all = find(log.messages, [], sessions.runs(log.messages, []))
+  var built = List<histories.History>()
   log.move_events_to(edit all)
   histories.each_history(all, gaps.Index.new([]), silence.Index.new([]), each => built.push(each))
   built
