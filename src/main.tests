@@ -1081,6 +1081,58 @@ test "a reject doesn't end an order that only has its number" with scenarios {
   expect_golden_report(each("reject-after-restart", "reject-of-another-message"), 0)
 }
 
+test "a refused order that reuses a ClOrdID doesn't get the other order's fill" with scenarios {
+  expect_golden_report("reused-id", 0)
+}
+
+// Each side numbers its own messages, and each is sent a second after the one before.
+fn log_of(bodies: [Str]) -> List<Text> {
+  var wire = Wire.new(0)
+  for at, body in bodies { wire.add(body, at + 1) }
+  wire.lines
+}
+
+// The first line of each history.
+fn expect_headings(bodies: [Str], headings: [Str]) {
+  with_tool(() => {
+    output = run(log_of(bodies), []).stdout
+    expect output.lines().filter(text => text.starts_with("Order ")) == headings
+  })
+}
+
+const amended_to_b = [
+  new_order,
+  acceptance,
+  "35=G|11=B|41=A|38=100|44=11",
+  "35=8|11=B|41=A|37=X|17=L|150=5",
+]
+
+const bolt_as_b = "35=D|11=B|54=2|55=BOLT|38=100|44=7"
+const fill_of_b = "35=8|11=B|150=F|17=E1|32=100|31=11"
+
+test "nor does it if it came first" with scenarios {
+  expect_headings(
+    [bolt_as_b, each("35=3|45=2", "35=8|11=B|17=J|150=8")] + amended_to_b + ["{fill_of_b}|37=X"],
+    ["Order B: sell BOLT, rejected", "Order A: buy ACME, filled"],
+  )
+}
+
+test "a refused amendment doesn't get the fill of an order from before the logs" with scenarios {
+  refusal = each("35=9|11=B|41=A", "35=9|11=B", "35=j|45=3", "35=8|11=B|17=J|150=8")
+  expect_headings(
+    [new_order, acceptance, "35=G|11=B|41=A|38=50", refusal, "{fill_of_b}|37=Y"],
+    ["Order A: buy ACME, open", "Order B: ?, partly filled [UNCERTAIN]"],
+  )
+}
+
+test "both orders are uncertain if a report's OrderID doesn't settle it" with scenarios {
+  unsettled = fill_of_b + each("", "|37=Z")
+  expect_headings(amended_to_b + [bolt_as_b, "35=3|45=4", unsettled], [
+    "Order A: buy ACME, filled [UNCERTAIN]",
+    "Order B: sell BOLT, rejected [UNCERTAIN]",
+  ])
+}
+
 // These logs have a golden statement, and the report that it gives.
 fn expect_golden_check(name: Str, exit_code: u8) {
   with_tool(() => {

@@ -19,9 +19,14 @@ pub fn Wire.new(second: Int) -> Wire {
 }
 
 pub fn Wire.send(edit self, sent: Sent, second: Int, more_fields: Str = "") {
-  edit number = @numbers[Int(sent.is_from_firm())]
+  @add("{sent.fields}{more_fields}", second)
+}
+
+pub fn Wire.add(edit self, fields: Str, second: Int) {
+  is_from_firm = ["35=D", "35=F", "35=G"].any(kind => fields.starts_with(kind))
+  edit number = @numbers[Int(is_from_firm)]
   number += 1
-  @lines.push(line(number, second, "{sent.fields}{more_fields}"))
+  @lines.push(line(number, second, fields))
 }
 
 // The number of the firm's last message.
