@@ -10,6 +10,7 @@ import ./plain_sendings
 import ./plain_statement { PlainRow }
 import ./refused_day { Request }
 import ./rejected_day
+import ./reused_day
 import ./samples { from_firm, line, timestamp }
 import ./trading_day
 
@@ -627,6 +628,19 @@ test "a request has no answer exactly if it was sent more often than it was refu
     }
 
     expect stdout.contains("  final: 100 at 10.00, filled 0, open {open}")
+  })
+}
+
+test "a refused request gives the same report with another order's ClOrdID as with a fresh one" (
+  seed: u64,
+) with scenarios {
+  with_tool(() => {
+    var fresh = run(reused_day.log(seed, is_fresh: true), [])
+    for digit in 1..=9 {
+      fresh.stdout = fresh.stdout.replace(" F{digit}", " C{digit}")
+    }
+
+    expect run(reused_day.log(seed, is_fresh: false), []) == fresh
   })
 }
 
