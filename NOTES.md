@@ -28,7 +28,7 @@ None.
 15. A session or business reject never changes an order's fills. One that names no request changes no
     history, and only counts toward the sequence numbers.
 16. One refusal never answers two sendings of a request.
-17. A restart never silently puts one order's message in another's history.
+17. A restart or a refused request never silently puts one order's message in another's history.
 
 ## Other rules
 - A log that starts above number 1 was started mid-session. That's no gap, unless it carries on the
@@ -70,6 +70,13 @@ None.
   report. If one doesn't say, the other is used, and then the earlier value.
 - The exchange's OrderID links identifiers too, but two new orders with different ClOrdIDs are never
   joined.
+- Where a refused request shares its ClOrdID, an OrigClOrdID with that value names the order that was
+  accepted under it, or else the one that wasn't refused. A report's own OrigClOrdID outranks its OrderID.
+- A refusal there with no OrigClOrdID is for a request that's still waiting, even if it has the other
+  order's OrderID. If two are waiting and its OrderID doesn't choose, both orders are uncertain.
+- A report under a refused amendment's or cancel's ClOrdID shows an order from before the logs if it
+  has another OrderID than that request's order. One with no OrderID does too, and marks both, unless
+  it's a status report. A pending report never does.
 - Placeholders link nothing. Those are an OrderID of NONE or 0, an OrigClOrdID of NONE, and on an
   execution report a ClOrdID of NONE beside an OrderID, or an OrigClOrdID of 0 unless it's a
   replacement.
@@ -142,6 +149,8 @@ None.
 - A lost logon shows no restart if the next number is past all of those before it, so there's no break.
 - A reject that's first seen after the firm's restart, and before the exchange's, names nothing from
   before them. That request has no answer.
+- A ClOrdID is only sorted out between two orders if the logs have a refusal under it. If that's lost,
+  its reports go to one of them, and only a gap, a break or an unanswered request marks them.
 - Gap fills are trusted to skip only session messages. If one skips a report, no gap is listed.
 - The clocks are trusted in two cases where the lines show no order. A resend that was first sent just
   as the clock was set back is placed too early, so an earlier correction can win with no flag. And if

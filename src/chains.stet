@@ -142,16 +142,24 @@ fn link(events: [Event]) -> Chains {
 fn home(event: Event) -> Identifier {
   claim result == subject(event)
 
-  if event.action is not :new_order(_) and event.previous_id is some(id) { return :firm(id) }
+  if event.filing is :apart and event.id is some(id) { return :reused(id) }
+  if event.action is not :new_order(_) {
+    is_by_id = event.filing is :by_id
+    if event.previous_id is some(id) and (is_by_id or event.id != id) { return :firm(id) }
+    if not is_by_id and event.exchange_id is some(id) { return :exchange(id) }
+  }
+
   if event.id is some(id) { return :firm(id) }
   :exchange(event.exchange_id else panic("an event with no identifier isn't decoded"))
 }
 
-fn own_id(event: Event) -> Identifier? { :firm(try event.id) }
+fn own_id(event: Event) -> Identifier? {
+  if event.filing is :by_id { :firm(try event.id) } else { none }
+}
 
 // This bridges an amendment whose messages are all lost. Rejections are left out, since exchanges
 // put all sorts of placeholders in them.
-fn exchange_id(event: Event) -> Identifier? {
+pub fn exchange_id(event: Event) -> Identifier? {
   :report(report) = event.action else return none
   if report.effect is :rejected(_) { return none }
   :exchange(try event.exchange_id)
@@ -161,14 +169,26 @@ spec fn is_new_order(event: Event) -> Bool { event.action is :new_order(_) }
 
 // The identifier of the order that an event is about.
 spec fn subject(event: Event) -> Identifier {
-  named = if is_new_order(event) { event.id } else { event.previous_id else event.id }
+  if event.filing is :apart and event.id is some(id) { return :reused(id) }
+  named = if is_new_order(event) {
+    event.id
+  } else if event.filing is :by_id
+      or (event.previous_id is not none and event.previous_id != event.id) {
+    event.previous_id else event.id
+  } else if event.exchange_id is none {
+    event.id
+  } else {
+    none
+  }
+
   if named is some(id) { :firm(id) } else { :exchange(event.exchange_id else "") }
 }
 
 // Whether an event has this identifier in a field that counts.
 spec fn carries(event: Event, identifier: Identifier) -> Bool {
   identifier == subject(event) or match identifier {
-    :firm(id) => event.id == id
+    :firm(id) => event.id == id and event.filing is :by_id
+    :reused(_) => false
     :exchange(id) => {
       event.exchange_id == id
         and event.report() is some(report)

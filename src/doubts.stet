@@ -16,6 +16,7 @@ pub type Doubt =
   | unseen_total(place: Place, total: Int)
   | second_order(first: Place, second: Place)
   | unclear_rejection(place: Place)
+  | shared_id(id: Text)
   | unclear_order(first: Place, second: Place)
   | conflict(kept: Place, other: Place)
   | unreadable(place: Place, problem: Problem)
@@ -45,6 +46,7 @@ pub fn Doubt.description(self) -> Text {
         + "so there may be two orders"
     }
     :unclear_rejection(place) => "{place.text()} may reject the order, or only its second copy"
+    :shared_id(id) => "it shares {id} with another order, and a report may be about either"
     :unclear_order(first, second) => "{second.text()} may have come before {first.text()}"
     :conflict(kept, other) => "{other.text()} repeats {kept.text()} but says something else"
     :unreadable(place, problem) => "{place.text()} can't be used, as {problem.description()}"

@@ -41,7 +41,17 @@ pub data Event {
   progress: Progress? = none,  // OrdStatus
   kind: Kind,
   action: Action,
+  filing: Filing = :by_id,
+  contested: SharedId? = none,  // Some report under that identifier may be another order's.
 }
+
+// How an event finds its order.
+pub type Filing =
+  | by_id
+  | by_order  // Its ClOrdID is also another order's, so only its OrigClOrdID and OrderID count.
+  | apart     // It's about a new order whose ClOrdID belongs to another.
+
+pub type SharedId = client_id
 
 // The type of message, which is known even if it's unreadable. A reject is a session or business
 // one.

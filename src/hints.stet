@@ -7,7 +7,20 @@ import ./values { Quantity }
 pub fn doubts(entries: [Entry]) -> List<Doubt> {
   claim result.all(doubt => doubt is not :gap(_) | :broke_off(_))
 
-  unseen_progress(entries) + unseen_totals(entries) + second_orders(entries)
+  unseen_progress(entries) + unseen_totals(entries) + second_orders(entries) + shared_ids(entries)
+}
+
+fn shared_ids(entries: [Entry]) -> List<Doubt> {
+  claim result.all(doubt => doubt is :shared_id(_))
+
+  ids = entries.filter_map(entry => contested_id(entry.step.event))
+  Set.of(ids).keys().map(id => Doubt.shared_id(id))
+}
+
+fn contested_id(event: Event) -> Text? {
+  match try event.contested {
+    :client_id => event.id
+  }
 }
 
 // The exchange says that the order has got further than it ever does from that row on.

@@ -1,8 +1,9 @@
 // Identifiers, joined into a chain for each order.
 import graph { UnionFind }
 
-// The firm and the exchange choose their identifiers separately, so they may look alike.
-pub type Identifier = firm(Text) | exchange(Text)
+// The firm and the exchange choose their identifiers separately, so they may look alike. A new
+// order whose ClOrdID belongs to another order has it as `reused`.
+pub type Identifier = firm(Text) | exchange(Text) | reused(Text)
 
 pub type Chains {
   nodes: Map<Identifier, Size> = Map(),

@@ -11,6 +11,7 @@ import ./logs { LinkLog }
 import ./matches { Matches }
 import ./rejects
 import ./report
+import ./reuse
 import ./sessions
 import ./silence
 import ./statement { Row }
@@ -61,6 +62,7 @@ fn write_report(take microwave: LinkLog, take fiber: LinkLog, rows: List<Row>?) 
   microwave.move_events_to(edit all)
   fiber.move_events_to(edit all)
   all.append(rejections)
+  reuse.settle(edit all)
   matched = rows.map(given => match_rows(given, all, lost, broken))
   if matched is some(found) { totals.add_statement(found.strays) }
   io.with_stdout(add => {

@@ -256,7 +256,9 @@ fn Order.reject(edit self, event: Event, report: Report, is_duplicate: Bool) -> 
   }
 
   if is_about_change { return @refuse(event) }
-  if is_duplicate { return :duplicate_rejected }
+
+  // A duplicate of another order's ClOrdID is no second copy.
+  if is_duplicate and (@is_accepted or event.filing is not :apart) { return :duplicate_rejected }
   if @is_accepted and @was_sent_again {
     @noticed.push(:unclear_rejection(event.stamp.place))
     return :duplicate_rejected

@@ -25,10 +25,11 @@ pub fn find(microwave: [Message], fiber: [Message], runs: [Run]) -> List<Event> 
   found
 }
 
-data Said { is_of_change: Bool, id: Text?, text: Text? }
+data Said { is_of_change: Bool, id: Text?, previous_id: Text?, text: Text? }
 
 fn said(event: Event) -> Said {
-  Said { is_of_change: event.action is :refusal, id: event.id, text: event.text }
+  Event { id, previous_id, text, .. } = event
+  Said { is_of_change: event.action is :refusal, id, previous_id, text }
 }
 
 // When a reject was first sent, and the links whose logs have shown a time for it so far.
