@@ -1214,6 +1214,10 @@ test "both orders are uncertain if a report's OrderID doesn't settle it" with sc
   ])
 }
 
+test "a mass cancel's reports each go to their own order" with scenarios {
+  expect_golden_report("mass-cancel", 0)
+}
+
 // These logs have a golden statement, and the report that it gives.
 fn expect_golden_check(name: Str, exit_code: u8) {
   with_tool(() => {
