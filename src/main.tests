@@ -653,6 +653,47 @@ test "a rejected order keeps its reports, though another refusal echoes its Orde
   expect_report_of_fresh_ids(each(300, 4004682981927759))
 }
 
+// The day ends with two mass cancels, which may reuse a ClOrdID. Each report names its order in
+// some way, or else has that order's own ClOrdID. Some orders are from before the logs.
+fn log_with_mass_cancels(seed: u64, has_own_ids: Bool) -> List<Text> {
+  day = plain_day.play(seed)
+  var rng = random.new(seed), wire = Wire.new(0)
+  is_earlier = day.orders.map(_ => rng.chance(0.2))
+  for at, sent in day.sent {
+    if not (sent.fields.starts_with("35=D") and is_earlier[sent.order]) { wire.send(sent, at + 1) }
+  }
+
+  (second, reused) = (day.sent.size + 1, rng.below(day.orders.size))
+  ids: List<Text> = [
+    "M1",
+    if is_earlier[reused] or day.orders[reused].ending == "8" {
+      "M2"
+    } else {
+      day.orders[reused].id
+    },
+  ]
+  for id in ids { wire.add("35=q|11={id}|530=7", second) }
+  for at, order in day.orders {
+    if order.open() == 0 { continue }
+    (id, exchange_id) = (ids[rng.below(2)], "37={order.exchange_id}")
+    named = [exchange_id, "41={order.id}", "41={order.id}|{exchange_id}"][rng.below(3)]
+    wire.add(
+      "35=8|11={if has_own_ids { order.id } else { id }}|{named}|17=K{at}|150=4|39=4",
+      second,
+    )
+  }
+
+  wire.lines
+}
+
+test "a mass cancel gives the same report as canceling each order under its own ClOrdID" (seed: u64)
+    with scenarios {
+  with_tool(() => {
+    expect run(log_with_mass_cancels(seed, has_own_ids: false), [])
+      == run(log_with_mass_cancels(seed, has_own_ids: true), [])
+  })
+}
+
 // Some exchanges give the quantities that were asked for while an amendment is pending.
 fn echoing(sent: Sent) -> Sent {
   (quantity, _) = sent.after.request?.terms else return sent

@@ -23,7 +23,7 @@ pub fn Wire.send(edit self, sent: Sent, second: Int, more_fields: Str = "") {
 }
 
 pub fn Wire.add(edit self, fields: Str, second: Int) {
-  is_from_firm = ["35=D", "35=F", "35=G"].any(kind => fields.starts_with(kind))
+  is_from_firm = ["35=D", "35=F", "35=G", "35=q"].any(kind => fields.starts_with(kind))
   edit number = @numbers[Int(is_from_firm)]
   number += 1
   @lines.push(line(number, second, fields))

@@ -16,7 +16,7 @@ pub fn at(second: Int) -> Time {
 
 // Adds a header to fields such as "35=D|11=A". The sender follows from the message's type.
 pub fn line(number: Int, second: Int, body: Str) -> Text {
-  is_from_firm = ["35=D", "35=F", "35=G"].any(kind => body.starts_with(kind))
+  is_from_firm = ["35=D", "35=F", "35=G", "35=q"].any(kind => body.starts_with(kind))
   route = if is_from_firm { "49=FIRM|56=EXCH" } else { "49=EXCH|56=FIRM" }
   "8=FIX.4.4|{route}|34={number}|52={timestamp(second)}|{body}|"
 }
