@@ -28,7 +28,8 @@ None.
 15. A session or business reject never changes an order's fills. One that names no request changes no
     history, and only counts toward the sequence numbers.
 16. One refusal never answers two sendings of a request.
-17. A restart or a refused request never silently puts one order's message in another's history.
+17. A restart, a refused request or a mass cancel never silently puts one order's message in another's
+    history.
 
 ## Other rules
 - A log that starts above number 1 was started mid-session. That's no gap, unless it carries on the
@@ -77,6 +78,12 @@ None.
 - A report under a refused amendment's or cancel's ClOrdID shows an order from before the logs if it
   has another OrderID than that request's order. One with no OrderID does too, and marks both, unless
   it's a status report. A pending report never does.
+- A mass cancel is known by its request or by the exchange's answer (35=r). If both are missing, a
+  ClOrdID that cancels two orders is still taken for one, and they're uncertain for its missing request.
+- A mass cancel's refusal or pending report that names no order is in no history. Any other report that
+  names none gets an uncertain history of its own, under the mass cancel's ClOrdID.
+- If a mass cancel's report has only an OrderID that two orders were accepted under, both are uncertain.
+- If a mass cancel reuses a request's ClOrdID, only cancellations and pending reports are taken for its.
 - Placeholders link nothing. Those are an OrderID of NONE or 0, an OrigClOrdID of NONE, and on an
   execution report a ClOrdID of NONE beside an OrderID, or an OrigClOrdID of 0 unless it's a
   replacement.

@@ -48,10 +48,11 @@ pub data Event {
 // How an event finds its order.
 pub type Filing =
   | by_id
-  | by_order  // Its ClOrdID is also another order's, so only its OrigClOrdID and OrderID count.
-  | apart     // It's about a new order whose ClOrdID belongs to another.
+  | by_order     // Its ClOrdID is also another order's, so only its OrigClOrdID and OrderID count.
+  | apart        // It's about a new order whose ClOrdID belongs to another.
+  | mass_cancel  // As by_order, and its ClOrdID isn't one of its order's identifiers at all.
 
-pub type SharedId = client_id
+pub type SharedId = client_id | order_id
 
 // The type of message, which is known even if it's unreadable. A reject is a session or business
 // one.
@@ -114,6 +115,11 @@ pub table Ending | text: Str {
 }
 
 pub fn Event.is_request(self) -> Bool { @action is :new_order(_) | :amend(_) | :cancel }
+
+// Whether it has any identifier other than its ClOrdID.
+pub fn Event.names_order(self) -> Bool {
+  @exchange_id is not none or (@previous_id is not none and @previous_id != @id)
+}
 
 pub fn Event.is_refusal(self) -> Bool {
   @action is :refusal | :report(Report { effect: :rejected(_), .. })

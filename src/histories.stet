@@ -295,8 +295,10 @@ pub fn History.disagreements(self) -> List<Disagreement> {
 pub fn History.ids(self) -> List<Text> {
   var ids = Set<Text>()
   for entry in @entries {
-    if entry.step.event.previous_id is some(id) { ids.add(id) }
-    if entry.step.event.id is some(id) { ids.add(id) }
+    event = entry.step.event
+    if event.previous_id is some(id) { ids.add(id) }
+    if event.filing is :mass_cancel and event.names_order() { continue }
+    if event.id is some(id) { ids.add(id) }
   }
 
   ids.keys()

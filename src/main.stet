@@ -8,6 +8,7 @@ import ./gaps
 import ./histories
 import ./identifiers { Identifier }
 import ./logs { LinkLog }
+import ./mass_cancels
 import ./matches { Matches }
 import ./rejects
 import ./report
@@ -59,9 +60,11 @@ fn match_rows(rows: [Row], all: [Event], lost: gaps.Index, broken: silence.Index
 fn write_report(take microwave: LinkLog, take fiber: LinkLog, rows: List<Row>?) -> Summary {
   (lost, broken, rejections) = follow_sessions(microwave, fiber)
   var totals = Summary.new(lost.gaps, microwave.damage + fiber.damage), all = List<Event>()
+  mass_ids = Set.of(mass_cancels.ids_in(microwave.messages) + mass_cancels.ids_in(fiber.messages))
   microwave.move_events_to(edit all)
   fiber.move_events_to(edit all)
   all.append(rejections)
+  mass_cancels.file(edit all, mass_ids)
   reuse.settle(edit all)
   matched = rows.map(given => match_rows(given, all, lost, broken))
   if matched is some(found) { totals.add_statement(found.strays) }

@@ -1259,6 +1259,49 @@ test "a mass cancel's reports each go to their own order" with scenarios {
   expect_golden_report("mass-cancel", 0)
 }
 
+const two_orders = [new_order, acceptance, bolt_as_b, "35=8|11=B|37=Y|17=L|150=0"]
+const mass_cancel = "35=q|11=M|530=7"
+
+fn mass_report(order_id: Str, effect: Str = "4") -> Text { "35=8|11=M|37={order_id}|150={effect}" }
+
+test "a mass cancel may be pending, or refused for one order or as a whole" with scenarios {
+  refusal = each("35=9|11=M", "35=8|11=M|150=8|39=8") + each("|37=Y", "|41=B", "|37=NONE")
+  expect_headings(
+    two_orders + [
+      mass_cancel,
+      mass_report("X", "6"),
+      mass_report("Y", "6"),
+      mass_report("X") + each("", "|41=M"),
+      refusal,
+    ],
+    ["Order A: buy ACME, canceled", "Order B: sell BOLT, open"],
+  )
+}
+
+test "a mass cancel's reports find their orders though its request is lost" with scenarios {
+  (answer, mark) = each(("35=r|11=M|531=7", ""), ("35=0", " [UNCERTAIN]"))
+  expect_headings(two_orders + [answer, mass_report("X"), mass_report("Y")], [
+    "Order A: buy ACME, canceled{mark}",
+    "Order B: sell BOLT, canceled{mark}",
+  ])
+}
+
+test "a mass cancel's report for no known order is uncertain, and in no other's history"
+    with scenarios {
+  (order_id, name) = each(("Z", "Z"), ("NONE", "M"))
+  expect_headings(
+    [new_order, acceptance, mass_cancel, mass_report("X"), mass_report(order_id)],
+    ["Order A: buy ACME, canceled", "Order {name}: ?, canceled [UNCERTAIN]"],
+  )
+}
+
+test "a mass cancel marks two orders that its OrderIDs can't tell apart" with scenarios {
+  expect_headings(
+    [new_order, acceptance, bolt_as_b, "35=8|11=B|37=X|17=L|150=0", mass_cancel, mass_report("X")],
+    ["Order A: buy ACME, canceled [UNCERTAIN]", "Order B: sell BOLT, open [UNCERTAIN]"],
+  )
+}
+
 // These logs have a golden statement, and the report that it gives.
 fn expect_golden_check(name: Str, exit_code: u8) {
   with_tool(() => {

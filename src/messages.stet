@@ -29,6 +29,7 @@ pub type Body =
   | logout
   | gap_fill(next: SequenceNumber)
   | reject(number: SequenceNumber, text: Text?)  // It refuses the message with that number.
+  | mass_cancel(id: Text)
   | other
 
 pub spec fn Message.events(self) -> [Event] {
@@ -63,6 +64,7 @@ pub fn decode(fields: Fields, place: Place) -> Message {
     "8" => :event(decode_event(fields, :execution_report, stamp))
     "9" => :event(decode_event(fields, :cancel_reject, stamp))
     "3" | "j" => decode_reject(fields)
+    "q" | "r" => decode_mass_cancel(fields)
     "A" => :logon
     "5" => :logout
     "4" if fields.has_value(:is_gap_fill, "Y") => {
@@ -85,6 +87,12 @@ fn decode_reject(fields: Fields) -> Body {
   number = fields.required(:rejected_number, parse_sequence_number) catch _ { return :other }
   text: Text? = fields.get(:text).map(value => value.utf8_lossy()) catch _ { none }
   :reject(number, text)
+}
+
+// The exchange's answer (35=r) gives the ClOrdID too, in case the request is lost.
+fn decode_mass_cancel(fields: Fields) -> Body {
+  id = fields.required(:order_id, parse_text) catch _ { return :other }
+  :mass_cancel(id)
 }
 
 // Once the order is known, a fault in the rest is kept as an event, so that the order is doubted.

@@ -176,7 +176,9 @@ fn Order.track_requests(edit self, event: Event) {
     }
     :amend(terms) => @requests[id] = Request { kind: :amend(terms) }
     :cancel => @requests[id] = Request { kind: :cancel }
-    :refusal | :report(_) | :unreadable(_) => @unrequested.add(id)
+    :refusal | :report(_) | :unreadable(_) => {
+      if event.filing is not :mass_cancel { @unrequested.add(id) }
+    }
   }
 }
 
@@ -252,7 +254,7 @@ fn Order.reject(edit self, event: Event, report: Report, is_duplicate: Bool) -> 
   is_about_change = if @request_for(event) is some(request) {
     request.kind is not :new_order
   } else {
-    event.previous_id is not none
+    event.previous_id is not none or event.filing is :mass_cancel
   }
 
   if is_about_change { return @refuse(event) }

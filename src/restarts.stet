@@ -37,7 +37,9 @@ pub fn clash(a: Message, b: Message) -> Bool {
   match (a.body, b.body) {
     (:gap_fill(_), _) | (_, :gap_fill(_)) => false
     (:event(first), :event(second)) => steps.identity(first) != steps.identity(second)
-    (:reject(_, _) | :other, :reject(_, _) | :other) => a.stamp.sent != b.stamp.sent
+    (:reject(_, _) | :mass_cancel(_) | :other, :reject(_, _) | :mass_cancel(_) | :other) => {
+      a.stamp.sent != b.stamp.sent
+    }
     else => a.body != b.body or a.stamp.sent != b.stamp.sent
   }
 }

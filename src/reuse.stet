@@ -29,7 +29,10 @@ fn find_suspects(events: [Event]) -> List<Suspect> {
 
   if refused.is_empty() { return [] }
   for at, event in events {
-    if event.id is some(id) and edit refused.get(id) is some(suspect) { suspect.own.push(at) }
+    if event.filing is :by_id and event.id is some(id) and edit refused.get(id) is some(suspect) {
+      suspect.own.push(at)
+    }
+
     if chains.exchange_id(event) is not none
         and earlier_id(event) is some(id)
         and edit refused.get(id) is some(suspect) {
