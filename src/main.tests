@@ -1302,6 +1302,10 @@ test "a mass cancel marks two orders that its OrderIDs can't tell apart" with sc
   )
 }
 
+test "an amended order ends when the exchange rejects it" with scenarios {
+  expect_golden_report("rejected-after-amendment", 0)
+}
+
 // These logs have a golden statement, and the report that it gives.
 fn expect_golden_check(name: Str, exit_code: u8) {
   with_tool(() => {
