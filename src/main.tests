@@ -694,6 +694,23 @@ test "a mass cancel gives the same report as canceling each order under its own 
   })
 }
 
+test "an open order that the exchange rejects has ended, with whatever terms it had come to" (
+  seed: u64,
+  is_on_both_links: Bool,
+) with scenarios {
+  day = plain_day.play(seed)
+  var wire = Wire.new(0), orders = day.orders
+  for at, sent in day.sent { wire.send(sent, at + 1) }
+  for edit order in orders {
+    if order.open() == 0 { continue }
+    order.ending = "8"
+    ids = "11={order.id}|37={order.exchange_id}|17=R{order.id}"
+    wire.add("35=8|{ids}|150=8|39=8|14={order.filled()}|151=0", day.sent.size + 1)
+  }
+
+  expect_true_endings(orders, wire.lines, if is_on_both_links { wire.lines } else { [] })
+}
+
 // Some exchanges give the quantities that were asked for while an amendment is pending.
 fn echoing(sent: Sent) -> Sent {
   (quantity, _) = sent.after.request?.terms else return sent

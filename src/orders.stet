@@ -144,6 +144,14 @@ pub fn Order.apply(edit self, event: Event) -> Meaning {
     @exchange == old @exchange and @ending == old @ending
   }
 
+  // When the exchange rejects what it had accepted, and not as a duplicate, that never passes in
+  // silence. The order ends, or is doubted.
+  claim if event.report()?.effect == :rejected(is_duplicate: false)
+      and event.id is some(id)
+      and (old self).has_accepted(id) {
+    @ending is :rejected or @noticed.size > old @noticed.size
+  }
+
   @track_requests(event)
   match event.action {
     :new_order(_) | :amend(_) | :cancel => :as_stated
@@ -160,6 +168,16 @@ pub fn Order.apply(edit self, event: Event) -> Meaning {
 spec fn Order.awaited(self, id: Str) -> Terms? {
   request = try @requests.get(id)
   if request.kind is :amend(terms) and request.answer is not :confirmed { terms } else { none }
+}
+
+// Whether the exchange accepted a new order or an amendment under this identifier.
+spec fn Order.has_accepted(self, id: Str) -> Bool {
+  request = @requests.get(id) else return false
+  match request.kind {
+    :new_order => @is_accepted
+    :amend(_) => @is_accepted and request.answer is :confirmed
+    :cancel => false
+  }
 }
 
 fn Order.track_requests(edit self, event: Event) {
