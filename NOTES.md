@@ -87,8 +87,10 @@ None.
 - Placeholders link nothing. Those are an OrderID of NONE or 0, an OrigClOrdID of NONE, and on an
   execution report a ClOrdID of NONE beside an OrderID, or an OrigClOrdID of 0 unless it's a
   replacement.
-- Rejecting a second copy of an order or an amendment leaves the first in force. If the order was
-  sent twice and accepted, and the rejection doesn't say that it's for a duplicate, it's uncertain.
+- A rejection by execution report ends the order if it has the ClOrdID of the order or of a confirmed
+  amendment, and doesn't say that it's for a duplicate. But if that request was sent twice and accepted,
+  the first copy stays in force and the order is uncertain. So it is if an accepted order was resent
+  with PossDupFlag and then gets a session or business reject.
 - One message in both logs has the same CompIDs, MsgSeqNum and SendingTime in each. A request that
   differs in any of those, or in PossResend, is another sending, even within one tick.
 - A resend with PossDupFlag counts in place of its original, if its OrigSendingTime and its number

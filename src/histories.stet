@@ -129,8 +129,7 @@ fn follow(take arranged: List<Step>) -> History {
   claim keeps_terms(result.entries, result.order)
   claim result.doubts.all(doubt => doubt is not :gap(_) | :broke_off(_))
 
-  was_sent_again = arranged.any(step => step.event.action is :new_order(_) and step.copies.size > 0)
-  var order = Order.new(opening_terms(arranged), was_sent_again, Sendings.of(arranged))
+  var order = Order.new(opening_terms(arranged), Sendings.of(arranged))
   var entries = List<Entry>(), conflicts = List<Doubt>()
   var tied = Ties.new(LinkOrder.of(arranged), Timing.of(arranged))
   for done, step in take arranged {

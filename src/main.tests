@@ -1323,6 +1323,40 @@ test "an amended order ends when the exchange rejects it" with scenarios {
   expect_golden_report("rejected-after-amendment", 0)
 }
 
+test "a rejection after an acceptance is only doubted if it may be for a copy" with scenarios {
+  (start, request, confirmation, id) = each(
+    (List<Text>(), new_order, acceptance, "A"),
+    (placed, amended_to_b[2], amended_to_b[3], "B"),
+  )
+
+  next = start.size / 2 + 1
+  (again, reason, state) = each(
+    (line(next + 1, 4, "{request}|97=Y"), "", "open [UNCERTAIN]"),
+    (line(next + 1, 4, "{request}|97=Y"), "|103=6", "open"),
+    (line(next, 4, "{request}|43=Y|122={timestamp(2)}"), "", "rejected"),
+  )
+
+  rejection = line(next + 1, 5, "35=8|11={id}|17=J|150=8|39=8{reason}")
+  log = start + [line(next, 2, request), line(next, 3, confirmation), again, rejection]
+  with_tool(() => {
+    expect run(log, []).stdout.starts_with("Order A: buy ACME, {state}\n")
+  })
+}
+
+test "a session reject of an accepted order's resend doesn't end it" with scenarios {
+  log = placed + [line(1, 2, "{new_order}|43=Y"), line(2, 3, "35=3|45=1")]
+  with_tool(() => {
+    expect run(log, []).stdout.starts_with("Order A: buy ACME, open [UNCERTAIN]\n")
+  })
+}
+
+test "a refusal that's only known by its OrderID doesn't answer two sendings" with scenarios {
+  expect_headings(
+    [new_order, "35=8|11=A|37=X|150=A", new_order, "35=8|37=X|150=8"],
+    ["Order A: buy ACME, open [UNCERTAIN]"],
+  )
+}
+
 // These logs have a golden statement, and the report that it gives.
 fn expect_golden_check(name: Str, exit_code: u8) {
   with_tool(() => {

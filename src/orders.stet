@@ -13,7 +13,6 @@ pub type Order {
   unexplained: i128 = 0,  // The exchange's filled quantity less ours, when it last gave one.
   is_placed: Bool = false,
   is_accepted: Bool = false,
-  was_sent_again: Bool,
   sendings: Sendings,
   requests: Map<Text, Request> = Map(),
   unrequested: Set<Text> = Set(),  // Identifiers that were used with no request seen.
@@ -35,13 +34,8 @@ pub type Meaning =
   | unknown_request_rejected
   | duplicate_rejected
 
-// `was_sent_again` says that the logs have more than one copy of the new order, of whatever kind.
-pub fn Order.new(
-  terms: Terms,
-  was_sent_again: Bool = false,
-  take sendings: Sendings = Sendings {},
-) -> Order {
-  Order { terms, was_sent_again, sendings }
+pub fn Order.new(terms: Terms, take sendings: Sendings = Sendings {}) -> Order {
+  Order { terms, sendings }
 }
 
 pub fn Order.apply(edit self, event: Event) -> Meaning {
@@ -266,11 +260,12 @@ fn Order.note_figures(edit self, place: Place, report: Report) {
   }
 }
 
-// Some exchanges reject an amendment with the same message as an order. And an order that's sent on
-// both links may be accepted on one, and rejected on the other.
+// Some exchanges reject an amendment with the same message as an order, but once it's confirmed,
+// its ClOrdID is the order's. And a request that's sent twice may be accepted once and rejected
+// once.
 fn Order.reject(edit self, event: Event, report: Report, is_duplicate: Bool) -> Meaning {
   is_about_change = if @request_for(event) is some(request) {
-    request.kind is not :new_order
+    request.kind is not :new_order and request.answer is not :confirmed
   } else {
     event.previous_id is not none or event.filing is :mass_cancel
   }
@@ -279,12 +274,13 @@ fn Order.reject(edit self, event: Event, report: Report, is_duplicate: Bool) -> 
 
   // A duplicate of another order's ClOrdID is no second copy.
   if is_duplicate and (@is_accepted or event.filing is not :apart) { return :duplicate_rejected }
-  if @is_accepted and @was_sent_again {
-    @noticed.push(:unclear_rejection(event.stamp.place))
+  place = event.stamp.place
+  if @is_accepted and @sendings.unclear_refusals.has(place) {
+    @noticed.push(:unclear_rejection(place))
     return :duplicate_rejected
   }
 
-  if @sendings.copy_refusals.has(event.stamp.place) { return :duplicate_rejected }
+  if not @is_accepted and @sendings.copy_refusals.has(place) { return :duplicate_rejected }
   @ending = :rejected
   @exchange = @exchange.after(Report { ..report, ending: :rejected })
   :order_rejected

@@ -6,7 +6,9 @@ fn terms(quantity: Int, price: Str) -> Terms {
 
 // An order for 100 at 10, which the exchange accepted, after these further messages.
 fn order_after(bodies: [Str], was_sent_again: Bool = false) -> Order {
-  var order = Order.new(terms(100, "10"), was_sent_again)
+  var sendings = Sendings {}
+  if was_sent_again { sendings.unclear_refusals.add(event(amend).stamp.place) }
+  var order = Order.new(terms(100, "10"), sendings)
   for body in ["35=D|11=A|38=100|44=10", "35=8|11=A|150=0"] { _ = order.apply(event(body)) }
   for body in bodies { _ = order.apply(event(body)) }
   order

@@ -69,21 +69,35 @@ pub fn precedes(sending: Stamp, refusal: Stamp) -> Bool {
   }
 }
 
-// What the tallies show about the requests that were refused.
+// What the tallies show about the requests that were refused. A refusal is known by its first
+// place.
 pub data Sendings {
   outstanding: Set<Text> = Set(),     // These were sent more often than they were refused.
   copy_refusals: Set<Place> = Set(),  // These came after a sending that no refusal is left for.
+  // These may be for a copy, even if the request was accepted.
+  unclear_refusals: Set<Place> = Set(),
 }
 
 pub fn Sendings.of(steps: [Step]) -> Sendings {
   var found = Sendings {}
   for id, own in refused_requests(steps) {
     tally = Tally.of(own)
-    extra = tally.sent.get(tally.refusals) else continue
-    found.outstanding.add(id)
+    extra = tally.sent.get(tally.refusals)
+    if extra is not none { found.outstanding.add(id) }
+
+    // A resend is no sending, but a session or business reject may still be for just that.
+    is_resent = own.any(
+      step => step.event.is_request() and step.copies.any(other => other.stamp.is_duplicate)
+    )
     for step in own {
-      if step.event.is_refusal() and precedes(extra, step.first_sent()) {
-        found.copy_refusals.add(step.event.stamp.place)
+      if not step.event.is_refusal() { continue }
+      place = step.event.stamp.place
+      if extra is some(sending) and precedes(sending, step.first_sent()) {
+        found.copy_refusals.add(place)
+      }
+
+      if tally.sent.size > 1 or (is_resent and step.event.kind is :reject) {
+        found.unclear_refusals.add(place)
       }
     }
   }
@@ -91,20 +105,20 @@ pub fn Sendings.of(steps: [Step]) -> Sendings {
   found
 }
 
-// The steps under each ClOrdID that was refused. A change that keeps the new order's is left out.
-fn refused_requests(steps: [Step]) -> Map<Str, List<read Step>> {
-  var found = Map<Str, List<read Step>>()
-  for step in steps {
-    if step.event.is_refusal() and step.event.id is some(id) { found[id] = [] }
-  }
-
-  if found.is_empty() { return found }
+// The steps under each ClOrdID that was refused. A rejection with no ClOrdID is the new order's,
+// and a change that keeps the new order's is left out.
+fn refused_requests(steps: [Step]) -> Map<Text, List<read Step>> {
+  var found = Map<Text, List<read Step>>()
+  if not steps.any(step => step.event.is_refusal()) { return found }
   placed = steps.first_where(step => step.event.kind is :new_order)?.event.id
   for step in steps {
-    id = step.event.id else continue
-    is_of_change = step.event.kind is :amendment | :cancel or step.event.action is :refusal
-    if is_of_change and id == placed { continue }
-    if edit found.get(id) is some(own) { own.push(step) }
+    event = step.event
+    if not (event.kind.is_request() or event.is_refusal()) { continue }
+    id = event.id else placed else continue
+    is_of_change = event.kind is :amendment | :cancel
+      or event.action is :refusal
+      or (event.id is none and event.previous_id is not none)
+    if not (is_of_change and id == placed) { found.get_or_insert(id, []).push(step) }
   }
 
   found.retain((_, own) => own.any(step => step.event.is_refusal()))
