@@ -84,8 +84,9 @@ pub fn group(events: [Event]) -> List<List<Size>> {
 fn link(events: [Event]) -> Chains {
   claim is_sound(result, events)
   claim every event in events {
-    (if own_id(event) is some(id) { result.is_settled(id, subject(event)) })
-      and (if exchange_id(event) is some(id) { result.is_settled(id, subject(event)) })
+    every id: Identifier {
+      if carries(event, id) { result.is_settled(id, subject(event)) }
+    }
   }
 
   var chains = Chains.new()

@@ -7,6 +7,8 @@ import ./steps { Identity }
 import ./values { Time }
 
 pub fn settle(edit events: List<Event>) {
+  claim only_refiles(old events, events)
+
   suspects = find_suspects(events)
   if suspects.is_empty() { return }
   for suspect in suspects { suspect.unlink(edit events) }
@@ -85,6 +87,8 @@ fn Suspect.may_be_shared(self, events: [Event]) -> Bool {
 
 // The ClOrdID goes on linking only the requests that the exchange accepted.
 fn Suspect.unlink(self, edit events: List<Event>) {
+  claim only_refiles(old events, events)
+
   accepted = Set.of(@own.filter(at => accepts(events[at])).filter_map(at => asked(events[at])))
   loose = @own.filter(at => not (asked(events[at]) is some(request) and accepted.has(request)))
   for at in loose {
@@ -268,6 +272,8 @@ fn Reuse.holder(self) -> Size? {
 }
 
 fn Reuse.file(take self, edit events: List<Event>, orders: Orders) {
+  claim only_refiles(old events, events)
+
   @claim_own_reports(events, orders)
   holder = @holder()
   for order, request in @requests {
@@ -338,5 +344,14 @@ fn Reuse.claim_own_reports(edit self, events: [Event], orders: Orders) {
     } else {
       @loose.push(at)
     }
+  }
+}
+
+// No message is lost, and what each says of a fill or the terms is unchanged.
+spec fn only_refiles(before: [Event], after: [Event]) -> Bool {
+  after.size == before.size and every at, event in after {
+    event.action == before[at].action
+      and event.id == before[at].id
+      and event.stamp == before[at].stamp
   }
 }
