@@ -110,6 +110,8 @@ None.
   none, the resend is on the side of a restart that its OrigSendingTime gives.
 - A restart in either direction comes between a message and a reject, whichever log shows it. But a
   request that follows the firm's restart is on the new side, even before the exchange's logon.
+- A reject can name a request that's resent with PossDupFlag from before a restart, if only the other
+  log has lines from then, and the new numbers never reach its own.
 - A reject never names a message from its own sender, even where there are no TargetCompIDs.
 - A reject can name a request that can't be used, but not an unreadable line. The order stays
   uncertain, as it does after the usual rejection.

@@ -1,7 +1,7 @@
 // Follows the sequence numbers of one direction of a FIX session, to find those that were never
 // seen.
 import ./breaks { Activity }
-import ./events { Link, Place, SequenceNumber }
+import ./events { Link, Place, SequenceNumber, Stamp }
 import ./messages { Message, Route }
 import ./restarts { Logons, Stretch }
 import ./values { Time }
@@ -13,8 +13,9 @@ pub data Run {
   from: Time,  // Between these two times, a lost message would leave a hole.
   until: Time,
   lowest: SequenceNumber,
+  highest: SequenceNumber,
   holes: List<Hole>,
-  repeats: List<Place>,  // Its messages that came again after a later restart.
+  repeats: List<Stamp>,  // Its messages that came again after a later restart.
   fit: Fit,
   activity: Activity,
 }
@@ -80,8 +81,9 @@ fn run_of(
     from: run[0].stamp.transmitted,
     until: by_number[by_number.size - 1].numbered_at(),
     lowest,
+    highest: by_number[by_number.size - 1].stamp.number,
     holes,
-    repeats: stretch.repeats.map(message => message.stamp.place),
+    repeats: stretch.repeats.map(message => message.stamp),
     fit: Fit {
       breaks: holes.size + Int(before_log > 0) + clashes + bare_restarts + 2 * side_by_side,
       unseen: before_log + holes.sum(hole => hole.last - hole.first + 1),

@@ -111,6 +111,13 @@ test "a reject passes over a message that's repeated from before a restart" {
     == ["B"]
 }
 
+test "a reject names a resend that the other link first sent, unless its number has been used again" {
+  resend = line(2, 8, "35=D|11=A|38=100|43=Y|122={timestamp(1)}")
+  expect rejected_ids(accepted_a[..3], [firm_logon, exchange_logon, resend, next_reject]) == ["A"]
+  expect rejected_ids(accepted_a[..3], [firm_logon, order_b, exchange_logon, resend, next_reject])
+    == ["B"]
+}
+
 test "a resend names nothing if its original doesn't, or came before the session began" {
   resend = line(2, 9, "35=3|45=2|97=Y|122={timestamp(3)}")
   again: List<Text> = [firm_logon, order_b, exchange_logon, resend]

@@ -14,7 +14,12 @@ pub type Sides { starts: Map<Route, List<Start>> = Map(), repeats: Set<Place> = 
 pub fn Sides.new(runs: [Run], link: Link) -> Sides {
   var sides = Sides {}, later = List<Start>()
   for run in reverse runs {
-    sides.repeats.extend(run.repeats)
+    // A request that's resent on a new link has its number there, if nothing else has taken that.
+    for stamp in run.repeats {
+      is_taken = later.last() is some(next) and stamp.number <= next.run.highest
+      if run.links.has(link) or is_taken { sides.repeats.add(stamp.place) }
+    }
+
     line = min(run.activity.first_lines[Int(link)], later.last()?.line else Int.max_value())
     later.push(Start { run, line, time: if begins_anew(run) { run.from } else { values.earliest } })
     if run.activity.follows_restart { continue }
