@@ -72,7 +72,8 @@ None.
 - The exchange's OrderID links identifiers too, but two new orders with different ClOrdIDs are never
   joined.
 - Where a refused request shares its ClOrdID, an OrigClOrdID with that value names the order that was
-  accepted under it, or else the one that wasn't refused. A report's own OrigClOrdID outranks its OrderID.
+  accepted under it, or else the one that wasn't refused. A report's own OrigClOrdID outranks its
+  OrderID.
 - A refusal there with no OrigClOrdID is for a request that's still waiting, even if it has the other
   order's OrderID. If two are waiting and its OrderID doesn't choose, both orders are uncertain.
 - A report under a refused amendment's or cancel's ClOrdID shows an order from before the logs if it
@@ -153,6 +154,7 @@ None.
   used counts there as having no answer, until a report or a rejection answers its ClOrdID.
 
 ## Known limits
+- The findings that REVIEWS.md doesn't call fixed.
 - A resend that was first sent in a restart's tick follows the restart, as its time doesn't show its
   side. So it may fill a gap there, and leave its own open.
 - A gap doesn't mark the orders that had finished. A lost or garbled bust of a filled order leaves it
@@ -174,5 +176,6 @@ None.
   TransactTime after the break, as it may be an earlier report. If it was lost in the break itself, its
   order is marked though it's right.
 - If several orders have a statement row's `client_id`, its `order_id` doesn't choose among them, so
-  the row has no order. It then only holds back an order with its OrderID or with an unanswered
-  request, so another that shares its `client_id` can be confirmed.
+  the row has no order. That includes a ClOrdID that a refused request reused. The row then only holds
+  back an order with its OrderID or with an unanswered request, so another that shares its `client_id`
+  can be confirmed.

@@ -1,5 +1,8 @@
 # Reviews
 
+Since these were written, bugs 1 to 3 of each review have been fixed, and so have the four cases under
+"A reject can end the wrong order". The rest are known limits.
+
 ## 2027-01-08, after session and business rejects (23b46f3)
 I read the code, and ran the built program on:
 - about 30 hand-written days: rejects that meet resends, restarts, gaps, a dead link or a statement;

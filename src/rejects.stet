@@ -70,7 +70,15 @@ fn all_rejects(microwave: [Message], fiber: [Message], runs: [Run]) -> List<Reje
 }
 
 fn in_log(log: [Message], link: Link, runs: [Run]) -> List<Reject> {
+  // Each reject is here, with the message that the rule gives it.
   claim result.size == log.count(message => message.body is :reject(_, _))
+  claim every each in result {
+    any at in 0..log.size {
+      spec position = named_by(log[at], log[..at], Sides.new(runs, link))
+      each.message == log[at]
+        and if position is some(other) { each.named == log[other] } else { each.named is none }
+    }
+  }
 
   var found = List<Reject>()
   if not log.any(message => message.body is :reject(_, _)) { return found }
