@@ -147,6 +147,7 @@ fn named_messages(log: [Message], sides: Sides) -> Map<Size, Size> {
       latest.get(numbered(log[other], sides)) is some(position) and other <= position
     }
 
+    // Each reject so far has what the rule gives it.
     invariant every other: Size {
       named.get(other) == if other < at { named_by(log[other], log[..other], sides) } else { none }
     }
