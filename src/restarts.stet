@@ -120,7 +120,15 @@ pub fn split(session: [read Message], logons: Logons) -> List<Stretch> {
     if numbered < current.began
         and ended.find_last_where(stretch => stretch.began <= numbered) is some(at)
         and ended[at].is_repeated_by(message) {
+      spec before = ended
       ended[at].repeats.push(message)
+
+      // The repeat is counted on its own side, and no other.
+      prove every place: Place {
+        ended.sum(side => side.times_seen_at(place))
+          == before.sum(side => side.times_seen_at(place)) + Int(message.stamp.place == place)
+      }
+
       if current.is_fresh_resend(message) { current.newest = message }
       continue
     }
