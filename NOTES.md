@@ -8,86 +8,114 @@ None.
 2. An order's filled quantity is the exact sum of its fills, each as last corrected, without the
    canceled ones.
 3. An amendment that's rejected, or not yet confirmed, leaves the earlier price and quantity in force.
-4. An order has one history under all of its identifiers, and no other order's messages are in it.
-5. An order with a gap in its messages is marked uncertain.
-6. An order is listed as disagreeing exactly when its final quantities differ from the exchange's.
-7. A loss that the numbers show is listed, and the orders that were open during it are uncertain,
-   whether or not the numbers start again before or after it.
-8. Where the logs show how the links are numbered and nothing was lost, no gap is listed.
-9. A number from one side of a restart never fills a gap on the other, except that a resend first
+4. An order has one history under all of its identifiers, and no other order's messages are in it. A
+   restart, a refused request or a mass cancel never silently puts one there.
+5. An order is listed as disagreeing exactly when its final quantities differ from the exchange's.
+6. An order with a gap in its messages is marked uncertain. A loss that the numbers show is listed, and
+   marks the orders that were open during it, whether or not the numbers start again before or after.
+7. Where the logs show how the links are numbered and nothing was lost, no gap is listed.
+8. A number from one side of a restart never fills a gap on the other, except that a resend first
    sent in the very tick of a restart is taken to follow it.
-10. A correction or a bust with its trade's time gives the same final figures as one with its own,
-    where the logs show when it was first sent.
-11. An open order that's never heard of after a session breaks off is uncertain, and no other order
+9. A correction or a bust with its trade's time gives the same final figures as one with its own,
+   where the logs show when it was first sent.
+10. An open order that's never heard of after a session breaks off is uncertain, and no other order
     gets that reason.
-12. Every statement row that isn't skipped, and every standing fill, is either paired with exactly one
+11. Every statement row that isn't skipped, and every standing fill, is either paired with exactly one
     equal counterpart or listed.
-13. An order leaves the Uncertain list only if its standing fills are exactly the statement's rows for
-    it. It keeps its mark and its reasons.
-14. A statement never changes an order's events, final figures, reasons or disagreements.
-15. A session or business reject never changes an order's fills. One that names no request changes no
+12. A statement never changes an order's events, final figures, reasons or disagreements. It only takes
+    an order off the Uncertain list if its standing fills are exactly the statement's rows for it, and
+    the order keeps its mark.
+13. A session or business reject never changes an order's fills. One that names no request changes no
     history, and only counts toward the sequence numbers.
-16. One refusal never answers two sendings of a request.
-17. A restart, a refused request or a mass cancel never silently puts one order's message in another's
-    history.
+14. One refusal never answers two sendings of a request.
 
 ## Other rules
-- A log that starts above number 1 was started mid-session. That's no gap, unless it carries on the
-  other link's session.
-- A canceled fill reopens its quantity, as in FIX, unless the order has ended. At an exchange that
-  doesn't reopen it, the order is listed as disagreeing on its open quantity.
-- The logs are for one firm at one exchange, with no ClOrdID used for two new orders. If one is, they
-  share a history, marked uncertain if they differ.
-- Numbers start again at a logon whose number had already been reached, with or without
-  ResetSeqNumFlag. If one side's logon is lost, the other's shows the restart, provided that the next
-  number had been reached too. If both are, it's seen at the first number that's used for a second
-  message, or is below all those since the last restart.
-- Numbers that are lost just after a restart are a gap from the last message before the restart.
-- An order had begun by the earliest time on its messages, or on the exchange's next line in the log
-  that placed it. So the firm's clock may be ahead, but the exchange's links have to share a clock.
-- An order is clear of a gap if the message just before the gap finished it, or the one just after
-  began it. A repeat with PossResend, or without OrigSendingTime, doesn't count as beginning it.
-- A resend belongs to the side of a restart that its OrigSendingTime gives, or else to where it's
-  seen. One with PossResend has a new number, so it always belongs where it's seen.
+These are the rules that neither SPEC.md nor README.md gives.
+
+### Identifiers
+- The logs are for one firm at one exchange, with no ClOrdID used for two new orders.
+- The exchange's OrderID links identifiers too, unless it's on a request or a rejection. Two new orders
+  with different ClOrdIDs are never joined.
+- Placeholders link nothing. Those are an OrderID of NONE or 0, an OrigClOrdID of NONE, and on an
+  execution report a ClOrdID of NONE beside an OrderID, or an OrigClOrdID of 0 unless it's a
+  replacement.
+
+### Copies and repeats
+- Copies of a fill have the same ExecID, and copies of a request the same ClOrdID. If they differ,
+  the first original that was sent is used.
+- A status report with the same TransactTime and CumQty as an earlier one is a copy.
+- A repeat with no ExecID, TransactTime or OrigSendingTime is a copy of the last report that said the
+  same. It has to be marked as a repeat, unless it confirms an amendment.
+
+### The order of the rows
 - Reports keep the order of any link that carried them, even if its clock is set back. A resend is
   placed by its OrigSendingTime, and a copy that comes after newer reports shows no order.
 - Where neither link shows the order, TransactTime decides. Within one tick of that clock reports
   follow CumQty, and then the order's identifiers. If a fill is corrected or canceled in such a tick,
   several orders of events may fit. A wrong choice among them can flag a sound order.
-- A correction or a bust whose TransactTime is no later than its trade's, or whose trade is missing,
-  is placed by when it and the other reports were first sent. Its row still shows its TransactTime. If
+- A correction or a bust is taken to have its trade's time if its TransactTime is no later than the
+  trade's, or the trade is missing. It's placed by when it and the other reports were first sent. If
   it's only seen as a repeat with no OrigSendingTime, it goes where CumQty fits, between the trade and
   the repeat, and counts as being in one tick with any report between those.
 - Two corrections of one fill, or two changes of the terms, make the order uncertain if they come in
   one tick, or the second is a repeat with no time of its own, and neither a link nor their
   identifiers show which was last.
-- Copies of a fill have the same ExecID, and copies of a request the same ClOrdID. If they differ,
-  the first original that was sent is used.
-- A repeat with no ExecID, TransactTime or OrigSendingTime is a copy of the last report that said the
-  same. It has to be marked as a repeat, unless it confirms an amendment.
+
+### Fills and terms
 - A correction or a cancellation may name a fill or any correction of it. One whose fill is missing
   isn't applied, and nor is a correction of a canceled fill.
+- A canceled fill reopens its quantity, as in FIX, unless the order has ended. At an exchange that
+  doesn't reopen it, the order is listed as disagreeing on its open quantity.
 - A confirmed amendment takes its quantity from the firm's request, and its price from the exchange's
   report. If one doesn't say, the other is used, and then the earlier value.
-- The exchange's OrderID links identifiers too, but two new orders with different ClOrdIDs are never
-  joined.
-- Where a refused request shares its ClOrdID, an OrigClOrdID with that value names the order that was
-  accepted under it, or else the one that wasn't refused. A report's own OrigClOrdID outranks its
-  OrderID.
-- A refusal there with no OrigClOrdID is for a request that's still waiting, even if it has the other
-  order's OrderID. If two are waiting and its OrderID doesn't choose, both orders are uncertain.
-- A report under a refused amendment's or cancel's ClOrdID shows an order from before the logs if it
-  has another OrderID than that request's order. One with no OrderID does too, and marks both, unless
-  it's a status report. A pending report never does.
-- A mass cancel is known by its request or by the exchange's answer (35=r). If both are missing, a
-  ClOrdID that cancels two orders is still taken for one, and they're uncertain for its missing request.
-- A mass cancel's refusal or pending report that names no order is in no history. Any other report that
-  names none gets an uncertain history of its own, under the mass cancel's ClOrdID.
-- If a mass cancel's report has only an OrderID that two orders were accepted under, both are uncertain.
-- If a mass cancel reuses a request's ClOrdID, only cancellations and pending reports are taken for its.
-- Placeholders link nothing. Those are an OrderID of NONE or 0, an OrigClOrdID of NONE, and on an
-  execution report a ClOrdID of NONE beside an OrderID, or an OrigClOrdID of 0 unless it's a
-  replacement.
+- An order that was rejected or done for the day is open again if the exchange goes on working it. It
+  may then be accepted under a new OrderID if it was done for the day. Any other acceptance under a
+  second OrderID makes it uncertain.
+- A quantity may be written as `100.00`. One that's fractional, negative or above 2^63 - 1 makes its
+  message unusable and its order uncertain. Totals and prices have no limit.
+
+### The exchange's figures
+- If reports leave a figure out, the last CumQty stands, the last OrderQty stands until the terms
+  change, and the last LeavesQty stands through pending and status reports. Otherwise it isn't
+  compared.
+- A report or a reject that ends the order counts as a LeavesQty of 0, whatever it says.
+- The figures on a copy aren't compared, and nor are those on a rejection of anything but the order
+  itself. A pending report that gives the quantity that was asked for only counts for its CumQty.
+- An OrdStatus of partly filled or finished, on a rejection too, makes the order uncertain if its
+  history doesn't get that far. So does a CumQty, on a copy or a rejection, that it never had.
+
+### Sequence numbers and restarts
+- A log that starts above number 1 has no gap there, unless it carries on the other link's session.
+- Numbers start again at a logon whose number had already been reached, with or without
+  ResetSeqNumFlag. If one side's logon is lost, the other's shows the restart, provided that the next
+  number had been reached too. If both are, it's seen at the first number that's used for a second
+  message, or is below all those since the last restart. A resend never starts them again.
+- A resend belongs to the side of a restart that its OrigSendingTime gives, or else to where it's
+  seen. One with PossResend has a new number, so it always belongs where it's seen.
+
+### Gaps
+- A resend or a gap fill closes a gap. A SequenceReset that isn't a gap fill doesn't.
+- Numbers that are lost just after a restart are a gap from the last message before the restart.
+- An unreadable line is a gap by itself only where sequence numbers couldn't show its loss, as at the
+  end of a log or at number 1. That gap takes in the lines on each side, and its own SendingTime if
+  that can be made out.
+- An order had begun by the earliest time on its messages, or on the exchange's next line in the log
+  that placed it. So the firm's clock may be ahead, but the exchange's links have to share a clock.
+- An order is clear of a gap if the message just before the gap finished it, or the one just after
+  began it. A repeat with PossResend, or without OrigSendingTime, doesn't count as beginning it.
+
+### Sessions that break off
+- The exchange is whoever sends reports, or receives requests. In a session with none, and with names
+  that aren't seen elsewhere, it's the party that's seen second.
+- A session's last message may be a resend. If both links carry it, the first copy is named. An order
+  that's sent after it wasn't open at that break.
+- On a break's own link, the lines show whether an original came after it. Otherwise the time of
+  first sending has to be later, unless the message follows that session's restart. Of two sessions
+  that break off in one tick, microwave's is named.
+- After a break, an execution report counts even if it can't be used. A cancel reject, a reject or a
+  copy doesn't.
+
+### Sendings and refusals
 - A rejection by execution report ends the order if it has the ClOrdID of the order or of a confirmed
   amendment, and doesn't say that it's for a duplicate. But if that request was sent twice and accepted,
   the first copy stays in force and the order is uncertain. So it is if an accepted order was resent
@@ -101,55 +129,48 @@ None.
 - A refusal is a second copy's if more sendings came before it than the request has refusals in all.
   So an order that's refused and then sent again is still printed as rejected, and is uncertain.
 - A cancel needs no answer, however often it was sent, if its order ends as canceled.
-- An OrdStatus of partly filled or finished, on a rejection too, makes the order uncertain if its
-  history doesn't get that far. So does a CumQty, on a copy or a rejection, that it never had.
-- An order is uncertain if it's accepted under two OrderIDs, unless it was done for the day between.
-- A reject (35=3 or j) is a copy of the last one for its ClOrdID with the same Text, unless one log
-  shows that they were first sent at two times. It's never a copy of a report or a cancel reject.
+
+### Session and business rejects
+- A reject never names a message from its own sender, even where there are no TargetCompIDs.
+- A reject can name a request that can't be used, whose order stays uncertain, but not an unreadable
+  line.
+- A reject with two RefSeqNums names nothing, and one with two Texts shows neither. Its TransactTime
+  is ignored, and it has no say in the order of the other reports.
+- A reject is a copy of the last one for its ClOrdID with the same Text, unless one log shows that they
+  were first sent at two times. It's never a copy of a report or a cancel reject.
 - A resent reject's original has its CompIDs, its RefSeqNum and its OrigSendingTime, or if it gives no
   time, is the last with its Text. That's looked for in its own log, and then in the other. If there's
   none, the resend is on the side of a restart that its OrigSendingTime gives.
 - A restart in either direction comes between a message and a reject, whichever log shows it. But a
-  request that follows the firm's restart is on the new side, even before the exchange's logon.
-- A reject can name a request that's resent with PossDupFlag from before a restart, if only the other
-  log has lines from then, and the new numbers never reach its own.
-- A reject never names a message from its own sender, even where there are no TargetCompIDs.
-- A reject can name a request that can't be used, but not an unreadable line. The order stays
-  uncertain, as it does after the usual rejection.
-- A reject with two RefSeqNums names nothing, and one with two Texts shows neither. Its TransactTime
-  is ignored, and it has no say in the order of the other reports.
-- An order that was rejected or done for the day is open again if the exchange goes on working it.
-- A session's last message may be a resend. If both links carry it, the first copy is named.
-- On a break's own link, the lines show whether an original came after it. Otherwise the time of
-  first sending has to be later, unless the message follows that session's restart. Of two sessions
-  that break off in one tick, microwave's is named.
-- After a break, an execution report counts even if it can't be used. A cancel reject or a reject
-  doesn't, and nor does a status report with the same TransactTime and CumQty as an earlier one, which
-  is a copy.
-- An order that's sent after a session's last message wasn't open at that break.
-- The exchange is whoever sends reports, or receives requests. In a session with none, and with names
-  that aren't seen elsewhere, it's the party that's seen second.
-- A resend or a gap fill closes a gap. A SequenceReset that isn't a gap fill doesn't.
-- An unreadable line is a gap by itself only where sequence numbers couldn't show its loss, as at the
-  end of a log or at number 1. That gap takes in the lines on each side, and its own SendingTime if
-  that can be made out.
-- A quantity may be written as `100.00`. One that's fractional, negative or above 2^63 - 1 makes its
-  message unusable and its order uncertain. Totals and prices have no limit.
-- If reports leave a figure out, the last CumQty stands, the last OrderQty stands until the terms
-  change, and the last LeavesQty stands through pending and status reports. Otherwise it isn't
-  compared.
-- The figures on a rejected amendment or duplicate aren't compared. Nor are OrderQty and LeavesQty on
-  a pending report that gives the quantity that was asked for.
-- A statement's column names and fields are taken as written, with their case and spaces. A line of
-  only spaces is blank. An empty `client_id` is none.
+  request that follows the firm's restart is on the new side, even before the exchange's logon. And a
+  reject can name a request that's resent with PossDupFlag from before a restart, if only the other log
+  has lines from then, and the new numbers never reach its own.
+
+### A ClOrdID that a refused request shares
+- An OrigClOrdID with that value names the order that was accepted under it, or else the one that
+  wasn't refused. A report's own OrigClOrdID outranks its OrderID.
+- A refusal with no OrigClOrdID is for a request that's still waiting, even if it has the other order's
+  OrderID. If two are waiting and its OrderID doesn't choose, both orders are uncertain.
+- A report under a refused amendment's or cancel's ClOrdID shows an order from before the logs if it
+  has another OrderID than that request's order. One with no OrderID does too, and marks both, unless
+  it's a status report. A pending report never does.
+
+### Mass cancels
+- A mass cancel is known by its request or by the exchange's answer (35=r). If both are missing, a
+  ClOrdID that cancels two orders is still taken for one, and they're uncertain for its missing request.
+- A refusal or a pending report that names no order is in no history. Any other report that names none
+  gets an uncertain history of its own, under the mass cancel's ClOrdID.
+- If a report has only an OrderID that two orders were accepted under, both are uncertain.
+- If a mass cancel reuses a request's ClOrdID, only cancellations and pending reports are taken for its.
+
+### The statement
+- Column names and fields are taken as written, with their case and spaces. A line of only spaces is
+  blank. An empty `client_id` is none. Bytes that aren't UTF-8 are read as U+FFFD.
 - A statement is also refused, with its line, if it's empty, has a stray or unclosed quote or a lone
-  CR, or names one of the five columns twice. Bytes that aren't UTF-8 are read as U+FFFD.
-- A statement row with quantity 0 is skipped even if its ids or price are empty or bad. It still needs
-  as many fields as the header.
+  CR, or names one of the five columns twice.
 - If a row's `exec_id` is both one fill's own and that of another's correction, it names the first. The
   ExecID of a bust, or of a correction that wasn't applied, names a missing fill.
-- A fill that was reported with quantity 0 counts as canceled against the statement, like one that was
-  corrected to 0.
+- A fill that was reported with quantity 0 counts as canceled.
 - Only an uncertain order with no differences gets an `unconfirmed:` line. A request that can't be
   used counts there as having no answer, until a report or a rejection answers its ClOrdID.
 
