@@ -175,28 +175,69 @@ These are the rules that neither SPEC.md nor README.md gives.
   used counts there as having no answer, until a report or a rejection answers its ClOrdID.
 
 ## Known limits
-- The findings that REVIEWS.md doesn't call fixed.
-- A resend that was first sent in a restart's tick follows the restart, as its time doesn't show its
-  side. So it may fill a gap there, and leave its own open.
-- A gap doesn't mark the orders that had finished. A lost or garbled bust of a filled order leaves it
-  printed as filled, with only the gap listed, unless a statement is given.
+README.md gives some more, each beside its rule.
+
+### A loss or a fault that marks no order
+- A gap doesn't mark an order that had finished, which includes one that was done for the day, even if
+  it's good till canceled and the gap is on the next day. A lost or garbled bust of a filled order
+  leaves it printed as filled, with only the gap listed, unless a statement is given.
+- If both links die, no order is marked, however long the firm goes on trying to log on. Only the
+  exchange's messages show a break.
 - A lost logon shows no restart if the next number is past all of those before it, so there's no break.
-- A reject that's first seen after the firm's restart, and before the exchange's, names nothing from
-  before them. That request has no answer.
-- A ClOrdID is only sorted out between two orders if the logs have a refusal under it. If that's lost,
-  its reports go to one of them, and only a gap, a break or an unanswered request marks them.
 - Gap fills are trusted to skip only session messages. If one skips a report, no gap is listed.
-- The clocks are trusted in two cases where the lines show no order. A resend that was first sent just
-  as the clock was set back is placed too early, so an earlier correction can win with no flag. And if
-  the firm's clock is ahead, a new order isn't marked for a gap that ends just then on the other link.
 - A line with neither BodyLength nor CheckSum is trusted to be whole, so `32=30` cut to `32=3` is a
   fill of 3.
 - A garbled last line whose time can't be made out ends its gap at the line before. An order that
   began later on the other link isn't marked.
+- The clocks are trusted in two cases where the lines show no order. A resend that was first sent just
+  as the clock was set back is placed too early, so an earlier correction can win with no flag. And if
+  the firm's clock is ahead, a new order isn't marked for a gap that ends just then on the other link.
+- A resend that was first sent in a restart's tick may fill a gap after the restart, and leave its own
+  open (rule 8).
+
+### A history that can be wrong
+- An order from before the logs takes its first terms from a pending report that echoes an amendment,
+  even if that's then rejected, which breaks rule 3. It's uncertain like any such order, but if only
+  the price was amended, a statement can confirm it at the refused price.
+- The exchange's price is never compared. An order that's sent at 10 and accepted with `44=9.95` is
+  printed at 10.00, and a status report that clears a break's mark doesn't show a lost change of price.
+- The other figures on a status report that's taken for a copy are ignored, so a new OrderQty or
+  LeavesQty there is no disagreement.
+- An order stays open and unmarked after a status report with `39=8` (rejected) and no LeavesQty, or
+  after a cancel reject with `39=8|102=1`, which says that the exchange doesn't know it.
+- A partial cancel, such as `150=4|39=0|38=100|151=60`, ends the order, with open 0.
+- If two orders share an OrderID, a fill with no ClOrdID goes to the first, whatever its symbol and
+  side. Neither is marked as uncertain for that.
+- A ClOrdID is only sorted out between two orders if the logs have a refusal under it. If that's lost,
+  its reports go to one of them, and only a gap, a break or an unanswered request marks them.
+- A reject's RefMsgType (372) isn't checked. One whose RefSeqNum names an accepted order that was only
+  sent once ends that order, with no mark.
+
+### A flag where nothing is wrong
+- A confirmed cancel "has no answer" if the exchange later reports its order as done for the day.
+- A restart and a move to the other link within one tick can list a gap where nothing was lost, and
+  mark the open orders, which breaks rule 7.
+- A logon at 1 that the exchange refuses as too low counts as a restart. If the firm then logs on at 6,
+  messages 2 to 5 are a gap, and the open orders are uncertain.
+- A reject that's first seen after the firm's restart, and before the exchange's, names nothing from
+  before them. That request has no answer.
 - After a break, a report doesn't count if it's only seen as a repeat, with no OrigSendingTime and no
   TransactTime after the break, as it may be an earlier report. If it was lost in the break itself, its
   order is marked though it's right.
-- If several orders have a statement row's `client_id`, its `order_id` doesn't choose among them, so
-  the row has no order. That includes a ClOrdID that a refused request reused. The row then only holds
-  back an order with its OrderID or with an unanswered request, so another that shares its `client_id`
-  can be confirmed.
+
+### Malformed requests
+- An amendment that's refused for having no OrigClOrdID becomes an uncertain order of its own, though
+  it has its order's OrderID.
+- A new order with two Symbols is an unreadable line and a gap, and its reject isn't shown.
+- If an amendment is refused, and then sent with other terms under the same ClOrdID and confirmed, the
+  order gets the refused quantity. It's marked as uncertain, and disagrees with the exchange's figures.
+
+### The statement
+- If several orders have a row's `client_id`, its `order_id` doesn't choose among them, so the row has
+  no order. That includes a ClOrdID that a refused request reused. The row then only holds back an
+  order with its OrderID or with an unanswered request, so another that shares its `client_id` can be
+  confirmed.
+
+### Speed
+- A full resend takes quadratic time where each link has its own session, with the same CompIDs, and
+  their numbers keep in step. The report is right, but a million lines can take over a minute.
