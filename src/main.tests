@@ -1035,11 +1035,18 @@ fn golden_file(name: Str) -> Text {
   file.1.utf8_lossy()
 }
 
-fn expect_golden_report(name: Str, exit_code: u8) {
+// Runs the logs with that name in golden/, and their statement if they have one.
+fn expect_golden_report(name: Str, exit_code: u8, options: Str = "") {
   with_tool(() => {
     write_file("m.log", golden_file("{name}.microwave.log"))
     write_file("f.log", golden_file("{name}.fiber.log"))
-    expect run_command("m.log f.log")
+    var command = "{options} m.log f.log"
+    if golden.any(file => file.0 == "{name}.trades.csv") {
+      write_file("trades.csv", golden_file("{name}.trades.csv"))
+      command = "--statement trades.csv {command}"
+    }
+
+    expect run_command(command)
       == CommandResult { exit_code, stdout: golden_file("{name}.report.txt") }
   })
 }
@@ -1357,28 +1364,17 @@ test "a refusal that's only known by its OrderID doesn't answer two sendings" wi
   )
 }
 
-// These logs have a golden statement, and the report that it gives.
-fn expect_golden_check(name: Str, exit_code: u8) {
-  with_tool(() => {
-    write_file("m.log", golden_file("{name}.microwave.log"))
-    write_file("f.log", golden_file("{name}.fiber.log"))
-    write_file("trades.csv", golden_file("{name}.trades.csv"))
-    expect run_command("--statement trades.csv m.log f.log")
-      == CommandResult { exit_code, stdout: golden_file("{name}.report.txt") }
-  })
-}
-
 fn run_with_rows(microwave: [Text], rows: Str) -> CommandResult {
   write_file("trades.csv", "order_id,exec_id,quantity,price\n{rows}")
   run(microwave, [], "--statement trades.csv")
 }
 
 test "a statement agrees across an amendment, a correction and a bust" with scenarios {
-  expect_golden_check("statement-agrees", 0)
+  expect_golden_report("statement-agrees", 0)
 }
 
 test "each kind of difference from the statement is listed" with scenarios {
-  expect_golden_check("statement-differs", 1)
+  expect_golden_report("statement-differs", 1)
 }
 
 test "the statement shows a lost bust of a finished order" with scenarios {
@@ -1411,19 +1407,19 @@ test "a statement that's bad or missing means exit code 2, and no report" with s
 }
 
 test "uncertain orders whose fills are confirmed leave the list, and all is well" with scenarios {
-  expect_golden_check("confirmed", 0)
+  expect_golden_report("confirmed", 0)
 }
 
 test "an uncertain order stays listed if the statement has a fill that it lost" with scenarios {
-  expect_golden_check(each("lost-fill", "unanswered-with-client-id"), 1)
+  expect_golden_report(each("lost-fill", "unanswered-with-client-id"), 1)
 }
 
 test "an order isn't confirmed while a row with no order may be its own" with scenarios {
-  expect_golden_check(each("unanswered", "shared-order-id"), 1)
+  expect_golden_report(each("unanswered", "shared-order-id"), 1)
 }
 
 test "an order whose request got a reject can be confirmed" with scenarios {
-  expect_golden_check("rejected-with-statement", 1)
+  expect_golden_report("rejected-with-statement", 1)
 }
 
 fn run_checked(microwave: [Text], fiber: [Text], rows: [PlainRow]) -> CommandResult {
@@ -1485,4 +1481,40 @@ test "with a true statement, an order that's confirmed or unmarked has its true 
       }
     }
   })
+}
+
+test "an edited FIX 4.2 log may have comments, prefixes, SOH and a market order" with scenarios {
+  expect_golden_report("edited-fix-42", 0, "--ignore-checksums")
+}
+
+test "a fill with a shared ClOrdID and no OrderID goes to the accepted order, and marks both"
+    with scenarios {
+  expect_golden_report("unsettled-report", 1)
+}
+
+test "an order is uncertain if a rejection may be for either copy of its confirmed amendment"
+    with scenarios {
+  expect_golden_report("rejection-of-either-copy", 1)
+}
+
+test "a refused order has no answer if it's sent again, but not if it's only resent"
+    with scenarios {
+  expect_golden_report("sent-after-refusal", 1)
+}
+
+test "a mass cancel that's only known by its answer may cancel one order and leave another"
+    with scenarios {
+  expect_golden_report("mass-cancel-partly-refused", 0)
+}
+
+test "a reject of an amendment that can't be used leaves its order uncertain" with scenarios {
+  expect_golden_report("unusable-request-rejected", 1)
+}
+
+test "a correction of a canceled or missing fill is shown, but not applied" with scenarios {
+  expect_golden_report("corrections-not-applied", 1)
+}
+
+test "a last line with a wrong checksum is a gap, which marks the open order" with scenarios {
+  expect_golden_report("wrong-checksum", 1)
 }
