@@ -145,9 +145,8 @@ fn home(event: Event) -> Identifier {
 
   if event.filing is :apart and event.id is some(id) { return :reused(id) }
   if event.action is not :new_order(_) {
-    is_by_id = event.filing is :by_id
-    if event.previous_id is some(id) and (is_by_id or event.id != id) { return :firm(id) }
-    if not is_by_id and event.exchange_id is some(id) { return :exchange(id) }
+    if event.earlier_id() is some(id) { return :firm(id) }
+    if event.filing is not :by_id and event.exchange_id is some(id) { return :exchange(id) }
   }
 
   if event.id is some(id) { return :firm(id) }

@@ -116,10 +116,13 @@ pub table Ending | text: Str {
 
 pub fn Event.is_request(self) -> Bool { @action is :new_order(_) | :amend(_) | :cancel }
 
-// Whether it has any identifier other than its ClOrdID.
-pub fn Event.names_order(self) -> Bool {
-  @exchange_id is not none or (@previous_id is not none and @previous_id != @id)
+// Its OrigClOrdID, unless that's its own ClOrdID.
+pub fn Event.earlier_id(self) -> Str? {
+  if @previous_id == @id { none } else { try @previous_id }
 }
+
+// Whether it has any identifier other than its ClOrdID.
+pub fn Event.names_order(self) -> Bool { @exchange_id is not none or @earlier_id() is not none }
 
 pub fn Event.is_refusal(self) -> Bool {
   @action is :refusal | :report(Report { effect: :rejected(_), .. })

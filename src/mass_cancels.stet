@@ -24,7 +24,7 @@ pub fn file(edit events: List<Event>, known: Set<Text>) {
       if unseen.has(id) and not requested.has(id) { event.filing = :by_order }
     } else if not requested.has(id) {
       event.filing = :mass_cancel
-      if event.previous_id == id { event.previous_id = none }
+      if event.earlier_id() is none { event.previous_id = none }
     } else if (is_cancellation(event) or is_pending(event)) and event.names_order() {
       event.filing = :mass_cancel
     }

@@ -36,7 +36,7 @@ fn find_suspects(events: [Event]) -> List<Suspect> {
     }
 
     if chains.exchange_id(event) is not none
-        and earlier_id(event) is some(id)
+        and event.earlier_id() is some(id)
         and edit refused.get(id) is some(suspect) {
       suspect.followers.push(at)
     }
@@ -50,13 +50,9 @@ type Asked = new_order | change(of: Str)
 
 fn asked(event: Event) -> Asked? {
   if event.kind is :new_order { return :new_order }
-  if earlier_id(event) is some(id) { return :change(id) }
+  if event.earlier_id() is some(id) { return :change(id) }
   :report(report) = event.action else return none
   if event.kind is :reject or report.effect is :accepted { :new_order } else { none }
-}
-
-fn earlier_id(event: Event) -> Str? {
-  if event.previous_id == event.id { none } else { try event.previous_id }
 }
 
 fn accepts(event: Event) -> Bool {
@@ -281,7 +277,7 @@ fn Reuse.file(take self, edit events: List<Event>, orders: Orders) {
     target = copy events[request.events[0]].previous_id
     for at in request.events {
       events[at].filing = if request.is_new { :apart } else { :by_order }
-      if not request.is_new and earlier_id(events[at]) is none { events[at].previous_id = target }
+      if not request.is_new and events[at].earlier_id() is none { events[at].previous_id = target }
     }
   }
 
