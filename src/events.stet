@@ -45,9 +45,9 @@ pub data Event {
   contested: SharedId? = none,  // Some report under that identifier may be another order's.
 }
 
-// How an event finds its order.
+// How an event finds its order, which filing.stet decides.
 pub type Filing =
-  | by_id
+  | by_id        // By its ClOrdID, as well as its other identifiers.
   | by_order     // Its ClOrdID is also another order's, so only its OrigClOrdID and OrderID count.
   | apart        // It's about a new order whose ClOrdID belongs to another.
   | mass_cancel  // As by_order, and its ClOrdID isn't one of its order's identifiers at all.

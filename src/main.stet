@@ -4,6 +4,7 @@ import io
 import system
 import ./breaks
 import ./events { Event, Link }
+import ./filing
 import ./gaps
 import ./histories
 import ./identifiers { Identifier }
@@ -12,7 +13,6 @@ import ./mass_cancels
 import ./matches { Matches }
 import ./rejects
 import ./report
-import ./reuse
 import ./sessions
 import ./silence
 import ./statement { Row }
@@ -49,6 +49,21 @@ fn follow_sessions(microwave: LinkLog, fiber: LinkLog) -> (gaps.Index, silence.I
   (gaps.find(microwave, fiber, runs), silence.Index.new(breaks.find(runs)), rejections)
 }
 
+// Every event, filed so that it finds its own order.
+fn filed_events(
+  take microwave: LinkLog,
+  take fiber: LinkLog,
+  take rejections: List<Event>,
+) -> List<Event> {
+  mass_ids = Set.of(mass_cancels.ids_in(microwave.messages) + mass_cancels.ids_in(fiber.messages))
+  var all = List<Event>()
+  microwave.move_events_to(edit all)
+  fiber.move_events_to(edit all)
+  all.append(rejections)
+  filing.refile(edit all, mass_ids)
+  all
+}
+
 // No row can be placed until every order is known. So the histories are built once just for their
 // identifiers, which takes much less memory than keeping them all.
 fn match_rows(rows: [Row], all: [Event], lost: gaps.Index, broken: silence.Index) -> Matches {
@@ -59,13 +74,8 @@ fn match_rows(rows: [Row], all: [Event], lost: gaps.Index, broken: silence.Index
 
 fn write_report(take microwave: LinkLog, take fiber: LinkLog, rows: List<Row>?) -> Summary {
   (lost, broken, rejections) = follow_sessions(microwave, fiber)
-  var totals = Summary.new(lost.gaps, microwave.damage + fiber.damage), all = List<Event>()
-  mass_ids = Set.of(mass_cancels.ids_in(microwave.messages) + mass_cancels.ids_in(fiber.messages))
-  microwave.move_events_to(edit all)
-  fiber.move_events_to(edit all)
-  all.append(rejections)
-  mass_cancels.file(edit all, mass_ids)
-  reuse.settle(edit all)
+  var totals = Summary.new(lost.gaps, microwave.damage + fiber.damage)
+  all = filed_events(microwave, fiber, rejections)
   matched = rows.map(given => match_rows(given, all, lost, broken))
   if matched is some(found) { totals.add_statement(found.strays) }
   io.with_stdout(add => {
