@@ -1,6 +1,8 @@
 import ./samples { event }
 
-fn groups(bodies: [Str]) -> List<List<Size>> { group(bodies.map(body => event(body))) }
+fn groups(bodies: [Str]) -> List<List<Size>> {
+  group(bodies.map(body => event(body)), bodies.map(_ => Filing.by_id))
+}
 
 test "amendments are linked in whatever order they're read" {
   expect groups(["35=8|11=C|150=I", "35=D|11=Z", "35=G|11=C|41=B", "35=D|11=A", "35=G|11=B|41=A"])

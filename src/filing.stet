@@ -13,8 +13,7 @@ pub fn refile(edit events: List<Event>, mass_ids: Set<Text>) {
     mass_cancels.mark_shared_order_ids(edit events)
   }
 
-  // This comes last, as it links the orders to learn whose each OrderID is. Until a mass cancel's
-  // reports are refiled, its ClOrdID would link their orders, and would look reused if it's
-  // refused.
+  // This comes last, as it links the orders to learn whose each OrderID is. A mass cancel's ClOrdID
+  // would join its orders there, and would look reused if it had been refused.
   reuse.settle(edit events)
 }

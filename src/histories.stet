@@ -30,7 +30,7 @@ pub fn each_history<E>(
   handle: fn(History) fails E,
 ) {
   // Each group of events gets one history, which is checked against these gaps and breaks.
-  spec groups = by_beginning(events, chains.group(events))
+  spec groups = by_beginning(events, chains.group(events, events.map(event => event.filing)))
   claim if succeeds { build.calls.size == groups.size }
   claim before build(own, marks, breaks) {
     identical(marks, lost)
@@ -39,7 +39,7 @@ pub fn each_history<E>(
       and own == group.map(at => events[at])
   }
 
-  for group in by_beginning(events, chains.group(events)) {
+  for group in by_beginning(events, chains.group(events, events.map(event => event.filing))) {
     handle(build(group.map(at => events[at]), lost, broken))
   }
 }

@@ -1,7 +1,7 @@
 // Sorts out the messages under a ClOrdID that a refused request shares with another order. The
 // orders are first linked without that ClOrdID, to learn whose each OrderID is.
 import ./chains
-import ./events { Event, Report, Stamp }
+import ./events { Event, Filing, Report, Stamp }
 import ./sendings { Tally, precedes, sent_at }
 import ./steps { Identity }
 import ./values { Time }
@@ -11,10 +11,8 @@ pub fn settle(edit events: List<Event>) {
 
   suspects = find_suspects(events)
   if suspects.is_empty() { return }
-  for suspect in suspects { suspect.unlink(edit events) }
-  orders = Orders.new(events)
+  orders = Orders.new(events, trial_filings(suspects, events))
   for suspect in take suspects {
-    for at in suspect.own { events[at].filing = :by_id }
     if Reuse.of(suspect, events, orders) is some(reuse) { reuse.file(edit events, orders) }
   }
 }
@@ -81,15 +79,20 @@ fn Suspect.may_be_shared(self, events: [Event]) -> Bool {
   })
 }
 
-// The ClOrdID goes on linking only the requests that the exchange accepted.
-fn Suspect.unlink(self, edit events: List<Event>) {
-  claim only_refiles(old events, events)
-
-  accepted = Set.of(@own.filter(at => accepts(events[at])).filter_map(at => asked(events[at])))
-  loose = @own.filter(at => not (asked(events[at]) is some(request) and accepted.has(request)))
-  for at in loose {
-    events[at].filing = if asked(events[at]) is :new_order { :apart } else { :by_order }
+// How to file each event so that a suspect ClOrdID only links the requests that were accepted.
+fn trial_filings(suspects: [Suspect], events: [Event]) -> List<Filing> {
+  var filings = events.map(event => event.filing)
+  for suspect in suspects {
+    accepted =
+      Set.of(suspect.own.filter(at => accepts(events[at])).filter_map(at => asked(events[at])))
+    for at in suspect.own {
+      request = asked(events[at])
+      if request is some(known) and accepted.has(known) { continue }
+      filings[at] = if request is :new_order { :apart } else { :by_order }
+    }
   }
+
+  filings
 }
 
 // An order is known here by its position among the groups of events.
@@ -100,9 +103,9 @@ data Orders {
   shared_ids: Set<Text> = Set(),  // The OrderIDs that several have.
 }
 
-fn Orders.new(events: [Event]) -> Orders {
+fn Orders.new(events: [Event], filings: [Filing]) -> Orders {
   var orders = Orders { of: List.filled(events.size, 0) }, owners = Map<Str, Size>()
-  for order, group in chains.group(events) {
+  for order, group in chains.group(events, filings) {
     for at in group {
       orders.of[at] = order
       if events[at].action is :new_order(_) { orders.placed.add(order) }
