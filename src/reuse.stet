@@ -13,7 +13,10 @@ pub fn settle(edit events: List<Event>) {
   if suspects.is_empty() { return }
   orders = Orders.new(events, trial_filings(suspects, events))
   for suspect in take suspects {
-    if Reuse.of(suspect, events, orders) is some(reuse) { reuse.file(edit events, orders) }
+    reuse = Reuse.of(suspect, events, orders) else continue
+    reuse.refile_requests(edit events)
+    reuse.refile_unmatched(edit events, orders)
+    if reuse.is_unclear(events, orders) { reuse.mark_contested(edit events) }
   }
 }
 
@@ -135,8 +138,9 @@ fn Request.tally(self, events: [Event]) -> Tally {
 data Reuse {
   suspect: Suspect,
   requests: Map<Size, Request> = Map(),  // By order.
-  loose: List<Size> = [],                // The events that only their OrderIDs can place.
-  is_unclear: Bool = false,
+  // The events that are no request's, so only an OrderID can place them.
+  unmatched: List<Size> = [],
+  has_unclear_refusal: Bool = false,  // One may be for either of two requests.
 }
 
 // Returns none if just one order has the ClOrdID after all.
@@ -151,7 +155,7 @@ fn Reuse.of(take suspect: Suspect, events: [Event], orders: Orders) -> Reuse? {
     } else if events[at].is_refusal() {
       refusals.push(at)
     } else {
-      reuse.loose.push(at)
+      reuse.unmatched.push(at)
     }
   }
 
@@ -162,7 +166,9 @@ fn Reuse.of(take suspect: Suspect, events: [Event], orders: Orders) -> Reuse? {
     request.is_refused = not request.is_accepted and tally.refusals >= max(tally.sent.size, 1)
   }
 
-  if reuse.is_shared(events, orders) { reuse } else { none }
+  if not reuse.is_shared(events, orders) { return none }
+  reuse.match_early_reports(events, orders)
+  reuse
 }
 
 // A confirmation with no OrigClOrdID goes by its OrderID. An amendment's may have a new one, and is
@@ -172,7 +178,7 @@ fn Reuse.note_confirmations(edit self, events: [Event], orders: Orders) {
     if request.is_new or request.events.any(at => events[at].is_refusal()) { none } else { order }
   }))
 
-  for at in @loose {
+  for at in @unmatched {
     if not accepts(events[at]) { continue }
     var order = orders.of[at]
     if open.size == 1
@@ -218,7 +224,7 @@ fn Reuse.match_refusals(edit self, refusals: [Size], events: [Event], orders: Or
     if matched.get(key) is some(order) and edit @requests.get(order) is some(request) {
       request.events.push(at)
     } else {
-      @loose.push(at)
+      @unmatched.push(at)
     }
   }
 }
@@ -229,7 +235,7 @@ fn Reuse.choose(edit self, refusal: Event, named: Size, waiting: Map<Size, Int>)
   for order, _ in waiting {
     if not @may_refuse(refusal, order) { continue }
     if chosen is not none {
-      @is_unclear = true
+      @has_unclear_refusal = true
       break
     }
 
@@ -248,20 +254,21 @@ fn Reuse.may_refuse(self, refusal: Event, order: Size) -> Bool {
 fn Reuse.is_shared(self, events: [Event], orders: Orders) -> Bool {
   [own] = @requests.keys() else return @requests.size > 1
   request = @requests.get(own) else panic("that's its key")
-  is_free = request.is_refused and not request.is_new
-  (@loose + @suspect.followers).any(at => {
+  is_refused_change = request.is_refused and not request.is_new
+  (@unmatched + @suspect.followers).any(at => {
     (event, order) = (events[at], orders.of[at])
     is_witness(event, request.is_accepted)
       and if event.exchange_id is none {
-        is_free and event.action is not :report(Report { effect: :status, .. })
+        is_refused_change and event.action is not :report(Report { effect: :status, .. })
       } else {
-        order != own and (is_free or orders.placed.has(order))
+        order != own and (is_refused_change or orders.placed.has(order))
       }
   })
 }
 
-// The ClOrdID stays with the request that the exchange accepted, or else one that it didn't refuse.
-// If there's none, it's left to an order from before the logs.
+// The holder is the order that keeps the ClOrdID: the one whose request the exchange accepted, or
+// else one whose request it didn't refuse. If there's none, it's left to an order from before the
+// logs.
 fn Reuse.holder(self) -> Size? {
   standing = @requests.filter_map((order, request) => {
     if request.is_refused { none } else { (not request.is_accepted, not request.is_new, order) }
@@ -270,58 +277,91 @@ fn Reuse.holder(self) -> Size? {
   (try standing.min()).2
 }
 
-fn Reuse.file(take self, edit events: List<Event>, orders: Orders) {
+// Every request but the holder's gives up the ClOrdID, along with its answers.
+fn Reuse.refile_requests(self, edit events: List<Event>) {
   claim only_refiles(old events, events)
 
-  @claim_own_reports(events, orders)
   holder = @holder()
   for order, request in @requests {
     if holder == order { continue }
-    target = copy events[request.events[0]].previous_id
     for at in request.events {
       events[at].filing = if request.is_new { :apart } else { :by_order }
-      if not request.is_new and events[at].earlier_id() is none { events[at].previous_id = target }
+    }
+
+    if not request.is_new { request.name_its_order(edit events) }
+  }
+}
+
+// Without their ClOrdID, a change's answers need its OrigClOrdID to find its order.
+fn Request.name_its_order(self, edit events: List<Event>) {
+  claim only_refiles(old events, events)
+
+  target = copy events[@events[0]].previous_id
+  for at in @events {
+    if events[at].earlier_id() is none { events[at].previous_id = target }
+  }
+}
+
+// An event goes to the order that's known to have its OrderID. The rest stay with the holder.
+fn Reuse.refile_unmatched(self, edit events: List<Event>, orders: Orders) {
+  claim only_refiles(old events, events)
+
+  for at in @unmatched {
+    if orders.has_unique_id(events[at]) and @is_known(orders.of[at], orders) {
+      events[at].filing = :by_order
     }
   }
+}
 
-  // An OrderID that no order is known to have is the holder's, if it can't be any of the others'.
-  is_holders = @requests.all((order, request) => if holder == order {
+// Whether some event may now be in the wrong order's history.
+fn Reuse.is_unclear(self, events: [Event], orders: Orders) -> Bool {
+  (holder, holder_owns_unknown_ids) = (@holder(), @holder_owns_unknown_ids(orders))
+  are_unmatched_placed = @unmatched.all(at => {
+    orders.has_unique_id(events[at])
+      and (@is_known(orders.of[at], orders) or holder_owns_unknown_ids)
+  })
+
+  // These follow their OrigClOrdID to the holder, so their OrderIDs have to agree with that.
+  do_followers_fit = @suspect.followers.all(at => {
+    order = orders.of[at]
+    orders.has_unique_id(events[at])
+      and (holder == order or (holder_owns_unknown_ids and not @requests.has(order)))
+  })
+
+  @has_unclear_refusal or not are_unmatched_placed or not do_followers_fit
+}
+
+// Whether an OrderID that no order is known to have can only be the holder's. The holder has none
+// yet, and each other request was refused, and is a new order or a change of one that has its own.
+fn Reuse.holder_owns_unknown_ids(self, orders: Orders) -> Bool {
+  holder = @holder()
+  @requests.all((order, request) => if holder == order {
     not orders.identified.has(order)
   } else {
     request.is_refused and (request.is_new or orders.identified.has(order))
   })
+}
 
-  var is_unclear = @is_unclear
-  for at in @loose {
-    is_known = @is_known(orders.of[at], orders)
-    if not orders.is_usable(events[at]) or not (is_known or is_holders) {
-      is_unclear = true
-    } else if is_known {
-      events[at].filing = :by_order
-    }
-  }
+// Each order that has one of these events will be uncertain.
+fn Reuse.mark_contested(self, edit events: List<Event>) {
+  claim only_refiles(old events, events)
 
-  // These follow their OrigClOrdID to the holder.
-  for at in @suspect.followers {
-    fits = holder == orders.of[at] or (is_holders and not @requests.has(orders.of[at]))
-    if not fits or not orders.is_usable(events[at]) { is_unclear = true }
-  }
-
-  if not is_unclear { return }
   for at in @suspect.own { events[at].contested = :client_id }
 }
 
+// Whether the order made one of the requests, or its new order is in the logs.
 fn Reuse.is_known(self, order: Size, orders: Orders) -> Bool {
   @requests.has(order) or orders.placed.has(order)
 }
 
-fn Orders.is_usable(self, event: Event) -> Bool {
+// Whether the event has an OrderID, and no two orders share that.
+fn Orders.has_unique_id(self, event: Event) -> Bool {
   event.exchange_id is some(id) and not @shared_ids.has(id)
 }
 
 // A request may get an OrderID of its own before it's refused. A change's refusal may only echo a
 // new order's.
-fn Reuse.claim_own_reports(edit self, events: [Event], orders: Orders) {
+fn Reuse.match_early_reports(edit self, events: [Event], orders: Orders) {
   var refused_as = Map<Str, Size>()
   for order, request in @requests {
     for at in request.events {
@@ -331,7 +371,7 @@ fn Reuse.claim_own_reports(edit self, events: [Event], orders: Orders) {
     }
   }
 
-  for at in replace(edit @loose, []) {
+  for at in replace(edit @unmatched, []) {
     event = events[at]
     if event.action is :report(report)
         and not @is_known(orders.of[at], orders)
@@ -341,7 +381,7 @@ fn Reuse.claim_own_reports(edit self, events: [Event], orders: Orders) {
         and (report.effect is :pending or (report.effect is :status and request.is_new)) {
       request.events.push(at)
     } else {
-      @loose.push(at)
+      @unmatched.push(at)
     }
   }
 }
