@@ -11,18 +11,24 @@ pub type Order {
   pub readonly ending: Ending? = none,
   pub readonly exchange: Figures = Figures {},  // What the exchange last said.
   unexplained: i128 = 0,  // The exchange's filled quantity less ours, when it last gave one.
-  is_placed: Bool = false,
-  is_accepted: Bool = false,
   sendings: Sendings,
-  requests: Map<Text, Request> = Map(),
+  placed_as: Text? = none,  // The new order's ClOrdID, unless that request is missing.
+  new_order: Request = Request { kind: :new_order },  // It can be answered even if it's missing.
+  changes: Map<Text, Request> = Map(),  // The amendments and cancels, by ClOrdID.
   unrequested: Set<Text> = Set(),  // Identifiers that were used with no request seen.
   noticed: List<Doubt> = [],
 }
   claim @noticed.all(doubt => doubt is not :gap(_) | :broke_off(_))
+  claim @new_order.kind is :new_order
+  claim every id, change in @changes { change.kind is not :new_order and @placed_as != id }
+  // Only the order's ending shows that a cancel was carried out.
+  claim every _, change in @changes { change.kind is not :cancel or change.answer is not :accepted }
 
 type Request { kind: RequestKind, answer: Answer? = none }
 type RequestKind = new_order | amend(Terms) | cancel
-type Answer = confirmed | refused
+
+// A request that was sent twice may get both answers, and then counts as accepted.
+type Answer = accepted | refused
 
 // What an event turned out to mean, where the event alone doesn't say.
 pub type Meaning =
@@ -99,7 +105,7 @@ pub fn Order.apply(edit self, event: Event) -> Meaning {
 
   // An amendment is remembered as it was sent, until the exchange confirms it.
   claim every id: Text {
-    if event.id == id and event.action is :amend(terms) and not (old @requests).has(id) {
+    if event.id == id and event.action is :amend(terms) and not (old self).has_sent(id) {
       @awaited(id) == terms
     } else if event.id == id and event.report()?.effect is :replaced {
       @awaited(id) is none
@@ -158,47 +164,47 @@ pub fn Order.apply(edit self, event: Event) -> Meaning {
   }
 }
 
+spec fn Order.has_sent(self, id: Str) -> Bool { @placed_as == id or @changes.has(id) }
+
 // The terms of an amendment that was sent under this identifier, and hasn't been confirmed.
 spec fn Order.awaited(self, id: Str) -> Terms? {
-  request = try @requests.get(id)
-  if request.kind is :amend(terms) and request.answer is not :confirmed { terms } else { none }
+  request = try @changes.get(id)
+  if request.kind is :amend(terms) and request.answer is not :accepted { terms } else { none }
 }
 
 // Whether the exchange accepted a new order or an amendment under this identifier.
 spec fn Order.has_accepted(self, id: Str) -> Bool {
-  request = @requests.get(id) else return false
-  match request.kind {
-    :new_order => @is_accepted
-    :amend(_) => @is_accepted and request.answer is :confirmed
-    :cancel => false
-  }
+  @new_order.answer is :accepted
+    and (@placed_as == id
+      or (@changes.get(id) is some(change)
+        and change.kind is :amend(_)
+        and change.answer is :accepted))
 }
 
 fn Order.track_requests(edit self, event: Event) {
-  if event.previous_id is some(previous) and not @requests.has(previous) {
+  if event.previous_id is some(previous) and not @has_request(previous) {
     @unrequested.add(previous)
   }
 
   id = event.id else return
-  if @requests.has(id) { return }
+  if @has_request(id) { return }
   match event.action {
-    :new_order(_) => {
-      @is_placed = true
-      @requests[id] = Request { kind: :new_order }
-    }
-    :amend(terms) => @requests[id] = Request { kind: :amend(terms) }
-    :cancel => @requests[id] = Request { kind: :cancel }
+    :new_order(_) => @placed_as = id  // Two with different ClOrdIDs are never in one history.
+    :amend(terms) => @changes[id] = Request { kind: :amend(terms) }
+    :cancel => @changes[id] = Request { kind: :cancel }
     :refusal | :report(_) | :unreadable(_) => {
       if event.filing is not :mass_cancel { @unrequested.add(id) }
     }
   }
 }
 
-fn Order.request_for(self, event: Event) -> edit Request? { @requests.get(try event.id) }
+fn Order.has_request(self, id: Str) -> Bool { @placed_as == id or @changes.has(id) }
+
+fn Order.change_for(self, event: Event) -> edit Request? { @changes.get(try event.id) }
 
 fn Order.refuse(edit self, event: Event) -> Meaning {
-  edit request = @request_for(event) else return :unknown_request_rejected
-  if request.answer is :confirmed { return :duplicate_rejected }
+  edit request = @change_for(event) else return :unknown_request_rejected
+  if request.answer is :accepted { return :duplicate_rejected }
   request.answer = :refused
   if @sendings.copy_refusals.has(event.stamp.place) { return :duplicate_rejected }
   match request.kind {
@@ -210,7 +216,7 @@ fn Order.refuse(edit self, event: Event) -> Meaning {
 
 fn Order.apply_report(edit self, event: Event, report: Report) -> Meaning {
   if report.effect is :rejected(is_duplicate) { return @reject(event, report, is_duplicate) }
-  if report.effect is not :pending | :status { @is_accepted = true }
+  if report.effect is not :pending | :status { @new_order.answer = :accepted }
 
   // An order that's working again wasn't finished after all.
   if report.effect is :accepted | :execution(:fill(_, _)) | :replaced | :restated
@@ -242,10 +248,10 @@ fn Order.apply_report(edit self, event: Event, report: Report) -> Meaning {
 // While an amendment is pending, some exchanges give the quantities that it asks for.
 fn Order.is_echo(self, event: Event, report: Report) -> Bool {
   if report.effect is not :pending { return false }
-  request = @request_for(event) else return false
+  request = @change_for(event) else return false
   :amend(asked) = request.kind else return false
   quantity = asked.quantity else return false
-  request.answer is not :confirmed
+  request.answer is not :accepted
     and report.terms.quantity == quantity
     and @terms.quantity != quantity
 }
@@ -264,23 +270,26 @@ fn Order.note_figures(edit self, place: Place, report: Report) {
 // its ClOrdID is the order's. And a request that's sent twice may be accepted once and rejected
 // once.
 fn Order.reject(edit self, event: Event, report: Report, is_duplicate: Bool) -> Meaning {
-  is_about_change = if @request_for(event) is some(request) {
-    request.kind is not :new_order and request.answer is not :confirmed
+  is_accepted = @new_order.answer is :accepted
+  is_about_change = if @change_for(event) is some(change) {
+    change.answer is not :accepted
   } else {
-    event.previous_id is not none or event.filing is :mass_cancel
+    not (event.id is some(id) and @placed_as == id)
+      and (event.previous_id is not none or event.filing is :mass_cancel)
   }
 
   if is_about_change { return @refuse(event) }
 
   // A duplicate of another order's ClOrdID is no second copy.
-  if is_duplicate and (@is_accepted or event.filing is not :apart) { return :duplicate_rejected }
+  if is_duplicate and (is_accepted or event.filing is not :apart) { return :duplicate_rejected }
   place = event.stamp.place
-  if @is_accepted and @sendings.unclear_refusals.has(place) {
+  if is_accepted and @sendings.unclear_refusals.has(place) {
     @noticed.push(:unclear_rejection(place))
     return :duplicate_rejected
   }
 
-  if not @is_accepted and @sendings.copy_refusals.has(place) { return :duplicate_rejected }
+  if not is_accepted and @sendings.copy_refusals.has(place) { return :duplicate_rejected }
+  if not is_accepted { @new_order.answer = :refused }
   @ending = :rejected
   @exchange = @exchange.after(Report { ..report, ending: :rejected })
   :order_rejected
@@ -288,10 +297,10 @@ fn Order.reject(edit self, event: Event, report: Report, is_duplicate: Bool) -> 
 
 // Returns what the firm asked for, which is nothing if the exchange acted by itself.
 fn Order.confirm_amendment(edit self, event: Event) -> Terms {
-  edit request = @request_for(event) else return Terms {}
+  edit request = @change_for(event) else return Terms {}
   :amend(terms) = request.kind else return Terms {}
-  if request.answer is :confirmed { return Terms {} }
-  request.answer = :confirmed
+  if request.answer is :accepted { return Terms {} }
+  request.answer = :accepted
   terms
 }
 
@@ -346,38 +355,42 @@ pub fn Order.doubts(self) -> List<Doubt> {
   claim every doubt in @noticed { result.has(doubt) }
 
   // Refusals don't answer a request while one of its sendings is left over.
-  claim every id, request in @requests {
-    if @sendings.outstanding.has(id) and not @has_taken(request) { result.has(:unanswered(id)) }
+  claim every id in @sendings.outstanding {
+    if @has_sent(id) and not @was_taken(id) { result.has(:unanswered(id)) }
   }
 
   var found = List<Doubt>()
-  if not @is_placed { found.push(:no_new_order) }
+  if @placed_as is none { found.push(:no_new_order) }
   for id in @unrequested {
-    if not @requests.has(id) { found.push(:missing_request(id)) }
+    if not @has_request(id) { found.push(:missing_request(id)) }
   }
 
-  for id, request in @requests {
-    if not @is_answered(id, request) { found.push(:unanswered(id)) }
+  if @placed_as is some(id) and not @is_answered(id, @new_order) { found.push(:unanswered(id)) }
+  for id, change in @changes {
+    if not @is_answered(id, change) { found.push(:unanswered(id)) }
   }
 
   found + @noticed
 }
 
 fn Order.is_answered(self, id: Str, request: Request) -> Bool {
-  is_refused = if request.kind is :new_order {
-    @ending is :rejected
-  } else {
-    request.answer is :refused
-  }
-
-  @has_taken(request) or (is_refused and not @sendings.outstanding.has(id))
+  request.answer is :accepted
+    or (request.answer is :refused and not @sendings.outstanding.has(id))
+    or needs_no_answer(request.kind, @ending)
 }
 
-// Whether the exchange accepted some sending of the request.
-fn Order.has_taken(self, request: Request) -> Bool {
-  match request.kind {
-    :new_order => @is_accepted or @ending is not none | :rejected
-    :amend(_) => request.answer is :confirmed
-    :cancel => @ending is :canceled
+// How an order ended may show that a request was carried out, whichever report tells of it.
+table needs_no_answer(kind: RequestKind, ending: Ending?) -> Bool {
+  :new_order | some(:canceled | :expired | :done_for_day) => true
+  :cancel    | some(:canceled) => true
+  _          | _               => false
+}
+
+// Whether the exchange carried out some sending of the request with this identifier.
+spec fn Order.was_taken(self, id: Str) -> Bool {
+  if @changes.get(id) is some(change) {
+    if change.kind is :cancel { @ending is :canceled } else { change.answer is :accepted }
+  } else {
+    @new_order.answer is :accepted or @ending is not none | :rejected
   }
 }
