@@ -128,6 +128,17 @@ pub fn Event.is_refusal(self) -> Bool {
   @action is :refusal | :report(Report { effect: :rejected(_), .. })
 }
 
+// Whether it shows by itself that it answers an amendment, a cancel or a mass cancel.
+pub fn Event.answers_change(self) -> Bool { @previous_id is not none or @filing is :mass_cancel }
+
+// Whether the exchange says that it has had this ClOrdID before.
+pub fn Event.refuses_duplicate(self) -> Bool {
+  @action is :report(report) and report.effect is :rejected(is_duplicate) and is_duplicate
+}
+
+// The same, unless it was another order that had the ClOrdID.
+pub fn Event.refuses_own_duplicate(self) -> Bool { @refuses_duplicate() and @filing is not :apart }
+
 pub spec fn Event.report(self) -> Report? {
   if @action is :report(report) { report } else { none }
 }

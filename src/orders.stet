@@ -155,7 +155,7 @@ pub fn Order.apply(edit self, event: Event) -> Meaning {
   @track_requests(event)
   match event.action {
     :new_order(_) | :amend(_) | :cancel => :as_stated
-    :refusal => @refuse(event)
+    :refusal | :report(Report { effect: :rejected(_), .. }) => @apply_refusal(event)
     :report(report) => @apply_report(event, report)
     :unreadable(problem) => {
       @noticed.push(:unreadable(event.stamp.place, problem))
@@ -202,20 +202,61 @@ fn Order.has_request(self, id: Str) -> Bool { @placed_as == id or @changes.has(i
 
 fn Order.change_for(self, event: Event) -> edit Request? { @changes.get(try event.id) }
 
-fn Order.refuse(edit self, event: Event) -> Meaning {
-  edit request = @change_for(event) else return :unknown_request_rejected
-  if request.answer is :accepted { return :duplicate_rejected }
-  request.answer = :refused
-  if @sendings.copy_refusals.has(event.stamp.place) { return :duplicate_rejected }
+// Only this decides what a refusal does, whichever message it came in.
+fn Order.apply_refusal(edit self, event: Event) -> Meaning {
+  edit request = @refused_request(event) else return :unknown_request_rejected
+  scope = scope_of(event, request, @sendings)
+  if scope is :either { @noticed.push(:unclear_rejection(event.stamp.place)) }
+  if scope is not :whole_request { return :duplicate_rejected }
+  if request.answer is none { request.answer = :refused }
   match request.kind {
-    :new_order => :unknown_request_rejected
+    :new_order => {
+      @end_as_rejected(event)
+      :order_rejected
+    }
     :amend(_) => :amendment_rejected
     :cancel => :cancel_rejected
   }
 }
 
+// Which request a refusal is about, or none if it's a change that the logs don't have. Some
+// exchanges reject a change with the same report as an order, but once an amendment is accepted,
+// its ClOrdID is the order's.
+fn Order.refused_request(self, event: Event) -> edit Request? {
+  is_of_change = event.action is :refusal
+    or if @change_for(event) is some(change) {
+      change.answer is not :accepted
+    } else {
+      event.answers_change() and not (event.id is some(id) and @placed_as == id)
+    }
+
+  if is_of_change { @change_for(event) } else { @new_order }
+}
+
+// A request that was sent twice may be accepted once and refused once. Refusing its second copy
+// changes nothing.
+type Scope = whole_request | second_copy | either
+
+// How much of its request a refusal refuses.
+fn scope_of(event: Event, request: Request, sendings: Sendings) -> Scope {
+  (place, is_new) = (event.stamp.place, request.kind is :new_order)
+  if request.answer is not :accepted {
+    is_copy = sendings.copy_refusals.has(place) or (is_new and event.refuses_own_duplicate())
+    return if is_copy { :second_copy } else { :whole_request }
+  }
+
+  // The exchange may take back an order that it has accepted, but not an amendment.
+  if not is_new or event.refuses_duplicate() { return :second_copy }
+  if sendings.unclear_refusals.has(place) { :either } else { :whole_request }
+}
+
+fn Order.end_as_rejected(edit self, event: Event) {
+  :report(report) = event.action else panic("only a report rejects an order")
+  @ending = :rejected
+  @exchange = @exchange.after(Report { ..report, ending: :rejected })
+}
+
 fn Order.apply_report(edit self, event: Event, report: Report) -> Meaning {
-  if report.effect is :rejected(is_duplicate) { return @reject(event, report, is_duplicate) }
   if report.effect is not :pending | :status { @new_order.answer = :accepted }
 
   // An order that's working again wasn't finished after all.
@@ -264,35 +305,6 @@ fn Order.note_figures(edit self, place: Place, report: Report) {
     @noticed.push(:unexplained_change(place, difference - @unexplained))
     @unexplained = difference
   }
-}
-
-// Some exchanges reject an amendment with the same message as an order, but once it's confirmed,
-// its ClOrdID is the order's. And a request that's sent twice may be accepted once and rejected
-// once.
-fn Order.reject(edit self, event: Event, report: Report, is_duplicate: Bool) -> Meaning {
-  is_accepted = @new_order.answer is :accepted
-  is_about_change = if @change_for(event) is some(change) {
-    change.answer is not :accepted
-  } else {
-    not (event.id is some(id) and @placed_as == id)
-      and (event.previous_id is not none or event.filing is :mass_cancel)
-  }
-
-  if is_about_change { return @refuse(event) }
-
-  // A duplicate of another order's ClOrdID is no second copy.
-  if is_duplicate and (is_accepted or event.filing is not :apart) { return :duplicate_rejected }
-  place = event.stamp.place
-  if is_accepted and @sendings.unclear_refusals.has(place) {
-    @noticed.push(:unclear_rejection(place))
-    return :duplicate_rejected
-  }
-
-  if not is_accepted and @sendings.copy_refusals.has(place) { return :duplicate_rejected }
-  if not is_accepted { @new_order.answer = :refused }
-  @ending = :rejected
-  @exchange = @exchange.after(Report { ..report, ending: :rejected })
-  :order_rejected
 }
 
 // Returns what the firm asked for, which is nothing if the exchange acted by itself.
@@ -355,8 +367,12 @@ pub fn Order.doubts(self) -> List<Doubt> {
   claim every doubt in @noticed { result.has(doubt) }
 
   // Refusals don't answer a request while one of its sendings is left over.
-  claim every id in @sendings.outstanding {
-    if @has_sent(id) and not @was_taken(id) { result.has(:unanswered(id)) }
+  claim every id, change in @changes {
+    if @sendings.outstanding.has(id) and not @was_taken(change) { result.has(:unanswered(id)) }
+  }
+
+  claim if @placed_as is some(id) and @sendings.outstanding.has(id) and not @was_taken(@new_order) {
+    result.has(:unanswered(id))
   }
 
   var found = List<Doubt>()
@@ -386,11 +402,9 @@ table needs_no_answer(kind: RequestKind, ending: Ending?) -> Bool {
   _          | _               => false
 }
 
-// Whether the exchange carried out some sending of the request with this identifier.
-spec fn Order.was_taken(self, id: Str) -> Bool {
-  if @changes.get(id) is some(change) {
-    if change.kind is :cancel { @ending is :canceled } else { change.answer is :accepted }
-  } else {
-    @new_order.answer is :accepted or @ending is not none | :rejected
-  }
+// Whether the exchange carried out some sending of the request.
+spec fn Order.was_taken(self, request: Request) -> Bool {
+  request.answer is :accepted
+    or (request.kind is :new_order and @ending is not none | :rejected)
+    or (request.kind is :cancel and @ending is :canceled)
 }
