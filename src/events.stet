@@ -52,7 +52,7 @@ pub type Filing =
   | apart        // It's about a new order whose ClOrdID belongs to another.
   | mass_cancel  // As by_order, and its ClOrdID isn't one of its order's identifiers at all.
 
-pub type SharedId = client_id | order_id
+pub type SharedId = client_id | exchange_id  // A ClOrdID or an OrderID.
 
 // The type of message, which is known even if it's unreadable. A reject is a session or business
 // one.

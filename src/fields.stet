@@ -6,7 +6,7 @@ const soh: u8 = 1
 pub table Tag     | number: Int | title: Str {
   body_length     | 9           | "BodyLength"
   checksum        | 10          | "CheckSum"
-  order_id        | 11          | "ClOrdID"
+  client_id       | 11          | "ClOrdID"
   filled          | 14          | "CumQty"
   execution_id    | 17          | "ExecID"
   target_id       | 19          | "ExecRefID"

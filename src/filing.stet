@@ -10,7 +10,7 @@ pub fn refile(edit events: List<Event>, mass_ids: Set<Text>) {
   if not mass_ids.is_empty() or not unseen_ids.is_empty() {
     mass_cancels.refile_answers(edit events, mass_ids, unseen_ids)
     mass_cancels.drop_overall_answers(edit events)
-    mass_cancels.mark_shared_order_ids(edit events)
+    mass_cancels.mark_shared_exchange_ids(edit events)
   }
 
   // This comes last, as it links the orders to learn whose each OrderID is. A mass cancel's ClOrdID

@@ -20,7 +20,7 @@ fn shared_ids(entries: [Entry]) -> List<Doubt> {
 fn contested_id(event: Event) -> Text? {
   match try event.contested {
     :client_id => event.id
-    :order_id => event.exchange_id
+    :exchange_id => event.exchange_id
   }
 }
 

@@ -56,7 +56,7 @@ pub fn drop_overall_answers(edit events: List<Event>) {
 
 // If two orders were accepted under one OrderID, a refiled answer that has only that may be for
 // either.
-pub fn mark_shared_order_ids(edit events: List<Event>) {
+pub fn mark_shared_exchange_ids(edit events: List<Event>) {
   relied_on = Set.of(events.filter_map(event => {
     if event.filing is not :by_id and event.previous_id is none { event.exchange_id } else { none }
   }))
@@ -72,7 +72,7 @@ pub fn mark_shared_order_ids(edit events: List<Event>) {
 
   for _, all in acceptances {
     if all.all(at => events[at].id == events[all[0]].id) { continue }
-    for at in all { events[at].contested = :order_id }
+    for at in all { events[at].contested = :exchange_id }
   }
 }
 

@@ -5,7 +5,7 @@ import ./statement { Row }
 pub type Matches {
   pub readonly by_order: List<List<Row>>,
   pub readonly strays: List<Row>,  // The rows with no order.
-  first_strays: Map<Text, Size>,   // The position of the first of those with each order_id.
+  first_strays: Map<Text, Size>,   // The position of the first of those with each exchange_id.
 }
   claim are_first(@first_strays, @strays)
 
@@ -46,17 +46,17 @@ fn first_positions(rows: [Row]) -> Map<Text, Size> {
 
   var positions = Map<Text, Size>()
   for at, row in rows {
-    if not positions.has(row.order_id) { positions[row.order_id] = at }
+    if not positions.has(row.exchange_id) { positions[row.exchange_id] = at }
   }
 
   positions
 }
 
 // The first row with no order that has any of these OrderIDs.
-pub fn Matches.first_stray_of(self, order_ids: [Text]) -> Row? {
-  claim result == @strays.first_where(row => order_ids.has(row.order_id))
+pub fn Matches.first_stray_of(self, exchange_ids: [Text]) -> Row? {
+  claim result == @strays.first_where(row => exchange_ids.has(row.exchange_id))
 
-  @strays[try order_ids.filter_map(id => @first_strays.get(id)).min()]
+  @strays[try exchange_ids.filter_map(id => @first_strays.get(id)).min()]
 }
 
 type Owner = one(Size) | several
@@ -89,12 +89,14 @@ fn owners_of(orders: [List<Identifier>]) -> Map<Identifier, Owner> {
 
 fn owner_of(row: Row, owners: Map<Identifier, Owner>) -> Owner? {
   if row.client_id is some(id) and owners.get(:firm(id)) is some(owner) { return owner }
-  try owners.get(:exchange(row.order_id))
+  try owners.get(:exchange(row.exchange_id))
 }
 
 spec fn are_first(positions: Map<Text, Size>, rows: [Row]) -> Bool {
-  (every id, at in positions { at < rows.size and rows[at].order_id == id })
-    and every at, row in rows { positions.get(row.order_id) is some(first) and first <= at }
+  (every id, at in positions { at < rows.size and rows[at].exchange_id == id })
+    and every at, row in rows {
+      positions.get(row.exchange_id) is some(first) and first <= at
+    }
 }
 
 spec fn holders(orders: [List<Identifier>], id: Identifier) -> Int {
@@ -114,12 +116,12 @@ spec fn is_only_owner(orders: [List<Identifier>], at: Int, id: Identifier) -> Bo
   0 <= at < orders.size and orders[at].has(id) and holders(orders, id) == 1
 }
 
-// Only this order has the row's client_id, or none has that and only this one has its order_id.
+// Only this order has the row's client_id, or none has that and only this one has its exchange_id.
 spec fn belongs(row: Row, orders: [List<Identifier>], at: Int) -> Bool {
   if row.client_id is some(id) and holders(orders, :firm(id)) > 0 {
     is_only_owner(orders, at, :firm(id))
   } else {
-    is_only_owner(orders, at, :exchange(row.order_id))
+    is_only_owner(orders, at, :exchange(row.exchange_id))
   }
 }
 

@@ -6,12 +6,12 @@ const orders: List<List<Identifier>> = [
   [:firm("C"), :firm("Shared"), :exchange("X4")],
 ]
 
-fn row_of(line: Int, client_id: Text?, order_id: Str) -> Row {
-  Row { ..samples.row(line, "E1", 1), client_id, order_id }
+fn row_of(line: Int, client_id: Text?, exchange_id: Str) -> Row {
+  Row { ..samples.row(line, "E1", 1), client_id, exchange_id: exchange_id }
 }
 
-fn order_of(client_id: Text?, order_id: Str) -> Int? {
-  found = Matches.new([row_of(2, client_id, order_id)], orders)
+fn order_of(client_id: Text?, exchange_id: Str) -> Int? {
+  found = Matches.new([row_of(2, client_id, exchange_id)], orders)
   expect found.strays.size + found.by_order.sum(rows => rows.size) == 1
   try found.by_order.find_where(rows => not rows.is_empty())
 }
@@ -19,7 +19,7 @@ fn order_of(client_id: Text?, order_id: Str) -> Int? {
 test order_of {
   none, "X2"     => 0
   "A2", "X9"     => 0
-  "A", "X3"      => 0  // The client_id outranks the order_id.
+  "A", "X3"      => 0  // The client_id outranks the exchange_id.
   "Z", "X3"      => 1
   "C", "X4"      => 2
   "Z", "X9"      => none

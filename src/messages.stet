@@ -91,16 +91,16 @@ fn decode_reject(fields: Fields) -> Body {
 
 // The exchange's answer (35=r) gives the ClOrdID too, in case the request is lost.
 fn decode_mass_cancel(fields: Fields) -> Body {
-  id = fields.required(:order_id, parse_text) catch _ { return :other }
+  id = fields.required(:client_id, parse_text) catch _ { return :other }
   :mass_cancel(id)
 }
 
 // Once the order is known, a fault in the rest is kept as an event, so that the order is doubted.
 fn decode_event(fields: Fields, kind: Kind, stamp: Stamp) -> Event {
-  var id = fields.optional(:order_id, parse_text), previous_id = optional_id(fields, :previous_id)
+  var id = fields.optional(:client_id, parse_text), previous_id = optional_id(fields, :previous_id)
   exchange_id = optional_id(fields, :exchange_id)
   is_report = kind is :execution_report
-  if id is none and (exchange_id is none or not is_report) { fail Problem.missing(:order_id) }
+  if id is none and (exchange_id is none or not is_report) { fail Problem.missing(:client_id) }
   if is_report and id == "NONE" and exchange_id is not none { id = none }
 
   var happened = stamp.sent, progress: Progress? = none

@@ -50,7 +50,7 @@ test "only a gap fill covers skipped numbers" {
 test "a fault stays with its order, if the message names one" {
   expect event("35=8|11=A|150=F|17=E1|32=0.5|31=10").action == :unreadable(:invalid(:fill_quantity))
   expect event("35=8|37=X|150=H|17=E1").action == :unreadable(:missing(:target_id))
-  expect message(:fiber, 1, 0, "35=8|150=0") fails Problem.missing(:order_id)
+  expect message(:fiber, 1, 0, "35=8|150=0") fails Problem.missing(:client_id)
   expect message(:fiber, 0, 0, "35=0") fails Problem.invalid(:sequence_number)
 }
 

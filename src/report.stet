@@ -182,5 +182,5 @@ pub fn difference_text(difference: Difference) -> Text {
 fn row_says(row: Row) -> Text { "{line_name(row.line)} says {trade_text(row.trade)}" }
 
 pub fn stray_text(row: Row) -> Text {
-  "{line_name(row.line)}: fill {row.exec_id} of {row.order_id}, {trade_text(row.trade)}"
+  "{line_name(row.line)}: fill {row.exec_id} of {row.exchange_id}, {trade_text(row.trade)}"
 }

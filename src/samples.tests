@@ -41,5 +41,11 @@ pub fn trade(quantity: Quantity, price: Str) -> Trade {
 }
 
 pub fn row(line_number: Int, exec_id: Str, quantity: Quantity, price: Str = "10") -> Row {
-  Row { line: line_number, order_id: "X", client_id: none, exec_id, trade: trade(quantity, price) }
+  Row {
+    line: line_number,
+    exchange_id: "X",
+    client_id: none,
+    exec_id,
+    trade: trade(quantity, price),
+  }
 }

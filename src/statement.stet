@@ -3,8 +3,8 @@ import csv
 import ./events { Trade }
 import ./values { parse_price, parse_quantity }
 
-// A trade as last corrected.
-pub data Row { line: Int, order_id: Text, client_id: Text?, exec_id: Text, trade: Trade }
+// A trade as last corrected. `exchange_id` is the OrderID, which the file calls order_id.
+pub data Row { line: Int, exchange_id: Text, client_id: Text?, exec_id: Text, trade: Trade }
 
 pub fn line_name(line: Int) -> Text { "statement:{line}" }
 
@@ -86,7 +86,7 @@ fn Header.decode(self, cells: [Text], line: Int) -> Row? {
   if @optional(cells, :quantity) is some(cell) and parse_quantity(cell) == 0 { return none }
   Row {
     line,
-    order_id: @required(cells, :order_id),
+    exchange_id: @required(cells, :order_id),
     client_id: @optional(cells, :client_id),
     exec_id: @required(cells, :exec_id),
     trade: Trade {

@@ -14,8 +14,8 @@ test "columns come in any order, and a row is called by its first line" {
     + "-0.125,,\"E,3\",,,007,\"X2\""
 
   expect parse(text) == [
-    Row { line: 3, order_id: "X1", client_id: "A", exec_id: "E1", trade: trade(25, "10.40") },
-    Row { line: 9, order_id: "X2", client_id: none, exec_id: "E,3", trade: trade(7, "-0.125") },
+    Row { line: 3, exchange_id: "X1", client_id: "A", exec_id: "E1", trade: trade(25, "10.40") },
+    Row { line: 9, exchange_id: "X2", client_id: none, exec_id: "E,3", trade: trade(7, "-0.125") },
   ]
 }
 

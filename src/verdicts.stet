@@ -39,7 +39,7 @@ pub fn judge(history: History, at: Size, matched: Matches) -> Verdict {
 }
 
 spec fn may_own(history: History, row: Row) -> Bool {
-  history.entries.any(entry => entry.step.event.exchange_id == row.order_id)
+  history.entries.any(entry => entry.step.event.exchange_id == row.exchange_id)
     or awaits_answer(history)
 }
 

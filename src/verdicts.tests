@@ -13,7 +13,7 @@ fn verdict_for(bodies: [Str]) -> Verdict {
   var all = List<History>()
   histories.each_history(events, gaps.Index.new([]), silence.Index.new([]), each => all.push(each))
   [history] = all else panic("there's one order")
-  rows = List.filled_by(4, at => Row { ..samples.row(at + 2, "E1", 1), order_id: stray_ids[at] })
+  rows = List.filled_by(4, at => Row { ..samples.row(at + 2, "E1", 1), exchange_id: stray_ids[at] })
   judge(history, 0, Matches.new(rows, [history.identifiers(), [:exchange("X"), :exchange("Y")]]))
 }
 
