@@ -43,8 +43,8 @@ fn Activity.add(edit self, message: Message) {
   }
 
   :event(event) = message.body else return
-  if event.kind is :execution_report or event.action is :refusal { @is_exchange = true }
-  if event.is_request() and @is_exchange is none { @is_exchange = false }
+  if event.kind is :execution_report or event.action is :change_refusal { @is_exchange = true }
+  if event.is_usable_request() and @is_exchange is none { @is_exchange = false }
 }
 
 // Takes each session's runs together and in order, as sessions.runs gives them.

@@ -58,6 +58,7 @@ pub type SharedId = client_id | exchange_id  // A ClOrdID or an OrderID.
 // one.
 pub type Kind = new_order | amendment | cancel | execution_report | cancel_reject | reject
 
+// This includes a request that can't be used, unlike Event.is_usable_request.
 pub fn Kind.is_request(self) -> Bool { self is :new_order | :amendment | :cancel }
 
 // How far the exchange says that an order has got.
@@ -70,7 +71,7 @@ pub type Action =
   | new_order(Terms)
   | amend(Terms)
   | cancel
-  | refusal  // The exchange rejected an amendment or a cancel.
+  | change_refusal  // A cancel reject, or a reject that names an amendment or a cancel.
   | report(Report)
   | unreadable(Problem)  // The message arrived whole, but what it says can't be used.
 
@@ -114,7 +115,9 @@ pub table Ending | text: Str {
   rejected       | "rejected"
 }
 
-pub fn Event.is_request(self) -> Bool { @action is :new_order(_) | :amend(_) | :cancel }
+// One that can't be used is left out. It's placed among the answers, and its order doesn't follow
+// it.
+pub fn Event.is_usable_request(self) -> Bool { @action is :new_order(_) | :amend(_) | :cancel }
 
 // Its OrigClOrdID, unless that's its own ClOrdID.
 pub fn Event.earlier_id(self) -> Str? {
@@ -124,8 +127,9 @@ pub fn Event.earlier_id(self) -> Str? {
 // Whether it has any identifier other than its ClOrdID.
 pub fn Event.names_order(self) -> Bool { @exchange_id is not none or @earlier_id() is not none }
 
+// Whether it refuses any request, as a change_refusal or as a rejecting report.
 pub fn Event.is_refusal(self) -> Bool {
-  @action is :refusal | :report(Report { effect: :rejected(_), .. })
+  @action is :change_refusal | :report(Report { effect: :rejected(_), .. })
 }
 
 // Whether it shows by itself that it answers an amendment, a cancel or a mass cancel.

@@ -45,7 +45,7 @@ pub fn LinkOrder.shows(self, earlier: Event, later: Event) -> Bool {
 
 fn sighting(step: Step, link: Link, with_rejects: Bool) -> Sighting? {
   if step.event.kind is :reject and not with_rejects { return none }
-  if step.event.is_request() or may_be_another(step, link) { return none }
+  if step.event.is_usable_request() or may_be_another(step, link) { return none }
   events = step.events()
   stamp = (try events.first_where(event => is_in_place(event.stamp, link))).stamp
   Sighting { first: step.event.stamp, stamp, time: stamp.sent }

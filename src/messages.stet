@@ -143,7 +143,7 @@ fn decode_action(fields: Fields, kind: Kind) -> Action {
     :new_order => :new_order(decode_terms(fields))
     :amendment => :amend(decode_terms(fields))
     :cancel => :cancel
-    :cancel_reject => :refusal
+    :cancel_reject => :change_refusal
     :execution_report => :report(decode_report(fields))
     :reject => panic("a reject only becomes an event once its request is found")
   }

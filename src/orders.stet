@@ -155,7 +155,7 @@ pub fn Order.apply(edit self, event: Event) -> Meaning {
   @track_requests(event)
   match event.action {
     :new_order(_) | :amend(_) | :cancel => :as_stated
-    :refusal | :report(Report { effect: :rejected(_), .. }) => @apply_refusal(event)
+    :change_refusal | :report(Report { effect: :rejected(_), .. }) => @apply_refusal(event)
     :report(report) => @apply_report(event, report)
     :unreadable(problem) => {
       @noticed.push(:unreadable(event.stamp.place, problem))
@@ -192,7 +192,7 @@ fn Order.track_requests(edit self, event: Event) {
     :new_order(_) => @placed_as = id  // Two with different ClOrdIDs are never in one history.
     :amend(terms) => @changes[id] = Request { kind: :amend(terms) }
     :cancel => @changes[id] = Request { kind: :cancel }
-    :refusal | :report(_) | :unreadable(_) => {
+    :change_refusal | :report(_) | :unreadable(_) => {
       if event.filing is not :mass_cancel { @unrequested.add(id) }
     }
   }
@@ -223,7 +223,7 @@ fn Order.apply_refusal(edit self, event: Event) -> Meaning {
 // exchanges reject a change with the same report as an order, but once an amendment is accepted,
 // its ClOrdID is the order's.
 fn Order.refused_request(self, event: Event) -> edit Request? {
-  is_of_change = event.action is :refusal
+  is_of_change = event.action is :change_refusal
     or if @change_for(event) is some(change) {
       change.answer is not :accepted
     } else {

@@ -4,10 +4,11 @@ fn terms(quantity: Int, price: Str) -> Terms {
   Terms { quantity, price: :at(trade(1, price).price) }
 }
 
-// An order for 100 at 10, which the exchange accepted, after these further messages.
-fn order_after(bodies: [Str], was_sent_again: Bool = false) -> Order {
+// An order for 100 at 10, which the exchange accepted, after these further messages. If its
+// refusals are unclear, each may be for a second copy.
+fn order_after(bodies: [Str], are_refusals_unclear: Bool = false) -> Order {
   var sendings = Sendings {}
-  if was_sent_again { sendings.unclear_refusals.add(event(amend).stamp.place) }
+  if are_refusals_unclear { sendings.unclear_refusals.add(event(amend).stamp.place) }
   var order = Order.new(terms(100, "10"), sendings)
   for body in ["35=D|11=A|38=100|44=10", "35=8|11=A|150=0"] { _ = order.apply(event(body)) }
   for body in bodies { _ = order.apply(event(body)) }
@@ -42,7 +43,7 @@ test "the exchange may change the terms by itself" {
 }
 
 test "rejecting a second copy doesn't undo the first" {
-  var order = order_after([amend, "35=8|11=B|150=5"], was_sent_again: true)
+  var order = order_after([amend, "35=8|11=B|150=5"], are_refusals_unclear: true)
   expect order.apply(event(each("35=8|11=A|150=8", "35=9|11=B|41=A"))) == :duplicate_rejected
   expect order.terms == terms(200, "11") and order.open() == 200
 }
@@ -98,9 +99,9 @@ test "the figures on a rejected request aren't the order's" {
 
 test "a rejection that may be for either copy is doubted" {
   place = Place { link: :microwave, line: 1 }
-  expect order_after(["35=8|11=A|150=8"], was_sent_again: true).doubts()
+  expect order_after(["35=8|11=A|150=8"], are_refusals_unclear: true).doubts()
     == [:unclear_rejection(place)]
-  expect order_after(["35=8|11=A|150=8|103=6"], was_sent_again: true).doubts().is_empty()
+  expect order_after(["35=8|11=A|150=8|103=6"], are_refusals_unclear: true).doubts().is_empty()
 }
 
 test "a correction of a canceled fill isn't applied, and is doubted" {

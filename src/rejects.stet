@@ -29,11 +29,11 @@ data Said { is_of_change: Bool, id: Text?, previous_id: Text?, text: Text? }
 
 fn said(event: Event) -> Said {
   Event { id, previous_id, text, .. } = event
-  Said { is_of_change: event.action is :refusal, id, previous_id, text }
+  Said { is_of_change: event.action is :change_refusal, id, previous_id, text }
 }
 
 // When a reject was first sent, and the links whose logs have shown a time for it so far.
-data Sendings { first: Time, links: List<Link> = [] }
+data FirstSending { first: Time, links: List<Link> = [] }
 
 // Each link may give its copy a time of its own, and a repeat may give none. So a reject is a copy
 // of the last that said the same, unless one log shows that they were first sent at two times.
@@ -44,11 +44,11 @@ fn first_sendings(found: [Event]) -> Map<(Said, Time), Time> {
     if event.stamp.is_dated { links.push_unique(event.stamp.place.link) }
   }
 
-  var first_sent = Map<(Said, Time), Time>(), latest = Map<Said, Sendings>()
+  var first_sent = Map<(Said, Time), Time>(), latest = Map<Said, FirstSending>()
   for entry in dated_on.entry_list().sorted_by(entry => entry.key.1) {
     (words, first) = entry.key
-    edit last = latest.get_or_insert(words, Sendings { first })
-    if entry.value.any(link => last.links.has(link)) { last = Sendings { first } }
+    edit last = latest.get_or_insert(words, FirstSending { first })
+    if entry.value.any(link => last.links.has(link)) { last = FirstSending { first } }
     last.links.extend(entry.value)
     first_sent[entry.key] = last.first
   }
@@ -203,13 +203,14 @@ fn rejectable(reply: Route, seen: Set<Route>) -> List<Route> {
 
 fn rejection(request: Event, stamp: Stamp, text: Str?) -> Event {
   // Refusing an amendment or a cancel never ends the order.
-  claim only_rejects(result) and (result.action is :refusal) == (request.kind is not :new_order)
+  claim only_rejects(result)
+    and (result.action is :change_refusal) == (request.kind is not :new_order)
   claim result.id == request.id
 
   action: Action = if request.kind is :new_order {
     :report(Report { effect: :rejected(is_duplicate: false) })
   } else {
-    :refusal
+    :change_refusal
   }
 
   Event {
@@ -225,7 +226,7 @@ fn rejection(request: Event, stamp: Stamp, text: Str?) -> Event {
 }
 
 spec fn only_rejects(event: Event) -> Bool {
-  event.action is :refusal or event.report()?.effect is :rejected(_)
+  event.action is :change_refusal or event.report()?.effect is :rejected(_)
 }
 
 // The position of the message that a reject names.

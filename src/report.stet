@@ -113,7 +113,7 @@ fn event_text(event: Event) -> Text {
     :new_order(_) => "sent as {id}"
     :amend(terms) => "amendment {id} sent: {quantity_text(terms)} at {price_text(terms)}"
     :cancel => "cancel {id} sent"
-    :refusal => "request {id} rejected"
+    :change_refusal => "request {id} rejected"
     :report(report) => report_text(report, id)
     :unreadable(_) => "unreadable message"
   }

@@ -96,7 +96,7 @@ fn Rivals.match_refusals(edit self, refusals: [Size], events: [Event], orders: O
     }
 
     // Cancel rejects all look alike, so only their times tell them from copies.
-    time: Time? = if refusal.action is :refusal { refusal.stamp.sent } else { none }
+    time: Time? = if refusal.action is :change_refusal { refusal.stamp.sent } else { none }
     key = (steps.identity(refusal), refusal.exchange_id, time)
     if not matched.has(key) and @choose(refusal, orders.of[at], waiting) is some(order) {
       matched[key] = order
@@ -130,7 +130,7 @@ fn Rivals.choose(edit self, refusal: Event, named: Size, waiting: Map<Size, Int>
 }
 
 fn Rivals.may_refuse(self, refusal: Event, order: Size) -> Bool {
-  refusal.action is not :refusal or @requests.get(order)?.is_new == false
+  refusal.action is not :change_refusal or @requests.get(order)?.is_new == false
 }
 
 // A lone request shares its ClOrdID if that's used for an order that was placed under another. A

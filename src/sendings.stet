@@ -87,7 +87,7 @@ pub fn Sendings.of(steps: [Step]) -> Sendings {
 
     // A resend is no sending, but a session or business reject may still be for just that.
     is_resent = own.any(
-      step => step.event.is_request() and step.copies.any(other => other.stamp.is_duplicate)
+      step => step.event.is_usable_request() and step.copies.any(other => other.stamp.is_duplicate)
     )
     for step in own {
       if not step.event.is_refusal() { continue }
@@ -116,7 +116,7 @@ fn refused_requests(steps: [Step]) -> Map<Text, List<read Step>> {
     if not (event.kind.is_request() or event.is_refusal()) { continue }
     id = event.id else placed else continue
     is_of_change = event.kind is :amendment | :cancel
-      or event.action is :refusal
+      or event.action is :change_refusal
       or (event.id is none and event.previous_id is not none)
     if not (is_of_change and id == placed) { found.get_or_insert(id, []).push(step) }
   }

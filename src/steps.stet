@@ -48,12 +48,12 @@ pub fn identity(event: Event) -> Identity {
   }
 
   match event.action {
-    :refusal | :report(Report { effect: :rejected(_), .. }) if event.kind is :reject => {
-      :reject(event.action is :refusal, event.id, event.text, event.happened)
+    :change_refusal | :report(Report { effect: :rejected(_), .. }) if event.kind is :reject => {
+      :reject(event.action is :change_refusal, event.id, event.text, event.happened)
     }
     :new_order(_) => :new_order(event.id)
     :amend(_) | :cancel => :change(event.id)
-    :refusal => :refusal(event.id)
+    :change_refusal => :refusal(event.id)
     :unreadable(problem) => :unreadable(problem, event.id, event.happened)
     :report(report) => match (report.effect, report.execution_id) {
       (:execution(:fill(id, _)), _) => :fill(id)
@@ -72,7 +72,7 @@ pub fn identity(event: Event) -> Identity {
 // A resend may carry the order's later figures, so those aren't compared.
 fn says_the_same(a: Event, b: Event) -> Bool {
   // Copies can't pass for the same if it matters to the history which of them is used.
-  claim if result and a.is_request() {
+  claim if result and a.is_usable_request() {
     a.action == b.action and a.side == b.side and a.symbol == b.symbol
   }
 
@@ -86,7 +86,8 @@ fn says_the_same(a: Event, b: Event) -> Bool {
       and (first.effect is not :replaced | :restated or first.terms == second.terms)
   }
 
-  a.action == b.action and (not a.is_request() or (a.symbol == b.symbol and a.side == b.side))
+  a.action == b.action
+    and (not a.is_usable_request() or (a.symbol == b.symbol and a.side == b.side))
 }
 
 // A report with no ExecID is known by its time. So a repeat that doesn't give that takes the time

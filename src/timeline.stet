@@ -14,7 +14,7 @@ pub fn arrange(steps: [Step]) -> List<Size> {
       requests.count_of(other) + answers.count_of(other) == Int(other < at)
     }
 
-    if step.event.is_request() { requests.push(at) } else { answers.push(at) }
+    if step.event.is_usable_request() { requests.push(at) } else { answers.push(at) }
   }
 
   timing = Timing.of(steps)

@@ -51,20 +51,20 @@ fn awaits_answer(history: History) -> Bool {
   answered = Set.of(history.entries.filter_map(entry => answered_id(entry.step.event)))
   history.doubts.any(doubt => doubt is :unanswered(_))
     or history.entries.any(
-      entry => unusable_request(entry.step.event) is some(id) and not answered.has(id)
+      entry => id_needing_answer(entry.step.event) is some(id) and not answered.has(id)
     )
 }
 
 fn answered_id(event: Event) -> Text? {
   match event.action {
-    :refusal => event.id
+    :change_refusal => event.id
     :report(report) if report.effect is not :pending | :status => event.id
     else => none
   }
 }
 
-// A cancel reject that can't be used is taken for one too.
-fn unusable_request(event: Event) -> Text? {
+// The ClOrdID of a request or a cancel reject that can't be used. Either leaves an answer to find.
+fn id_needing_answer(event: Event) -> Text? {
   if event.action is :unreadable(_) and event.kind is not :execution_report {
     event.id
   } else {
