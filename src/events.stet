@@ -21,16 +21,29 @@ pub data Stamp {
   route_hash: u32,    // Of its sender and receiver, whose names would take much more memory.
   sent: Time,         // For a resend, this is when the original was sent, if the message says.
   transmitted: Time,  // When this copy was sent, even if it's a resend.
-  is_resend: Bool,
-  is_duplicate: Bool,  // Whether it's a resend with PossDupFlag, which keeps its number.
-  is_dated: Bool,      // If not, `sent` is only when it was repeated.
-  keeps_place: Bool,   // Whether `number` and `sent` are the original's, and so show its order.
+  repeat: Repeat,
+  has_first_sent: Bool,  // Whether it has an OrigSendingTime.
+}
+
+// How a message is marked as a repeat. With PossResend it has a new number, even with both flags.
+pub type Repeat = unmarked | poss_dup | poss_resend | both
+
+pub fn Stamp.is_resend(self) -> Bool { @repeat is not :unmarked }
+
+pub fn Stamp.has_poss_dup(self) -> Bool { @repeat is :poss_dup | :both }
+
+// If not, `sent` is only when it was repeated.
+pub fn Stamp.shows_first_sending(self) -> Bool { @repeat is :unmarked or @has_first_sent }
+
+// Whether `number` and `sent` are the original's, and so show its order.
+pub fn Stamp.keeps_place(self) -> Bool {
+  @repeat is :unmarked or (@repeat is :poss_dup and @has_first_sent)
 }
 
 pub data Event {
   stamp: Stamp,
   happened: Time,
-  is_dated: Bool = true,      // If not, `happened` is only when it was repeated.
+  has_own_time: Bool = true,  // If not, `happened` is only when it was repeated.
   next_heard: Time? = none,   // For a new order, the time on the exchange's next line in its log.
   id: Text? = none,           // ClOrdID, which is new for each request
   previous_id: Text? = none,  // OrigClOrdID

@@ -21,7 +21,7 @@ pub table Tag     | number: Int | title: Str {
   order_status    | 39          | "OrdStatus"
   order_type      | 40          | "OrdType"
   previous_id     | 41          | "OrigClOrdID"
-  is_duplicate    | 43          | "PossDupFlag"
+  poss_dup        | 43          | "PossDupFlag"
   price           | 44          | "Price"
   rejected_number | 45          | "RefSeqNum"
   sender          | 49          | "SenderCompID"
@@ -31,7 +31,7 @@ pub table Tag     | number: Int | title: Str {
   receiver        | 56          | "TargetCompID"
   text            | 58          | "Text"
   happened        | 60          | "TransactTime"
-  is_resent       | 97          | "PossResend"
+  poss_resend     | 97          | "PossResend"
   reject_reason   | 103         | "OrdRejReason"
   first_sent      | 122         | "OrigSendingTime"
   is_gap_fill     | 123         | "GapFillFlag"

@@ -227,7 +227,7 @@ fn History.lifetime(self) -> Lifetime {
   }
 
   // A repeat that has lost its place didn't begin the order, and its original may be in the gap.
-  began: Place? = if first.stamp.keeps_place { first.stamp.place } else { none }
+  began: Place? = if first.stamp.keeps_place() { first.stamp.place } else { none }
   if @order.figures().open != 0 {
     return Lifetime { start, end: none, first: began, last: none }
   }
@@ -251,7 +251,7 @@ spec fn History.was_open_during(self, gap: Gap) -> Bool {
 // The message after the gap began it, and wasn't just a repeat, or the one before finished it.
 spec fn History.borders(self, gap: Gap) -> Bool {
   (@entries.first()?.step.event.stamp is some(stamp)
-      and stamp.keeps_place
+      and stamp.keeps_place()
       and gap.before == stamp.place)
     or (@entries.last()?.step.event.stamp is some(stamp)
       and @order.is_finished()

@@ -60,10 +60,12 @@ fn may_be_another(step: Step, link: Link) -> Bool {
 }
 
 fn originals(step: Step, link: Link) -> Int {
-  step.events().count(event => event.stamp.place.link == link and not event.stamp.is_resend)
+  step.events().count(event => event.stamp.place.link == link and not event.stamp.is_resend())
 }
 
-fn is_in_place(stamp: Stamp, link: Link) -> Bool { stamp.place.link == link and stamp.keeps_place }
+fn is_in_place(stamp: Stamp, link: Link) -> Bool {
+  stamp.place.link == link and stamp.keeps_place()
+}
 
 fn as_sent(take sightings: List<Sighting>) -> List<Sighting> {
   steady_clock(edit sightings)
@@ -77,7 +79,7 @@ fn steady_clock(edit sightings: List<Sighting>) {
   sightings.sort_by(seen => seen.stamp.place.line)
   var time = values.earliest, previous = 0
   for edit seen in sightings {
-    if seen.stamp.is_resend { continue }
+    if seen.stamp.is_resend() { continue }
     if seen.stamp.number > previous { seen.time = max(seen.time, time) }
     (time, previous) = (seen.time, seen.stamp.number)
   }
@@ -86,10 +88,10 @@ fn steady_clock(edit sightings: List<Sighting>) {
 // A link's numbers may start again within one tick, so this counts how often they have fallen. A
 // resend counts as the last of its tick.
 fn count_falls(edit sightings: List<Sighting>) {
-  sightings.sort_by(seen => (seen.time, seen.stamp.is_resend, seen.stamp.place.line))
+  sightings.sort_by(seen => (seen.time, seen.stamp.is_resend(), seen.stamp.place.line))
   var falls = 0, previous = 0
   for edit seen in sightings {
-    if not seen.stamp.is_resend {
+    if not seen.stamp.is_resend() {
       if seen.stamp.number <= previous { falls += 1 }
       previous = seen.stamp.number
     }

@@ -1,8 +1,8 @@
 // Decodes the messages of FIX 4.2 and later.
 import fnv
 import ./events {
-  Action, Effect, Ending, Event, Execution, Kind, Place, Progress, Report, SequenceNumber, Stamp,
-  Terms, Trade,
+  Action, Effect, Ending, Event, Execution, Kind, Place, Progress, Repeat, Report, SequenceNumber,
+  Stamp, Terms, Trade,
 }
 import ./fields { Fields, Problem, Tag }
 import ./values { Time, parse_price, parse_quantity, parse_time }
@@ -11,7 +11,7 @@ pub data Message { stamp: Stamp, route: Route, body: Body }
 
 // When it was given its number. A repeat that has lost its place only shows when it was repeated.
 pub fn Message.numbered_at(self) -> Time {
-  if @stamp.keeps_place { @stamp.sent } else { @stamp.transmitted }
+  if @stamp.keeps_place() { @stamp.sent } else { @stamp.transmitted }
 }
 
 // One direction between two parties. Each route numbers its own messages.
@@ -40,8 +40,7 @@ pub fn decode(fields: Fields, place: Place) -> Message {
   kind = fields.required(:message_type, parse_text)
   sent = fields.required(:sent, parse_time)
   first_sent = fields.optional(:first_sent, parse_time)
-  is_duplicate = fields.has_value(:is_duplicate, "Y")
-  is_renumbered = fields.has_value(:is_resent, "Y")
+  repeat = repeat_for(fields.has_value(:poss_dup, "Y"), fields.has_value(:poss_resend, "Y"))
   number = fields.required(:sequence_number, parse_sequence_number)
   sender = fields.required(:sender, parse_text)
   receiver = fields.optional(:receiver, parse_text) else no_receiver
@@ -51,10 +50,8 @@ pub fn decode(fields: Fields, place: Place) -> Message {
     route_hash: fnv.hash_32(receiver, fnv.hash_32("|", fnv.hash_32(sender))),
     sent: first_sent else sent,
     transmitted: sent,
-    is_resend: is_duplicate or is_renumbered,
-    is_duplicate,
-    is_dated: not (is_duplicate or is_renumbered) or first_sent is not none,
-    keeps_place: not is_renumbered and (not is_duplicate or first_sent is not none),
+    repeat,
+    has_first_sent: first_sent is not none,
   }
 
   body: Body = match kind {
@@ -74,6 +71,13 @@ pub fn decode(fields: Fields, place: Place) -> Message {
   }
 
   Message { stamp, route: Route { sender, receiver }, body }
+}
+
+table repeat_for(has_poss_dup: Bool, has_poss_resend: Bool) -> Repeat {
+  false | false => :unmarked
+  true  | false => :poss_dup
+  false | true  => :poss_resend
+  true  | true  => :both
 }
 
 fn parse_text(value: [u8]) -> Text? { try value.utf8() }
@@ -119,7 +123,7 @@ fn decode_event(fields: Fields, kind: Kind, stamp: Stamp) -> Event {
   Event {
     stamp,
     happened,
-    is_dated: stamp.is_dated or fields.has(:happened),
+    has_own_time: stamp.shows_first_sending() or fields.has(:happened),
     id,
     previous_id,
     exchange_id,

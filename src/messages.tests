@@ -39,7 +39,7 @@ test "a rejected duplicate is told from a rejected order" {
 
 test "a resend has its original time" {
   stamp = message(:fiber, 7, 50, "35=0|43=Y|122=20270108-09:30:02").stamp
-  expect stamp.is_resend and stamp.sent == at(2) and stamp.number == 7
+  expect stamp.is_resend() and stamp.sent == at(2) and stamp.number == 7
 }
 
 test "only a gap fill covers skipped numbers" {

@@ -149,7 +149,7 @@ fn holes_in(by_number: [read Message], before_restart: read Message?) -> List<Ho
     invariant from == values.earliest
       or before_restart?.stamp.transmitted == from
       or by_number[..at].any(
-        earlier => not earlier.stamp.is_resend and earlier.stamp.transmitted == from
+        earlier => not earlier.stamp.is_resend() and earlier.stamp.transmitted == from
       )
 
     number = message.stamp.number
@@ -168,7 +168,7 @@ fn holes_in(by_number: [read Message], before_restart: read Message?) -> List<Ho
     covered = max(covered, number)
     if message.body is :gap_fill(next) {
       covered = max(covered, next - 1)
-    } else if not message.stamp.is_resend {
+    } else if not message.stamp.is_resend() {
       (from, after) = (message.stamp.transmitted, message.stamp.place)
     }
   }
@@ -215,7 +215,7 @@ spec fn Hole.is_dated_by(self, run: [read Message], before_restart: read Message
       or before_restart?.stamp.transmitted == @from
       or run.any(
         message => message.stamp.number < @first
-          and not message.stamp.is_resend
+          and not message.stamp.is_resend()
           and message.stamp.transmitted == @from
       ))
 }

@@ -41,7 +41,7 @@ fn first_sendings(found: [Event]) -> Map<(Said, Time), Time> {
   var dated_on = Map<(Said, Time), List<Link>>()
   for event in found {
     edit links = dated_on.get_or_insert((said(event), event.happened), [])
-    if event.stamp.is_dated { links.push_unique(event.stamp.place.link) }
+    if event.stamp.shows_first_sending() { links.push_unique(event.stamp.place.link) }
   }
 
   var first_sent = Map<(Said, Time), Time>(), latest = Map<Said, FirstSending>()
@@ -104,22 +104,23 @@ type Clue = first_sent(Time) | text(Str?)
 fn follow_originals(edit all: List<Reject>) {
   claim all.size == (old all).size
   claim every at, each in all {
-    identical(each, (old all)[at]) or each.message.stamp.is_resend
+    identical(each, (old all)[at]) or each.message.stamp.is_resend()
   }
 
-  if not all.any(each => each.message.stamp.is_resend) { return }
+  if not all.any(each => each.message.stamp.is_resend()) { return }
   var as_sent = List.filled_by(all.size, at => at)
-  as_sent.sort_by(at => (all[at].message.stamp.sent, all[at].message.stamp.is_resend))
+  as_sent.sort_by(at => (all[at].message.stamp.sent, all[at].message.stamp.is_resend()))
   var originals = Map<(Link, u32, SequenceNumber, Clue), Size>()
   for at in as_sent {
     Reject { message, number, text, .. } = copy all[at]
-    Stamp { place, route_hash, sent, is_resend, is_dated, .. } = message.stamp
-    if is_resend {
-      clue: Clue = if is_dated { :first_sent(sent) } else { :text(text) }
+    Stamp { place, route_hash, sent, .. } = message.stamp
+    if message.stamp.is_resend() {
+      shows_time = message.stamp.shows_first_sending()
+      clue: Clue = if shows_time { :first_sent(sent) } else { :text(text) }
       var original = originals.get((place.link, route_hash, number, clue))
       if original is none
           and originals.get((place.link.other(), route_hash, number, clue)) is some(other)
-          and (all[other].named is not none or not is_dated) {
+          and (all[other].named is not none or not shows_time) {
         original = other
       }
 

@@ -13,7 +13,7 @@ pub fn Logons.new() -> Logons { Logons { numbers: Map() } }
 pub fn Logons.add_log(edit self, log: [Message]) {
   var awaited = Map<Route, SequenceNumber>()
   for message in log {
-    if message.stamp.is_resend { continue }
+    if message.stamp.is_resend() { continue }
     (place, number) = (message.stamp.place, message.stamp.number)
     asked = awaited.swap_remove(message.route)
     if message.body is :logon {
@@ -160,7 +160,7 @@ fn Stretch.add(edit self, take message: read Message) {
 // It was sent after the newest message, and isn't just the other link's copy.
 fn Stretch.is_fresh_resend(self, message: Message) -> Bool {
   newest = @newest else return false
-  message.stamp.is_resend
+  message.stamp.is_resend()
     and (message.stamp.place.link == newest.stamp.place.link
       or message.stamp.transmitted > newest.stamp.transmitted)
 }
@@ -172,7 +172,7 @@ fn Stretch.holder(self, number: SequenceNumber) -> read Message? {
 // A resend can't start the numbers again, so these have the number of some other message.
 pub fn Stretch.clashing_resends(self) -> Int {
   @messages.count(message => {
-    message.stamp.is_resend
+    message.stamp.is_resend()
       and message.body is :event(_)
       and @holder(message.stamp.number) is some(holder)
       and clash(holder, message)
@@ -182,7 +182,7 @@ pub fn Stretch.clashing_resends(self) -> Int {
 // An early time isn't enough, since a clock may have been set back.
 fn Stretch.is_repeated_by(self, message: Message) -> Bool {
   if @holder(message.stamp.number) is some(holder) { return not clash(holder, message) }
-  message.stamp.is_resend and message.stamp.keeps_place
+  message.stamp.is_resend() and message.stamp.keeps_place()
 }
 
 fn Stretch.is_ended_by(self, message: Message, logons: Logons) -> Bool {
@@ -190,7 +190,7 @@ fn Stretch.is_ended_by(self, message: Message, logons: Logons) -> Bool {
   claim if result { may_restart(@messages, message) }
 
   number = message.stamp.number
-  if number > @highest or message.stamp.is_resend or message.body is :gap_fill(_) { return false }
+  if number > @highest or message.stamp.is_resend() or message.body is :gap_fill(_) { return false }
   if @holder(number) is some(holder) { return clash(holder, message) }
   message.body is :logon
     or logons.is_reset(message)
@@ -226,7 +226,7 @@ spec fn is_first_with(number: Int, messages: [read Message], at: Int) -> Bool {
 
 // It's an original, and its number had been reached.
 spec fn may_restart(earlier: [read Message], message: Message) -> Bool {
-  not message.stamp.is_resend
+  not message.stamp.is_resend()
     and message.body is not :gap_fill(_)
     and earlier.any(other => other.stamp.number >= message.stamp.number)
 }

@@ -11,7 +11,7 @@ pub fn Tally.of(steps: [read Step]) -> Tally {
   requests = steps.filter(step => step.event.kind.is_request()).flat_map(step => stamps(step))
   took_both = Link.all.all(link => requests.any(stamp => stamp.place.link == link))
   Tally {
-    sent: first_copies(requests, stamp => stamp.is_duplicate),
+    sent: first_copies(requests, stamp => stamp.has_poss_dup()),
     refusals: steps.sum(step => refusals_in(step, took_both)),
   }
 }
@@ -22,9 +22,9 @@ fn refusals_in(step: Step, took_both: Bool) -> Int {
   if not step.event.is_refusal() { return 0 }
   if step.event.action is :report(report) and report.execution_id is not none { return 1 }
   all = stamps(step)
-  if took_both { return first_copies(all, stamp => stamp.is_resend).size }
+  if took_both { return first_copies(all, stamp => stamp.is_resend()).size }
   counts = Link.all.map(link => {
-    first_copies(all.filter(stamp => stamp.place.link == link), stamp => stamp.is_resend).size
+    first_copies(all.filter(stamp => stamp.place.link == link), stamp => stamp.is_resend()).size
   })
 
   max(counts[0], counts[1])
@@ -39,7 +39,7 @@ fn first_copies(take all: List<Stamp>, is_repeat: fn(Stamp) -> Bool) -> List<Sta
   var found = List<Stamp>(), headers = Set<(u32, SequenceNumber, Time, Bool)>()
   var numbers = Set<SequenceNumber>(), times = Set<Time>()
   for stamp in all {
-    header = (stamp.route_hash, stamp.number, sent_at(stamp), stamp.keeps_place)
+    header = (stamp.route_hash, stamp.number, sent_at(stamp), stamp.keeps_place())
     may_be_seen =
       stamp.sent >= stamp.transmitted or numbers.has(stamp.number) or times.has(stamp.sent)
     if headers.has(header) or (is_repeat(stamp) and may_be_seen and not found.is_empty()) {
@@ -57,12 +57,13 @@ fn first_copies(take all: List<Stamp>, is_repeat: fn(Stamp) -> Bool) -> List<Sta
 
 // A sending with PossResend may give the time of the one before it as its OrigSendingTime.
 pub fn sent_at(sending: Stamp) -> Time {
-  if sending.is_duplicate { sending.sent } else { sending.transmitted }
+  if sending.has_poss_dup() { sending.sent } else { sending.transmitted }
 }
 
 // The firm's clock may be ahead, so the lines outrank the clocks.
 pub fn precedes(sending: Stamp, refusal: Stamp) -> Bool {
-  if sending.place.link == refusal.place.link and not (sending.is_duplicate or refusal.is_resend) {
+  if sending.place.link == refusal.place.link
+      and not (sending.has_poss_dup() or refusal.is_resend()) {
     sending.place.line < refusal.place.line
   } else {
     sent_at(sending) <= refusal.sent
@@ -87,7 +88,8 @@ pub fn Sendings.of(steps: [Step]) -> Sendings {
 
     // A resend is no sending, but a session or business reject may still be for just that.
     is_resent = own.any(
-      step => step.event.is_usable_request() and step.copies.any(other => other.stamp.is_duplicate)
+      step => step.event.is_usable_request()
+        and step.copies.any(other => other.stamp.has_poss_dup())
     )
     for step in own {
       if not step.event.is_refusal() { continue }

@@ -68,7 +68,7 @@ fn merged(a: [read Message], b: [read Message]) -> List<read Message> {
     is_from_b = precedes(b[in_b], a[in_a], last)
     message = if is_from_b { b[in_b] } else { a[in_a] }
     if is_from_b { in_b += 1 } else { in_a += 1 }
-    if not message.stamp.is_resend { last = message }
+    if not message.stamp.is_resend() { last = message }
     all.push(message)
   }
 
@@ -86,5 +86,5 @@ fn carries_on(message: Message, last: read Message?) -> Bool {
   original = last else return false
   step = message.stamp.number - original.stamp.number
   if step > 0 { return step == 1 or message.body is not :logon }
-  message.stamp.is_resend or (step == 0 and not restarts.clash(original, message))
+  message.stamp.is_resend() or (step == 0 and not restarts.clash(original, message))
 }

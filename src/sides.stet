@@ -48,7 +48,7 @@ pub fn Sides.count(self, route: Route, message: Message) -> Int {
 fn Sides.is_late(self, message: Message) -> Bool {
   stamp = message.stamp
   if @repeats.has(stamp.place) { return true }
-  if message.body is not :reject(_, _) or not stamp.is_resend { return false }
+  if message.body is not :reject(_, _) or not stamp.is_resend() { return false }
   starts = @starts.get(message.route) else return false
   starts.get(starts.partition_point(start => start.line <= stamp.place.line) - 1) is some(own)
     and stamp.sent < own.time

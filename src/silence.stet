@@ -14,7 +14,7 @@ fn Break.comes_after(self, event: Event) -> Bool {
   stamp = event.stamp
   is_on_link = stamp.place.link == @place.link
   if is_on_link and stamp.place.line <= @place.line { return true }
-  if not stamp.is_resend and (is_on_link or stamp.place.line >= @next_line) { return false }
+  if not stamp.is_resend() and (is_on_link or stamp.place.line >= @next_line) { return false }
   min(stamp.sent, event.next_heard else stamp.sent) <= @time
 }
 
@@ -27,9 +27,9 @@ fn Break.is_followed_by(self, step: Step) -> Bool {
   event = step.event
   event.kind is :execution_report
     and not @has_seen(step)
-    and (event.stamp.is_dated
-      or step.copies.any(other => other.stamp.is_dated)
-      or (event.is_dated and event.happened > @time))
+    and (event.stamp.shows_first_sending()
+      or step.copies.any(other => other.stamp.shows_first_sending())
+      or (event.has_own_time and event.happened > @time))
 }
 
 // The order had begun by the break, and no execution report about it was first sent afterward.

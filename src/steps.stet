@@ -98,14 +98,14 @@ pub fn date_repeats(take events: List<Event>) -> List<Event> {
     identical(event, Event { ..(old events)[at], happened: event.happened })
   }
 
-  if events.all(event => event.is_dated) { return events }
+  if events.all(event => event.has_own_time) { return events }
   var as_sent = List.filled_by(events.size, at => at), times = Map<(Text?, Action), Time>()
-  as_sent.sort_by(at => (events[at].stamp.sent, not events[at].is_dated))
+  as_sent.sort_by(at => (events[at].stamp.sent, not events[at].has_own_time))
   for at in as_sent {
     edit event = events[at]
     if event.kind is :reject { continue }
     said = (event.id, event.action)
-    if not event.is_dated and times.get(said) is some(time) { event.happened = time }
+    if not event.has_own_time and times.get(said) is some(time) { event.happened = time }
     times[said] = event.happened
   }
 
@@ -128,7 +128,7 @@ pub fn merge_copies(take events: List<Event>) -> List<Step> {
     any step in result { step.stands_for(event) }
   }
 
-  events.sort_by(event => (event.stamp.is_resend, event.stamp.sent))
+  events.sort_by(event => (event.stamp.is_resend(), event.stamp.sent))
   var steps = List<Step>(), positions = Map<Identity, Size>()
   spec sorted = events
   for done, event in take events {

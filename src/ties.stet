@@ -39,12 +39,12 @@ fn overwritten_by(event: Event, ledger: Ledger) -> Subject? {
 
 // The clock doesn't separate them, and they came by different ways.
 fn is_tied(a: Event, b: Event, timing: Timing) -> Bool {
-  (not (timing.shows(a, b) or timing.shows(b, a)) or not b.is_dated)
+  (not (timing.shows(a, b) or timing.shows(b, a)) or not b.has_own_time)
     and way(a, timing) != way(b, timing)
 }
 
 fn way(event: Event, timing: Timing) -> (Link, Basis?) {
-  (event.stamp.place.link, if event.stamp.keeps_place { none } else { timing.basis(event) })
+  (event.stamp.place.link, if event.stamp.keeps_place() { none } else { timing.basis(event) })
 }
 
 // Whether their identifiers show that `later` is the later.

@@ -26,7 +26,7 @@ pub fn Timing.of(steps: [Step]) -> Timing {
   if timing.backdated.is_empty() { return timing }
   for step in steps {
     (first, happened) = (step.first_sent(), step.event.happened)
-    timing.sent[step.event.stamp.place] = if first.is_dated {
+    timing.sent[step.event.stamp.place] = if first.shows_first_sending() {
       Span { from: first.sent, until: first.sent }
     } else {
       Span {
