@@ -10,9 +10,15 @@ pub fn find(microwave: [Message], fiber: [Message], runs: [Run]) -> List<Event> 
   claim result.all(event => only_rejects(event))
 
   // Each reject that names a request gives one event, and logs with no rejects give none.
-  claim result.size == all_rejects(microwave, fiber, runs).count(each => each.request() is not none)
+  spec all = all_rejects(microwave, fiber, runs)
+  claim result.size == all.count(each => names_request(each))
   claim if not (microwave + fiber).any(message => message.body is :reject(_, _)) {
     result.is_empty()
+  }
+
+  // A reject only gives one if it names a new order, an amendment or a cancel.
+  claim every event in result {
+    any each in all { names_request(each) and stands_for(event, each) }
   }
 
   var found = all_rejects(microwave, fiber, runs)
@@ -64,6 +70,14 @@ fn Reject.request(self) -> read Event? {
 }
 
 fn all_rejects(microwave: [Message], fiber: [Message], runs: [Run]) -> List<Reject> {
+  // Each reject is here. Unless it's a resend, it has the message that the rule gives it.
+  claim result.size == (microwave + fiber).count(message => message.body is :reject(_, _))
+  claim every each in result {
+    each.message.stamp.is_resend()
+      or follows_rule(each, microwave, Sides.new(runs, :microwave))
+      or follows_rule(each, fiber, Sides.new(runs, :fiber))
+  }
+
   var all = in_log(microwave, :microwave, runs) + in_log(fiber, :fiber, runs)
   follow_originals(edit all)
   all
@@ -72,13 +86,7 @@ fn all_rejects(microwave: [Message], fiber: [Message], runs: [Run]) -> List<Reje
 fn in_log(log: [Message], link: Link, runs: [Run]) -> List<Reject> {
   // Each reject is here, with the message that the rule gives it.
   claim result.size == log.count(message => message.body is :reject(_, _))
-  claim every each in result {
-    any at in 0..log.size {
-      spec position = named_by(log[at], log[..at], Sides.new(runs, link))
-      each.message == log[at]
-        and if position is some(other) { each.named == log[other] } else { each.named is none }
-    }
-  }
+  claim every each in result { follows_rule(each, log, Sides.new(runs, link)) }
 
   var found = List<Reject>()
   if not log.any(message => message.body is :reject(_, _)) { return found }
@@ -105,6 +113,11 @@ fn follow_originals(edit all: List<Reject>) {
   claim all.size == (old all).size
   claim every at, each in all {
     identical(each, (old all)[at]) or each.message.stamp.is_resend()
+  }
+
+  // Each is still its own line, and names only what some reject did.
+  claim every at, each in all {
+    each.message == (old all)[at].message and (old all).any(first => first.named == each.named)
   }
 
   if not all.any(each => each.message.stamp.is_resend()) { return }
@@ -228,6 +241,25 @@ fn rejection(request: Event, stamp: Stamp, text: Str?) -> Event {
 
 spec fn only_rejects(event: Event) -> Bool {
   event.action is :change_refusal or event.report()?.effect is :rejected(_)
+}
+
+spec fn names_request(reject: Reject) -> Bool {
+  reject.named?.body is some(:event(named)) and named.kind is :new_order | :amendment | :cancel
+}
+
+// The event is at the reject's line, and has the ClOrdID of the message that it names.
+spec fn stands_for(event: Event, reject: Reject) -> Bool {
+  event.stamp == reject.message.stamp
+    and reject.named?.body is some(:event(named))
+    and event.id == named.id
+}
+
+spec fn follows_rule(reject: Reject, log: [Message], sides: Sides) -> Bool {
+  any at in 0..log.size {
+    position = named_by(log[at], log[..at], sides)
+    reject.message == log[at]
+      and if position is some(other) { reject.named == log[other] } else { reject.named is none }
+  }
 }
 
 // The position of the message that a reject names.
