@@ -5,7 +5,7 @@ import server/scenarios { CommandResult, run_command, start_command, write_file 
 import ./market { Sent, Trace, TrueOrder }
 import ./mixed_day { TrueRow }
 import ./numbered_day { Layout, NumberedDay, Seen, TrueGap }
-import ./plain_day { Wire, value_of, without }
+import ./plain_day { value_of, without }
 import ./plain_sendings
 import ./plain_statement { PlainRow }
 import ./refused_day { Request }
@@ -13,6 +13,7 @@ import ./rejected_day
 import ./reused_day
 import ./samples { from_firm, line, timestamp }
 import ./trading_day
+import ./wires { Wire }
 
 fn with_tool(scene: fn()) { scenarios.run(main, autostart: false, scene) }
 
@@ -257,15 +258,10 @@ test "an order whose acceptance is lost is marked, though the firm's clock is ah
 
 // Microwave falls silent once the order is accepted, so no number shows what it lost.
 fn expect_doubt(on_fiber: [Str], doubt: Str) {
-  var fiber: List<Text> = [from_firm(1, 5, "35=A"), line(1, 5, "35=A")], numbers = [1, 1]
-  for at, body in on_fiber {
-    edit number = numbers[Int(body.starts_with("35=8") or body.starts_with("35=9"))]
-    number += 1
-    fiber.push(line(number, 6 + at, body))
-  }
-
+  var fiber = Wire.new(5)
+  for at, body in on_fiber { fiber.add(body, 6 + at) }
   with_tool(() => {
-    expect run(placed, fiber).stdout.contains("Uncertain: 1\n  A: {doubt}\nGaps: 0\n")
+    expect run(placed, fiber.lines).stdout.contains("Uncertain: 1\n  A: {doubt}\nGaps: 0\n")
   })
 }
 
@@ -545,9 +541,9 @@ fn logs_with_rejections(seed: u64, uses_rejects: Bool) -> [Wire; 2] {
     (kind, text) = (["3", "j"][rng.below(2)], ["", "|58=Not now"][rng.below(2)])
     for (link, number) in requests.get(id) else panic("its request came first") {
       fields = if uses_rejects { "35={kind}|45={number}{text}" } else { "{usual}|11={id}{text}" }
-      wires[link].answer(fields, second)
+      wires[link].add(fields, second)
       if rng.chance(0.3) {
-        wires[link].answer("{fields}|97=Y|122={timestamp(second)}", second + 1)
+        wires[link].add("{fields}|97=Y|122={timestamp(second)}", second + 1)
       }
     }
   }
@@ -592,7 +588,7 @@ test "whatever rejects name and whenever they're sent, fills and terms are as wi
     for other in 0..2 {
       if rng.chance(0.7) { continue }
       number = rng.between(1, wires[other].firm_number())
-      wires[other].answer("35=3|45={number}|58={rng.below(3)}", happened + delays[other])
+      wires[other].add("35=3|45={number}|58={rng.below(3)}", happened + delays[other])
     }
   }
 

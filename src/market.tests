@@ -1,6 +1,7 @@
 // A firm and an exchange that trade at random. It keeps the truth about each order in its own plain
 // way, and calls nothing of the program's. Carrying the messages is left to the caller.
 import random
+import ./samples
 
 pub data TrueOrder {
   name: Text,
@@ -44,9 +45,7 @@ pub data Sent {
   overwrites_unnamed: Bool = false,
 }
 
-pub fn Sent.is_from_firm(self) -> Bool {
-  not (@fields.starts_with("35=8") or @fields.starts_with("35=9"))
-}
+pub fn Sent.is_from_firm(self) -> Bool { samples.is_from_firm(@fields) }
 
 pub type Market {
   rng: random.Rng,

@@ -1,6 +1,5 @@
-// A random day of trading in its true order, and a link that a test can send any of it on.
+// A random day of trading in its true order, which a test can send on any Wire.
 import ./market { Market, Sent, TrueOrder }
-import ./samples { from_firm, line }
 
 pub data PlainDay { sent: List<Sent>, orders: List<TrueOrder> }
 
@@ -9,38 +8,6 @@ pub fn play(seed: u64) -> PlainDay {
   for _ in 0..60 { sent.append(market.step()) }
   sent.append(market.close())
   PlainDay { sent, orders: market.orders }
-}
-
-// A link with a session of its own, whose numbers show no loss.
-pub type Wire { pub readonly lines: List<Text>, numbers: [Int; 2] = [1, 1] }
-
-pub fn Wire.new(second: Int) -> Wire {
-  Wire { lines: [from_firm(1, second, "35=A"), line(1, second, "35=A")] }
-}
-
-pub fn Wire.send(edit self, sent: Sent, second: Int, more_fields: Str = "") {
-  @add("{sent.fields}{more_fields}", second)
-}
-
-pub fn Wire.add(edit self, fields: Str, second: Int) {
-  is_from_firm = ["35=D", "35=F", "35=G", "35=q"].any(kind => fields.starts_with(kind))
-  edit number = @numbers[Int(is_from_firm)]
-  number += 1
-  @lines.push(line(number, second, fields))
-}
-
-// The number of the firm's last message.
-pub fn Wire.firm_number(self) -> Int { @numbers[1] }
-
-pub fn Wire.answer(edit self, fields: Str, second: Int) {
-  @numbers[0] += 1
-  @lines.push(line(@numbers[0], second, fields))
-}
-
-// Loses a message from the exchange, and shows that with a heartbeat.
-pub fn Wire.lose(edit self, second: Int) {
-  @numbers[0] += 2
-  @lines.push(line(@numbers[0], second, "35=0"))
 }
 
 // Only fills, corrections and busts need an ExecID.

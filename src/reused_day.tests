@@ -2,7 +2,8 @@
 // fresh ones, in which an F takes the place of the C.
 import random
 import ./market { Sent }
-import ./plain_day { PlainDay, Wire, value_of }
+import ./plain_day { PlainDay, value_of }
+import ./wires { Wire }
 
 // It comes just before the message at that position. A change is of an order of its own.
 data Reuse { id: Text, victim: Int, at: Int, kind: Str }

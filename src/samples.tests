@@ -14,10 +14,14 @@ pub fn at(second: Int) -> Time {
   values.parse_time(timestamp(second)) else panic("the time is before 10:00")
 }
 
-// Adds a header to fields such as "35=D|11=A". The sender follows from the message's type.
+// Who sends fields such as "35=D|11=A". Where either side may, it's taken to be the exchange.
+pub fn is_from_firm(body: Str) -> Bool {
+  ["35=D", "35=F", "35=G", "35=q"].any(kind => body.starts_with(kind))
+}
+
+// Adds a header to those fields.
 pub fn line(number: Int, second: Int, body: Str) -> Text {
-  is_from_firm = ["35=D", "35=F", "35=G", "35=q"].any(kind => body.starts_with(kind))
-  route = if is_from_firm { "49=FIRM|56=EXCH" } else { "49=EXCH|56=FIRM" }
+  route = if is_from_firm(body) { "49=FIRM|56=EXCH" } else { "49=EXCH|56=FIRM" }
   "8=FIX.4.4|{route}|34={number}|52={timestamp(second)}|{body}|"
 }
 

@@ -3,8 +3,7 @@
 import random
 import ./market { Market, Sent, Trace }
 import ./samples { line, timestamp }
-
-type Wire { lines: List<Text> = [], numbers: [Int; 2] = [0, 0], late: List<Text> = [] }
+import ./wires { Wire }
 
 pub type Day {
   rng: random.Rng,
@@ -12,6 +11,7 @@ pub type Day {
   has_coarse_clock: Bool,
   second: Int = 2,
   wires: [Wire; 2] = [Wire {}, Wire {}],
+  late: [List<Text>; 2] = [[], []],  // Each link's resends that are still to come.
   pub readonly market: Market,
   pub readonly traces: List<Trace> = [],  // One for each of the market's orders.
 }
@@ -19,10 +19,7 @@ pub type Day {
 pub fn play(seed: u64, loses_messages: Bool = false, has_coarse_clock: Bool = false) -> Day {
   var rng = random.new(seed)
   var day = Day { market: Market.new(rng.next()), rng, loses_messages, has_coarse_clock }
-  for link in 0..2 {
-    day.wires[link].lines.push(line(day.next_number(link, false), link, "35=A"))
-  }
-
+  for link in 0..2 { day.wires[link].add("35=A", link) }
   for _ in 0..40 {
     for sent in day.market.step() { day.send(sent) }
     if day.rng.chance(0.2) { day.catch_up() }
@@ -31,10 +28,9 @@ pub fn play(seed: u64, loses_messages: Bool = false, has_coarse_clock: Bool = fa
   for sent in day.market.close() { day.send(sent) }
   day.catch_up()
   day.second += 1
-  for link in 0..2 {  // The last heartbeats show up any loss at the end.
-    day.wires[link].lines.push(line(day.next_number(link, false), day.second, "35=0"))
-    heartbeat = line(day.next_number(link, true), day.second, "35=0")
-    day.wires[link].lines.push(heartbeat.replace("49=EXCH|56=FIRM", "49=FIRM|56=EXCH"))
+  for edit wire in day.wires {  // The last heartbeats show up any loss at the end.
+    wire.add("35=0", day.second)
+    wire.add_from_firm("35=0", day.second)
   }
 
   day
@@ -42,11 +38,6 @@ pub fn play(seed: u64, loses_messages: Bool = false, has_coarse_clock: Bool = fa
 
 pub fn Day.log(self, link: Int) -> List<Text> {
   @wires[link].lines.map(text => text.replace("FIX.4.4", @market.version()))
-}
-
-fn Day.next_number(edit self, link: Int, is_from_firm: Bool) -> Int {
-  @wires[link].numbers[Int(is_from_firm)] += 1
-  @wires[link].numbers[Int(is_from_firm)]
 }
 
 fn Day.send(edit self, sent: Sent) {
@@ -58,7 +49,7 @@ fn Day.send(edit self, sent: Sent) {
   links: List<Int> = if is_copied { [0, 1] } else { [link] }
   @traces[sent.order].note(sent, @second, links)
 
-  number = @next_number(link, sent.is_from_firm())
+  number = @wires[link].take_number(sent.is_from_firm())
   if @loses_messages and sent.can_be_lost and number > 1 and @rng.chance(0.03) {
     @traces[sent.order].lost_a_message = true
     return
@@ -68,15 +59,15 @@ fn Day.send(edit self, sent: Sent) {
   is_resent = @rng.chance(0.3)
   if not is_resent or @rng.chance(0.5) { @wires[link].lines.push(line(number, @second, body)) }
   if is_resent {
-    @wires[link].late.push(line(number, @second + 1, "{body}|43=Y|122={timestamp(@second)}"))
+    @late[link].push(line(number, @second + 1, "{body}|43=Y|122={timestamp(@second)}"))
   }
 
   if is_copied {
     copied = body + if @rng.chance(0.5) { "|97=Y" } else { "" }
-    @wires[1 - link].lines.push(line(@next_number(1 - link, sent.is_from_firm()), @second, copied))
+    @wires[1 - link].add(copied, @second)
   }
 }
 
 fn Day.catch_up(edit self) {
-  for edit wire in @wires { wire.lines.append(replace(edit wire.late, [])) }
+  for link in 0..2 { @wires[link].lines.append(replace(edit @late[link], [])) }
 }
