@@ -1,11 +1,8 @@
-import ./logs { LinkLog }
-import ./samples { from_firm, line }
+import ./samples { from_firm, line, link_logs }
 import ./sessions
 
 fn breaks_in(microwave: [Text], fiber: [Text]) -> List<Text> {
-  var first = LinkLog.new(:microwave), second = LinkLog.new(:fiber)
-  for text in microwave { first.add_line(text) }
-  for text in fiber { second.add_line(text) }
+  (first, second) = link_logs(microwave, fiber)
   find(sessions.runs(first.messages, second.messages)).map(each => each.place.text())
 }
 

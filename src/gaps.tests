@@ -1,11 +1,9 @@
 import ./events { Link }
-import ./samples { at, from_firm, line }
+import ./samples { at, from_firm, line, link_logs }
 import ./sessions
 
 fn gaps_in(microwave: [Text], fiber: [Text] = []) -> List<Gap> {
-  var first = LinkLog.new(:microwave), second = LinkLog.new(:fiber)
-  for text in microwave { first.add_line(text) }
-  for text in fiber { second.add_line(text) }
+  (first, second) = link_logs(microwave, fiber)
   find(first, second, sessions.runs(first.messages, second.messages)).gaps
 }
 

@@ -1,15 +1,9 @@
 import ./events { Place }
-import ./samples { event_on }
-
-fn histories(events: [Event]) -> List<History> {
-  var all = List<History>()
-  each_history(events, gaps.Index.new([]), silence.Index.new([]), history => all.push(history))
-  all
-}
+import ./samples { event_on, events_of, histories_of }
 
 test "an order that moves to fiber has one history" {
   fill = "35=8|11=A|37=X|150=F|17=E1|32=30|31=10|14=30|151=70"
-  all = histories([
+  all = histories_of([
     event_on(:microwave, 1, 1, "35=D|11=A|38=100|44=10"),
     event_on(:microwave, 1, 2, fill),
     event_on(:fiber, 1, 0, "35=D|11=Z|38=5|44=10"),
@@ -27,13 +21,13 @@ test "an order that moves to fiber has one history" {
 }
 
 test "an order whose start is missing takes its terms from the exchange" {
-  history = histories([event_on(:fiber, 1, 0, "35=8|37=X|150=F|17=E1|32=30|31=10|38=100")])[0]
+  history = histories_of([event_on(:fiber, 1, 0, "35=8|37=X|150=F|17=E1|32=30|31=10|38=100")])[0]
   expect history.name() == "X" and history.order.terms.quantity == 100
   expect history.doubts == [:no_new_order]
 }
 
 test "a fill that differs between the links counts once, and is doubted" {
-  history = histories([
+  history = histories_of([
     event_on(:microwave, 1, 0, "35=D|11=A|38=100"),
     event_on(:microwave, 2, 1, "35=8|11=A|150=F|17=E1|32=30|31=10"),
     event_on(:fiber, 7, 2, "35=8|11=A|150=F|17=E1|32=40|31=10"),
@@ -45,7 +39,7 @@ test "a fill that differs between the links counts once, and is doubted" {
 }
 
 test "an amendment that's confirmed for another quantity is a disagreement" {
-  history = histories([
+  history = histories_of([
     event_on(:fiber, 1, 0, "35=D|11=A|38=100"),
     event_on(:fiber, 2, 1, "35=G|11=B|41=A|38=80"),
     event_on(:fiber, 1, 2, "35=8|11=B|41=A|150=5|38=90"),
@@ -55,7 +49,7 @@ test "an amendment that's confirmed for another quantity is a disagreement" {
 }
 
 test "two corrections of one fill are doubted if either order would fit" {
-  history = histories([
+  history = histories_of([
     event_on(:microwave, 1, 0, "35=D|11=A|38=100"),
     event_on(:microwave, 1, 1, "35=8|11=A|150=F|17=E1|32=17|31=10|14=17"),
     event_on(:microwave, 2, 2, "35=8|11=A|150=G|17=C1|19=E1|32=3|31=10|14=3"),
@@ -74,7 +68,7 @@ test "two corrections with their trade's time are doubted unless they were sent 
     event_on(:microwave, 2, 8, "{correction}|17=C1|32=3|97=Y|122=20270108-09:30:02"),
   )
 
-  expect histories([
+  expect histories_of([
     event_on(:microwave, 1, 0, "35=D|11=A|38=100"),
     event_on(:microwave, 1, 1, "35=8|11=A|150=F|17=E1|32=17|31=10"),
     first,
@@ -84,7 +78,7 @@ test "two corrections with their trade's time are doubted unless they were sent 
 
 test "repeats of such corrections on one link are doubted if just one says when it was first sent" {
   correction = "35=8|11=A|150=G|19=E1|31=10|60=20270108-09:30:01|97=Y"
-  expect histories([
+  expect histories_of([
     event_on(:microwave, 1, 0, "35=D|11=A|38=100"),
     event_on(:microwave, 1, 1, "35=8|11=A|150=F|17=E1|32=17|31=10"),
     event_on(:fiber, 2, 8, "{correction}|17=C1|32=3|122=20270108-09:30:02"),
@@ -93,7 +87,7 @@ test "repeats of such corrections on one link are doubted if just one says when 
 }
 
 test "an order's first terms aren't taken from a report that changes them" {
-  history = histories([
+  history = histories_of([
     event_on(:fiber, 1, 0, "35=G|11=B|41=A|38=80"),
     event_on(:fiber, 1, 1, "35=8|11=B|41=A|150=5|38=80"),
   ])[0]
@@ -103,7 +97,7 @@ test "an order's first terms aren't taken from a report that changes them" {
 
 fn doubts_after(bodies: [Str]) -> List<Doubt> {
   all = ["35=D|11=A|38=100", "35=8|11=A|37=X|150=0|17=K"] + bodies
-  histories(List.filled_by(all.size, at => event_on(:fiber, at + 1, at, all[at])))[0].doubts
+  histories_of(events_of(all))[0].doubts
 }
 
 test "a rejection may tell of a fill that's reported after it" {

@@ -1,20 +1,16 @@
-import ./gaps
-import ./histories
+import ./histories { History }
 import ./logs { LinkLog }
-import ./samples { at, from_firm, line, timestamp }
+import ./samples { at, from_firm, histories_of, line, link_logs, timestamp }
 import ./sessions
-import ./silence
 
-fn logs_of(microwave: [Text], fiber: [Text]) -> (LinkLog, LinkLog) {
-  var first = LinkLog.new(:microwave), second = LinkLog.new(:fiber)
-  for text in microwave { first.add_line(text) }
-  for text in fiber { second.add_line(text) }
+fn readable_logs(microwave: [Text], fiber: [Text]) -> (LinkLog, LinkLog) {
+  (first, second) = link_logs(microwave, fiber)
   expect first.damage.is_empty() and second.damage.is_empty()
   (first, second)
 }
 
 fn found_in(microwave: [Text], fiber: [Text] = []) -> List<Event> {
-  (first, second) = logs_of(microwave, fiber)
+  (first, second) = readable_logs(microwave, fiber)
   find(first.messages, second.messages, sessions.runs(first.messages, second.messages))
 }
 
@@ -154,13 +150,11 @@ test "a request that's rejected twice has two rejects, whichever links have copi
 }
 
 // Each message has the next number, and is sent a second after the one before.
-fn histories_of(bodies: [Str]) -> List<histories.History> {
-  (log, _) = logs_of(List.filled_by(bodies.size, at => line(at + 1, at, bodies[at])), [])
+fn histories_with_rejects(bodies: [Str]) -> List<History> {
+  (log, _) = readable_logs(List.filled_by(bodies.size, at => line(at + 1, at, bodies[at])), [])
   var all = find(log.messages, [], sessions.runs(log.messages, []))
-  var built = List<histories.History>()
   log.move_events_to(edit all)
-  histories.each_history(all, gaps.Index.new([]), silence.Index.new([]), each => built.push(each))
-  built
+  histories_of(all)
 }
 
 test "a reject means what the usual rejection does, even of a request that can't be used" {
@@ -177,7 +171,8 @@ test "a reject means what the usual rejection does, even of a request that can't
   )
 
   start = ["35=D|11=A|38=100|44=10", "35=8|11=A|150=F|17=E1|32=30|31=10|14=30|151=70", request]
-  (ours, theirs) = (histories_of(start + ["35=3|45=3"]), histories_of(start + [usual]))
+  (ours, theirs) =
+    (histories_with_rejects(start + ["35=3|45=3"]), histories_with_rejects(start + [usual]))
   expect ours.size == theirs.size
   for at, history in ours {
     expect history.order == theirs[at].order and history.doubts == theirs[at].doubts
@@ -196,5 +191,5 @@ test "a repeat shares its reject's row, and another answer has its own" {
     ("35=9|11=B|41=A|58=No", 4),
   )
 
-  expect histories_of(start + [next]).map(history => history.entries.size) == [rows]
+  expect histories_with_rejects(start + [next]).map(history => history.entries.size) == [rows]
 }

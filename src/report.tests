@@ -1,18 +1,7 @@
-import ./gaps
-import ./samples { event_on }
-import ./silence
+import ./samples { events_of, histories_of }
 
-// Each message is sent a second after the one before.
 fn text_of(bodies: [Str]) -> Text {
-  var text = ""
-  events = List.filled_by(bodies.size, at => event_on(:fiber, at + 1, at, bodies[at]))
-  histories.each_history(
-    events,
-    gaps.Index.new([]),
-    silence.Index.new([]),
-    history => text.add(history_text(history)),
-  )
-  text
+  histories_of(events_of(bodies)).map(history => history_text(history)).join("")
 }
 
 test "a history shows how the order stood after each step" {

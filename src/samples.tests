@@ -1,7 +1,11 @@
-// Short ways for tests to write messages.
+// Short ways for tests to write messages, and to take them through the program's stages.
 import ./events { Event, Link, Place, Trade }
 import ./fields
+import ./gaps
+import ./histories { History, each_history }
+import ./logs { LinkLog }
 import ./messages { Message }
+import ./silence { Break }
 import ./statement { Row }
 import ./values { Quantity, Time }
 
@@ -39,6 +43,25 @@ pub fn event_on(link: Link, number: Int, second: Int, body: Str) -> Event {
 }
 
 pub fn event(body: Str) -> Event { event_on(:microwave, 1, 0, body) }
+
+// Each has the next number on fiber, and is sent a second after the one before.
+pub fn events_of(bodies: [Str]) -> List<Event> {
+  List.filled_by(bodies.size, index => event_on(:fiber, index + 1, index, bodies[index]))
+}
+
+pub fn link_logs(microwave: [Text], fiber: [Text]) -> (LinkLog, LinkLog) {
+  var first = LinkLog.new(:microwave), second = LinkLog.new(:fiber)
+  for text in microwave { first.add_line(text) }
+  for text in fiber { second.add_line(text) }
+  (first, second)
+}
+
+// There are no gaps.
+pub fn histories_of(all: [Event], broken: [Break] = []) -> List<History> {
+  var built = List<History>()
+  each_history(all, gaps.Index.new([]), silence.Index.new(broken), history => built.push(history))
+  built
+}
 
 pub fn trade(quantity: Quantity, price: Str) -> Trade {
   Trade { quantity, price: values.parse_price(price) else panic("that's a price") }

@@ -1,5 +1,4 @@
-import ./gaps
-import ./samples { at, event_on, timestamp }
+import ./samples { at, event_on, histories_of, timestamp }
 
 fn break_at(link: Link, line: Int, second: Int) -> Break {
   Break { place: Place { link, line }, time: at(second), next_line: Int.max_value() }
@@ -13,11 +12,11 @@ fn breaks_named(found: [Break], later: [Event]) -> List<Text> {
   ]
 
   var named = List<Text>()
-  histories.each_history(placed[..] + later, gaps.Index.new([]), Index.new(found), history => {
+  for history in histories_of(placed[..] + later, found) {
     for doubt in history.doubts {
       if doubt is :broke_off(place) { named.push(place.text()) }
     }
-  })
+  }
 
   named
 }

@@ -1,18 +1,13 @@
-import ./gaps
-import ./samples { event_on }
-import ./silence
+import ./samples { events_of, histories_of }
 import ./statement { Row }
 
 // These are the rows from line 2 on. Another order shares the OrderIDs X and Y, so none has an
 // order.
 const stray_ids: List<Text> = ["Z", "Y", "X", "Y"]
 
-// The messages are about one order, and each is sent a second after the one before.
+// The messages are about one order.
 fn verdict_for(bodies: [Str]) -> Verdict {
-  events = List.filled_by(bodies.size, at => event_on(:fiber, at + 1, at, bodies[at]))
-  var all = List<History>()
-  histories.each_history(events, gaps.Index.new([]), silence.Index.new([]), each => all.push(each))
-  [history] = all else panic("there's one order")
+  [history] = histories_of(events_of(bodies)) else panic("there's one order")
   rows = List.filled_by(4, at => Row { ..samples.row(at + 2, "E1", 1), exchange_id: stray_ids[at] })
   judge(history, 0, Matches.new(rows, [history.identifiers(), [:exchange("X"), :exchange("Y")]]))
 }
