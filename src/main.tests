@@ -1,10 +1,9 @@
 // These tests run the real main on a simulated machine.
 import random
-import tasks
 import server/scenarios { CommandResult, run_command, start_command, write_file }
 import ./market { Sent, Trace, TrueOrder }
 import ./mixed_day { TrueRow }
-import ./numbered_day { Layout, NumberedDay, Seen, TrueGap }
+import ./numbered_day { Layout, Seen, TrueGap }
 import ./plain_day { value_of, without }
 import ./plain_sendings
 import ./plain_statement { PlainRow }
@@ -12,19 +11,19 @@ import ./refused_day { Request }
 import ./rejected_day
 import ./reused_day
 import ./samples { from_firm, line, timestamp }
+import ./tool {
+  acceptance, amended_to_b, bolt_as_b, both_ways, correction, expect_golden_report, expect_headings,
+  expect_sound, fill, new_order, placed, run,
+}
 import ./trading_day
+import ./truth {
+  expect_break, expect_listed, expect_true_ending, expect_true_endings, expect_true_marks,
+  history_of, is_left_open, places_in, unheard,
+}
 import ./wires { Wire }
 
-fn with_tool(scene: fn()) { scenarios.run(main, autostart: false, scene) }
-
-fn run(microwave: [Text], fiber: [Text], options: Str = "") -> CommandResult {
-  write_file("m.log", microwave.join("\n"))
-  write_file("f.log", fiber.join("\r\n"))
-  run_command("m.log f.log {options}")
-}
-
-const new_order = "35=D|11=A|54=1|55=ACME|38=100|44=10"
-const fill = "35=8|11=A|37=X|150=F|17=E1|32=30|31=10|14=30|151=70"
+// Other test files start the tool through this, as only this one can see main.
+pub fn with_tool(scene: fn()) { scenarios.run(main, autostart: false, scene) }
 
 test "a fill on both links counts once" with scenarios {
   expected = """
@@ -125,21 +124,6 @@ test "an order is uncertain if its first copy was lost, though a repeat ends the
   })
 }
 
-const acceptance = "35=8|11=A|37=X|150=0|17=K|38=100|14=0|151=100"
-const placed: List<Text> = [line(1, 0, new_order), line(1, 1, acceptance)]
-
-fn correction(id: Str, quantity: Int) -> Text {
-  "35=8|11=A|150=G|17={id}|19=E1|32={quantity}|31=10|14={quantity}"
-}
-
-// The only order ends like this, and nothing is flagged.
-fn expect_sound(microwave: [Text], fiber: [Text], final: Str) {
-  with_tool(() => {
-    result = run(microwave, fiber)
-    expect result.stdout.contains("  final: {final}\n\nOrders: 1\n") and result.exit_code == 0
-  })
-}
-
 test "a link's order is kept though its clock is set back" with scenarios {
   log = placed
     + [line(2, 2, fill), line(3, 5, correction("C1", 20)), line(4, 4, correction("C2", 10))]
@@ -227,10 +211,6 @@ fn expect_marked_for(garbled_at: Str, microwave: [Text], fiber: [Text], more: St
 
 fn garbled(text: Str) -> Text { "{text}10=999|" }
 
-fn both_ways(number: Int, second: Int, body: Str) -> List<Text> {
-  [from_firm(number, second, body), line(number, second, body)]
-}
-
 test "a garbled last line marks an order that began after the line before it" with scenarios {
   fiber = both_ways(1, 1, "35=A") + [line(2, 2, new_order), line(2, 3, acceptance)]
   expect_marked_for("microwave:3", both_ways(1, 0, "35=A") + [garbled(line(2, 9, fill))], fiber)
@@ -291,41 +271,6 @@ test "an order is uncertain if the exchange takes each copy for an order" with s
   )
 }
 
-// The one history that lists the order's first identifier.
-fn history_of(order: TrueOrder, output: Str) -> Text {
-  found = output.split_text("\n\n").filter(text => {
-    text.contains("identifiers: {order.name},") or text.contains("identifiers: {order.name};")
-  })
-
-  expect found.size == 1
-  found[0]
-}
-
-// A refused order stays open if its refusal is taken for that of a second copy.
-fn is_left_open(history: Str, order: TrueOrder, unanswered: Set<Text>) -> Bool {
-  unanswered.has(order.name) and history.contains("second copy of {order.name} rejected")
-}
-
-// Nothing follows the final line unless the order is flagged, or a sending has no answer.
-fn expect_true_ending(history: Str, order: TrueOrder, seen: Trace, unanswered: Set<Text> = Set()) {
-  reasons = ([order.name] + order.requests)
-    .filter(id => unanswered.has(id))
-    .map(id => "  uncertain: the request for {id} has no answer")
-  for reason in reasons { expect history.lines().has(reason) }
-  if is_left_open(history, order, unanswered) {
-    expect history.lines().has("  final: 100 at 10.00, filled 0, open 100")
-    return
-  }
-
-  if seen.may_have_tie() and history.contains(" may have come before ") { return }
-  final =
-    "final: {order.quantity} at {order.price}.00, filled {order.filled()}, open {order.open()}"
-  expect history.lines().has("  {final}")
-  if not seen.is_ambiguous() {
-    expect history.lines().last_where(text => not reasons.has(text)) == "  {final}"
-  }
-}
-
 test "however messages are repeated and delayed, each order ends as it truly did" (
   seed: u64,
   has_coarse_clock: Bool,
@@ -359,19 +304,6 @@ test "when messages are lost, an order that isn't marked lost none and is right"
       expect not day.traces[at].lost_a_message
       expect_true_ending(text, day.market.orders[at], day.traces[at])
     }
-  })
-}
-
-fn expect_true_endings(orders: [TrueOrder], microwave: [Text], fiber: [Text]) {
-  unanswered = plain_sendings.unanswered(orders, microwave, fiber)
-  with_tool(() => {
-    result = run(microwave, fiber)
-    for order in orders {
-      expect_true_ending(history_of(order, result.stdout), order, Trace {}, unanswered)
-    }
-
-    expect result.exit_code == if unanswered.is_empty() { 0 } else { 1 }
-    expect result.stdout.ends_with("Gaps: 0\nUnreadable lines: 0\n")
   })
 }
 
@@ -785,47 +717,8 @@ test "though no number shows a loss, an order that isn't flagged is as the excha
   })
 }
 
-fn expect_listed(lost: [TrueGap], output: Str) {
-  listed = output.lines().filter(text => text.starts_with("  message"))
-  expect listed.sorted().join("\n") == lost.map(gap => "  {gap.description}").sorted().join("\n")
-}
-
-const unheard = "  uncertain: nothing was heard of it after a session broke off at "
-
-// The history has that reason once, after its others, if there's such a break, and otherwise not.
-fn expect_break(history: Str, place: Text?) {
-  reasons = history.lines().filter(text => text.starts_with("  uncertain: "))
-  expect reasons.count(text => text.starts_with(unheard)) == Int(place is not none)
-  if place is some(first) { expect reasons.last() == "{unheard}{first}" }
-}
-
 fn expect_true_gaps(seed: u64, layout: Layout, loses_messages: Bool) {
   expect_true_marks(numbered_day.play(seed, layout, loses_messages))
-}
-
-fn expect_true_marks(day: NumberedDay) {
-  breaks = day.orders.map(span => if span.end is none {
-    day.first_break_since(span.reported)
-  } else {
-    none
-  })
-
-  with_tool(() => {
-    result = run(day.logs[0], day.logs[1])
-    expect_listed(day.gaps, result.stdout)
-    expect result.exit_code
-      == if day.gaps.is_empty() and breaks.all(place => place is none) { 0 } else { 1 }
-    histories = result.stdout.split_text("\n\n").list()
-    for at, span in day.orders {
-      history = histories.first_where(text => text.starts_with("Order {span.order}:"))
-        else panic("it has a history")
-      expect_break(history, breaks[at])
-      end = span.end else Int.max_value()
-      is_marked = result.stdout.contains("  {span.order}: it was open during a gap")
-      if day.gaps.any(gap => span.start < gap.until and gap.from < end) { expect is_marked }
-      if day.gaps.all(gap => span.start > gap.until or gap.from > end) { expect not is_marked }
-    }
-  })
 }
 
 test "however the links are numbered, the gaps are the true losses, and mark the open orders" (
@@ -885,11 +778,6 @@ test "whichever line is garbled, the orders that were open when it was sent are 
 test "links that count side by side have a session each, though many logons are lost"
     with scenarios {
   expect_true_gaps(13223203544990905235, :separate, loses_messages: true)
-}
-
-fn places_in(text: Str) -> List<Text> {
-  found = text.words().filter(word => word.starts_with("microwave:") or word.starts_with("fiber:"))
-  found.map(word => Text(word)).sorted()
 }
 
 test "across moves and restarts, a reject is only in the history of the order that it's about" (
@@ -1024,29 +912,6 @@ test "the README's example with a statement" with scenarios {
   })
 }
 
-const golden = embed "../golden/"
-
-fn golden_file(name: Str) -> Text {
-  file = golden.first_where(each => each.0 == name) else panic("golden/ has that file")
-  file.1.utf8_lossy()
-}
-
-// Runs the logs with that name in golden/, and their statement if they have one.
-fn expect_golden_report(name: Str, exit_code: u8, options: Str = "") {
-  with_tool(() => {
-    write_file("m.log", golden_file("{name}.microwave.log"))
-    write_file("f.log", golden_file("{name}.fiber.log"))
-    var command = "{options} m.log f.log"
-    if golden.any(file => file.0 == "{name}.trades.csv") {
-      write_file("trades.csv", golden_file("{name}.trades.csv"))
-      command = "--statement trades.csv {command}"
-    }
-
-    expect run_command(command)
-      == CommandResult { exit_code, stdout: golden_file("{name}.report.txt") }
-  })
-}
-
 test "a restart makes no gap in a session that moves between the links" with scenarios {
   expect_golden_report("restart", 0)
 }
@@ -1169,29 +1034,6 @@ test "a refused order that reuses a ClOrdID doesn't get the other order's fill" 
   expect_golden_report("reused-id", 0)
 }
 
-// Each side numbers its own messages, and each is sent a second after the one before.
-fn log_of(bodies: [Str]) -> List<Text> {
-  var wire = Wire.new(0)
-  for at, body in bodies { wire.add(body, at + 1) }
-  wire.lines
-}
-
-// The first line of each history.
-fn expect_headings(bodies: [Str], headings: [Str]) {
-  with_tool(() => {
-    output = run(log_of(bodies), []).stdout
-    expect output.lines().filter(text => text.starts_with("Order ")) == headings
-  })
-}
-
-const amended_to_b = [
-  new_order,
-  acceptance,
-  "35=G|11=B|41=A|38=100|44=11",
-  "35=8|11=B|41=A|37=X|17=L|150=5",
-]
-
-const bolt_as_b = "35=D|11=B|54=2|55=BOLT|38=100|44=7"
 const fill_of_b = "35=8|11=B|150=F|17=E1|32=100|31=11|14=100"
 
 test "nor does it if it came first" with scenarios {
