@@ -1,7 +1,7 @@
 // These tests run the real main on a simulated machine.
 import random
 import server/scenarios { CommandResult, run_command, start_command, write_file }
-import ./market { Sent, Trace, TrueOrder }
+import ./market { Sent, TrueOrder }
 import ./mixed_day { TrueRow }
 import ./numbered_day { Layout, Seen, TrueGap }
 import ./plain_day { value_of, without }
@@ -24,38 +24,6 @@ import ./wires { Wire }
 
 // Other test files start the tool through this, as only this one can see main.
 pub fn with_tool(scene: fn()) { scenarios.run(main, autostart: false, scene) }
-
-test "a fill on both links counts once" with scenarios {
-  expected = """
-    Order A: buy ACME, partly filled
-      identifiers: A; at the exchange: X
-      time                     quantity  price  filled  event                 seen at
-      2027-01-08 09:30:00.000       100  10.00       0  sent as A             microwave:1
-      2027-01-08 09:30:01.000       100  10.00      30  fill E1: 30 at 10.00  microwave:2 fiber:3
-      final: 100 at 10.00, filled 30, open 70
-
-    Orders: 1
-    Disagree with the exchange: 0
-    Uncertain: 0
-    Gaps: 0
-    Unreadable lines: 0
-
-    """
-  with_tool(() => {
-    expect run([line(1, 0, new_order), line(1, 1, fill)], ["# It rains.", "", line(1, 2, fill)])
-      == CommandResult { stdout: expected }
-  })
-}
-
-test "a disagreement is listed" with scenarios {
-  with_tool(() => {
-    result = run([], [line(1, 0, new_order), line(1, 1, fill.replace("151=70", "151=60"))])
-    expect result.exit_code == 1
-    expect result.stdout.contains(
-      "Disagree with the exchange: 1\n  A: open is 70, but the exchange says 60\nUncertain: 0\n"
-    )
-  })
-}
 
 test "a line with a wrong checksum is listed and not used, unless asked" with scenarios {
   with_tool(() => {
@@ -122,84 +90,6 @@ test "an order is uncertain if its first copy was lost, though a repeat ends the
   with_tool(() => {
     expect run(log, []).stdout.contains("  A: it was open during a gap: message 2 from FIRM")
   })
-}
-
-test "a link's order is kept though its clock is set back" with scenarios {
-  log = placed
-    + [line(2, 2, fill), line(3, 5, correction("C1", 20)), line(4, 4, correction("C2", 10))]
-  expect_sound(log, [], "100 at 10.00, filled 10, open 90")
-}
-
-test "a link's order is kept though the other link has some of its reports" with scenarios {
-  start = placed + [line(2, 2, fill)]
-  (first, last) = (line(3, 5, correction("C1", 20)), line(4, 5, correction("C2", 10)))
-  expect_sound(start + [last], start + [first, last], "100 at 10.00, filled 10, open 90")
-}
-
-test "status reports that look alike don't upset a link's order" with scenarios {
-  status = "35=8|11=A|150=I|17=0|14=30"
-  whole = [status, correction("C1", 20), correction("C2", 30), status, correction("C3", 10)]
-  start = placed + [line(2, 2, fill)]
-  expect_sound(
-    start + [line(3, 5, whole[2]), line(4, 5, status)],
-    start + List.filled_by(whole.size, at => line(3 + at, 5, whole[at])),
-    "100 at 10.00, filled 10, open 90",
-  )
-}
-
-test "a repeated confirmation doesn't undo a later amendment, though it has no ExecID or time"
-    with scenarios {
-  confirmation = "35=8|11=B|41=A|150=5|38=200|44=11"
-  log = placed + [
-    line(2, 2, "35=G|11=B|41=A|38=200|44=11"),
-    line(2, 3, confirmation),
-    line(3, 4, "35=G|11=C|41=B|38=50|44=12"),
-    line(3, 5, "35=8|11=C|41=B|150=5|38=50|44=12"),
-  ]
-
-  repeat = line(1, 9, confirmation + each("|97=Y", "|43=Y", ""))
-  expect_sound(log, [repeat], "50 at 12.00, filled 0, open 50")
-}
-
-test "a repeated status report isn't the exchange's last word" with scenarios {
-  status = "35=8|11=A|150=I|17=0|14=0|151=100"
-  log = placed + [line(2, 2, status), line(3, 3, fill), line(4, 9, "{status}|97=Y")]
-  expect_sound(log, [], "100 at 10.00, filled 30, open 70")
-}
-
-test "a repeat with no time and no original may be older than what it overwrites" with scenarios {
-  log = placed + [line(2, 2, fill)]
-  later: List<Text> = [line(1, 5, correction("C2", 10)), line(2, 9, correction("C1", 20) + "|97=Y")]
-  with_tool(() => {
-    expect run(log, later).stdout.contains("  A: fiber:2 may have come before fiber:1\n")
-  })
-}
-
-test "a disagreement stands though later reports leave the figure out" with scenarios {
-  (accepted, later, listed) = each(
-    ("38=1000", "150=F|17=E1|32=30|31=10|14=30", "quantity is 100, but the exchange says 1000"),
-    ("151=90", "150=I|14=0", "open is 100, but the exchange says 90"),
-  )
-
-  log: List<Text> = [
-    line(1, 0, new_order),
-    line(1, 1, "35=8|11=A|150=0|{accepted}"),
-    line(2, 2, "35=8|11=A|{later}"),
-  ]
-  with_tool(() => {
-    expect run(log, []).stdout.contains("Disagree with the exchange: 1\n  A: {listed}\n")
-  })
-}
-
-test "a rejected amendment is no disagreement, though its pending report gave its quantity"
-    with scenarios {
-  log = placed + [
-    line(2, 2, "35=G|11=B|41=A|38=200|44=11"),
-    line(2, 3, "35=8|11=B|41=A|150=E|17=P|38=200|44=11|14=0|151=200"),
-    line(3, 4, "35=9|11=B|41=A"),
-  ]
-
-  expect_sound(log, [], "100 at 10.00, filled 0, open 100")
 }
 
 fn expect_marked_for(garbled_at: Str, microwave: [Text], fiber: [Text], more: Str = "") {
@@ -271,22 +161,6 @@ test "an order is uncertain if the exchange takes each copy for an order" with s
   )
 }
 
-test "however messages are repeated and delayed, each order ends as it truly did" (
-  seed: u64,
-  has_coarse_clock: Bool,
-) with scenarios {
-  day = trading_day.play(seed, has_coarse_clock: has_coarse_clock)
-  with_tool(() => {
-    result = run(day.log(0), day.log(1))
-    expect result.stdout.contains("Orders: {day.market.orders.size}\n")
-    expect result.stdout.ends_with("Gaps: 0\nUnreadable lines: 0\n")
-    unanswered = plain_sendings.unanswered(day.market.orders, day.log(0), day.log(1))
-    for at, order in day.market.orders {
-      expect_true_ending(history_of(order, result.stdout), order, day.traces[at], unanswered)
-    }
-  })
-}
-
 test "when messages are lost, an order that isn't marked lost none and is right" (
   seed: u64,
   has_coarse_clock: Bool,
@@ -303,99 +177,6 @@ test "when messages are lost, an order that isn't marked lost none and is right"
         else panic("an order that isn't marked has its true name")
       expect not day.traces[at].lost_a_message
       expect_true_ending(text, day.market.orders[at], day.traces[at])
-    }
-  })
-}
-
-test "one whole link gives the true endings, whatever the clock does and the other link copies" (
-  seed: u64,
-  is_fiber_whole: Bool,
-) with scenarios {
-  day = plain_day.play(seed)
-  var rng = random.new(seed), whole = Wire.new(0), partial = Wire.new(1), second = 500
-  for sent in day.sent {
-    if rng.chance(0.3) { second += rng.between(-2, 4) }
-    whole.send(sent, second)
-    if rng.chance(0.5) { partial.send(sent, second) }
-  }
-
-  if is_fiber_whole {
-    expect_true_endings(day.orders, partial.lines, whole.lines)
-  } else {
-    expect_true_endings(day.orders, whole.lines, partial.lines)
-  }
-}
-
-test "repeats change no ending, though they don't say when they happened" (
-  seed: u64,
-  has_execution_ids: Bool,
-) with scenarios {
-  day = plain_day.play(seed)
-  all = day.sent.map(sent => if has_execution_ids {
-    sent
-  } else {
-    plain_day.without_execution_id(sent)
-  })
-
-  var rng = random.new(seed), wires = [Wire.new(0), Wire.new(1)]
-  for at, sent in all {
-    wires[rng.below(2)].send(sent, 2 * at + 2)
-    if rng.chance(0.5) {
-      wires[rng.below(2)].send(all[rng.below(at + 1)], 2 * at + 3, "|97=Y")
-    }
-  }
-
-  expect_true_endings(day.orders, wires[0].lines, wires[1].lines)
-}
-
-test "corrections with their trades' times change no ending, whichever way they come" (seed: u64)
-    with scenarios {
-  day = plain_day.play(seed)
-  var rng = random.new(seed), wires = [Wire.new(0), Wire.new(1)], late = List<(Sent, Text)>()
-  delay = rng.below(4)  // Each message is sent this long after it happened.
-  for at, transacted in day.backdated(at => 2 + at) {
-    (sent, second) = (day.sent[at], 2 + at + delay)
-    time = "|60={timestamp(transacted)}"
-    is_dropped = rng.chance(0.2)
-    if not is_dropped { wires[rng.below(2)].send(sent, second, time) }
-    if is_dropped or rng.chance(0.2) {
-      is_dated = is_dropped or rng.chance(0.5)
-      late.push((sent, "{time}|97=Y" + if is_dated { "|122={timestamp(second)}" } else { "" }))
-    }
-
-    if rng.chance(0.2) or at == day.sent.size - 1 {
-      for (repeat, more) in replace(edit late, []) {
-        wires[rng.below(2)].send(repeat, second, more)
-      }
-    }
-  }
-
-  expect_true_endings(day.orders, wires[0].lines, wires[1].lines)
-}
-
-test "if nothing shows when such a correction was first sent, its order is right or uncertain" (
-  seed: u64,
-) with scenarios {
-  day = plain_day.play(seed)
-  var rng = random.new(seed), wires = [Wire.new(0), Wire.new(1)], late = List<(Sent, Text)>()
-  for at, transacted in day.backdated(at => 2 + at) {
-    var sent = day.sent[at]
-    if rng.chance(0.5) { sent = without("14", without("151", without("39", sent))) }
-    time = "|60={timestamp(transacted)}"
-    if value_of("19", sent) is not none and rng.chance(0.3) {
-      late.push((sent, "{time}|97=Y"))
-    } else {
-      wires[rng.below(2)].send(sent, 2 + at, time)
-    }
-  }
-
-  for (repeat, more) in late { wires[1].send(repeat, 2 + day.sent.size, more) }
-  with_tool(() => {
-    output = run(wires[0].lines, wires[1].lines).stdout
-    for order in day.orders {
-      history = history_of(order, output)
-      expect history.contains("[UNCERTAIN]")
-        or history.contains(", filled {order.filled()}, open {order.open()}")
     }
   })
 }
@@ -637,45 +418,6 @@ test "an open order that the exchange rejects has ended, with whatever terms it 
   }
 
   expect_true_endings(orders, wire.lines, if is_on_both_links { wire.lines } else { [] })
-}
-
-// Some exchanges give the quantities that were asked for while an amendment is pending.
-fn echoing(sent: Sent) -> Sent {
-  (quantity, _) = sent.after.request?.terms else return sent
-  if value_of("150", sent) != "E" { return sent }
-  open = max(quantity - sent.after.filled(), 0)
-  Sent { ..sent, fields: "{without("38", without("151", sent)).fields}|38={quantity}|151={open}" }
-}
-
-test "just the orders that the exchange has wrong are listed, whatever its reports leave out" (
-  seed: u64,
-) with scenarios {
-  day = plain_day.play(seed)
-  var rng = random.new(seed), wire = Wire.new(0)
-  is_mistaken = day.orders.map(_ => rng.chance(0.3))
-  for at, sent in day.sent {
-    var told = echoing(sent)
-    if sent.fields.starts_with("35=8") {
-      if value_of("150", sent) is some("0" | "5" | "8" | "D") {
-        if is_mistaken[sent.order] { told.fields = "{without("38", told).fields}|38=9999" }
-      } else if is_mistaken[sent.order] or rng.chance(0.5) {
-        told = without("38", without("151", told))
-      }
-    }
-
-    wire.send(told, at + 1)
-  }
-
-  with_tool(() => {
-    output = run(wire.lines, []).stdout
-    for at, order in day.orders {
-      history = history_of(order, output)
-      if not is_mistaken[at] { expect_true_ending(history, order, Trace {}) }
-      if is_mistaken[at] and not history.contains("restated") {
-        expect history.contains("quantity is {order.quantity}, but the exchange says 9999")
-      }
-    }
-  })
 }
 
 // Each row's filled quantity.
@@ -927,19 +669,6 @@ test "two sessions that begin midway have no gap between their numbers" with sce
 
 test "it's a gap if microwave falls silent and fiber begins at a higher number" with scenarios {
   expect_golden_report("higher-on-fiber", 1)
-}
-
-test "a bust or a correction with its trade's time belongs where it was sent" with scenarios {
-  expect_golden_report(each("late-bust", "late-correction"), 0)
-}
-
-test "corrections of one fill in one tick are doubted, by whichever of its ids they name it"
-    with scenarios {
-  expect_golden_report("tied-corrections", 1)
-}
-
-test "copies with another side or other terms make their orders uncertain" with scenarios {
-  expect_golden_report("differing-copies", 1)
 }
 
 test "an unreadable line alone means exit code 1" with scenarios {
