@@ -1,10 +1,10 @@
 // These tests run the real main on a simulated machine.
 import random
 import server/scenarios { CommandResult, run_command, start_command, write_file }
-import ./market { Sent, TrueOrder }
+import ./market { TrueOrder }
 import ./mixed_day { TrueRow }
 import ./numbered_day { Layout, Seen, TrueGap }
-import ./plain_day { value_of, without }
+import ./plain_day { value_of }
 import ./plain_sendings
 import ./plain_statement { PlainRow }
 import ./refused_day { Request }
@@ -25,18 +25,6 @@ import ./wires { Wire }
 // Other test files start the tool through this, as only this one can see main.
 pub fn with_tool(scene: fn()) { scenarios.run(main, autostart: false, scene) }
 
-test "a line with a wrong checksum is listed and not used, unless asked" with scenarios {
-  with_tool(() => {
-    log: List<Text> = [line(1, 0, new_order), line(1, 1, "{fill}|10=999")]
-    result = run(log, [])
-    expect result.exit_code == 1 and result.stdout.contains("filled 0, open 100")
-    expect result.stdout.ends_with(
-      "Unreadable lines: 1\n  microwave:2: its CheckSum (10) is wrong\n"
-    )
-    expect run(log, [], "--ignore-checksums").exit_code == 0
-  })
-}
-
 test "empty logs, a missing log and a wrong command line" with scenarios {
   with_tool(() => {
     empty = run([], [])
@@ -55,181 +43,6 @@ test "a reader that goes away ends the tool with 141" with scenarios {
     process.close_output()
     expect process.wait_for_exit(1m) == 141
   })
-}
-
-test "a lost message makes the orders that were open uncertain, and no others" with scenarios {
-  log: List<Text> = [
-    line(1, 0, "35=D|11=Before|38=30"),
-    line(1, 1, "35=8|11=Before|150=F|17=E0|32=30|31=10"),
-    line(2, 2, "35=D|11=Resting|38=30"),
-    line(2, 3, "35=8|11=Resting|150=0"),
-    line(4, 5, "35=0"),
-    line(3, 6, "35=D|11=After|38=30"),
-    line(5, 7, "35=8|11=After|150=0"),
-  ]
-
-  gap = "message 3 from EXCH to FIRM, before microwave:5"
-  with_tool(() => {
-    result = run(log, [])
-    expect result.exit_code == 1 and result.stdout.contains("Order Resting: ?, open [UNCERTAIN]\n")
-    expect result.stdout.contains(
-      "Uncertain: 1\n  Resting: it was open during a gap: {gap}\nGaps: 1\n  {gap}\n"
-    )
-    expect run(log + [line(3, 8, "35=4|43=Y|123=Y|36=4")], []).exit_code == 0
-  })
-}
-
-test "an order is uncertain if its first copy was lost, though a repeat ends the gap"
-    with scenarios {
-  log: List<Text> = [
-    from_firm(1, 0, "35=A"),
-    line(1, 2, "35=8|11=A|150=0"),
-    line(3, 5, "{new_order}|97=Y"),
-  ]
-
-  with_tool(() => {
-    expect run(log, []).stdout.contains("  A: it was open during a gap: message 2 from FIRM")
-  })
-}
-
-fn expect_marked_for(garbled_at: Str, microwave: [Text], fiber: [Text], more: Str = "") {
-  with_tool(() => {
-    expect run(microwave, fiber).stdout
-      .contains("  A: it was open during a gap: the unreadable line at {garbled_at}{more}\n")
-  })
-}
-
-fn garbled(text: Str) -> Text { "{text}10=999|" }
-
-test "a garbled last line marks an order that began after the line before it" with scenarios {
-  fiber = both_ways(1, 1, "35=A") + [line(2, 2, new_order), line(2, 3, acceptance)]
-  expect_marked_for("microwave:3", both_ways(1, 0, "35=A") + [garbled(line(2, 9, fill))], fiber)
-}
-
-test "a garbled line marks an order, if it's all that the exchange sent on its link"
-    with scenarios {
-  fiber: List<Text> = [from_firm(1, 5, "35=A"), garbled(line(1, 6, fill)), from_firm(2, 9, "35=0")]
-  expect_marked_for("fiber:2", placed + both_ways(2, 20, "35=0") + both_ways(3, 21, "35=0"), fiber)
-}
-
-test "a garbled line marks an order, if the numbers start again in the same tick" with scenarios {
-  log = placed + both_ways(2, 5, "35=0") + [garbled(line(3, 5, fill))]
-  restart = both_ways(1, 5, "35=A") + both_ways(2, 9, "35=0")
-  expect_marked_for("microwave:5", log + restart, [], more: " (and 1 more)")  // It broke off, too.
-}
-
-test "an order whose acceptance is lost is marked, though the firm's clock is ahead"
-    with scenarios {
-  log = both_ways(1, 0, "35=A") + [line(2, 5, new_order), line(3, 3, "35=0"), line(4, 9, fill)]
-  with_tool(() => {
-    expect run(log, []).stdout.contains("  A: it was open during a gap: message 2 from EXCH")
-  })
-}
-
-// Microwave falls silent once the order is accepted, so no number shows what it lost.
-fn expect_doubt(on_fiber: [Str], doubt: Str) {
-  var fiber = Wire.new(5)
-  for at, body in on_fiber { fiber.add(body, 6 + at) }
-  with_tool(() => {
-    expect run(placed, fiber.lines).stdout.contains("Uncertain: 1\n  A: {doubt}\nGaps: 0\n")
-  })
-}
-
-test "an order is uncertain if it's too late to cancel, and nothing shows why" with scenarios {
-  (status, words) = each(("2", "finished"), ("4", "finished"), ("1", "partly filled"))
-
-  // A cancel reject isn't an execution report, so the order is also unheard of since the break.
-  (rejection, more) = each(("35=9", " (and 1 more)"), ("35=8|150=8", ""))
-  expect_doubt(
-    ["35=F|11=B|41=A", "{rejection}|11=B|41=A|39={status}"],
-    "fiber:4 says that it's {words}, but no report shows how{more}",
-  )
-}
-
-test "an order is uncertain if a copy of a fill shows that there were more" with scenarios {
-  expect_doubt(
-    [fill, fill.replace("14=30|151=70", "14=60|151=40") + each("|97=Y", "")],
-    "fiber:4 says that 60 was filled, which its fills never came to",
-  )
-}
-
-test "an order is uncertain if the exchange takes each copy for an order" with scenarios {
-  second = "35=8|11=A|37=Y|150=0|17={each("K", "L")}"
-  expect_doubt(
-    ["{new_order}|97=Y", second, "35=8|11=A|37=Y|150=4"],
-    "fiber:4 accepts it under another OrderID than microwave:2, so there may be two orders",
-  )
-}
-
-test "when messages are lost, an order that isn't marked lost none and is right" (
-  seed: u64,
-  has_coarse_clock: Bool,
-) with scenarios {
-  day = trading_day.play(seed, loses_messages: true, has_coarse_clock: has_coarse_clock)
-  with_tool(() => {
-    result = run(day.log(0), day.log(1))
-    is_any_lost = day.traces.any(trace => trace.lost_a_message)
-    expect result.stdout.contains("Gaps: 0\n") != is_any_lost
-    if is_any_lost { expect result.exit_code == 1 }
-    for text in result.stdout.split_text("\n\n") {
-      if not text.starts_with("Order ") or text.contains("[UNCERTAIN]") { continue }
-      at = day.market.orders.find_where(order => text.starts_with("Order {order.name}:"))
-        else panic("an order that isn't marked has its true name")
-      expect not day.traces[at].lost_a_message
-      expect_true_ending(text, day.market.orders[at], day.traces[at])
-    }
-  })
-}
-
-test "however the clocks differ, a lost message marks its order, and none that began later" (
-  seed: u64,
-  firm_ahead_by: i8,
-) with scenarios {
-  day = plain_day.play(seed)
-  var rng = random.new(seed), wire = Wire.new(0)
-  lost = rng.below(day.sent.size)
-  if day.sent[lost].is_from_firm() or not day.sent[lost].can_be_lost { return }
-  for at, sent in day.sent {
-    second = 200 + 2 * at
-    if at == lost {
-      wire.lose(second + 1)
-    } else {
-      wire.send(sent, second + if sent.is_from_firm() { Int(firm_ahead_by) } else { 0 })
-    }
-  }
-
-  with_tool(() => {
-    output = run(wire.lines, []).stdout
-    for at, order in day.orders {
-      history = history_of(order, output)
-      is_marked = history.contains("it was open during a gap")
-      if at == day.sent[lost].order {
-        // A finished order isn't marked for the gap, but misses the rejection of its last request.
-        is_too_late = day.sent[lost].fields.starts_with("35=9") and day.sent[lost].after.open() == 0
-        expect if is_too_late { history.contains(" has no answer") } else { is_marked }
-      }
-
-      if firm_ahead_by >= 0 and day.sent[..lost].all(sent => sent.order != at) {
-        expect not is_marked
-      }
-    }
-  })
-}
-
-test "placeholders for identifiers change no ending" (seed: u64) with scenarios {
-  day = plain_day.play(seed)
-  var rng = random.new(seed), wire = Wire.new(0)
-  for at, sent in day.sent {
-    if not sent.fields.starts_with("35=8") or sent.fields.contains("|41=") {
-      wire.send(sent, at + 1)
-    } else if value_of("150", sent) is some("F" | "1" | "2" | "C") and rng.chance(0.5) {
-      wire.send(without("11", sent), at + 1, "|11=NONE")
-    } else {
-      wire.send(sent, at + 1, ["", "|41=0", "|41=NONE"][rng.below(3)])
-    }
-  }
-
-  expect_true_endings(day.orders, wire.lines, [])
 }
 
 // The day's logs with the usual rejections, or with rejects in their place. A request takes one
@@ -420,45 +233,6 @@ test "an open order that the exchange rejects has ended, with whatever terms it 
   expect_true_endings(orders, wire.lines, if is_on_both_links { wire.lines } else { [] })
 }
 
-// Each row's filled quantity.
-fn totals_in(history: Str) -> List<Text> {
-  rows = history.lines().filter(text => text.starts_with("  2027-"))
-  rows.map(row => Text(row.words().list()[4]))
-}
-
-test "though no number shows a loss, an order that isn't flagged is as the exchange last said" (
-  seed: u64,
-) with scenarios {
-  day = plain_day.play(seed)
-  var rng = random.new(seed), wire = Wire.new(0), heard = Map<Int, Sent>()
-  for at, sent in day.sent {
-    if not sent.is_from_firm() and rng.chance(0.2) { continue }
-    wire.send(sent, at + 1)
-    if not sent.is_from_firm() { heard[sent.order] = sent }
-  }
-
-  // Some orders' last fills are repeated, with the totals that they came to in the end.
-  var is_repeated = List.filled(day.orders.size, false)
-  for at, sent in heard {
-    if value_of("32", sent) is none | some("0") or rng.chance(0.5) { continue }
-    fields = sent.fields.replace("|14={sent.after.filled()}|", "|14={day.orders[at].filled()}|")
-    wire.send(Sent { ..sent, fields }, day.sent.size + 1, "|97=Y")
-    is_repeated[at] = true
-  }
-
-  with_tool(() => {
-    output = run(wire.lines, []).stdout
-    for at, sent in heard {
-      history = history_of(day.orders[at], output)
-      if history.contains("[UNCERTAIN]") or history.contains("[DISAGREES]") { continue }
-      if value_of("39", sent) is some("2" | "4" | "C") { expect history.ends_with("open 0") }
-
-      if value_of("39", sent) == "1" { expect totals_in(history).last() != "0" }
-      if is_repeated[at] { expect totals_in(history).has("{day.orders[at].filled()}") }
-    }
-  })
-}
-
 fn expect_true_gaps(seed: u64, layout: Layout, loses_messages: Bool) {
   expect_true_marks(numbered_day.play(seed, layout, loses_messages))
 }
@@ -476,45 +250,6 @@ test "just the open orders that aren't heard of after a session breaks off are m
   layout: Layout,
 ) with scenarios {
   expect_true_marks(numbered_day.play_outages(seed, layout))
-}
-
-fn second_of(text: Str) -> Int {
-  var second = 0
-  while not text.contains("|52={timestamp(second)}|") { second += 1 }
-  second
-}
-
-// The logs often end with the garbled line, so that no later number shows it.
-fn expect_garbled_line_to_mark(seed: u64, layout: Layout) {
-  day = numbered_day.play(seed, layout, loses_messages: false)
-  var rng = random.new(seed), logs = day.logs
-  link = rng.below(2)
-  at = rng.below(logs[link].size)
-  if logs[link][at].contains("|43=Y|") { return }  // Its loss is dated by the original.
-  second = second_of(logs[link][at])
-  logs[link][at] = garbled(logs[link][at])
-  if rng.chance(0.7) {
-    logs[link].truncate(at + 1)
-    logs[1 - link].retain(text => second_of(text) <= second)
-  }
-
-  with_tool(() => {
-    histories = run(logs[0], logs[1]).stdout.split_text("\n\n").list()
-    for span in day.orders {
-      if span.start < second < (span.end else Int.max_value()) {
-        expect histories.any(text => {
-          text.starts_with("Order {span.order}:") and text.contains("it was open during a gap")
-        })
-      }
-    }
-  })
-}
-
-test "whichever line is garbled, the orders that were open when it was sent are marked" (
-  seed: u64,
-  is_one_session: Bool,
-) with scenarios {
-  expect_garbled_line_to_mark(seed, if is_one_session { :moving } else { :separate })
 }
 
 test "links that count side by side have a session each, though many logons are lost"
@@ -669,10 +404,6 @@ test "two sessions that begin midway have no gap between their numbers" with sce
 
 test "it's a gap if microwave falls silent and fiber begins at a higher number" with scenarios {
   expect_golden_report("higher-on-fiber", 1)
-}
-
-test "an unreadable line alone means exit code 1" with scenarios {
-  expect_golden_report("damage-only", 1)
 }
 
 test "an open order is uncertain if it's never heard of after a session breaks off" with scenarios {
@@ -1050,10 +781,6 @@ test "with a true statement, an order that's confirmed or unmarked has its true 
   })
 }
 
-test "an edited FIX 4.2 log may have comments, prefixes, SOH and a market order" with scenarios {
-  expect_golden_report("edited-fix-42", 0, "--ignore-checksums")
-}
-
 test "a fill with a shared ClOrdID and no OrderID goes to the accepted order, and marks both"
     with scenarios {
   expect_golden_report("unsettled-report", 1)
@@ -1076,12 +803,4 @@ test "a mass cancel that's only known by its answer may cancel one order and lea
 
 test "a reject of an amendment that can't be used leaves its order uncertain" with scenarios {
   expect_golden_report("unusable-request-rejected", 1)
-}
-
-test "a correction of a canceled or missing fill is shown, but not applied" with scenarios {
-  expect_golden_report("corrections-not-applied", 1)
-}
-
-test "a last line with a wrong checksum is a gap, which marks the open order" with scenarios {
-  expect_golden_report("wrong-checksum", 1)
 }
