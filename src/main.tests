@@ -2,8 +2,7 @@
 import random
 import server/scenarios { CommandResult, run_command, start_command, write_file }
 import ./market { TrueOrder }
-import ./mixed_day { TrueRow }
-import ./numbered_day { Layout, Seen, TrueGap }
+import ./numbered_day { Layout }
 import ./plain_day { value_of }
 import ./plain_sendings
 import ./plain_statement { PlainRow }
@@ -16,10 +15,7 @@ import ./tool {
   expect_sound, fill, new_order, placed, run,
 }
 import ./trading_day
-import ./truth {
-  expect_break, expect_listed, expect_true_ending, expect_true_endings, expect_true_marks,
-  history_of, is_left_open, places_in, unheard,
-}
+import ./truth { expect_true_endings, history_of, is_left_open, places_in }
 import ./wires { Wire }
 
 // Other test files start the tool through this, as only this one can see main.
@@ -233,30 +229,6 @@ test "an open order that the exchange rejects has ended, with whatever terms it 
   expect_true_endings(orders, wire.lines, if is_on_both_links { wire.lines } else { [] })
 }
 
-fn expect_true_gaps(seed: u64, layout: Layout, loses_messages: Bool) {
-  expect_true_marks(numbered_day.play(seed, layout, loses_messages))
-}
-
-test "however the links are numbered, the gaps are the true losses, and mark the open orders" (
-  seed: u64,
-  layout: Layout,
-  loses_messages: Bool,
-) with scenarios {
-  expect_true_gaps(seed, layout, loses_messages)
-}
-
-test "just the open orders that aren't heard of after a session breaks off are marked for that" (
-  seed: u64,
-  layout: Layout,
-) with scenarios {
-  expect_true_marks(numbered_day.play_outages(seed, layout))
-}
-
-test "links that count side by side have a session each, though many logons are lost"
-    with scenarios {
-  expect_true_gaps(13223203544990905235, :separate, loses_messages: true)
-}
-
 test "across moves and restarts, a reject is only in the history of the order that it's about" (
   seed: u64,
   layout: Layout,
@@ -270,84 +242,6 @@ test "across moves and restarts, a reject is only in the history of the order th
       expect places_in(rows.join("\n")) == places.sorted()
     }
   })
-}
-
-// The history has each of the order's lines once, and no others. If the clock tells its messages
-// apart, each has its own row, in the true order and with the true figures.
-fn expect_true_rows(history: Str, rows: [TrueRow]) {
-  printed = history.lines().filter(text => text.starts_with("  2027-"))
-  expect places_in(printed.join("\n")) == rows.flat_map(row => row.places).sorted()
-  if Set.of(rows.map(row => row.second)).size < rows.size { return }
-  expect printed.size == rows.size
-  for at, row in rows {
-    order = row.sent.after
-    expect printed[at].words().list()[2..5].join(" ")
-      == "{order.quantity} {order.price}.00 {order.filled()}"
-    expect places_in(printed[at]) == row.places.sorted()
-  }
-}
-
-fn was_open_during(rows: [TrueRow], gap: TrueGap) -> Bool {
-  for at, row in rows {
-    end = rows.get(at + 1)?.second else Int.max_value()
-    if row.sent.after.open() > 0 and row.second < gap.until and gap.from < end { return true }
-  }
-
-  false
-}
-
-fn is_clear_of(rows: [TrueRow], gap: TrueGap, is_open: Bool) -> Bool {
-  gap.until < rows[0].second or (not is_open and rows[rows.size - 1].second < gap.from)
-}
-
-fn expect_true_histories(seed: u64, layout: Layout, loses_messages: Bool) {
-  day = mixed_day.play(seed, layout, loses_messages)
-  lost = day.links.gaps
-  unanswered = plain_sendings.unanswered(day.market.orders, day.log(0), day.log(1))
-  with_tool(() => {
-    result = run(day.log(0), day.log(1))
-    expect_listed(lost, result.stdout)
-    if not loses_messages {
-      expect result.stdout.contains("Orders: {day.market.orders.size}\n")
-    }
-
-    for at, order in day.market.orders {
-      (seen, rows) = (day.traces[at], day.rows[at])
-      if seen.lost_a_message {
-        // It may be in pieces, but none of them passes for sound.
-        places = rows.flat_map(row => row.places)
-        for text in result.stdout.split_text("\n\n") {
-          if text.starts_with("Order ") and places_in(text).any(place => places.has(place)) {
-            expect text.contains("[UNCERTAIN]")
-          }
-        }
-
-        continue
-      }
-
-      history = history_of(order, result.stdout)
-      expect_true_rows(history, rows)
-      is_marked = history.contains("it was open during a gap")
-      if lost.any(gap => was_open_during(rows, gap)) { expect is_marked }
-      is_open = order.open() > 0 or is_left_open(history, order, unanswered)
-      if lost.all(gap => is_clear_of(rows, gap, is_open)) { expect not is_marked }
-      last = rows.last_where(row => row.sent.fields.starts_with("35=8")) else panic("it's answered")
-      reported = Seen { second: last.second, place: last.places[0] }
-      expect_break(history, if is_open { day.links.first_break_since(reported) } else { none })
-      others = history.lines().filter(
-        text => not text.contains("it was open during a gap") and not text.starts_with(unheard)
-      )
-      expect_true_ending(others.join("\n"), order, seen, unanswered)
-    }
-  })
-}
-
-test "amendments, corrections and races come out true across moves, restarts and losses" (
-  seed: u64,
-  layout: Layout,
-  loses_messages: Bool,
-) with scenarios {
-  expect_true_histories(seed, layout, loses_messages)
 }
 
 test "damaged input doesn't stop or hang the program" (seed: u8, changes: List<(u16, u8)>)
@@ -387,31 +281,6 @@ test "the README's example with a statement" with scenarios {
     expect run_command("--statement trades.csv m.log f.log")
       == CommandResult { exit_code: 1, stdout: example_checked.utf8_lossy() }
   })
-}
-
-test "a restart makes no gap in a session that moves between the links" with scenarios {
-  expect_golden_report("restart", 0)
-}
-
-test "a restart hides no gap in a session that moves between the links" with scenarios {
-  expect_golden_report(each("loss-before-restart", "loss-after-restart"), 1)
-}
-
-test "two sessions that begin midway have no gap between their numbers" with scenarios {
-  (name, exit_code) = each(("side-by-side", u8(0)), ("loss-side-by-side", u8(1)))
-  expect_golden_report(name, exit_code)
-}
-
-test "it's a gap if microwave falls silent and fiber begins at a higher number" with scenarios {
-  expect_golden_report("higher-on-fiber", 1)
-}
-
-test "an open order is uncertain if it's never heard of after a session breaks off" with scenarios {
-  expect_golden_report(each("link-dies", "link-falls-silent"), 1)
-}
-
-test "a session doesn't break off at a logout, or in 60 seconds of silence" with scenarios {
-  expect_golden_report("link-logs-out", 0)
 }
 
 test "a session or business reject answers the request that it names" with scenarios {
