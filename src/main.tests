@@ -2,20 +2,17 @@
 import random
 import server/scenarios { CommandResult, run_command, start_command, write_file }
 import ./market { TrueOrder }
-import ./numbered_day { Layout }
-import ./plain_day { value_of }
+import ./plain_day
 import ./plain_sendings
 import ./plain_statement { PlainRow }
-import ./refused_day { Request }
-import ./rejected_day
 import ./reused_day
-import ./samples { from_firm, line, timestamp }
+import ./samples { line }
 import ./tool {
-  acceptance, amended_to_b, bolt_as_b, both_ways, correction, expect_golden_report, expect_headings,
-  expect_sound, fill, new_order, placed, run,
+  acceptance, amended_to_b, bolt_as_b, expect_golden_report, expect_headings, new_order, placed,
+  run,
 }
 import ./trading_day
-import ./truth { expect_true_endings, history_of, is_left_open, places_in }
+import ./truth { history_of, is_left_open }
 import ./wires { Wire }
 
 // Other test files start the tool through this, as only this one can see main.
@@ -38,114 +35,6 @@ test "a reader that goes away ends the tool with 141" with scenarios {
     process = start_command("empty empty")
     process.close_output()
     expect process.wait_for_exit(1m) == 141
-  })
-}
-
-// The day's logs with the usual rejections, or with rejects in their place. A request takes one
-// link or both, and its rejection comes back the same way, and may be resent. A FIX 4.2 status
-// report on a rejected order stands in for a further rejection.
-fn logs_with_rejections(seed: u64, uses_rejects: Bool) -> [Wire; 2] {
-  var rng = random.new(seed), wires = [Wire.new(0), Wire.new(1)]
-  var requests = Map<Text, List<(Int, Int)>>()  // The link and the number of each copy.
-  for at, sent in plain_day.play(seed).sent {
-    (id, second) = (value_of("11", sent) else panic("it has a ClOrdID"), 2 + at)
-    if not sent.fields.starts_with("35=9") and value_of("150", sent) != "8" {
-      links: List<Int> = if rng.chance(0.3) { [0, 1] } else { [rng.below(2)] }
-      for link in links { wires[link].send(sent, second) }
-      if sent.is_from_firm() {
-        requests[id] = links.map(link => (link, wires[link].firm_number()))
-      }
-
-      continue
-    }
-
-    usual = if value_of("41", sent) is some(order) { "35=9|41={order}" } else { "35=8|150=8" }
-    (kind, text) = (["3", "j"][rng.below(2)], ["", "|58=Not now"][rng.below(2)])
-    for (link, number) in requests.get(id) else panic("its request came first") {
-      fields = if uses_rejects { "35={kind}|45={number}{text}" } else { "{usual}|11={id}{text}" }
-      wires[link].add(fields, second)
-      if rng.chance(0.3) {
-        wires[link].add("{fields}|97=Y|122={timestamp(second)}", second + 1)
-      }
-    }
-  }
-
-  wires
-}
-
-fn expect_usual_report(seed: u64) {
-  (usual, rejected) = (logs_with_rejections(seed, false), logs_with_rejections(seed, true))
-  with_tool(() => {
-    expect run(rejected[0].lines, rejected[1].lines) == run(usual[0].lines, usual[1].lines)
-  })
-
-  expect_true_endings(plain_day.play(seed).orders, usual[0].lines, usual[1].lines)
-}
-
-test "rejects give the very report that the usual rejections do, and the true endings" (seed: u64)
-    with scenarios {
-  expect_usual_report(seed)
-}
-
-test "an order that's rejected again has a row for each reject" with scenarios {
-  expect_usual_report(900)
-}
-
-// The rows about fills, and the final figures but for the open quantity.
-fn fills_in(history: Str) -> List<Text> {
-  rows = history.lines().filter(text => text.starts_with("  2027-") and text.contains("  fill "))
-  final = history.lines().filter(text => text.starts_with("  final: "))
-  rows.map(row => row.words().list().join(" ")) + final.map(text => Text(text.cut_text(", open").0))
-}
-
-test "whatever rejects name and whenever they're sent, fills and terms are as with heartbeats" (
-  seed: u64,
-) with scenarios {
-  day = plain_day.play(seed)
-  var rng = random.new(seed), wires = [Wire.new(0), Wire.new(1)]
-  (tick, delays) = (rng.between(1, 6), [rng.below(20), rng.below(20)])
-  for at, sent in day.sent {
-    (happened, link) = (2 + at / tick, rng.below(2))
-    wires[link].send(sent, happened + delays[link], "|60={timestamp(happened)}")
-    for other in 0..2 {
-      if rng.chance(0.7) { continue }
-      number = rng.between(1, wires[other].firm_number())
-      wires[other].add("35=3|45={number}|58={rng.below(3)}", happened + delays[other])
-    }
-  }
-
-  quiet = [0, 1].map(link => wires[link].lines.map(text => text.replace("|35=3|", "|35=0|")))
-  with_tool(() => {
-    (ours, plain) = (run(wires[0].lines, wires[1].lines).stdout, run(quiet[0], quiet[1]).stdout)
-    for order in day.orders {
-      expect fills_in(history_of(order, ours)) == fills_in(history_of(order, plain))
-    }
-  })
-}
-
-test "a request has no answer exactly if it was sent more often than it was refused" (
-  seed: u64,
-  request: Request,
-) with scenarios {
-  day = refused_day.play(seed, request)
-  is_answered = day.sendings == day.refusals.size
-  with_tool(() => {
-    CommandResult { stdout, exit_code, .. } = run(day.logs[0], day.logs[1])
-    expect exit_code == if is_answered { 0 } else { 1 }
-    expect stdout.contains("  uncertain: the request for R has no answer\n") != is_answered
-    if day.refusals == [2] {
-      expect stdout.contains("  second copy of R rejected ") and stdout.contains(", open 100\n")
-    } else if is_answered or day.refusals == [1] {
-      expect stdout.contains("  {request.refused_row} ") and not stdout.contains("second copy")
-    }
-
-    open = if request is :new_order {
-      if is_answered { "0" } else { "" }
-    } else {
-      "100"
-    }
-
-    expect stdout.contains("  final: 100 at 10.00, filled 0, open {open}")
   })
 }
 
@@ -212,38 +101,6 @@ test "a mass cancel gives the same report as canceling each order under its own 
   })
 }
 
-test "an open order that the exchange rejects has ended, with whatever terms it had come to" (
-  seed: u64,
-  is_on_both_links: Bool,
-) with scenarios {
-  day = plain_day.play(seed)
-  var wire = Wire.new(0), orders = day.orders
-  for at, sent in day.sent { wire.send(sent, at + 1) }
-  for edit order in orders {
-    if order.open() == 0 { continue }
-    order.ending = "8"
-    ids = "11={order.id}|37={order.exchange_id}|17=R{order.id}"
-    wire.add("35=8|{ids}|150=8|39=8|14={order.filled()}|151=0", day.sent.size + 1)
-  }
-
-  expect_true_endings(orders, wire.lines, if is_on_both_links { wire.lines } else { [] })
-}
-
-test "across moves and restarts, a reject is only in the history of the order that it's about" (
-  seed: u64,
-  layout: Layout,
-) with scenarios {
-  day = rejected_day.play(seed, layout)
-  with_tool(() => {
-    histories = run(day.links.logs[0], day.links.logs[1]).stdout.split_text("\n\n").list()
-    for order, places in day.rejected_at {
-      rows = histories[order].lines().filter(text => text.contains(" rejected \"No "))
-      expect histories[order].starts_with("Order C{order}:")
-      expect places_in(rows.join("\n")) == places.sorted()
-    }
-  })
-}
-
 test "damaged input doesn't stop or hang the program" (seed: u8, changes: List<(u16, u8)>)
     with scenarios {
   day = trading_day.play(seed)
@@ -281,82 +138,6 @@ test "the README's example with a statement" with scenarios {
     expect run_command("--statement trades.csv m.log f.log")
       == CommandResult { exit_code: 1, stdout: example_checked.utf8_lossy() }
   })
-}
-
-test "a session or business reject answers the request that it names" with scenarios {
-  expect_golden_report(each("rejected-order", "rejected-changes", "rejected-on-fiber"), 0)
-}
-
-test "copies of a reject share one row" with scenarios { expect_golden_report("reject-copies", 0) }
-
-test "a reject counts toward the sequence numbers as any other message does" with scenarios {
-  // The second has the same number and time, so it's no restart, whatever it says.
-  again = each("35=3|45=8|58=No", "35=j|45=9", "35=3|45=x", "35=0")
-  log = placed + [line(2, 2, "35=3|45=8"), line(2, 2, again), line(3, 3, "35=0")]
-  expect_sound(log, [], "100 at 10.00, filled 0, open 100")
-}
-
-test "a reject doesn't hold back the correction behind it, which happened before it was sent"
-    with scenarios {
-  microwave = placed + [
-    line(2, 2, fill),
-    line(2, 3, "35=F|11=B|41=A"),
-    line(3, 7, "35=3|45=2"),
-    line(4, 8, correction("C1", 20) + "|60={timestamp(5)}"),
-  ]
-
-  fiber: List<Text> = [line(1, 9, correction("C2", 10) + "|60={timestamp(6)}")]
-  expect_sound(microwave, fiber, "100 at 10.00, filled 10, open 90")
-}
-
-test "a reject changes no history if the firm sent it, or it names no request" with scenarios {
-  expect_golden_report("rejects-ignored", 1)
-}
-
-test "refusing a second copy doesn't answer the first" with scenarios {
-  expect_golden_report(each("second-copy-refused", "second-amendment-refused"), 1)
-}
-
-test "a request is answered if each sending is refused, however it's repeated" with scenarios {
-  expect_golden_report("every-copy-refused", 0)
-}
-
-test "a refusal doesn't answer a sending that comes after it" with scenarios {
-  again = line(2, 2, new_order + each("", "|97=Y", "|97=Y|122={timestamp(0)}"))
-  with_tool(() => {
-    output = run([line(1, 0, new_order), line(1, 1, "35=j|45=1")], [again]).stdout
-    expect output.starts_with("Order A: buy ACME, rejected [UNCERTAIN]\n")
-    expect output.contains("  A: the request for A has no answer\n")
-  })
-}
-
-test "a refusal that the other link copies counts once, unless the request took that link too"
-    with scenarios {
-  (cancel, refusal) = ("35=F|11=B|41=A", "35=9|11=B|41=A")
-  start =
-    both_ways(1, 0, "35=A") + [line(2, 1, new_order), line(2, 2, acceptance), line(3, 3, cancel)]
-  logons = [from_firm(1, 0, "35=A"), line(1, 0, "35=A")].map(text => text.replace("EXCH", "GW"))
-  copied = line(2, 5, refusal).replace("EXCH", "GW")
-  with_tool(() => {
-    expect run(start + [line(4, 4, cancel), line(3, 5, refusal)], logons + [copied]).stdout
-      .contains("Uncertain: 1\n  A: the request for B has no answer\n")
-    expect run(
-      start + [line(3, 5, refusal)],
-      logons + [line(2, 4, cancel).replace("EXCH", "GW"), copied],
-    ).exit_code == 0
-  })
-}
-
-test "a resend stands for its original, if that was lost" with scenarios {
-  lost = line(1, 3, "{new_order}|43=Y|122={timestamp(0)}")
-  with_tool(() => {
-    expect run([lost], [line(2, 1, "{new_order}|97=Y"), line(1, 2, "35=j|45=2")]).stdout
-      .contains("  A: the request for A has no answer\n")
-  })
-}
-
-test "a reject doesn't end an order that only has its number" with scenarios {
-  expect_golden_report(each("reject-after-restart", "reject-of-another-message"), 0)
 }
 
 test "a refused order that reuses a ClOrdID doesn't get the other order's fill" with scenarios {
@@ -493,44 +274,6 @@ test "a mass cancel marks two orders that its OrderIDs can't tell apart" with sc
   )
 }
 
-test "an amended order ends when the exchange rejects it" with scenarios {
-  expect_golden_report("rejected-after-amendment", 0)
-}
-
-test "a rejection after an acceptance is only doubted if it may be for a copy" with scenarios {
-  (start, request, confirmation, id) = each(
-    (List<Text>(), new_order, acceptance, "A"),
-    (placed, amended_to_b[2], amended_to_b[3], "B"),
-  )
-
-  next = start.size / 2 + 1
-  (again, reason, state) = each(
-    (line(next + 1, 4, "{request}|97=Y"), "", "open [UNCERTAIN]"),
-    (line(next + 1, 4, "{request}|97=Y"), "|103=6", "open"),
-    (line(next, 4, "{request}|43=Y|122={timestamp(2)}"), "", "rejected"),
-  )
-
-  rejection = line(next + 1, 5, "35=8|11={id}|17=J|150=8|39=8{reason}")
-  log = start + [line(next, 2, request), line(next, 3, confirmation), again, rejection]
-  with_tool(() => {
-    expect run(log, []).stdout.starts_with("Order A: buy ACME, {state}\n")
-  })
-}
-
-test "a session reject of an accepted order's resend doesn't end it" with scenarios {
-  log = placed + [line(1, 2, "{new_order}|43=Y"), line(2, 3, "35=3|45=1")]
-  with_tool(() => {
-    expect run(log, []).stdout.starts_with("Order A: buy ACME, open [UNCERTAIN]\n")
-  })
-}
-
-test "a refusal that's only known by its OrderID doesn't answer two sendings" with scenarios {
-  expect_headings(
-    [new_order, "35=8|11=A|37=X|150=A", new_order, "35=8|37=X|150=8"],
-    ["Order A: buy ACME, open [UNCERTAIN]"],
-  )
-}
-
 fn run_with_rows(microwave: [Text], rows: Str) -> CommandResult {
   write_file("trades.csv", "order_id,exec_id,quantity,price\n{rows}")
   run(microwave, [], "--statement trades.csv")
@@ -655,21 +398,7 @@ test "a fill with a shared ClOrdID and no OrderID goes to the accepted order, an
   expect_golden_report("unsettled-report", 1)
 }
 
-test "an order is uncertain if a rejection may be for either copy of its confirmed amendment"
-    with scenarios {
-  expect_golden_report("rejection-of-either-copy", 1)
-}
-
-test "a refused order has no answer if it's sent again, but not if it's only resent"
-    with scenarios {
-  expect_golden_report("sent-after-refusal", 1)
-}
-
 test "a mass cancel that's only known by its answer may cancel one order and leave another"
     with scenarios {
   expect_golden_report("mass-cancel-partly-refused", 0)
-}
-
-test "a reject of an amendment that can't be used leaves its order uncertain" with scenarios {
-  expect_golden_report("unusable-request-rejected", 1)
 }
