@@ -76,7 +76,7 @@ test "two corrections with their trade's time are doubted unless they were sent 
   ])[0].is_uncertain() == is_tied
 }
 
-test "repeats of such corrections on one link are doubted if just one says when it was first sent" {
+test "backdated repeats on one link are doubted if just one says when it was first sent" {
   correction = "35=8|11=A|150=G|19=E1|31=10|60=20270108-09:30:01|97=Y"
   expect histories_of([
     event_on(:microwave, 1, 0, "35=D|11=A|38=100"),

@@ -7,7 +7,8 @@ import ./trading_day
 // Other test files start the tool through this, as only this one can see main.
 pub fn with_tool(scene: fn()) { scenarios.run(main, autostart: false, scene) }
 
-test "empty logs, a missing log and a wrong command line" with scenarios {
+test "empty logs mean exit code 0, and a missing log or a wrong command line means 2"
+    with scenarios {
   with_tool(() => {
     empty = run([], [])
     expect empty.exit_code == 0 and empty.stdout.starts_with("Orders: 0\n")
@@ -31,7 +32,7 @@ const example_microwave: [u8] = embed "../examples/microwave.log"
 const example_fiber: [u8] = embed "../examples/fiber.log"
 const example_report: [u8] = embed "../examples/report.txt"
 
-test "the README's example" with scenarios {
+test "the README's first example runs as shown" with scenarios {
   with_tool(() => {
     write_file("m.log", example_microwave)
     write_file("f.log", example_fiber)
@@ -43,7 +44,7 @@ test "the README's example" with scenarios {
 const example_trades: [u8] = embed "../examples/trades.csv"
 const example_checked: [u8] = embed "../examples/checked.txt"
 
-test "the README's example with a statement" with scenarios {
+test "the README's example with a statement runs as shown" with scenarios {
   with_tool(() => {
     write_file("m.log", example_microwave)
     write_file("f.log", example_fiber)

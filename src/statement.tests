@@ -52,7 +52,7 @@ test refusal {
   "{header}X,E,0"                     => "statement:2: it has 3 fields, but the header has 4"
 }
 
-test "a row that isn't CSV is called by its first line too" {
+test "a row that isn't CSV is called by its first line" {
   rest = each("\"E,1,2\nX,F,1,2\n", "E\"1,1,2", "\"E\"1,1,2", "E\r1,1,2")
   expect parse("{header}X,D,1,2\n\n\"X\n\",{rest}") fails BadLine { line: 4, problem: :not_csv(_) }
 }

@@ -31,7 +31,7 @@ test "any request with no answer is held back by the first row of all" {
   expect verdict_for([new_order, "35=8|11=A|37=X|150=0", request]) == :unconfirmed(2)
 }
 
-test "so is a request that can't be used, until it's answered" {
+test "a request that can't be used keeps its order unconfirmed until it's answered" {
   (unusable, amendment) = ("35=D|11=A|38=1.5", "35=G|11=B|41=A|38=1.5")
   expect verdict_for([unusable]) == :unconfirmed(2)
   expect verdict_for([unusable, "35=8|11=A|150=A"]) == :unconfirmed(2)

@@ -50,7 +50,7 @@ test "a refusal that the other link copies counts once, unless the request took 
   })
 }
 
-test "a resend stands for its original, if that was lost" with scenarios {
+test "a resent request counts as a sending if its original was lost" with scenarios {
   lost = line(1, 3, "{new_order}|43=Y|122={timestamp(0)}")
   with_tool(() => {
     expect run([lost], [line(2, 1, "{new_order}|97=Y"), line(1, 2, "35=j|45=2")]).stdout

@@ -20,7 +20,7 @@ test "a reject changes no history if the firm sent it, or it names no request" w
   expect_golden_report("rejects-ignored", 1)
 }
 
-test "a reject doesn't end an order that only has its number" with scenarios {
+test "a reject of another message doesn't end an order that had the same number" with scenarios {
   expect_golden_report(each("reject-after-restart", "reject-of-another-message"), 0)
 }
 

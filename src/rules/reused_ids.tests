@@ -12,7 +12,8 @@ test "a refused order that reuses a ClOrdID doesn't get the other order's fill" 
 
 const fill_of_b = "35=8|11=B|150=F|17=E1|32=100|31=11|14=100"
 
-test "nor does it if it came first" with scenarios {
+test "a refused order doesn't get the fill of an order that later takes its ClOrdID"
+    with scenarios {
   expect_headings(
     [bolt_as_b, each("35=3|45=2", "35=8|11=B|17=J|150=8")] + amended_to_b + ["{fill_of_b}|37=X"],
     ["Order B: sell BOLT, rejected", "Order A: buy ACME, filled"],
@@ -43,7 +44,7 @@ test "a change that's confirmed with no OrigClOrdID isn't the one that's refused
   expect_headings(log, ["Order A: buy ACME, {state}", "Order B: sell BOLT, rejected"])
 }
 
-test "an OrderID that both orders have settles nothing" with scenarios {
+test "two orders that share a ClOrdID are uncertain if they share an OrderID too" with scenarios {
   bolt = [bolt_as_b, "35=8|11=B|37=X|17=L|150=0", "35=G|11=B|41=A|38=50", "35=9|11=B|41=A"]
   expect_headings([new_order, acceptance] + bolt + ["{fill_of_b}|37=X"], [
     "Order A: buy ACME, open [UNCERTAIN]",
@@ -85,7 +86,8 @@ test "two new orders with one ClOrdID share a history" with scenarios {
   )
 }
 
-test "both orders are uncertain if a report's OrderID doesn't settle it" with scenarios {
+test "two orders that share a ClOrdID are uncertain if a fill has neither's OrderID"
+    with scenarios {
   unsettled = fill_of_b + each("", "|37=Z")
   expect_headings(amended_to_b + [bolt_as_b, "35=3|45=4", unsettled], [
     "Order A: buy ACME, filled [UNCERTAIN]",

@@ -95,7 +95,7 @@ test "corrections with their trades' times change no ending, whichever way they 
   expect_true_endings(day.orders, wires[0].lines, wires[1].lines)
 }
 
-test "if nothing shows when such a correction was first sent, its order is right or uncertain" (
+test "an order is right or uncertain if nothing shows when a backdated correction was first sent" (
   seed: u64,
 ) with scenarios {
   day = plain_day.play(seed)
