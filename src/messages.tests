@@ -42,6 +42,18 @@ test "a resend has its original time" {
   expect stamp.is_resend() and stamp.sent == at(2) and stamp.number == 7
 }
 
+test "what a repeat shows of its original depends on its flags and its OrigSendingTime" {
+  (flags, has_poss_dup) = each(("43=Y", true), ("97=Y", false), ("43=Y|97=Y", true))
+  time = each("", "|122=20270108-09:30:02")
+  stamp = message(:fiber, 7, 50, "35=0|{flags}{time}").stamp
+  expect stamp.is_resend() and stamp.has_poss_dup() == has_poss_dup
+  expect stamp.shows_first_sending() == (time != "")
+  expect stamp.keeps_place() == (flags == "43=Y" and time != "")
+
+  original = message(:fiber, 7, 50, "35=0{time}").stamp
+  expect not original.is_resend() and original.shows_first_sending() and original.keeps_place()
+}
+
 test "only a gap fill covers skipped numbers" {
   expect message(:fiber, 7, 0, "35=4|123=Y|36=9").body == :gap_fill(9)
   expect message(:fiber, 7, 0, "35=4|36=9").body == :other
