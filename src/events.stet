@@ -128,8 +128,7 @@ pub table Ending | text: Str {
   rejected       | "rejected"
 }
 
-// One that can't be used is left out. It's placed among the answers, and its order doesn't follow
-// it.
+// A request that can't be used is left out, and is put in order along with the answers.
 pub fn Event.is_usable_request(self) -> Bool { @action is :new_order(_) | :amend(_) | :cancel }
 
 // Its OrigClOrdID, unless that's its own ClOrdID.

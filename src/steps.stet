@@ -30,7 +30,7 @@ pub fn Step.first_sent(self) -> Stamp {
 pub type Identity =
   | new_order(id: Text?)
   | change(id: Text?)
-  | refusal(id: Text?)
+  | change_refusal(id: Text?)
   | reject(is_of_change: Bool, id: Text?, text: Text?, first_sent: Time)
   | confirmation(id: Text?)
   | fill(execution_id: Text)
@@ -53,7 +53,7 @@ pub fn identity(event: Event) -> Identity {
     }
     :new_order(_) => :new_order(event.id)
     :amend(_) | :cancel => :change(event.id)
-    :change_refusal => :refusal(event.id)
+    :change_refusal => :change_refusal(event.id)
     :unreadable(problem) => :unreadable(problem, event.id, event.happened)
     :report(report) => match (report.effect, report.execution_id) {
       (:execution(:fill(id, _)), _) => :fill(id)
